@@ -1,0 +1,16 @@
+// A reporter, and the time that they need off the air.
+import json { Json }
+
+pub type SwitchSeconds = Int where 0 <= it <= 600
+pub type StretchSeconds = Int where 1 <= it <= 14_400
+pub type RestSeconds = Int where 0 <= it <= 7_200
+
+// `switch_seconds` pass between any two of their reports. Reports that are less than `rest_seconds`
+// apart form a stretch, which lasts at most `stretch_seconds` from its first start to its last end.
+pub data Reporter {
+  switch_seconds: SwitchSeconds = 15,
+  stretch_seconds: StretchSeconds = 1_200,
+  rest_seconds: RestSeconds = 180,
+}
+
+pub Reporter is Json
