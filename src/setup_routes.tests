@@ -23,9 +23,21 @@ test "a reporter needs the desk's token, a plain name and times that are in rang
   })
 }
 
-test "there are at most 50 reporters" {
+test "reporters and lines are listed by name" {
   with_server(() => {
-    for n in 0..50 { expect desk().put("/reporters/r{n}", `{}`).status() == 201 }
-    expect desk().put("/reporters/one-more", `{}`).status() == 409
+    expect desk().put("/reporters/maya", `{"rest_seconds":60}`).status() == 201
+    expect desk().put("/lines/sat-2", `{"switch_seconds":30}`).status() == 201
+    expect desk().put("/lines/sat-1", `{}`).status() == 201
+    expect desk().get("/reporters").int_at("maya.rest_seconds") == 60
+    expect desk().get("/lines").body
+      == `{"sat-1":{"switch_seconds":10},"sat-2":{"switch_seconds":30}}`
+  })
+}
+
+test "there are at most 50 reporters and 50 lines" {
+  with_server(() => {
+    path = each("/reporters", "/lines")
+    for n in 0..50 { expect desk().put("{path}/n{n}", `{}`).status() == 201 }
+    expect desk().put("{path}/one-more", `{}`).status() == 409
   })
 }

@@ -1,4 +1,4 @@
-// A reporter, and the time that they need off the air.
+// Reporters and transmission lines, and the time that each needs off the air.
 import json { Json }
 
 pub type SwitchSeconds = Int where 0 <= it <= 600
@@ -14,3 +14,7 @@ pub data Reporter {
 }
 
 pub Reporter is Json
+
+// Any line can carry any reporter. `switch_seconds` pass between any two of its reports.
+pub data Line { switch_seconds: SwitchSeconds = 10 }
+pub Line is Json
