@@ -1,5 +1,6 @@
 // Helpers for the tests that run the real server on a simulated network, disk and clock.
-import server/scenarios { TestClient, as_user }
+import json
+import server/scenarios { Reply, TestClient, as_user }
 import ./main
 
 const desk_token = "a-long-token-for-the-desk"
@@ -10,4 +11,13 @@ pub fn with_server(scene: fn()) {
 
 pub fn desk() -> TestClient {
   as_user("desk").with_header("authorization", "Bearer {desk_token}")
+}
+
+// Returns the client that signs in with the key in this reply.
+pub fn holder_of_key(reply: Reply) -> TestClient {
+  as_user(reply.text_at("name")).with_header("authorization", "Bearer {reply.text_at("key")}")
+}
+
+pub fn new_station(name: Str) -> TestClient {
+  holder_of_key(desk().post("/stations", json.object().put("name", name).finish()))
 }

@@ -1,5 +1,5 @@
 import server/scenarios { anonymous, kill, start }
-import ./scenes { desk, with_server }
+import ./scenes { new_station, desk, holder_of_key, with_server }
 
 with scenarios
 
@@ -39,5 +39,29 @@ test "there are at most 50 reporters and 50 lines" {
     path = each("/reporters", "/lines")
     for n in 0..50 { expect desk().put("{path}/n{n}", `{}`).status() == 201 }
     expect desk().put("{path}/one-more", `{}`).status() == 409
+  })
+}
+
+test "a station's key signs it in until the desk replaces it" {
+  with_server(() => {
+    first = new_station("wxyz")
+    expect first.get("/reporters").status() == 200
+    expect desk().post("/stations", `{"name":"wxyz"}`).status() == 409
+
+    second = holder_of_key(desk().post("/stations/wxyz/key", ""))
+    expect first.get("/reporters").status() == 401
+    expect second.get("/reporters").status() == 200
+    expect desk().get("/stations").body == `["wxyz"]`
+    expect desk().post("/stations/kabc/key", "").status() == 404
+  })
+}
+
+test "a station can't set up the night" {
+  with_server(() => {
+    station = new_station("wxyz")
+    expect station.put("/reporters/maya", `{}`).status() == 403
+    expect station.put("/lines/sat-1", `{}`).status() == 403
+    expect station.post("/stations", `{"name":"kabc"}`).status() == 403
+    expect station.post("/stations/wxyz/key", "").status() == 403
   })
 }

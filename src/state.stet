@@ -1,12 +1,21 @@
 // The stored data, and the rules that every change to it follows.
+import error
 import server/saved_state { Tx }
 import server/store
 import ./access
 import ./resources { Line, Reporter }
 
+pub data Station { key_hash: Text }
+pub data StationIndexes { key_hash: store.Index<Text> }
+
+pub StationIndexes is store.Indexes<Text, Station> {
+  fn add_keys(edit self, _name: Text, station: Station) { @key_hash.add_unique(station.key_hash) }
+}
+
 pub type State {
   pub reporters: store.Table<Text, Reporter> = store.Table(),
   pub lines: store.Table<Text, Line> = store.Table(),
+  pub stations: store.Table<Text, Station, store.InMemory, StationIndexes> = store.Table(),
 }
 
 pub State is store.Tables
@@ -14,18 +23,28 @@ pub State is store.Tables
 pub const database = saved_state.Database<State>.new()
 
 pub State is saved_state.Stored {
+  // A key may be replaced while a request that used it is still running.
+  fn check_caller(self, user: saved_state.AppUser, _now: Moment) {
+    hash = user.key_hash else return
+    if @stations.count_by(it => it.key_hash, hash) == 0 {
+      fail error.new(401, code: "key_replaced")
+    }
+  }
+
   // This runs after every change, whichever route made it. If a rule is broken, nothing is saved.
   fn rules(before: State, after: State, edit tx: Tx) {
-    State { reporters, lines } = after  // A new table won't compile until it's listed here.
+    // A new table won't compile until it's listed here.
+    State { reporters, lines, stations } = after
 
     has_same_setup = reporters.all_changes(before.reporters, (_, _, _) => false)
       and lines.all_changes(before.lines, (_, _, _) => false)
+      and stations.all_changes(before.stations, (_, was, now) => was?.key_hash == now?.key_hash)
     tx.guard_rule("only the desk sets up the night", tx.role == access.desk_role or has_same_setup)
 
     tx.guard_rule(
       "the setup is within its quotas",
-      reporters.size() <= 50 and lines.size() <= 50,
-      message: "There can be at most 50 reporters and 50 lines.",
+      reporters.size() <= 50 and lines.size() <= 50 and stations.size() <= 100,
+      message: "There can be at most 50 reporters, 50 lines and 100 stations.",
     )
   }
 }
