@@ -8,11 +8,13 @@ import server/config
 import server/http
 import server/saved_state
 import ./access
+import ./request_routes
 import ./setup_routes
 import ./state { database }
 
 fn add_routes(edit router: http.Router<Text>) {
   setup_routes.add_routes(edit router)
+  request_routes.add_routes(edit router)
   router.health("/healthz", () => true)
 }
 
@@ -26,7 +28,7 @@ fn main() {
   http_config = http.Config {
     max_body: 65_536,
     staff_role: access.desk_role,
-    logged_params: ["name"],
+    logged_params: ["id", "name"],
   }
 
   // Check the settings first, since opening the data may upgrade it, and that can't be undone.

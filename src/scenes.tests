@@ -21,3 +21,32 @@ pub fn holder_of_key(reply: Reply) -> TestClient {
 pub fn new_station(name: Str) -> TestClient {
   holder_of_key(desk().post("/stations", json.object().put("name", name).finish()))
 }
+
+// Adds the reporter Maya, who needs 10 seconds to switch, and one line.
+pub fn set_up_maya() {
+  expect desk().put("/reporters/maya", `{"switch_seconds":10}`).status() == 201
+  expect desk().put("/lines/sat-1", `{"switch_seconds":5}`).status() == 201
+}
+
+// A scene begins just after 09:00:00 on this day.
+pub fn at(time_of_day: Str) -> Text { "2027-03-01T{time_of_day}Z" }
+
+pub fn wanted(reporter: Str, earliest: Str, latest: Str, seconds: Int, format: Str) -> Text {
+  json.object()
+    .put("reporter", reporter)
+    .put("earliest_start", at(earliest))
+    .put("latest_start", at(latest))
+    .put("seconds", seconds)
+    .put("format", format)
+    .finish()
+}
+
+// Asks for a minute with Maya.
+pub fn ask(station: TestClient, earliest: Str, latest: Str, format: Str) -> Reply {
+  station.post("/requests", wanted("maya", earliest, latest, 60, format))
+}
+
+// Reads again the request that this reply showed.
+pub fn reread(station: TestClient, reply: Reply) -> Reply {
+  station.get("/requests/{reply.text_at("id")}")
+}

@@ -4,6 +4,7 @@ import server/saved_state { Tx }
 import server/store
 import ./access
 import ./resources { Line, Reporter }
+import ./shot { Shot }
 
 pub data Station { key_hash: Text }
 pub data StationIndexes { key_hash: store.Index<Text> }
@@ -12,10 +13,14 @@ pub StationIndexes is store.Indexes<Text, Station> {
   fn add_keys(edit self, _name: Text, station: Station) { @key_hash.add_unique(station.key_hash) }
 }
 
+// A shot's station, and its id. Ids are in the order in which the shots were requested.
+pub type ShotKey = (Text, Text)
+
 pub type State {
   pub reporters: store.Table<Text, Reporter> = store.Table(),
   pub lines: store.Table<Text, Line> = store.Table(),
   pub stations: store.Table<Text, Station, store.InMemory, StationIndexes> = store.Table(),
+  pub shots: store.Table<ShotKey, Shot> = store.Table(),
 }
 
 pub State is store.Tables
@@ -34,7 +39,7 @@ pub State is saved_state.Stored {
   // This runs after every change, whichever route made it. If a rule is broken, nothing is saved.
   fn rules(before: State, after: State, edit tx: Tx) {
     // A new table won't compile until it's listed here.
-    State { reporters, lines, stations } = after
+    State { reporters, lines, stations, shots } = after
 
     has_same_setup = reporters.all_changes(before.reporters, (_, _, _) => false)
       and lines.all_changes(before.lines, (_, _, _) => false)
@@ -46,5 +51,15 @@ pub State is saved_state.Stored {
       reporters.size() <= 50 and lines.size() <= 50 and stations.size() <= 100,
       message: "There can be at most 50 reporters, 50 lines and 100 stations.",
     )
+
+    only_own_asks = shots.all_changes(before.shots, ((station, _), was, now) => {
+      access.station_of(tx.user_id) == some(station[..]) or has_same_wishes(was, now)
+    })
+
+    tx.guard_rule("only its own station makes, changes or consents for a request", only_own_asks)
   }
+}
+
+fn has_same_wishes(was: Shot?, now: Shot?) -> Bool {
+  was is some(a) and now is some(b) and a.ask == b.ask and a.has_consented == b.has_consented
 }

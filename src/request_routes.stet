@@ -1,0 +1,74 @@
+// The routes by which a station's producers ask for live shots. A shot's key begins with its
+// station, and these only build keys from the caller's.
+import error
+import json { Json }
+import time { Timestamp }
+import server/http { Request, Response }
+import server/verbs { Verbs }
+import ./access { Producer }
+import ./names { Name }
+import ./shot { Ask, Format, Length, Range, Shot }
+import ./state { database }
+import ./times { second_of }
+import ./views { ShotView }
+
+pub fn add_routes(edit router: http.Router<Text>) {
+  router.write("POST /requests", create)
+  router.read("GET /requests/:id", show)
+}
+
+// Rounds inward, so that each second of the result is within what the producer wrote.
+fn read_range(earliest_start: Timestamp, latest_start: Timestamp, now: Int) -> Range {
+  earliest = error.check_field(
+    "earliest_start",
+    times.within_reach(times.round_up(earliest_start), now),
+    "must be from 1970 until a year from now",
+  )
+  latest = error.check_field(
+    "latest_start",
+    times.within_reach(times.round_down(latest_start), now),
+    "must be from 1970 until a year from now",
+  )
+
+  if latest < earliest {
+    fail error.bad_request("The range has no whole second.", code: "empty_range")
+  }
+
+  if latest < now + times.notice {
+    fail error.conflict("The range ends too soon to give a cue.", code: "too_late")
+  }
+
+  Range { earliest, latest }
+}
+
+// `format` has no default, since it says whether the request may be merged.
+data NewRequest is Json {
+  reporter: Name,
+  earliest_start: Timestamp,
+  latest_start: Timestamp,
+  seconds: Length,
+  format: Format,
+}
+
+fn create(producer: Producer, request: Request, new: NewRequest) -> Response {
+  database.write(request, producer.caller, (state, tx) => {
+    now = second_of(tx.now)
+    range = read_range(new.earliest_start, new.latest_start, now)
+    reporter = error.check_field("reporter", state.reporters.get(new.reporter), "isn't a reporter")
+    if new.seconds > reporter.stretch_seconds {
+      fail error.conflict("The reporter can't go that long without rest.", code: "too_long")
+    }
+
+    id = tx.new_id()
+    shot = Shot(Ask { reporter: new.reporter, range, seconds: new.seconds, format: new.format })
+    state.shots.insert((producer.station, id), shot)
+    http.json_of(201, views.of_shot(id, shot, now))
+  })
+}
+
+fn show(producer: Producer, request: Request, id: Str) -> ShotView {
+  now = second_of(Clock.now())
+  database.read(request, state => {
+    views.of_shot(id, error.found(state.shots.get((producer.station, id))), now)
+  })
+}

@@ -1,0 +1,45 @@
+import server/scenarios
+import ./scenes { ask, at, desk, new_station, reread, set_up_maya, wanted, with_server }
+
+with scenarios
+
+test "a request is kept for its own station alone" {
+  with_server(() => {
+    set_up_maya()
+    (wxyz, kabc) = (new_station("wxyz"), new_station("kabc"))
+    asked = ask(wxyz, "10:00:00", "10:05:00", "exclusive")
+    expect asked.status() == 201
+    expect reread(wxyz, asked).body == asked.body
+    expect reread(kabc, asked).status() == 404
+    expect ask(desk(), "10:00:00", "10:05:00", "exclusive").status() == 403
+  })
+}
+
+test "a range is rounded inward to whole seconds" {
+  with_server(() => {
+    set_up_maya()
+    asked = ask(new_station("wxyz"), "10:00:00.1", "10:05:00.9", "shared")
+    expect asked.text_at("earliest_start") == at("10:00:01")
+    expect asked.text_at("latest_start") == at("10:05:00")
+  })
+}
+
+test "a request that could never be booked is refused" {
+  with_server(() => {
+    set_up_maya()
+    wxyz = new_station("wxyz")
+    expect ask(wxyz, "10:05:00", "10:00:00", "shared").text_at("error") == "empty_range"
+    expect ask(wxyz, "10:00:00.1", "10:00:00.9", "shared").text_at("error") == "empty_range"
+    expect ask(wxyz, "08:00:00", "09:00:29", "shared").text_at("error") == "too_late"
+    expect ask(wxyz, "10:00:00", "10:05:00", "either").status() == 400
+
+    usual = wanted("maya", "10:00:00", "10:05:00", 60, "shared")
+    expect wxyz.post("/requests", usual.replace("maya", "omar")).text_at("field") == "reporter"
+    expect wxyz.post("/requests", usual.replace(":60", ":0")).text_at("field") == "seconds"
+    expect wxyz.post("/requests", usual.replace(":60", ":1201")).text_at("error") == "too_long"
+    expect wxyz.post("/requests", usual.replace("2027", "9999")).text_at("field")
+      == "earliest_start"
+    expect wxyz.post("/requests", usual.replace("2027", "0001")).text_at("field")
+      == "earliest_start"
+  })
+}

@@ -1,0 +1,51 @@
+// A live shot: what a station asked for, and the cue that it has been given.
+import server/store
+import ./times { Second }
+
+pub type Length = Int where 1 <= it <= 3_600
+pub type Format = exclusive | shared
+
+// The seconds at which a report may start, including both ends.
+pub data Range { earliest: Second, latest: Second } where earliest <= latest
+
+pub data Ask { reporter: Text, range: Range, seconds: Length, format: Format }
+
+// The station is on air from `start` until just before `end`.
+pub data Cue { line: Text, start: Second, end: Second, is_shared: Bool } where start < end
+
+pub type Shot {
+  pub readonly ask: Ask,
+  pub readonly has_consented: Bool = false,
+  pub readonly cue: Cue? = none,
+}
+  claim if @cue is some(cue) {
+    @ask.range.earliest <= cue.start <= @ask.range.latest and cue.end - cue.start == @ask.seconds
+  }
+  claim if @cue is some(cue) and cue.is_shared { @ask.format is :shared or @has_consented }
+
+pub Shot is store.Row, Equal
+
+pub fn Shot.new(take ask: Ask) -> Shot { Shot { ask } }
+
+pub fn Shot.may_share(self) -> Bool { @ask.format is :shared or @has_consented }
+
+// Panics if the cue isn't one that the station asked for, so that a planner's bug saves nothing.
+pub fn Shot.book(edit self, take cue: Cue) {
+  require @ask.range.earliest <= cue.start <= @ask.range.latest
+  require cue.end - cue.start == @ask.seconds
+  require @may_share() or not cue.is_shared
+
+  @cue = cue
+}
+
+// The last second at which this shot went on air, or still may.
+pub fn Shot.last_start(self) -> Int { @cue?.start else @ask.range.latest }
+
+pub type Status = waiting | missed | booked | on_air | aired
+
+pub fn Shot.status(self, now: Int) -> Status {
+  match @cue {
+    none => if @ask.range.latest < now + times.notice { :missed } else { :waiting }
+    some(cue) => if now < cue.start { :booked } else if now < cue.end { :on_air } else { :aired }
+  }
+}

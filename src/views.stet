@@ -1,0 +1,43 @@
+// What callers are sent. These have types of their own, so that a field that's added to a stored
+// row isn't sent by accident.
+import json { Json }
+import time { Timestamp }
+import ./shot { Cue, Format, Shot, Status }
+import ./times { timestamp }
+
+pub data CueView { start: Timestamp, end: Timestamp, line: Text, shared: Bool }
+
+pub data ShotView {
+  id: Text,
+  reporter: Text,
+  earliest_start: Timestamp,
+  latest_start: Timestamp,
+  seconds: Int,
+  format: Format,
+  status: Status,
+  cue: CueView?,
+}
+
+pub ShotView is Json { writes_null = true }
+
+fn of_cue(cue: Cue) -> CueView {
+  CueView {
+    start: timestamp(cue.start),
+    end: timestamp(cue.end),
+    line: cue.line,
+    shared: cue.is_shared,
+  }
+}
+
+pub fn of_shot(id: Str, shot: Shot, now: Int) -> ShotView {
+  ShotView {
+    id,
+    reporter: shot.ask.reporter,
+    earliest_start: timestamp(shot.ask.range.earliest),
+    latest_start: timestamp(shot.ask.range.latest),
+    seconds: shot.ask.seconds,
+    format: shot.ask.format,
+    status: shot.status(now),
+    cue: shot.cue.map(cue => of_cue(cue)),
+  }
+}
