@@ -3,8 +3,10 @@ import error
 import server/saved_state { Tx }
 import server/store
 import ./access
+import ./night { Entry, Night }
 import ./resources { Line, Reporter }
 import ./shot { Shot }
+import ./times { second_of }
 
 pub data Station { key_hash: Text }
 pub data StationIndexes { key_hash: store.Index<Text> }
@@ -16,16 +18,33 @@ pub StationIndexes is store.Indexes<Text, Station> {
 // A shot's station, and its id. Ids are in the order in which the shots were requested.
 pub type ShotKey = (Text, Text)
 
+pub data ShotIndexes { last_start: store.Index<Int> }
+
+pub ShotIndexes is store.Indexes<ShotKey, Shot> {
+  fn add_keys(edit self, _key: ShotKey, shot: Shot) { @last_start.add(shot.last_start()) }
+}
+
 pub type State {
   pub reporters: store.Table<Text, Reporter> = store.Table(),
   pub lines: store.Table<Text, Line> = store.Table(),
   pub stations: store.Table<Text, Station, store.InMemory, StationIndexes> = store.Table(),
-  pub shots: store.Table<ShotKey, Shot> = store.Table(),
+  pub shots: store.Table<ShotKey, Shot, store.InMemory, ShotIndexes> = store.Table(),
 }
 
 pub State is store.Tables
 
 pub const database = saved_state.Database<State>.new()
+
+// Leaves out the shots of over a day ago. No report, stretch or rest is long enough for those to
+// matter, so earlier elections don't slow this one.
+pub fn State.night(self, now: Int) -> Night {
+  rows = @shots.all_by(it => it.last_start).from(now - times.day)
+  Night {
+    reporters: @reporters.all().to_map(),
+    lines: @lines.all().to_map(),
+    entries: rows.map(row => Entry { station: row.key().0, id: row.key().1, shot: row.value() }),
+  }
+}
 
 pub State is saved_state.Stored {
   // A key may be replaced while a request that used it is still running.
@@ -57,6 +76,9 @@ pub State is saved_state.Stored {
     })
 
     tx.guard_rule("only its own station makes, changes or consents for a request", only_own_asks)
+
+    night = after.night(second_of(tx.now))
+    tx.guard_rule("the schedule has no clash, and leaves time to switch and rest", night.is_safe())
   }
 }
 

@@ -1,0 +1,112 @@
+// The check that a schedule has to pass before it's saved. It shares no code with the planner, so
+// that one slip can't be in both.
+import ./resources { Reporter, SwitchSeconds }
+import ./shot { Cue }
+
+// One station's time on air. A shared report has an airing for each of its stations.
+pub data Airing {
+  station: Text,
+  reporter: Text,
+  cue: Cue,
+  reporter_switch: SwitchSeconds,
+  line_switch: SwitchSeconds,
+}
+
+spec fn is_in_order(airings: [Airing]) -> Bool {
+  every i in 0..airings.size {
+    every j in i..airings.size { airings[i].cue.start <= airings[j].cue.start }
+  }
+}
+
+spec fn is_one_report(a: Airing, b: Airing) -> Bool {
+  a.reporter == b.reporter and a.cue == b.cue and a.cue.is_shared and a.station != b.station
+}
+
+spec fn can_follow(earlier: Airing, later: Airing) -> Bool {
+  gap = later.cue.start - earlier.cue.end
+  is_one_report(earlier, later)
+    or ((earlier.station != later.station or gap >= 0)
+      and (earlier.reporter != later.reporter or gap >= earlier.reporter_switch)
+      and (earlier.cue.line != later.cue.line or gap >= earlier.line_switch))
+}
+
+spec fn is_on_air(airing: Airing, second: Int) -> Bool {
+  airing.cue.start <= second < airing.cue.end
+}
+
+pub fn has_no_clash(airings: [Airing]) -> Bool {
+  proved require is_in_order(airings)
+  claim result == every i in 0..airings.size {
+    every j in i + 1..airings.size { can_follow(airings[i], airings[j]) }
+  }
+
+  for i, earlier in airings {
+    for j in i + 1..airings.size {
+      later = airings[j]
+      gap = later.cue.start - earlier.cue.end
+      if gap >= max(earlier.reporter_switch, earlier.line_switch) { break }
+      if earlier.station == later.station and gap < 0 { return false }
+
+      has_same_reporter = earlier.reporter == later.reporter
+      if has_same_reporter and earlier.cue == later.cue and earlier.cue.is_shared { continue }
+      if has_same_reporter and gap < earlier.reporter_switch { return false }
+      if earlier.cue.line == later.cue.line and gap < earlier.line_switch { return false }
+    }
+  }
+
+  true
+}
+
+// The harm that the check is there to stop: at no second is a reporter, a line or a station in two
+// different reports, and nobody else is in a conversation that isn't marked as shared.
+pub proof fn nothing_carries_two_reports(airings: [Airing], i: Size, j: Size, second: Int) {
+  require is_in_order(airings), has_no_clash(airings)
+  require i < airings.size, j < airings.size, i != j
+  require is_on_air(airings[i], second), is_on_air(airings[j], second)
+  claim airings[i].station != airings[j].station
+  claim if airings[i].reporter == airings[j].reporter
+      or airings[i].cue.line == airings[j].cue.line {
+    airings[i].reporter == airings[j].reporter
+      and airings[i].cue == airings[j].cue
+      and airings[i].cue.is_shared
+  }
+}
+
+spec fn is_stretch(airings: [Airing], first: Int, last: Int, reporter: Reporter) -> Bool {
+  0 <= first <= last < airings.size and every k in first..last {
+    airings[k + 1].cue.start - airings[k].cue.end < reporter.rest_seconds
+  }
+}
+
+// `airings` are this reporter's.
+pub fn is_rested(airings: [Airing], reporter: Reporter) -> Bool {
+  proved require is_in_order(airings)
+  claim result == every last in 0..airings.size {
+    every first in 0..=last {
+      if is_stretch(airings, first, last, reporter) {
+        airings[last].cue.end - airings[first].cue.start <= reporter.stretch_seconds
+      }
+    }
+  }
+
+  var first = 0
+  for last, airing in airings {
+    // `first` begins the stretch so far.
+    invariant if last == 0 { first == 0 } else { is_stretch(airings, first, last - 1, reporter) }
+    invariant first == 0
+      or airings[first].cue.start - airings[first - 1].cue.end >= reporter.rest_seconds
+
+    if last > 0 and airing.cue.start - airings[last - 1].cue.end >= reporter.rest_seconds {
+      first = last
+    }
+
+    prove is_stretch(airings, first, last, reporter)
+    prove every other in 0..=last {
+      if is_stretch(airings, other, last, reporter) { first <= other }
+    }
+
+    if airing.cue.end - airings[first].cue.start > reporter.stretch_seconds { return false }
+  }
+
+  true
+}

@@ -1,0 +1,41 @@
+// These tests break the rules in `State.rules` on purpose. The routes never do, so nothing else
+// would notice if one were weakened or removed.
+import ./shot { Ask, Cue, Range }
+
+fn shot_at(start: u16) -> Shot {
+  range = Range { earliest: 0, latest: 1_000 }
+  var shot = Shot(Ask { reporter: "maya", range, seconds: 60, format: :exclusive })
+  shot.book(Cue { line: "sat-1", start, end: Int(start) + 60, is_shared: false })
+  shot
+}
+
+// Returns whether the rules let this user make the edit at second 0, when WXYZ has a cue at 100.
+fn is_allowed(user_id: Str, make_edit: fn(edit State)) -> Bool {
+  var before = State {}
+  before.reporters.put("maya", Reporter { switch_seconds: 10, stretch_seconds: 150 })
+  before.lines.put("sat-1", Line {})
+  before.shots.put(("wxyz", "1"), shot_at(100))
+
+  var after = copy before, tx = saved_state.fake_tx(user_id, Moment.epoch())
+  make_edit(edit after)
+  saved_state.run_rules(before, after, edit tx)
+  tx.broken_rule is none
+}
+
+test "a station can't change the setup" {
+  expect not is_allowed("station:wxyz", state => state.reporters.put("omar", Reporter {}))
+  expect not is_allowed("station:wxyz", state => state.lines.put("sat-2", Line {}))
+  expect not is_allowed("station:wxyz", state => state.stations.put("a", Station { key_hash: "" }))
+}
+
+test "nobody can ask for another station" {
+  expect is_allowed("station:kabc", state => state.shots.put(("kabc", "2"), shot_at(500)))
+  expect not is_allowed("station:wxyz", state => state.shots.put(("kabc", "2"), shot_at(500)))
+  expect not is_allowed("desk:kabc", state => state.shots.put(("kabc", "2"), shot_at(500)))
+}
+
+test "a schedule with a clash, or without rest, isn't saved" {
+  expect is_allowed("station:kabc", state => state.shots.put(("kabc", "2"), shot_at(170)))
+  expect not is_allowed("station:kabc", state => state.shots.put(("kabc", "2"), shot_at(169)))
+  expect not is_allowed("station:kabc", state => state.shots.put(("kabc", "2"), shot_at(191)))
+}
