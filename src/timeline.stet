@@ -1,0 +1,66 @@
+// The times at which one reporter, line or station is busy.
+import ./resources { Reporter }
+
+// From `start` until just before `end`.
+pub data Span { start: Int, end: Int } where start < end
+
+// The spans are in order, and don't overlap.
+pub type Timeline { pub readonly spans: List<Span> = [] }
+
+pub fn Timeline.new() -> Timeline { Timeline {} }
+
+// Returns the position of the first span that ends after this second.
+pub fn Timeline.position(self, second: Int) -> Size {
+  @spans.partition_point(span => span.end <= second)
+}
+
+// Joins the span to any that it overlaps.
+pub fn Timeline.add(edit self, span: Span) {
+  at = @position(span.start)
+  var whole = span
+  while @spans.get(at) is some(next) and next.start < whole.end {
+    whole = Span { start: min(whole.start, next.start), end: max(whole.end, next.end) }
+    _ = @spans.remove(at)
+  }
+
+  @spans.insert(at, whole)
+}
+
+pub fn Timeline.remove(edit self, span: Span) {
+  if @spans.remove(@position(span.start)) != span { panic("that span isn't on the timeline") }
+}
+
+// Returns the first start, from `from` on, that leaves `gap` seconds on each side of a report. If
+// there's none through `latest`, it returns some later second.
+pub fn Timeline.first_free(self, from: Int, latest: Int, seconds: Int, gap: Int = 0) -> Int {
+  var start = from
+  for span in @spans[@position(from - gap)..] {
+    if start > latest or start + seconds + gap <= span.start { break }
+    start = span.end + gap
+  }
+
+  start
+}
+
+// Returns `report.start` if a report in this free time would leave the reporter their rest.
+// Otherwise it returns a later start to try, and none before that would do.
+pub fn Timeline.next_rested(self, report: Span, reporter: Reporter) -> Int {
+  at = @position(report.start)
+  var first = report.start, last = report.end
+  for span in reverse @spans[..at] {
+    if first - span.end >= reporter.rest_seconds { break }
+    first = span.start
+  }
+
+  for span in @spans[at..] {
+    if span.start - last >= reporter.rest_seconds { break }
+    last = span.end
+  }
+
+  if last - first <= reporter.stretch_seconds { return report.start }
+  if first < report.start {
+    @spans[at - 1].end + reporter.rest_seconds
+  } else {
+    last - reporter.stretch_seconds
+  }
+}
