@@ -8,7 +8,7 @@ import server/verbs { Verbs }
 import ./access { Producer }
 import ./names { Name }
 import ./shot { Ask, Format, Length, Range, Shot }
-import ./state { database }
+import ./state { database, State }
 import ./times { second_of }
 import ./views { ShotView }
 
@@ -62,13 +62,16 @@ fn create(producer: Producer, request: Request, new: NewRequest) -> Response {
     id = tx.new_id()
     shot = Shot(Ask { reporter: new.reporter, range, seconds: new.seconds, format: new.format })
     state.shots.insert((producer.station, id), shot)
-    http.json_of(201, views.of_shot(id, shot, now))
+    state.replan(now)
+    http.json_of(201, view(state, producer, id, now))
   })
 }
 
 fn show(producer: Producer, request: Request, id: Str) -> ShotView {
   now = second_of(Clock.now())
-  database.read(request, state => {
-    views.of_shot(id, error.found(state.shots.get((producer.station, id))), now)
-  })
+  database.read(request, state => view(state, producer, id, now))
+}
+
+fn view(state: State, producer: Producer, id: Str, now: Int) -> ShotView {
+  views.of_shot(id, error.found(state.shots.get((producer.station, id))), now)
 }

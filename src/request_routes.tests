@@ -43,3 +43,19 @@ test "a request that could never be booked is refused" {
       == "earliest_start"
   })
 }
+
+test "a request gets a cue, goes on air and has then aired" {
+  with_server(() => {
+    set_up_maya()
+    wxyz = new_station("wxyz")
+    asked = ask(wxyz, "09:01:00", "09:05:00", "exclusive")
+    expect asked.text_at("status") == "booked"
+    expect asked.json_at("cue")
+      == `{"start":"2027-03-01T09:01:00Z","end":"2027-03-01T09:02:00Z","line":"sat-1","shared":false}`
+
+    scenarios.wait(90s)
+    expect reread(wxyz, asked).text_at("status") == "on_air"
+    scenarios.wait(60s)
+    expect reread(wxyz, asked).text_at("status") == "aired"
+  })
+}

@@ -4,6 +4,7 @@ import server/saved_state { Tx }
 import server/store
 import ./access
 import ./night { Entry, Night }
+import ./planner
 import ./resources { Line, Reporter }
 import ./shot { Shot }
 import ./times { second_of }
@@ -43,6 +44,17 @@ pub fn State.night(self, now: Int) -> Night {
     reporters: @reporters.all().to_map(),
     lines: @lines.all().to_map(),
     entries: rows.map(row => Entry { station: row.key().0, id: row.key().1, shot: row.value() }),
+  }
+}
+
+// Plans the night again after a change, and saves the cues that differ.
+pub fn State.replan(edit self, now: Int) {
+  var night = @night(now)
+  planner.replan(edit night, now)
+  for Entry { station, id, shot } in night.entries {
+    if @shots.read((station, id), saved => saved == shot) != true {
+      @shots.put((station, id), shot)
+    }
   }
 }
 

@@ -1,0 +1,44 @@
+// Helpers for the tests that plan a night without a server. Their times are small numbers.
+import ./night { Entry, Night }
+import ./planner
+import ./resources { Line, Reporter }
+import ./shot { Ask, Format, Range, Shot }
+
+// Maya and Omar need 10 seconds to switch, and each line needs 5.
+pub fn night_with_lines(count: Int) -> Night {
+  reporter = Reporter { switch_seconds: 10 }
+  var night = Night {
+    reporters: Map.of_pairs([("maya", reporter), ("omar", reporter)]),
+    lines: Map(),
+  }
+
+  for n in 1..=count { night.lines["line-{n}"] = Line { switch_seconds: 5 } }
+  night
+}
+
+// Adds a request, and plans the night again.
+pub fn ask(
+  edit night: Night,
+  station: Str,
+  earliest: Int,
+  latest: Int,
+  format: Format = :exclusive,
+  reporter: Str = "maya",
+  seconds: Int = 60,
+  now: Int = 0,
+) {
+  shot = Shot(Ask { reporter, range: Range { earliest, latest }, seconds, format })
+  night.entries.push(Entry { station, id: night.entries.size.zero_pad(6), shot })
+  planner.replan(edit night, now)
+  expect night.is_safe()
+}
+
+// Returns each request's start, with * if it's shared, or - if it has no cue.
+pub fn starts(night: Night) -> Text {
+  night.entries
+    .map(entry => match entry.shot.cue {
+      none => "-"
+      some(cue) => if cue.is_shared { "{cue.start}*" } else { "{cue.start}" }
+    })
+    .join(" ")
+}
