@@ -14,7 +14,13 @@ pub fn Report.span(self) -> Span {
   Span { start: @slot.start, end: @slot.start + @group.seconds }
 }
 
-type ReporterTime { needs: Reporter, busy: Timeline = Timeline() }
+// `movable` has the reports that aren't firm, by their start.
+type ReporterTime {
+  needs: Reporter,
+  busy: Timeline = Timeline(),
+  movable: Map<Int, Report> = Map(),
+}
+
 type LineTime { name: Text, needs: Line, busy: Timeline = Timeline() }
 
 pub type Board {
@@ -87,6 +93,48 @@ pub fn Board.place(edit self, take report: Report) {
     @occupy(want, report.slot.line, report.span())
     @slots[want.entry] = report.slot
   }
+
+  @reporters[report.group.reporter].movable.put(report.slot.start, report)
+}
+
+pub fn Board.lift(edit self, report: Report) {
+  edit reporter = @reporters[report.group.reporter]
+  _ = reporter.movable.swap_remove(report.slot.start) else panic("that report can't be moved")
+  reporter.busy.remove(report.span())
+  @lines[report.slot.line].busy.remove(report.span())
+  for want in report.group.members {
+    @stations[want.station].remove(report.span())
+    @slots[want.entry] = none
+  }
+}
+
+// Returns up to `count` movable reports of the chosen reporters, those nearest to the group's range
+// first.
+pub fn Board.reports_near(
+  self,
+  group: Group,
+  count: Size,
+  is_chosen: fn(Size) -> Bool,
+) -> List<Report> {
+  from = max(group.range.earliest, @opens)
+  until = group.range.latest + group.seconds
+  var found = List<(Int, Int, Size)>()  // each one's distance, start and reporter
+  for index, reporter in @reporters {
+    if not is_chosen(index) { continue }
+
+    at = reporter.busy.position(from)
+    for span in reporter.busy.spans[max(at - count, 0)..].first_items(2 * count) {
+      distance = max(max(from - span.end, span.start - until), 0)
+      if span.start >= @opens { found.push((distance, span.start, index)) }
+    }
+  }
+
+  found.sort()
+  found.first_items(count).map(((_, start, reporter)) => @report_at(reporter, start))
+}
+
+fn Board.report_at(self, reporter: Size, start: Int) -> Report {
+  @reporters[reporter].movable.get(start) else panic("no movable report starts then")
 }
 
 pub fn Board.slot_of(self, want: Want) -> Slot? { @slots[want.entry] }
@@ -99,6 +147,15 @@ pub fn Board.cue_of(self, want: Want) -> Cue? {
 // Returns the earliest slot that's free for the group, with nothing else moved.
 pub fn Board.first_slot(self, group: Group) -> Slot? {
   @search(group, group.range.earliest, group.range.latest)
+}
+
+// Returns a free slot with the same start as `before`, on the same line if that's free too.
+pub fn Board.slot_like(self, group: Group, before: Slot) -> Slot? {
+  if not (group.range.earliest <= before.start <= group.range.latest) { return none }
+
+  slot = try @search(group, before.start, before.start)
+  keeps_line = @lines[before.line].first_free(slot.start, slot.start, group.seconds) == slot.start
+  if keeps_line { before } else { slot }
 }
 
 // Each step skips only the starts that it rules out, so the first that no step skips is the answer.

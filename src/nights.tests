@@ -28,8 +28,9 @@ pub fn ask(
   now: Int = 0,
 ) {
   shot = Shot(Ask { reporter, range: Range { earliest, latest }, seconds, format })
-  night.entries.push(Entry { station, id: night.entries.size.zero_pad(6), shot })
-  planner.replan(edit night, now)
+  id = night.entries.size.zero_pad(6)
+  night.entries.push(Entry { station, id, shot })
+  planner.replan(edit night, now, entry => entry.id == id)
   expect night.is_safe()
 }
 

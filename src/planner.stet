@@ -1,12 +1,27 @@
 // Decides who goes on air when. It only proposes: safety.stet checks its answer before it's saved.
 import ./board { Board, Report }
 import ./group { Group, Want }
-import ./night { Night }
+import ./night { Entry, Night }
+import ./rearrange
 
-// Books every waiting request that it can, the oldest first.
-pub fn replan(edit night: Night, now: Int) {
+// So that one change can't hold up the others for long. The rest still get any time that's free.
+const max_searches = 200
+
+// Books every waiting request that it can, the oldest first. It moves other reports only for those
+// that `is_affected` picks, since a search for the rest has failed before.
+pub fn replan(edit night: Night, now: Int, is_affected: fn(Entry) -> Bool) {
   var board = Board(night, now)
   queue = board.wants.sorted_by(want => night.entries[want.entry].id[..])
+  var searches = 0
+  for want in queue {
+    if board.slot_of(want) is not none or book_alone(edit board, want) { continue }
+    if searches < max_searches and is_affected(night.entries[want.entry]) {
+      searches += 1
+      _ = rearrange.make_room(edit board, Group(want))
+    }
+  }
+
+  // A search may have opened time for a request that came before it in the queue.
   for want in queue {
     if board.slot_of(want) is none { _ = book_alone(edit board, want) }
   }

@@ -62,7 +62,7 @@ fn create(producer: Producer, request: Request, new: NewRequest) -> Response {
     id = tx.new_id()
     shot = Shot(Ask { reporter: new.reporter, range, seconds: new.seconds, format: new.format })
     state.shots.insert((producer.station, id), shot)
-    state.replan(now)
+    state.replan(now, entry => entry.id == id)
     http.json_of(201, view(state, producer, id, now))
   })
 }

@@ -48,9 +48,9 @@ pub fn State.night(self, now: Int) -> Night {
 }
 
 // Plans the night again after a change, and saves the cues that differ.
-pub fn State.replan(edit self, now: Int) {
+pub fn State.replan(edit self, now: Int, is_affected: fn(Entry) -> Bool) {
   var night = @night(now)
-  planner.replan(edit night, now)
+  planner.replan(edit night, now, is_affected)
   for Entry { station, id, shot } in night.entries {
     if @shots.read((station, id), saved => saved == shot) != true {
       @shots.put((station, id), shot)
