@@ -56,6 +56,7 @@ pub fn Board.new(night: Night, now: Int) -> Board {
     slots: List.filled(night.entries.size, none),
   }
 
+  var reports = Map<(Size, Int), Report>()  // by reporter and start
   for at, entry in night.entries {
     shot = entry.shot
     want = Want {
@@ -74,10 +75,16 @@ pub fn Board.new(night: Night, now: Int) -> Board {
       board.occupy(want, slot.line, Span { start: cue.start, end: cue.end })
     } else {
       board.wants.push(want)
-      board.place(Report { group: Group(want), slot })
+      alone = Group(want)
+      if edit reports.get((want.reporter, slot.start)) is some(report) {
+        report.group = report.group.merged(alone)
+      } else {
+        reports.put((want.reporter, slot.start), Report { group: alone, slot })
+      }
     }
   }
 
+  for _, report in reports { board.place(report) }
   board
 }
 
@@ -133,7 +140,7 @@ pub fn Board.reports_near(
   found.first_items(count).map(((_, start, reporter)) => @report_at(reporter, start))
 }
 
-fn Board.report_at(self, reporter: Size, start: Int) -> Report {
+fn Board.report_at(self, reporter: Size, start: Int) -> read Report {
   @reporters[reporter].movable.get(start) else panic("no movable report starts then")
 }
 
@@ -141,7 +148,34 @@ pub fn Board.slot_of(self, want: Want) -> Slot? { @slots[want.entry] }
 
 pub fn Board.cue_of(self, want: Want) -> Cue? {
   Slot { start, line } = try @slot_of(want)
-  Cue { line: @lines[line].name, start, end: start + want.seconds, is_shared: false }
+  is_shared = @report_at(want.reporter, start).group.members.size > 1
+  Cue { line: @lines[line].name, start, end: start + want.seconds, is_shared }
+}
+
+// Adds the request to the earliest report that can take it without moving, if there is one.
+pub fn Board.join(edit self, want: Want) -> Bool {
+  group = Group(want)
+  start = @first_to_join(group, want.station) else return false
+  report = copy @report_at(want.reporter, start)
+  @lift(report)
+  @place(Report { group: report.group.merged(group), slot: report.slot })
+  true
+}
+
+fn Board.first_to_join(self, group: Group, station: Size) -> Int? {
+  busy = @reporters[group.reporter].busy
+  from = max(group.range.earliest, @opens)
+  for Span { start, end } in busy.spans[busy.position(from)..] {
+    if start > group.range.latest { break }
+    if start >= from
+        and end - start == group.seconds
+        and @report_at(group.reporter, start).group.can_merge(group)
+        and @stations[station].first_free(start, start, group.seconds) == start {
+      return start
+    }
+  }
+
+  none
 }
 
 // Returns the earliest slot that's free for the group, with nothing else moved.
@@ -151,7 +185,7 @@ pub fn Board.first_slot(self, group: Group) -> Slot? {
 
 // Returns a free slot with the same start as `before`, on the same line if that's free too.
 pub fn Board.slot_like(self, group: Group, before: Slot) -> Slot? {
-  if not (group.range.earliest <= before.start <= group.range.latest) { return none }
+  if not group.range.has(before.start) { return none }
 
   slot = try @search(group, before.start, before.start)
   keeps_line = @lines[before.line].first_free(slot.start, slot.start, group.seconds) == slot.start

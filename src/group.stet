@@ -22,9 +22,37 @@ pub type Group {
     want.range.earliest <= @range.earliest and @range.latest <= want.range.latest
   }
   claim every want in @members { want.reporter == @reporter and want.seconds == @seconds }
+  claim @members.size <= 1 or every want in @members { want.may_share }
 
 pub fn Group.new(want: Want) -> Group {
   claim result.members == [want] and result.range == want.range
 
   Group { reporter: want.reporter, range: want.range, seconds: want.seconds, members: [want] }
+}
+
+pub fn Group.can_merge(self, other: Group) -> Bool {
+  @reporter == other.reporter
+    and @seconds == other.seconds
+    and max(@range.earliest, other.range.earliest) <= min(@range.latest, other.range.latest)
+    and @members.all(want => want.may_share)
+    and other.members.all(
+      want => want.may_share and @members.all(own => own.station != want.station)
+    )
+}
+
+pub fn Group.merged(take self, other: Group) -> Group {
+  require @can_merge(other)
+  claim result.members == old @members + other.members
+
+  // No start that suits both is given up.
+  claim every second: Int {
+    result.range.has(second) == ((old @range).has(second) and other.range.has(second))
+  }
+
+  range = Range {
+    earliest: max(@range.earliest, other.range.earliest),
+    latest: min(@range.latest, other.range.latest),
+  }
+
+  Group { reporter: @reporter, range, seconds: @seconds, members: @members + other.members }
 }

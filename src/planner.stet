@@ -17,14 +17,14 @@ pub fn replan(edit night: Night, now: Int, is_affected: fn(Entry) -> Bool) {
     if board.slot_of(want) is not none or book_alone(edit board, want) { continue }
     if searches < max_searches and is_affected(night.entries[want.entry]) {
       searches += 1
-      _ = rearrange.make_room(edit board, Group(want))
+      search(edit board, want)
+    } else {
+      _ = board.join(want)
     }
   }
 
-  // A search may have opened time for a request that came before it in the queue.
-  for want in queue {
-    if board.slot_of(want) is none { _ = book_alone(edit board, want) }
-  }
+  // One booking may open a way in for a request that came before it in the queue.
+  while book_what_fits(edit board, queue) {}
 
   for want in queue {
     if board.cue_of(want) is some(cue) { night.entries[want.entry].shot.book(cue) }
@@ -36,4 +36,23 @@ fn book_alone(edit board: Board, want: Want) -> Bool {
   slot = board.first_slot(group) else return false
   board.place(Report { group, slot })
   true
+}
+
+// Nobody is merged until the search for a report of their own has failed.
+fn search(edit board: Board, want: Want) {
+  _ = rearrange.make_room(edit board, Group(want), :moving)
+    or board.join(want)
+    or rearrange.make_room(edit board, Group(want), :moving_and_merging)
+}
+
+// Returns whether it booked any.
+fn book_what_fits(edit board: Board, queue: [Want]) -> Bool {
+  var has_booked = false
+  for want in queue {
+    if board.slot_of(want) is none and (book_alone(edit board, want) or board.join(want)) {
+      has_booked = true
+    }
+  }
+
+  has_booked
 }

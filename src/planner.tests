@@ -34,3 +34,58 @@ test "a cue is given with 30 seconds' notice" {
   ask(edit night, "a", 0, 500, now: 200)
   expect starts(night) == "230"
 }
+
+test "requests that could share get their own reports while there's time" {
+  var night = night_with_lines(1)
+  for station in ["a", "b", "c"] { ask(edit night, station, 100, 170, :shared) }
+  expect starts(night) == "100* 170 100*"
+}
+
+test "moving a report is tried before merging with it" {
+  var night = night_with_lines(1)
+  ask(edit night, "a", 100, 900, :shared)
+  ask(edit night, "b", 100, 100, :shared)
+  expect starts(night) == "170 100"
+}
+
+test "a shared report moves to a second that's in every station's range" {
+  (earliest, expected) = each((120, "120* 120*"), (130, "130* 130*"), (131, "100 -"))
+  var night = night_with_lines(1)
+  ask(edit night, "a", 100, 130, :shared)
+  ask(edit night, "b", earliest, 140, :shared)
+  expect starts(night) == expected
+}
+
+test "two reports are merged to make room for an exclusive conversation" {
+  var night = night_with_lines(1)
+  ask(edit night, "a", 100, 170, :shared)
+  ask(edit night, "b", 100, 170, :shared)
+  ask(edit night, "c", 100, 100)
+  expect starts(night) == "170* 170* 100"
+}
+
+test "an exclusive request is merged neither when it comes first nor when it comes second" {
+  var night = night_with_lines(1)
+  ask(edit night, "a", 100, 100, :exclusive)
+  ask(edit night, "b", 100, 100, :shared)
+  ask(edit night, "c", 200, 200, :shared)
+  ask(edit night, "d", 200, 200, :exclusive)
+  expect starts(night) == "100 - 200 -"
+}
+
+test "requests share only one reporter, one length, and with other stations" {
+  var night = night_with_lines(1)
+  ask(edit night, "a", 100, 100, :shared)
+  ask(edit night, "b", 100, 100, :shared, reporter: "omar")
+  ask(edit night, "c", 100, 100, :shared, seconds: 59)
+  ask(edit night, "a", 100, 100, :shared)
+  expect starts(night) == "100 - - -"
+}
+
+test "a station doesn't join a report while it airs another" {
+  var night = night_with_lines(2)
+  ask(edit night, "a", 100, 100, :shared)
+  ask(edit night, "b", 130, 130, reporter: "omar")
+  ask(edit night, "b", 100, 100, :shared)
+  expect starts(night) == "100 130 -"
+}

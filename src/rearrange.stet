@@ -1,5 +1,6 @@
-// Makes room for a request by moving other reports within their ranges. Finding the best layout is
-// NP-hard, so this is a search of bounded size, which moves only the reports that are in the way.
+// Makes room for a request by moving other reports within their ranges, or by merging some. Finding
+// the best layout is NP-hard, so this is a search of bounded size, which starts from the layout as
+// it is and disturbs only the reports that get in the way.
 import ./board { Board, Report }
 import ./group { Group }
 
@@ -10,27 +11,30 @@ const max_rounds = 20
 // theirs if they can.
 type Layout { movers: List<Group>, stayers: List<Report> }
 
-type Stuck = mover(Size) | stayer(Size)
+// Where a report is in a layout.
+type Place = mover(Size) | stayer(Size)
+
+pub type Means = moving | moving_and_merging
 
 // Books the group and keeps every other report booked, or returns false and changes nothing.
-pub fn make_room(edit board: Board, group: Group) -> Bool {
+pub fn make_room(edit board: Board, group: Group, means: Means) -> Bool {
   // Other reporters' reports only matter if a line or a station is what's short.
   own = board.reports_near(group, max_nearby, reporter => reporter == group.reporter)
-  if make_room_among(edit board, group, own) { return true }
+  if make_room_among(edit board, group, own, means) { return true }
 
   anyones = board.reports_near(group, max_nearby, _ => true)
   anyones.any(report => report.group.reporter != group.reporter)
-    and make_room_among(edit board, group, anyones)
+    and make_room_among(edit board, group, anyones, means)
 }
 
-fn make_room_among(edit board: Board, group: Group, nearby: [Report]) -> Bool {
+fn make_room_among(edit board: Board, group: Group, nearby: [Report], means: Means) -> Bool {
   for report in nearby { board.lift(report) }
 
   var layout = Layout { movers: [group], stayers: nearby }
   for _ in 0..max_rounds {
     stuck = layout.try_on(edit board) else return true
     if stuck == :mover(0) { break }  // It doesn't fit even by itself.
-    layout.promote(stuck)
+    if not (means is :moving_and_merging and layout.merge(board, stuck)) { layout.promote(stuck) }
   }
 
   for report in nearby { board.place(report) }
@@ -38,14 +42,14 @@ fn make_room_among(edit board: Board, group: Group, nearby: [Report]) -> Bool {
 }
 
 // Places every report, or else leaves the board as it was and says which one found no slot.
-fn Layout.try_on(self, edit board: Board) -> Stuck? {
+fn Layout.try_on(self, edit board: Board) -> Place? {
   var placed = List<Report>()
   stuck = try @place_until_stuck(edit board, edit placed)
   for report in placed { board.lift(report) }
   stuck
 }
 
-fn Layout.place_until_stuck(self, edit board: Board, edit placed: List<Report>) -> Stuck? {
+fn Layout.place_until_stuck(self, edit board: Board, edit placed: List<Report>) -> Place? {
   for at, group in @movers {
     slot = board.first_slot(group) else return :mover(at)
     placed.push(Report { group, slot })
@@ -73,14 +77,46 @@ fn Layout.place_until_stuck(self, edit board: Board, edit placed: List<Report>) 
   none
 }
 
+// Merges the report that was stuck with another, if they could go on air together somewhere. It
+// prefers one that has to move anyway.
+fn Layout.merge(edit self, board: Board, stuck: Place) -> Bool {
+  group = copy @group_at(stuck)
+  places = List.filled_by(@movers.size, at => Place.mover(at))
+    + List.filled_by(@stayers.size, at => Place.stayer(at))
+  for place in places {
+    other = @group_at(place)
+
+    // It can't with itself, which has the same stations.
+    if not group.can_merge(other) { continue }
+
+    merged = group.merged(other)
+    if board.first_slot(merged) is none { continue }
+
+    @movers.retain(mover => not merged.members.has(mover.members[0]))
+    @stayers.retain(stayer => not merged.members.has(stayer.group.members[0]))
+    @add_mover(merged)
+    return true
+  }
+
+  false
+}
+
 // Lets the report that was stuck choose sooner in the next round.
-fn Layout.promote(edit self, stuck: Stuck) {
+fn Layout.promote(edit self, stuck: Place) {
   match stuck {
     :mover(at) => @movers[..=at].rotate_right(1)
-    :stayer(at) => {
-      group = @stayers.remove(at).group
-      place = @movers.find_where(mover => mover.range.latest > group.range.latest) else @movers.size
-      @movers.insert(place, group)
-    }
+    :stayer(at) => @add_mover(@stayers.remove(at).group)
+  }
+}
+
+fn Layout.add_mover(edit self, take group: Group) {
+  at = @movers.find_where(mover => mover.range.latest > group.range.latest) else @movers.size
+  @movers.insert(at, group)
+}
+
+fn Layout.group_at(self, place: Place) -> read Group {
+  match place {
+    :mover(at) => @movers[at]
+    :stayer(at) => @stayers[at].group
   }
 }

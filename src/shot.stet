@@ -8,6 +8,8 @@ pub type Format = exclusive | shared
 // The seconds at which a report may start, including both ends.
 pub data Range { earliest: Second, latest: Second } where earliest <= latest
 
+pub fn Range.has(self, second: Int) -> Bool { @earliest <= second <= @latest }
+
 pub data Ask { reporter: Text, range: Range, seconds: Length, format: Format }
 
 // The station is on air from `start` until just before `end`.
