@@ -3,6 +3,8 @@ import ./board { Board, Report }
 import ./group { Group, Want }
 import ./night { Entry, Night }
 import ./rearrange
+import ./shot { Cue }
+import ./times
 
 // So that one change can't hold up the others for long. The rest still get any time that's free.
 const max_searches = 200
@@ -29,6 +31,8 @@ pub fn replan(edit night: Night, now: Int, is_affected: fn(Entry) -> Bool) {
   for want in queue {
     if board.cue_of(want) is some(cue) { night.entries[want.entry].shot.book(cue) }
   }
+
+  unmark_lone_reports(edit night, now)
 }
 
 fn book_alone(edit board: Board, want: Want) -> Bool {
@@ -55,4 +59,20 @@ fn book_what_fits(edit board: Board, queue: [Want]) -> Bool {
   }
 
   has_booked
+}
+
+// A firm report stays where it is when its other stations drop out, but it's no longer shared.
+fn unmark_lone_reports(edit night: Night, now: Int) {
+  var stations = Map<(Text, Int), List<Size>>()  // by line and start
+  for at, entry in night.entries {
+    if entry.shot.cue is some(cue) and cue.is_shared and now < cue.start < now + times.notice {
+      stations.get_or_insert((cue.line, cue.start), []).push(at)
+    }
+  }
+
+  for _, entries in stations {
+    if entries is [only] and night.entries[only].shot.cue is some(cue) {
+      night.entries[only].shot.book(Cue { ..cue, is_shared: false })
+    }
+  }
 }

@@ -15,6 +15,7 @@ import ./views { ShotView }
 pub fn add_routes(edit router: http.Router<Text>) {
   router.write("POST /requests", create)
   router.read("GET /requests/:id", show)
+  router.write("DELETE /requests/:id", cancel)
 }
 
 // Rounds inward, so that each second of the result is within what the producer wrote.
@@ -74,4 +75,20 @@ fn show(producer: Producer, request: Request, id: Str) -> ShotView {
 
 fn view(state: State, producer: Producer, id: Str, now: Int) -> ShotView {
   views.of_shot(id, error.found(state.shots.get((producer.station, id))), now)
+}
+
+fn cancel(producer: Producer, request: Request, id: Str) -> Response {
+  database.write(request, producer.caller, (state, tx) => {
+    now = second_of(tx.now)
+    var shot = error.found(state.shots.get((producer.station, id)))
+    if shot.status(now) is :on_air | :aired {
+      fail error.conflict("The report has already started.", code: "already_started")
+    }
+
+    freed = shot.cue
+    shot.cancel()
+    state.shots.put((producer.station, id), shot)
+    state.replan(now, entry => freed is some(cue) and entry.shot.is_near(cue.start, cue.end))
+    http.json_of(200, view(state, producer, id, now))
+  })
 }

@@ -59,3 +59,35 @@ test "a request gets a cue, goes on air and has then aired" {
     expect reread(wxyz, asked).text_at("status") == "aired"
   })
 }
+
+test "a canceled booking goes to the station that has waited longest" {
+  with_server(() => {
+    set_up_maya()
+    stations = ["wxyz", "kabc", "ktop"].map(name => new_station(name))
+    asked = stations.map(station => ask(station, "10:00:00", "10:00:30", "exclusive"))
+    expect asked.map(reply => reply.text_at("status")) == ["booked", "waiting", "waiting"]
+
+    expect scenes.cancel(stations[1], asked[0]).status() == 404
+    expect scenes.cancel(stations[0], asked[0]).text_at("status") == "canceled"
+    expect reread(stations[1], asked[1]).text_at("cue.start") == at("10:00:00")
+    expect reread(stations[2], asked[2]).text_at("status") == "waiting"
+  })
+}
+
+test "a station can drop out until the report starts, and the last one left isn't sharing" {
+  with_server(() => {
+    set_up_maya()
+    (wxyz, kabc) = (new_station("wxyz"), new_station("kabc"))
+    first = ask(wxyz, "09:01:00", "09:01:00", "shared")
+    second = ask(kabc, "09:01:00", "09:01:00", "shared")
+    expect reread(wxyz, first).json_at("cue.shared") == "true"
+
+    scenarios.wait(50s)
+    expect scenes.cancel(kabc, second).status() == 200
+    expect reread(wxyz, first).json_at("cue.shared") == "false"
+    expect reread(wxyz, first).text_at("cue.start") == at("09:01:00")
+
+    scenarios.wait(20s)
+    expect scenes.cancel(wxyz, first).text_at("error") == "already_started"
+  })
+}

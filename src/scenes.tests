@@ -50,3 +50,7 @@ pub fn ask(station: TestClient, earliest: Str, latest: Str, format: Str) -> Repl
 pub fn reread(station: TestClient, reply: Reply) -> Reply {
   station.get("/requests/{reply.text_at("id")}")
 }
+
+pub fn cancel(station: TestClient, reply: Reply) -> Reply {
+  station.delete("/requests/{reply.text_at("id")}")
+}

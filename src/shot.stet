@@ -19,11 +19,13 @@ pub type Shot {
   pub readonly ask: Ask,
   pub readonly has_consented: Bool = false,
   pub readonly cue: Cue? = none,
+  pub readonly is_canceled: Bool = false,
 }
   claim if @cue is some(cue) {
     @ask.range.earliest <= cue.start <= @ask.range.latest and cue.end - cue.start == @ask.seconds
   }
   claim if @cue is some(cue) and cue.is_shared { @ask.format is :shared or @has_consented }
+  claim if @is_canceled { @cue is none }
 
 pub Shot is store.Row, Equal
 
@@ -36,17 +38,32 @@ pub fn Shot.book(edit self, take cue: Cue) {
   require @ask.range.earliest <= cue.start <= @ask.range.latest
   require cue.end - cue.start == @ask.seconds
   require @may_share() or not cue.is_shared
+  require not @is_canceled
 
   @cue = cue
 }
 
-// The last second at which this shot went on air, or still may.
-pub fn Shot.last_start(self) -> Int { @cue?.start else @ask.range.latest }
+pub fn Shot.cancel(edit self) {
+  @cue = none
+  @is_canceled = true
+}
 
-pub type Status = waiting | missed | booked | on_air | aired
+// The last second at which this shot went on air, or still may. It's none if there's neither.
+pub fn Shot.last_start(self) -> Int? {
+  if @is_canceled { none } else { @cue?.start else @ask.range.latest }
+}
+
+// Whether the range is close enough to these times that a change to them could make room for it.
+pub fn Shot.is_near(self, start: Int, end: Int) -> Bool {
+  margin = 600
+  @ask.range.earliest <= end + margin and start - margin <= @ask.range.latest + @ask.seconds
+}
+
+pub type Status = waiting | missed | booked | on_air | aired | canceled
 
 pub fn Shot.status(self, now: Int) -> Status {
   match @cue {
+    none if @is_canceled => :canceled
     none => if @ask.range.latest < now + times.notice { :missed } else { :waiting }
     some(cue) => if now < cue.start { :booked } else if now < cue.end { :on_air } else { :aired }
   }

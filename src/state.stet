@@ -6,7 +6,7 @@ import ./access
 import ./night { Entry, Night }
 import ./planner
 import ./resources { Line, Reporter }
-import ./shot { Shot }
+import ./shot { Cue, Shot }
 import ./times { second_of }
 
 pub data Station { key_hash: Text }
@@ -22,7 +22,9 @@ pub type ShotKey = (Text, Text)
 pub data ShotIndexes { last_start: store.Index<Int> }
 
 pub ShotIndexes is store.Indexes<ShotKey, Shot> {
-  fn add_keys(edit self, _key: ShotKey, shot: Shot) { @last_start.add(shot.last_start()) }
+  fn add_keys(edit self, _key: ShotKey, shot: Shot) {
+    if shot.last_start() is some(second) { @last_start.add(second) }
+  }
 }
 
 pub type State {
@@ -89,11 +91,31 @@ pub State is saved_state.Stored {
 
     tx.guard_rule("only its own station makes, changes or consents for a request", only_own_asks)
 
+    keeps_promises = shots.all_changes(before.shots, ((station, _), was, now) => {
+      promised = was?.cue else return true
+      access.station_of(tx.user_id) == some(station[..])
+        or keeps_cue(promised, now?.cue, second_of(tx.now))
+    })
+
+    tx.guard_rule("a booking isn't taken away, or moved at the last moment", keeps_promises)
+
     night = after.night(second_of(tx.now))
     tx.guard_rule("the schedule has no clash, and leaves time to switch and rest", night.is_safe())
   }
 }
 
 fn has_same_wishes(was: Shot?, now: Shot?) -> Bool {
-  was is some(a) and now is some(b) and a.ask == b.ask and a.has_consented == b.has_consented
+  was is some(a)
+    and now is some(b)
+    and a.ask == b.ask
+    and a.has_consented == b.has_consented
+    and a.is_canceled == b.is_canceled
+}
+
+fn keeps_cue(promised: Cue, given: Cue?, now: Int) -> Bool {
+  cue = given else return false
+  is_as_promised = cue.start == promised.start
+    and cue.line == promised.line
+    and (promised.is_shared or not cue.is_shared)
+  is_as_promised or min(promised.start, cue.start) >= now + times.notice
 }

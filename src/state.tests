@@ -1,6 +1,6 @@
 // These tests break the rules in `State.rules` on purpose. The routes never do, so nothing else
 // would notice if one were weakened or removed.
-import ./shot { Ask, Cue, Range }
+import ./shot { Ask, Range }
 
 fn shot_at(start: u16) -> Shot {
   range = Range { earliest: 0, latest: 1_000 }
@@ -9,14 +9,14 @@ fn shot_at(start: u16) -> Shot {
   shot
 }
 
-// Returns whether the rules let this user make the edit at second 0, when WXYZ has a cue at 100.
-fn is_allowed(user_id: Str, make_edit: fn(edit State)) -> Bool {
+// Returns whether the rules let this user make the edit at `now`, when WXYZ has a cue at 100.
+fn is_allowed(user_id: Str, now: u16 = 0, make_edit: fn(edit State)) -> Bool {
   var before = State {}
   before.reporters.put("maya", Reporter { switch_seconds: 10, stretch_seconds: 150 })
   before.lines.put("sat-1", Line {})
   before.shots.put(("wxyz", "1"), shot_at(100))
 
-  var after = copy before, tx = saved_state.fake_tx(user_id, Moment.epoch())
+  var after = copy before, tx = saved_state.fake_tx(user_id, Moment.from_seconds(now))
   make_edit(edit after)
   saved_state.run_rules(before, after, edit tx)
   tx.broken_rule is none
@@ -38,4 +38,22 @@ test "a schedule with a clash, or without rest, isn't saved" {
   expect is_allowed("station:kabc", state => state.shots.put(("kabc", "2"), shot_at(170)))
   expect not is_allowed("station:kabc", state => state.shots.put(("kabc", "2"), shot_at(169)))
   expect not is_allowed("station:kabc", state => state.shots.put(("kabc", "2"), shot_at(191)))
+}
+
+test "another station can't take a booking away, or move it with under 30 seconds' notice" {
+  unbooked = Shot(shot_at(100).ask)
+  expect is_allowed("station:wxyz", state => state.shots.put(("wxyz", "1"), unbooked))
+  expect not is_allowed("station:kabc", state => state.shots.put(("wxyz", "1"), unbooked))
+
+  expect is_allowed("station:kabc", now: 70, state => state.shots.put(("wxyz", "1"), shot_at(200)))
+  expect not is_allowed(
+    "station:kabc",
+    now: 71,
+    state => state.shots.put(("wxyz", "1"), shot_at(200)),
+  )
+  expect not is_allowed(
+    "station:kabc",
+    now: 70,
+    state => state.shots.put(("wxyz", "1"), shot_at(99)),
+  )
 }
