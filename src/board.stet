@@ -32,6 +32,8 @@ pub type Board {
   pub readonly wants: List<Want> = [],
   // Where each of the night's entries is, if it's one of those and is booked.
   slots: List<Slot?>,
+  // The same, before the planner moved anything.
+  original_slots: List<Slot?> = [],
 }
 
 fn positions(names: [Text]) -> Map<Text, Size> {
@@ -85,6 +87,7 @@ pub fn Board.new(night: Night, now: Int) -> Board {
   }
 
   for _, report in reports { board.place(report) }
+  board.original_slots = board.slots
   board
 }
 
@@ -145,6 +148,12 @@ fn Board.report_at(self, reporter: Size, start: Int) -> read Report {
 }
 
 pub fn Board.slot_of(self, want: Want) -> Slot? { @slots[want.entry] }
+
+pub fn Board.original_slot_of(self, want: Want) -> Slot? { @original_slots[want.entry] }
+
+pub fn Board.report_of(self, want: Want) -> read Report? {
+  @report_at(want.reporter, (try @slot_of(want)).start)
+}
 
 pub fn Board.cue_of(self, want: Want) -> Cue? {
   Slot { start, line } = try @slot_of(want)

@@ -56,3 +56,14 @@ pub fn Group.merged(take self, other: Group) -> Group {
 
   Group { reporter: @reporter, range, seconds: @seconds, members: @members + other.members }
 }
+
+// Returns none if nobody is left.
+pub fn Group.without(self, leaver: Want) -> Group? {
+  var rest: Group? = none
+  for want in @members {
+    if want == leaver { continue }
+    rest = if rest.take() is some(others) { others.merged(Group(want)) } else { Group(want) }
+  }
+
+  rest
+}

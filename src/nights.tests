@@ -43,3 +43,10 @@ pub fn starts(night: Night) -> Text {
     })
     .join(" ")
 }
+
+// Cancels the request that was added at this position, and plans the night again.
+pub fn cancel(edit night: Night, at: Size, now: Int = 0) {
+  night.entries[at].shot.cancel()
+  planner.replan(edit night, now, _ => true)
+  expect night.is_safe()
+}

@@ -1,5 +1,5 @@
 // Decides who goes on air when. It only proposes: safety.stet checks its answer before it's saved.
-import ./board { Board, Report }
+import ./board { Board, Report, Slot }
 import ./group { Group, Want }
 import ./night { Entry, Night }
 import ./rearrange
@@ -25,8 +25,13 @@ pub fn replan(edit night: Night, now: Int, is_affected: fn(Entry) -> Bool) {
     }
   }
 
-  // One booking may open a way in for a request that came before it in the queue.
-  while book_what_fits(edit board, queue) {}
+  // Each of these may open time for another, and those who are waiting get it first. It ends
+  // because a step books someone, or else adds a report, or else moves one back, and none undoes an
+  // earlier kind.
+  consented_first = queue.sorted_by(want => night.entries[want.entry].shot.ask.format is :shared)
+  while for_any(queue, want => book_if_it_fits(edit board, want))
+    or for_any(consented_first, want => split_off(edit board, want))
+    or for_any(queue, want => move_back(edit board, want)) {}
 
   for want in queue {
     if board.cue_of(want) is some(cue) { night.entries[want.entry].shot.book(cue) }
@@ -49,16 +54,60 @@ fn search(edit board: Board, want: Want) {
     or rearrange.make_room(edit board, Group(want), :moving_and_merging)
 }
 
-// Returns whether it booked any.
-fn book_what_fits(edit board: Board, queue: [Want]) -> Bool {
-  var has_booked = false
+// Takes the step for every request, and returns whether it worked for any.
+fn for_any(queue: [Want], step: fn(Want) -> Bool) -> Bool {
+  var has_worked = false
   for want in queue {
-    if board.slot_of(want) is none and (book_alone(edit board, want) or board.join(want)) {
-      has_booked = true
-    }
+    if step(want) { has_worked = true }
   }
 
-  has_booked
+  has_worked
+}
+
+fn book_if_it_fits(edit board: Board, want: Want) -> Bool {
+  board.slot_of(want) is none and (book_alone(edit board, want) or board.join(want))
+}
+
+// Gives a station that's sharing a report of its own, if there's free time for one.
+fn split_off(edit board: Board, want: Want) -> Bool {
+  if not (board.report_of(want) is some(current) and current.group.members.size > 1) {
+    return false
+  }
+
+  alone = Group(want)
+  slot = original_slot(board, alone) else board.first_slot(alone) else return false
+  report = copy board.report_of(want) else panic("it was just found")
+  board.lift(report)
+  if report.group.without(want) is some(group) { board.place(Report { group, slot: report.slot }) }
+  board.place(Report { group: alone, slot })
+  true
+}
+
+// A search may move a report out of a time that it then doesn't use.
+fn move_back(edit board: Board, want: Want) -> Bool {
+  if board.original_slot_of(want) is none or has_original_start(board, want) { return false }
+
+  report = copy board.report_of(want) else panic("the planner dropped a booking")
+  if report.group.members.any(member => has_original_start(board, member)) { return false }
+
+  board.lift(report)
+  slot = original_slot(board, report.group)
+  board.place(Report { group: report.group, slot: slot else report.slot })
+  slot is not none
+}
+
+fn has_original_start(board: Board, want: Want) -> Bool {
+  board.slot_of(want)?.start == board.original_slot_of(want)?.start
+}
+
+// Returns a free slot that starts when one of the group's stations was last told.
+fn original_slot(board: Board, group: Group) -> Slot? {
+  for want in group.members {
+    before = board.original_slot_of(want) else continue
+    if board.slot_like(group, before) is some(slot) { return slot }
+  }
+
+  none
 }
 
 // A firm report stays where it is when its other stations drop out, but it's no longer shared.

@@ -1,4 +1,4 @@
-import ./nights { ask, night_with_lines, starts }
+import ./nights { ask, cancel, night_with_lines, starts }
 import ./resources { Reporter }
 
 test "requests get the earliest starts that leave the reporter time to switch" {
@@ -88,4 +88,15 @@ test "a station doesn't join a report while it airs another" {
   ask(edit night, "b", 130, 130, reporter: "omar")
   ask(edit night, "b", 100, 100, :shared)
   expect starts(night) == "100 130 -"
+}
+
+test "a shared report is split when there's time again, unless someone is waiting for that time" {
+  (is_waiting, expected) = each((false, "100 170 -"), (true, "170* 170* - 100"))
+  var night = night_with_lines(1)
+  ask(edit night, "a", 100, 170, :shared)
+  ask(edit night, "b", 100, 170, :shared)
+  ask(edit night, "c", 100, 100)
+  if is_waiting { ask(edit night, "d", 100, 100) }
+  cancel(edit night, 2)
+  expect starts(night) == expected
 }
