@@ -16,6 +16,10 @@ pub fn add_routes(edit router: http.Router<Text>) {
   router.write("POST /requests", create)
   router.read("GET /requests/:id", show)
   router.write("DELETE /requests/:id", cancel)
+  router.write("PUT /requests/:id/range", set_range)
+  router.read("GET /requests/:id/offer", show_offer)
+  router.write("PUT /requests/:id/consent", give_consent)
+  router.write("DELETE /requests/:id/consent", withdraw_consent)
 }
 
 // Rounds inward, so that each second of the result is within what the producer wrote.
@@ -77,18 +81,84 @@ fn view(state: State, producer: Producer, id: Str, now: Int) -> ShotView {
   views.of_shot(id, error.found(state.shots.get((producer.station, id))), now)
 }
 
-fn cancel(producer: Producer, request: Request, id: Str) -> Response {
+// Changes a request that's still open, and rebooks those around it.
+fn change(
+  edit state: State,
+  producer: Producer,
+  id: Str,
+  now: Int,
+  apply: fn(edit Shot) fails error.Error,
+) {
+  var shot = error.found(state.shots.get((producer.station, id)))
+  match shot.status(now) {
+    :on_air | :aired =>
+      fail error.conflict("The report has already started.", code: "already_started")
+    :canceled => fail error.conflict("The request was canceled.", code: "canceled")
+    :waiting | :missed | :booked => {}
+  }
+
+  before = shot.ask.range
+  apply(edit shot)
+  seconds = shot.ask.seconds
+  state.shots.put((producer.station, id), shot)
+  state.replan(
+    now,
+    entry => entry.id == id or entry.shot.is_near(before.earliest, before.latest + seconds),
+  )
+}
+
+fn save_change(
+  producer: Producer,
+  request: Request,
+  id: Str,
+  apply: fn(edit Shot, Int) fails error.Error,
+) -> Response {
   database.write(request, producer.caller, (state, tx) => {
     now = second_of(tx.now)
-    var shot = error.found(state.shots.get((producer.station, id)))
-    if shot.status(now) is :on_air | :aired {
-      fail error.conflict("The report has already started.", code: "already_started")
-    }
-
-    freed = shot.cue
-    shot.cancel()
-    state.shots.put((producer.station, id), shot)
-    state.replan(now, entry => freed is some(cue) and entry.shot.is_near(cue.start, cue.end))
+    change(edit state, producer, id, now, shot => apply(edit shot, now))
     http.json_of(200, view(state, producer, id, now))
+  })
+}
+
+fn cancel(producer: Producer, request: Request, id: Str) -> Response {
+  save_change(producer, request, id, (shot, _) => shot.cancel())
+}
+
+data NewRange is Json { earliest_start: Timestamp, latest_start: Timestamp }
+
+fn set_range(producer: Producer, request: Request, id: Str, new: NewRange) -> Response {
+  save_change(producer, request, id, (shot, now) => {
+    shot.set_range(read_range(new.earliest_start, new.latest_start, now))
+  })
+}
+
+fn set_consent(edit shot: Shot, has_consented: Bool) {
+  if shot.ask.format is :shared {
+    fail error.conflict("Only an exclusive request needs consent.", code: "not_exclusive")
+  }
+
+  shot.set_consent(has_consented)
+}
+
+fn give_consent(producer: Producer, request: Request, id: Str) -> Response {
+  save_change(producer, request, id, (shot, _) => set_consent(edit shot, true))
+}
+
+fn withdraw_consent(producer: Producer, request: Request, id: Str) -> Response {
+  save_change(producer, request, id, (shot, _) => set_consent(edit shot, false))
+}
+
+data Offer { cue: views.CueView? }
+Offer is Json { writes_null = true }
+
+// The cue that consenting now would give. It's worked out on a copy, and holds nothing.
+fn show_offer(producer: Producer, request: Request, id: Str) -> Offer {
+  now = second_of(Clock.now())
+  database.read(request, state => {
+    var draft = copy state
+
+    // allow(lost-edit): this is a dry run.
+    change(edit draft, producer, id, now, shot => set_consent(edit shot, true))
+    Offer { cue: view(draft, producer, id, now).cue }
   })
 }

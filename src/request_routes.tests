@@ -1,5 +1,7 @@
 import server/scenarios
-import ./scenes { ask, at, desk, new_station, reread, set_up_maya, wanted, with_server }
+import ./scenes {
+  ask, at, desk, move_range, new_station, path, reread, set_up_maya, wanted, with_server,
+}
 
 with scenarios
 
@@ -67,8 +69,8 @@ test "a canceled booking goes to the station that has waited longest" {
     asked = stations.map(station => ask(station, "10:00:00", "10:00:30", "exclusive"))
     expect asked.map(reply => reply.text_at("status")) == ["booked", "waiting", "waiting"]
 
-    expect scenes.cancel(stations[1], asked[0]).status() == 404
-    expect scenes.cancel(stations[0], asked[0]).text_at("status") == "canceled"
+    expect stations[1].delete(path(asked[0])).status() == 404
+    expect stations[0].delete(path(asked[0])).text_at("status") == "canceled"
     expect reread(stations[1], asked[1]).text_at("cue.start") == at("10:00:00")
     expect reread(stations[2], asked[2]).text_at("status") == "waiting"
   })
@@ -83,11 +85,63 @@ test "a station can drop out until the report starts, and the last one left isn'
     expect reread(wxyz, first).json_at("cue.shared") == "true"
 
     scenarios.wait(50s)
-    expect scenes.cancel(kabc, second).status() == 200
+    expect kabc.delete(path(second)).status() == 200
     expect reread(wxyz, first).json_at("cue.shared") == "false"
     expect reread(wxyz, first).text_at("cue.start") == at("09:01:00")
 
     scenarios.wait(20s)
-    expect scenes.cancel(wxyz, first).text_at("error") == "already_started"
+    expect wxyz.delete(path(first)).text_at("error") == "already_started"
+  })
+}
+
+test "an exclusive request is merged only while its own station consents" {
+  with_server(() => {
+    set_up_maya()
+    (wxyz, kabc) = (new_station("wxyz"), new_station("kabc"))
+    first = ask(wxyz, "10:00:00", "10:00:30", "shared")
+    second = ask(kabc, "10:00:20", "10:00:40", "exclusive")
+    consent = "{path(second)}/consent"
+
+    expect kabc.get("{path(second)}/offer").text_at("cue.start") == at("10:00:20")
+    expect wxyz.put(consent, "").status() == 404
+    expect desk().put(consent, "").status() == 403
+    expect reread(kabc, second).text_at("status") == "waiting"
+    expect reread(wxyz, first).body == first.body
+
+    merged = kabc.put(consent, "")
+    expect merged.text_at("cue.start") == at("10:00:20") and merged.json_at("cue.shared") == "true"
+    expect reread(wxyz, first).json_at("cue") == merged.json_at("cue")
+
+    expect kabc.delete(consent).text_at("status") == "waiting"
+    expect reread(wxyz, first).json_at("cue.shared") == "false"
+    expect wxyz.delete("{path(first)}/consent").text_at("error") == "not_exclusive"
+  })
+}
+
+test "two exclusive requests are merged only when both have consented" {
+  with_server(() => {
+    set_up_maya()
+    (wxyz, kabc) = (new_station("wxyz"), new_station("kabc"))
+    first = ask(wxyz, "10:00:00", "10:00:30", "exclusive")
+    second = ask(kabc, "10:00:00", "10:00:30", "exclusive")
+    expect kabc.get("{path(second)}/offer").body == `{"cue":null}`
+    expect kabc.put("{path(second)}/consent", "").text_at("status") == "waiting"
+    expect wxyz.put("{path(first)}/consent", "").json_at("cue.shared") == "true"
+    expect reread(kabc, second).text_at("status") == "booked"
+  })
+}
+
+test "a new range books a waiting request, and keeps a cue that's still within it" {
+  with_server(() => {
+    set_up_maya()
+    (wxyz, kabc) = (new_station("wxyz"), new_station("kabc"))
+    first = ask(wxyz, "10:00:00", "10:00:00", "exclusive")
+    second = ask(kabc, "10:00:00", "10:00:00", "exclusive")
+    expect move_range(kabc, second, "10:00:00", "10:05:00").text_at("cue.start") == at("10:01:10")
+    expect move_range(kabc, second, "09:30:00", "10:05:00").text_at("cue.start") == at("10:01:10")
+    expect move_range(wxyz, first, "11:00:00", "11:05:00").text_at("cue.start") == at("11:00:00")
+
+    expect wxyz.delete(path(first)).status() == 200
+    expect move_range(wxyz, first, "11:00:00", "11:05:00").text_at("error") == "canceled"
   })
 }

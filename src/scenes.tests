@@ -46,11 +46,12 @@ pub fn ask(station: TestClient, earliest: Str, latest: Str, format: Str) -> Repl
   station.post("/requests", wanted("maya", earliest, latest, 60, format))
 }
 
-// Reads again the request that this reply showed.
-pub fn reread(station: TestClient, reply: Reply) -> Reply {
-  station.get("/requests/{reply.text_at("id")}")
-}
+// The path of the request that this reply showed.
+pub fn path(reply: Reply) -> Text { "/requests/{reply.text_at("id")}" }
 
-pub fn cancel(station: TestClient, reply: Reply) -> Reply {
-  station.delete("/requests/{reply.text_at("id")}")
+pub fn reread(station: TestClient, reply: Reply) -> Reply { station.get(path(reply)) }
+
+pub fn move_range(station: TestClient, reply: Reply, earliest: Str, latest: Str) -> Reply {
+  range = json.object().put("earliest_start", at(earliest)).put("latest_start", at(latest))
+  station.put("{path(reply)}/range", range.finish())
 }

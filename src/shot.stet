@@ -43,6 +43,18 @@ pub fn Shot.book(edit self, take cue: Cue) {
   @cue = cue
 }
 
+// Keeps the cue if it's within the new range.
+pub fn Shot.set_range(edit self, range: Range) {
+  if @cue is some(cue) and not range.has(cue.start) { @cue = none }
+  @ask.range = range
+}
+
+// Taking consent back takes the station out of a shared report.
+pub fn Shot.set_consent(edit self, has_consented: Bool) {
+  if @cue?.is_shared == true and @ask.format is :exclusive and not has_consented { @cue = none }
+  @has_consented = has_consented
+}
+
 pub fn Shot.cancel(edit self) {
   @cue = none
   @is_canceled = true

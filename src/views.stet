@@ -14,6 +14,7 @@ pub data ShotView {
   latest_start: Timestamp,
   seconds: Int,
   format: Format,
+  consented: Bool,
   status: Status,
   cue: CueView?,
 }
@@ -37,6 +38,7 @@ pub fn of_shot(id: Str, shot: Shot, now: Int) -> ShotView {
     latest_start: timestamp(shot.ask.range.latest),
     seconds: shot.ask.seconds,
     format: shot.ask.format,
+    consented: shot.has_consented,
     status: shot.status(now),
     cue: shot.cue.map(cue => of_cue(cue)),
   }
