@@ -1,6 +1,7 @@
 // The planner's working copy of the night, which knows when each reporter, line and station is
 // free. Reports that start before `opens` are firm: they take up time here, but can't be lifted.
 import ./group { Group, Want }
+import ./interruption { Interruption }
 import ./night { Night }
 import ./resources { Line, Reporter }
 import ./shot { Cue }
@@ -14,14 +15,16 @@ pub fn Report.span(self) -> Span {
   Span { start: @slot.start, end: @slot.start + @group.seconds }
 }
 
-// `movable` has the reports that aren't firm, by their start.
+// `taken` is when the desk has it, and the switch back. `movable` has the reports that aren't firm,
+// by their start.
 type ReporterTime {
   needs: Reporter,
   busy: Timeline = Timeline(),
+  taken: Timeline = Timeline(),
   movable: Map<Int, Report> = Map(),
 }
 
-type LineTime { name: Text, needs: Line, busy: Timeline = Timeline() }
+type LineTime { name: Text, needs: Line, busy: Timeline = Timeline(), taken: Timeline = Timeline() }
 
 pub type Board {
   opens: Int,
@@ -46,6 +49,10 @@ fn position(names: Map<Text, Size>, name: Str) -> Size {
   names.get(name) else panic("the night uses a name that was never added")
 }
 
+fn time_taken(interruption: Interruption, switch_seconds: Int) -> Span {
+  Span { start: interruption.start, end: interruption.end + switch_seconds }
+}
+
 pub fn Board.new(night: Night, now: Int) -> Board {
   reporters = positions(night.reporters.keys())
   lines = positions(night.lines.keys())
@@ -58,6 +65,21 @@ pub fn Board.new(night: Night, now: Int) -> Board {
     slots: List.filled(night.entries.size, none),
   }
 
+  for interruption in night.interruptions {
+    for at, name in reporters.keys() {
+      edit reporter = board.reporters[at]
+      if interruption.takes_reporter(name) {
+        reporter.taken.add(time_taken(interruption, reporter.needs.switch_seconds))
+      }
+    }
+
+    for edit line in board.lines {
+      if interruption.takes_line(line.name) {
+        line.taken.add(time_taken(interruption, line.needs.switch_seconds))
+      }
+    }
+  }
+
   var reports = Map<(Size, Int), Report>()  // by reporter and start
   for at, entry in night.entries {
     shot = entry.shot
@@ -68,6 +90,10 @@ pub fn Board.new(night: Night, now: Int) -> Board {
       range: shot.ask.range,
       seconds: shot.ask.seconds,
       may_share: shot.may_share(),
+    }
+
+    for cut in shot.cuts {
+      board.occupy(want, position(lines, cut.line), Span { start: cut.start, end: cut.end })
     }
 
     if shot.status(now) is :waiting { board.wants.push(want) }
@@ -197,7 +223,7 @@ pub fn Board.slot_like(self, group: Group, before: Slot) -> Slot? {
   if not group.range.has(before.start) { return none }
 
   slot = try @search(group, before.start, before.start)
-  keeps_line = @lines[before.line].first_free(slot.start, slot.start, group.seconds) == slot.start
+  keeps_line = @lines[before.line].next_free(slot.start, slot.start, group.seconds) == slot.start
   if keeps_line { before } else { slot }
 }
 
@@ -207,6 +233,7 @@ fn Board.search(self, group: Group, from: Int, latest: Int) -> Slot? {
   var start = max(from, @opens)
   while start <= latest {
     var next = reporter.busy.first_free(start, latest, group.seconds, reporter.needs.switch_seconds)
+    next = reporter.taken.first_free(next, latest, group.seconds)
     for want in group.members {
       next = @stations[want.station].first_free(next, latest, group.seconds)
     }
@@ -218,7 +245,7 @@ fn Board.search(self, group: Group, from: Int, latest: Int) -> Slot? {
     if next == start {
       next = latest + 1
       for at, line in @lines {
-        next = min(next, line.first_free(start, next - 1, group.seconds))
+        next = min(next, line.next_free(start, next - 1, group.seconds))
         if next == start { return Slot { start, line: at } }
       }
     }
@@ -229,6 +256,7 @@ fn Board.search(self, group: Group, from: Int, latest: Int) -> Slot? {
   none
 }
 
-fn LineTime.first_free(self, from: Int, latest: Int, seconds: Int) -> Int {
-  @busy.first_free(from, latest, seconds, @needs.switch_seconds)
+// Returns `from` if the line is free then, or else a later start to try.
+fn LineTime.next_free(self, from: Int, latest: Int, seconds: Int) -> Int {
+  @taken.first_free(@busy.first_free(from, latest, seconds, @needs.switch_seconds), latest, seconds)
 }

@@ -1,11 +1,17 @@
 // Everything that the schedule depends on, as one plain value.
+import ./interruption { Interruption }
 import ./resources { Line, Reporter }
 import ./safety { Airing }
-import ./shot { Shot }
+import ./shot { Cue, Shot }
 
 pub data Entry { station: Text, id: Text, shot: Shot }
 
-pub data Night { reporters: Map<Text, Reporter>, lines: Map<Text, Line>, entries: List<Entry> = [] }
+pub data Night {
+  reporters: Map<Text, Reporter>,
+  lines: Map<Text, Line>,
+  interruptions: List<Interruption> = [],
+  entries: List<Entry> = [],
+}
 
 pub fn Night.reporter(self, name: Str) -> Reporter {
   @reporters.get(name) else panic("a request names a reporter who was never added")
@@ -15,20 +21,36 @@ pub fn Night.line(self, name: Str) -> Line {
   @lines.get(name) else panic("a cue names a line that was never added")
 }
 
+fn Night.airing(self, entry: Entry, take cue: Cue) -> Airing {
+  Airing {
+    station: entry.station,
+    reporter: entry.shot.ask.reporter,
+    reporter_switch: @reporter(entry.shot.ask.reporter).switch_seconds,
+    line_switch: @line(cue.line).switch_seconds,
+    cue,
+  }
+}
+
 fn Night.airings(self) -> List<Airing> {
-  var airings = List<Airing>()
-  for Entry { station, shot, .. } in @entries {
-    cue = shot.cue else continue
-    airings.push(Airing {
-      station,
-      reporter: shot.ask.reporter,
-      cue,
-      reporter_switch: @reporter(shot.ask.reporter).switch_seconds,
-      line_switch: @line(cue.line).switch_seconds,
-    })
+  @entries.flat_map(entry => entry.shot.times_on_air().map(cue => @airing(entry, cue)))
+}
+
+// Takes away the cues that are in the way of this interruption, and returns where their entries
+// are.
+pub fn Night.displace(edit self, interruption: Interruption, now: Int) -> List<Size> {
+  var displaced = List<Size>()
+  for at in 0..@entries.size {
+    var shot = copy @entries[at].shot
+    has_lost_cue = shot.give_way(
+      interruption.start,
+      now,
+      cue => safety.runs_into(@airing(@entries[at], cue), interruption),
+    )
+    if has_lost_cue { displaced.push(at) }
+    @entries[at].shot = shot
   }
 
-  airings
+  displaced
 }
 
 pub fn Night.is_safe(self) -> Bool {
@@ -41,4 +63,5 @@ pub fn Night.is_safe(self) -> Bool {
   }
 
   safety.has_no_clash(airings)
+    and airings.all(airing => not @interruptions.any(each => safety.runs_into(airing, each)))
 }

@@ -1,4 +1,5 @@
 // Helpers for the tests that plan a night without a server. Their times are small numbers.
+import ./interruption { Interruption, Scope }
 import ./night { Entry, Night }
 import ./planner
 import ./resources { Line, Reporter }
@@ -47,6 +48,20 @@ pub fn starts(night: Night) -> Text {
 // Cancels the request that was added at this position, and plans the night again.
 pub fn cancel(edit night: Night, at: Size, now: Int = 0) {
   night.entries[at].shot.cancel()
+  planner.replan(edit night, now, _ => true)
+  expect night.is_safe()
+}
+
+pub fn interrupt(
+  edit night: Night,
+  start: Int,
+  end: Int,
+  take scope: Scope = :everyone,
+  now: Int = 0,
+) {
+  interruption = Interruption { reason: "a result", start, end, scope }
+  night.interruptions.push(interruption)
+  _ = night.displace(interruption, now)
   planner.replan(edit night, now, _ => true)
   expect night.is_safe()
 }

@@ -9,11 +9,17 @@ import ./times
 // So that one change can't hold up the others for long. The rest still get any time that's free.
 const max_searches = 200
 
-// Books every waiting request that it can, the oldest first. It moves other reports only for those
-// that `is_affected` picks, since a search for the rest has failed before.
+// Displaced stations go first, starting with the one whose range ends soonest. The rest go in the
+// order that they asked.
+fn place_in_queue(entry: Entry) -> (Int, Str) {
+  (if entry.shot.was_displaced { entry.shot.ask.range.latest } else { Int.max_value() }, entry.id)
+}
+
+// Books every waiting request that it can. It moves other reports only for those that `is_affected`
+// picks, since a search for the rest has failed before.
 pub fn replan(edit night: Night, now: Int, is_affected: fn(Entry) -> Bool) {
   var board = Board(night, now)
-  queue = board.wants.sorted_by(want => night.entries[want.entry].id[..])
+  queue = board.wants.sorted_by(want => place_in_queue(night.entries[want.entry]))
   var searches = 0
   for want in queue {
     if board.slot_of(want) is not none or book_alone(edit board, want) { continue }

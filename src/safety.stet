@@ -1,5 +1,6 @@
 // The check that a schedule has to pass before it's saved. It shares no code with the planner, so
 // that one slip can't be in both.
+import ./interruption { Interruption }
 import ./resources { Reporter, SwitchSeconds }
 import ./shot { Cue }
 
@@ -109,4 +110,32 @@ pub fn is_rested(airings: [Airing], reporter: Reporter) -> Bool {
   }
 
   true
+}
+
+spec fn is_taken(airing: Airing, interruption: Interruption, second: Int) -> Bool {
+  (is_reporter, is_line) = match interruption.scope {
+    :everyone => (true, true)
+    :only(reporters, lines) => (reporters.has(airing.reporter), lines.has(airing.cue.line))
+  }
+
+  interruption.start <= second
+    and ((is_reporter and second < interruption.end + airing.reporter_switch)
+      or (is_line and second < interruption.end + airing.line_switch))
+}
+
+pub fn runs_into(airing: Airing, interruption: Interruption) -> Bool {
+  claim result == any second: Int {
+    is_on_air(airing, second) and is_taken(airing, interruption, second)
+  }
+
+  spec first = max(airing.cue.start, interruption.start)
+  since_end = airing.cue.start - interruption.end
+  does = interruption.start < airing.cue.end
+    and ((since_end < airing.reporter_switch and interruption.takes_reporter(airing.reporter))
+      or (since_end < airing.line_switch and interruption.takes_line(airing.cue.line)))
+  prove if does {
+    is_on_air(airing, first) and is_taken(airing, interruption, first)
+  }
+
+  does
 }

@@ -15,11 +15,20 @@ pub data Ask { reporter: Text, range: Range, seconds: Length, format: Format }
 // The station is on air from `start` until just before `end`.
 pub data Cue { line: Text, start: Second, end: Second, is_shared: Bool } where start < end
 
+// Returns the part that's before this second, if there is any.
+fn Cue.until(self, second: Second) -> Cue? {
+  if @start < second { Cue { ..self, end: min(@end, second) } } else { none }
+}
+
 pub type Shot {
   pub readonly ask: Ask,
   pub readonly has_consented: Bool = false,
   pub readonly cue: Cue? = none,
   pub readonly is_canceled: Bool = false,
+  // Whether the desk has ever taken its cue away.
+  pub readonly was_displaced: Bool = false,
+  // The reports that the desk cut short, each as far as it ran.
+  pub readonly cuts: List<Cue> = [],
 }
   claim if @cue is some(cue) {
     @ask.range.earliest <= cue.start <= @ask.range.latest and cue.end - cue.start == @ask.seconds
@@ -60,9 +69,27 @@ pub fn Shot.cancel(edit self) {
   @is_canceled = true
 }
 
+// Gives way to an interruption from `start`, if `is_in_the_way` of any time on air. A report that
+// has begun runs until then. Returns whether the shot lost its cue.
+pub fn Shot.give_way(edit self, start: Second, now: Int, is_in_the_way: fn(Cue) -> Bool) -> Bool {
+  @cuts = @cuts.filter_map(cut => if is_in_the_way(cut) { cut.until(start) } else { cut })
+  cue = copy @cue else return false
+  if not is_in_the_way(cue) { return false }
+
+  if cue.start <= now and cue.until(start) is some(cut) { @cuts.push(cut) }
+  @cue = none
+  @was_displaced = true
+  true
+}
+
+// Every time that the station was on air for this shot, or is to be.
+pub fn Shot.times_on_air(self) -> List<Cue> {
+  if @cue is some(cue) { @cuts + [cue] } else { @cuts }
+}
+
 // The last second at which this shot went on air, or still may. It's none if there's neither.
 pub fn Shot.last_start(self) -> Int? {
-  if @is_canceled { none } else { @cue?.start else @ask.range.latest }
+  if @is_canceled { @cuts.last()?.start } else { @cue?.start else @ask.range.latest }
 }
 
 // Whether the range is close enough to these times that a change to them could make room for it.
