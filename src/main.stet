@@ -8,6 +8,7 @@ import server/config
 import server/http
 import server/saved_state
 import ./access
+import ./interruption_routes
 import ./request_routes
 import ./setup_routes
 import ./state { database }
@@ -15,6 +16,7 @@ import ./state { database }
 fn add_routes(edit router: http.Router<Text>) {
   setup_routes.add_routes(edit router)
   request_routes.add_routes(edit router)
+  interruption_routes.add_routes(edit router)
   router.health("/healthz", () => true)
 }
 

@@ -35,6 +35,11 @@ fn Night.airings(self) -> List<Airing> {
   @entries.flat_map(entry => entry.shot.times_on_air().map(cue => @airing(entry, cue)))
 }
 
+pub fn Night.is_interrupted(self, entry: Entry, cue: Cue) -> Bool {
+  airing = @airing(entry, cue)
+  @interruptions.any(interruption => safety.runs_into(airing, interruption))
+}
+
 // Takes away the cues that are in the way of this interruption, and returns where their entries
 // are.
 pub fn Night.displace(edit self, interruption: Interruption, now: Int) -> List<Size> {

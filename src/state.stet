@@ -3,6 +3,7 @@ import error
 import server/saved_state { Tx }
 import server/store
 import ./access
+import ./interruption { Interruption }
 import ./night { Entry, Night }
 import ./planner
 import ./resources { Line, Reporter }
@@ -27,11 +28,19 @@ pub ShotIndexes is store.Indexes<ShotKey, Shot> {
   }
 }
 
+pub data InterruptionIndexes { end: store.Index<Int> }
+
+pub InterruptionIndexes is store.Indexes<Text, Interruption> {
+  fn add_keys(edit self, _id: Text, interruption: Interruption) { @end.add(interruption.end) }
+}
+
 pub type State {
   pub reporters: store.Table<Text, Reporter> = store.Table(),
   pub lines: store.Table<Text, Line> = store.Table(),
   pub stations: store.Table<Text, Station, store.InMemory, StationIndexes> = store.Table(),
   pub shots: store.Table<ShotKey, Shot, store.InMemory, ShotIndexes> = store.Table(),
+  pub interruptions: store.Table<Text, Interruption, store.InMemory, InterruptionIndexes> =
+    store.Table(),
 }
 
 pub State is store.Tables
@@ -45,6 +54,7 @@ pub fn State.night(self, now: Int) -> Night {
   Night {
     reporters: @reporters.all().to_map(),
     lines: @lines.all().to_map(),
+    interruptions: @interruptions.all_by(it => it.end).from(now - times.day).values(),
     entries: rows.map(row => Entry { station: row.key().0, id: row.key().1, shot: row.value() }),
   }
 }
@@ -53,6 +63,23 @@ pub fn State.night(self, now: Int) -> Night {
 pub fn State.replan(edit self, now: Int, is_affected: fn(Entry) -> Bool) {
   var night = @night(now)
   planner.replan(edit night, now, is_affected)
+  @save_shots(night)
+}
+
+// Saves a new or changed interruption, and rebooks around it. Returns the shots that it displaced.
+pub fn State.interrupt(edit self, id: Str, interruption: Interruption, now: Int) -> List<ShotKey> {
+  // If it's been shortened, those near the time that it gave back may now fit.
+  end = max(interruption.end, @interruptions.get(id)?.end else interruption.end)
+  @interruptions.put(id, interruption)
+
+  var night = @night(now)
+  displaced = night.displace(interruption, now)
+  planner.replan(edit night, now, entry => entry.shot.is_near(interruption.start, end))
+  @save_shots(night)
+  displaced.map(at => (night.entries[at].station, night.entries[at].id))
+}
+
+fn State.save_shots(edit self, night: Night) {
   for Entry { station, id, shot } in night.entries {
     if @shots.read((station, id), saved => saved == shot) != true {
       @shots.put((station, id), shot)
@@ -72,12 +99,16 @@ pub State is saved_state.Stored {
   // This runs after every change, whichever route made it. If a rule is broken, nothing is saved.
   fn rules(before: State, after: State, edit tx: Tx) {
     // A new table won't compile until it's listed here.
-    State { reporters, lines, stations, shots } = after
+    State { reporters, lines, stations, shots, interruptions } = after
 
     has_same_setup = reporters.all_changes(before.reporters, (_, _, _) => false)
       and lines.all_changes(before.lines, (_, _, _) => false)
-      and stations.all_changes(before.stations, (_, was, now) => was?.key_hash == now?.key_hash)
-    tx.guard_rule("only the desk sets up the night", tx.role == access.desk_role or has_same_setup)
+      and stations.all_changes(before.stations, (_, was, new) => was?.key_hash == new?.key_hash)
+      and interruptions.all_changes(before.interruptions, (_, _, _) => false)
+    tx.guard_rule(
+      "only the desk sets up the night or interrupts it",
+      tx.role == access.desk_role or has_same_setup,
+    )
 
     tx.guard_rule(
       "the setup is within its quotas",
@@ -85,28 +116,31 @@ pub State is saved_state.Stored {
       message: "There can be at most 50 reporters, 50 lines and 100 stations.",
     )
 
-    only_own_asks = shots.all_changes(before.shots, ((station, _), was, now) => {
-      access.station_of(tx.user_id) == some(station[..]) or has_same_wishes(was, now)
+    only_own_asks = shots.all_changes(before.shots, ((station, _), was, new) => {
+      access.station_of(tx.user_id) == some(station[..]) or has_same_wishes(was, new)
     })
 
     tx.guard_rule("only its own station makes, changes or consents for a request", only_own_asks)
 
-    keeps_promises = shots.all_changes(before.shots, ((station, _), was, now) => {
-      promised = was?.cue else return true
+    now = second_of(tx.now)
+    night = after.night(now)
+    keeps_promises = shots.all_changes(before.shots, ((station, id), was, new) => {
+      shot = was else return true
+      promised = shot.cue else return true
       access.station_of(tx.user_id) == some(station[..])
-        or keeps_cue(promised, now?.cue, second_of(tx.now))
+        or keeps_cue(promised, new?.cue, now)
+        or night.is_interrupted(Entry { station, id, shot }, promised)
     })
 
     tx.guard_rule("a booking isn't taken away, or moved at the last moment", keeps_promises)
 
-    night = after.night(second_of(tx.now))
     tx.guard_rule("the schedule has no clash, and leaves time to switch and rest", night.is_safe())
   }
 }
 
-fn has_same_wishes(was: Shot?, now: Shot?) -> Bool {
+fn has_same_wishes(was: Shot?, new: Shot?) -> Bool {
   was is some(a)
-    and now is some(b)
+    and new is some(b)
     and a.ask == b.ask
     and a.has_consented == b.has_consented
     and a.is_canceled == b.is_canceled

@@ -16,7 +16,8 @@ fn is_allowed(user_id: Str, now: u16 = 0, make_edit: fn(edit State)) -> Bool {
   before.lines.put("sat-1", Line {})
   before.shots.put(("wxyz", "1"), shot_at(100))
 
-  var after = copy before, tx = saved_state.fake_tx(user_id, Moment.from_seconds(now))
+  role = if user_id.starts_with("desk:") { access.desk_role } else { 0 }
+  var after = copy before, tx = saved_state.fake_tx(user_id, Moment.from_seconds(now), role)
   make_edit(edit after)
   saved_state.run_rules(before, after, edit tx)
   tx.broken_rule is none
@@ -56,4 +57,14 @@ test "another station can't take a booking away, or move it with under 30 second
     now: 70,
     state => state.shots.put(("wxyz", "1"), shot_at(99)),
   )
+}
+
+test "only the desk interrupts, and nobody stays booked during an interruption" {
+  later = Interruption { reason: "a speech", start: 160, end: 200, scope: :everyone }
+  expect is_allowed("desk:dana", state => state.interruptions.put("1", later))
+  expect not is_allowed("station:wxyz", state => state.interruptions.put("1", later))
+
+  sooner = Interruption { ..later, start: 159 }
+  expect not is_allowed("desk:dana", state => state.interruptions.put("1", sooner))
+  expect is_allowed("desk:dana", state => { _ = state.interrupt("1", sooner, 0) })
 }

@@ -3,6 +3,7 @@
 import json { Json }
 import time { Timestamp }
 import ./shot { Cue, Format, Shot, Status }
+import ./state { ShotKey }
 import ./times { timestamp }
 
 pub data CueView { start: Timestamp, end: Timestamp, line: Text, shared: Bool }
@@ -17,6 +18,8 @@ pub data ShotView {
   consented: Bool,
   status: Status,
   cue: CueView?,
+  displaced: Bool,
+  cut_short: List<CueView>,
 }
 
 pub ShotView is Json { writes_null = true }
@@ -41,5 +44,15 @@ pub fn of_shot(id: Str, shot: Shot, now: Int) -> ShotView {
     consented: shot.has_consented,
     status: shot.status(now),
     cue: shot.cue.map(cue => of_cue(cue)),
+    displaced: shot.was_displaced,
+    cut_short: shot.cuts.map(cut => of_cue(cut)),
   }
+}
+
+// For the desk, which sees every station's requests.
+pub data StationShotView { station: Text, request: ShotView }
+pub StationShotView is Json
+
+pub fn of_station_shot(key: ShotKey, shot: Shot, now: Int) -> StationShotView {
+  StationShotView { station: key.0, request: of_shot(key.1, shot, now) }
 }
