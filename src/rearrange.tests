@@ -1,4 +1,6 @@
+import random
 import ./nights { ask, night_with_lines, starts }
+import ./resources
 
 test "a report moves within its range to make room, and the others stay" {
   var night = night_with_lines(1)
@@ -35,4 +37,31 @@ test "a cue with under 30 seconds to go isn't moved" {
   ask(edit night, "a", 100, 900)
   ask(edit night, "b", 120, 120, now: now)
   expect starts(night) == expected
+}
+
+// Lays reports end to end with `slack` seconds to spare between them, draws a range around each,
+// and asks in a random order. So there's time to serve each alone. Returns how many weren't.
+fn count_not_served_alone(seed: Int, count: Int, slack: Int) -> Int {
+  var rng = random.new(u64(seed)), wanted = List<(Int, Int, Int)>(), start = 1_000
+  for _ in 0..count {
+    seconds = 30 * (1 + rng.below(3))
+    wanted.push((start - rng.below(200), start + rng.below(200), seconds))
+    start += seconds + 10 + slack
+  }
+
+  rng.shuffle(edit wanted)
+  var night = night_with_lines(1)
+  night.reporters["maya"] = resources.Reporter { switch_seconds: 10, rest_seconds: 0 }
+  for n, (earliest, latest, seconds) in wanted {
+    ask(edit night, "s{n}", earliest, latest, :shared, seconds: seconds)
+  }
+
+  night.entries.count(entry => entry.shot.cue?.is_shared != false)
+}
+
+// The search is bounded, so it does miss some layouts of a long night with less to spare than this.
+test "the search finds time for each on a tight night that has it" {
+  set_time_limit(120s)
+  (count, slack) = each((4, 0), (6, 5), (40, 15))
+  for seed in 0..100 { expect count_not_served_alone(seed, count, slack) == 0 }
 }
