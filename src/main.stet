@@ -8,6 +8,7 @@ import server/config
 import server/http
 import server/saved_state
 import ./access
+import ./feed_routes
 import ./interruption_routes
 import ./request_routes
 import ./setup_routes
@@ -16,6 +17,7 @@ import ./state { database }
 fn add_routes(edit router: http.Router<Text>) {
   setup_routes.add_routes(edit router)
   request_routes.add_routes(edit router)
+  feed_routes.add_routes(edit router)
   interruption_routes.add_routes(edit router)
   router.health("/healthz", () => true)
 }

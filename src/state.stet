@@ -34,11 +34,20 @@ pub InterruptionIndexes is store.Indexes<Text, Interruption> {
   fn add_keys(edit self, _id: Text, interruption: Interruption) { @end.add(interruption.end) }
 }
 
+pub data RevisionIndexes { in_order: store.Index<(Text, Int)> }
+
+pub RevisionIndexes is store.Indexes<ShotKey, Int> {
+  fn add_keys(edit self, key: ShotKey, revision: Int) { @in_order.add_unique((key.0, revision)) }
+}
+
 pub type State {
   pub reporters: store.Table<Text, Reporter> = store.Table(),
   pub lines: store.Table<Text, Line> = store.Table(),
   pub stations: store.Table<Text, Station, store.InMemory, StationIndexes> = store.Table(),
   pub shots: store.Table<ShotKey, Shot, store.InMemory, ShotIndexes> = store.Table(),
+  // When each shot last changed, in a count that's kept for each station.
+  pub readonly revisions: store.Table<ShotKey, Int, store.InMemory, RevisionIndexes> =
+    store.Table(),
   pub interruptions: store.Table<Text, Interruption, store.InMemory, InterruptionIndexes> =
     store.Table(),
 }
@@ -46,6 +55,10 @@ pub type State {
 pub State is store.Tables
 
 pub const database = saved_state.Database<State>.new()
+
+pub fn State.last_revision(self, station: Str) -> Int {
+  @revisions.all_by(it => it.in_order).under(station).reversed().limit(1).values().first() else 0
+}
 
 // Leaves out the shots of over a day ago. No report, stretch or rest is long enough for those to
 // matter, so earlier elections don't slow this one.
@@ -96,10 +109,21 @@ pub State is saved_state.Stored {
     }
   }
 
+  // This is here and not in the routes, so that none can change a cue without telling its station.
+  fn add_to_change(before: State, edit after: State, edit _tx: Tx) {
+    var changed = List<ShotKey>()
+    _ = after.shots.all_changes(before.shots, (key, _, _) => {
+      changed.push(key)
+      true
+    })
+
+    for key in changed { after.revisions.put(key, after.last_revision(key.0) + 1) }
+  }
+
   // This runs after every change, whichever route made it. If a rule is broken, nothing is saved.
   fn rules(before: State, after: State, edit tx: Tx) {
     // A new table won't compile until it's listed here.
-    State { reporters, lines, stations, shots, interruptions } = after
+    State { reporters, lines, stations, shots, revisions: _, interruptions } = after
 
     has_same_setup = reporters.all_changes(before.reporters, (_, _, _) => false)
       and lines.all_changes(before.lines, (_, _, _) => false)
