@@ -11,6 +11,7 @@ import ./access
 import ./feed_routes
 import ./interruption_routes
 import ./request_routes
+import ./rundown_routes
 import ./setup_routes
 import ./state { database }
 
@@ -19,6 +20,7 @@ fn add_routes(edit router: http.Router<Text>) {
   request_routes.add_routes(edit router)
   feed_routes.add_routes(edit router)
   interruption_routes.add_routes(edit router)
+  rundown_routes.add_routes(edit router)
   router.health("/healthz", () => true)
 }
 

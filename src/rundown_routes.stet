@@ -1,0 +1,73 @@
+// The desk's view of the night: every report in order, and who has none.
+import error
+import json { Json }
+import time { Timestamp }
+import server/http { Request }
+import server/verbs { Verbs }
+import ./access { Desk }
+import ./night { Entry, Night }
+import ./state { database }
+import ./times { second_of, timestamp }
+import ./views { StationShotView }
+
+pub fn add_routes(edit router: http.Router<Text>) { router.read("GET /rundown", show) }
+
+data ReportView {
+  start: Timestamp,
+  end: Timestamp,
+  reporter: Text,
+  line: Text,
+  stations: List<Text> = [],
+  cut_short: Bool,
+}
+
+data Rundown is Json { reports: List<ReportView>, unbooked: List<StationShotView> }
+
+// `from` is now unless it's given.
+data Filter is http.Query { from: Timestamp? = none, reporter: Text? = none }
+
+fn show(_: Desk, request: Request, filter: Filter) -> Rundown {
+  now = second_of(Clock.now())
+  from = filter.from.map(at => times.round_down(at)) else now
+  database.read(request, state => {
+    var night = state.night(from)
+    if filter.reporter is some(name) {
+      _ = error.check_field("reporter", night.reporters.get(name), "isn't a reporter")
+      night.entries.retain(entry => entry.shot.ask.reporter == name)
+    }
+
+    Rundown { reports: reports(night, from), unbooked: unbooked(night, from, now) }
+  })
+}
+
+fn reports(night: Night, from: Int) -> List<ReportView> {
+  var found = Map<(Int, Text), ReportView>()  // by start and line
+  for Entry { station, shot, .. } in night.entries {
+    for cue in shot.times_on_air() {
+      if cue.end <= from { continue }
+
+      edit report = found.get_or_insert((cue.start, cue.line), ReportView {
+        start: timestamp(cue.start),
+        end: timestamp(cue.end),
+        reporter: shot.ask.reporter,
+        line: cue.line,
+        cut_short: cue.end - cue.start < shot.ask.seconds,
+      })
+
+      report.stations.push(station)
+    }
+  }
+
+  var all = found.values()
+  all.sort_by(report => (report.start, report.line[..]))
+  for edit report in all { report.stations.sort() }
+  all
+}
+
+// These are in the order that their ranges end.
+fn unbooked(night: Night, from: Int, now: Int) -> List<StationShotView> {
+  night.entries.filter_map(Entry { station, id, shot } => {
+    if shot.status(now) is not (:waiting | :missed) or shot.ask.range.latest < from { return none }
+    views.of_station_shot((station, id), shot, now)
+  })
+}
