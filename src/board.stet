@@ -230,6 +230,8 @@ pub fn Board.slot_like(self, group: Group, before: Slot) -> Slot? {
 // Each step skips only the starts that it rules out, so the first that no step skips is the answer.
 fn Board.search(self, group: Group, from: Int, latest: Int) -> Slot? {
   reporter = @reporters[group.reporter]
+  if group.seconds > reporter.needs.stretch_seconds { return none }
+
   var start = max(from, @opens)
   while start <= latest {
     var next = reporter.busy.first_free(start, latest, group.seconds, reporter.needs.switch_seconds)

@@ -100,3 +100,10 @@ test "a shared report is split when there's time again, unless someone is waitin
   cancel(edit night, 2)
   expect starts(night) == expected
 }
+
+test "a request that's longer than the reporter's stretch waits, however wide its range" {
+  var night = night_with_lines(1)
+  night.reporters["maya"] = Reporter { stretch_seconds: 59 }
+  ask(edit night, "a", 100, 30_000_000_000)
+  expect starts(night) == "-"
+}

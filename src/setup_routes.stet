@@ -8,7 +8,8 @@ import server/verbs { Verbs }
 import ./access { Desk }
 import ./names { Name }
 import ./resources { Line, Reporter }
-import ./state { database, Station }
+import ./state { database, State, Station }
+import ./times { second_of }
 
 pub fn add_routes(edit router: http.Router<Text>) {
   // allow(mass-assignment): the desk sets every field of a reporter.
@@ -23,18 +24,32 @@ pub fn add_routes(edit router: http.Router<Text>) {
   router.read("GET /stations", list_stations)
 }
 
+// A new line or a shorter rest may let those who are waiting in, but a longer one displaces nobody.
+fn adapt_schedule(edit state: State, now: Int) {
+  if not state.night(now).is_safe() {
+    fail error.conflict(
+      "The night's reports don't leave that much time.",
+      code: "schedule_conflict",
+    )
+  }
+
+  state.replan(now, _ => true)
+}
+
 fn put_reporter(desk: Desk, request: Request, name: Name, reporter: Reporter) -> Response {
-  database.write(request, desk, (state, _) => {
+  database.write(request, desk, (state, tx) => {
     status: u16 = if state.reporters.has(name) { 200 } else { 201 }
     state.reporters.put(name, reporter)
+    adapt_schedule(edit state, second_of(tx.now))
     http.json_of(status, reporter)
   })
 }
 
 fn put_line(desk: Desk, request: Request, name: Name, line: Line) -> Response {
-  database.write(request, desk, (state, _) => {
+  database.write(request, desk, (state, tx) => {
     status: u16 = if state.lines.has(name) { 200 } else { 201 }
     state.lines.put(name, line)
+    adapt_schedule(edit state, second_of(tx.now))
     http.json_of(status, line)
   })
 }

@@ -1,5 +1,5 @@
 import server/scenarios { anonymous, kill, start }
-import ./scenes { new_station, desk, holder_of_key, with_server }
+import ./scenes { ask, at, desk, holder_of_key, new_station, reread, set_up_maya, with_server }
 
 with scenarios
 
@@ -63,5 +63,30 @@ test "a station can't set up the night" {
     expect station.put("/lines/sat-1", `{}`).status() == 403
     expect station.post("/stations", `{"name":"kabc"}`).status() == 403
     expect station.post("/stations/wxyz/key", "").status() == 403
+  })
+}
+
+test "a new line books those who were waiting for one" {
+  with_server(() => {
+    _ = desk().put("/reporters/maya", `{}`)
+    wxyz = new_station("wxyz")
+    asked = ask(wxyz, "10:00:00", "10:05:00", "exclusive")
+    expect asked.text_at("status") == "waiting"
+    _ = desk().put("/lines/sat-1", `{}`)
+    expect reread(wxyz, asked).text_at("cue.start") == at("10:00:00")
+  })
+}
+
+test "new times for a reporter or a line are refused if the bookings don't allow them" {
+  with_server(() => {
+    set_up_maya()
+    wxyz = new_station("wxyz")
+    for _ in 0..2 { _ = ask(wxyz, "10:00:00", "10:05:00", "exclusive") }
+    expect desk().put("/reporters/maya", `{"switch_seconds":11}`).text_at("error")
+      == "schedule_conflict"
+    expect desk().put("/lines/sat-1", `{"switch_seconds":11}`).text_at("error")
+      == "schedule_conflict"
+    expect desk().put("/lines/sat-1", `{"switch_seconds":10}`).status() == 200
+    expect desk().get("/reporters").int_at("maya.switch_seconds") == 10
   })
 }
