@@ -21,6 +21,10 @@ pub fn Night.line(self, name: Str) -> Line {
   @lines.get(name) else panic("a cue names a line that was never added")
 }
 
+pub fn Night.count_requests(self, station: Str) -> Size {
+  @entries.count(entry => entry.station == station)
+}
+
 fn Night.airing(self, entry: Entry, take cue: Cue) -> Airing {
   Airing {
     station: entry.station,

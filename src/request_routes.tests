@@ -145,3 +145,23 @@ test "a new range books a waiting request, and keeps a cue that's still within i
     expect move_range(wxyz, first, "11:00:00", "11:05:00").text_at("error") == "canceled"
   })
 }
+
+test "a station has at most 100 requests, not counting those that are canceled or a day old" {
+  with_server(() => {
+    set_up_maya()
+    (wxyz, kabc) = (new_station("wxyz"), new_station("kabc"))
+    asked = List.filled_by(100, _ => ask(wxyz, "10:00:00", "10:10:00", "shared"))
+    expect asked.all(reply => reply.status() == 201)
+    expect ask(wxyz, "10:00:00", "10:10:00", "shared").status() == 409
+    expect ask(kabc, "10:00:00", "10:10:00", "shared").status() == 201
+
+    expect wxyz.delete(path(asked[0])).status() == 200
+    expect ask(wxyz, "10:00:00", "10:10:00", "shared").status() == 201
+
+    runoff = wanted("maya", "20:00:00", "20:10:00", 60, "shared").replace("03-01", "03-02")
+    expect wxyz.post("/requests", runoff).status() == 409
+    scenarios.move_clock(26h)
+    expect wxyz.post("/requests", runoff).text_at("status") == "booked"
+    expect reread(wxyz, asked[1]).text_at("status") == "aired"
+  })
+}

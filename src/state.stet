@@ -134,12 +134,6 @@ pub State is saved_state.Stored {
       tx.role == access.desk_role or has_same_setup,
     )
 
-    tx.guard_rule(
-      "the setup is within its quotas",
-      reporters.size() <= 50 and lines.size() <= 50 and stations.size() <= 100,
-      message: "There can be at most 50 reporters, 50 lines and 100 stations.",
-    )
-
     only_own_asks = shots.all_changes(before.shots, ((station, _), was, new) => {
       access.station_of(tx.user_id) == some(station[..]) or has_same_wishes(was, new)
     })
@@ -157,9 +151,37 @@ pub State is saved_state.Stored {
     })
 
     tx.guard_rule("a booking isn't taken away, or moved at the last moment", keeps_promises)
-
     tx.guard_rule("the schedule has no clash, and leaves time to switch and rest", night.is_safe())
+    guard_quotas(before, after, night, edit tx)
   }
+}
+
+// Every change plans and checks the whole night, so these keep it quick. Unlike the other rules, a
+// caller can break them, and is then sent the message.
+fn guard_quotas(before: State, after: State, night: Night, edit tx: Tx) {
+  tx.guard_rule(
+    "the setup is within its quotas",
+    after.reporters.size() <= 50 and after.lines.size() <= 50 and after.stations.size() <= 100,
+    message: "There can be at most 50 reporters, 50 lines and 100 stations.",
+  )
+  tx.guard_rule(
+    "the night has at most 1,000 interruptions",
+    night.interruptions.size <= 1_000 or after.interruptions.size() <= before.interruptions.size(),
+    message: "There can be at most 1,000 interruptions that are to come or under a day old.",
+  )
+
+  station: Text = access.station_of(tx.user_id) else return
+  count = night.count_requests(station)
+  tx.guard_rule(
+    "a station has at most 100 requests in the night",
+    count <= 100 or count <= before.night(second_of(tx.now)).count_requests(station),
+    message: "A station can have at most 100 requests that are to come or under a day old.",
+  )
+  tx.guard_rule(
+    "a station stores at most 10,000 requests",
+    after.shots.count_under(station) <= 10_000,
+    message: "A station can make at most 10,000 requests in all.",
+  )
 }
 
 fn has_same_wishes(was: Shot?, new: Shot?) -> Bool {

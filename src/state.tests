@@ -68,3 +68,17 @@ test "only the desk interrupts, and nobody stays booked during an interruption" 
   expect not is_allowed("desk:dana", state => state.interruptions.put("1", sooner))
   expect is_allowed("desk:dana", state => { _ = state.interrupt("1", sooner, 0) })
 }
+
+test "a station stores at most 10,000 requests, and the night has at most 1,000 interruptions" {
+  extra = each(0, 1)
+  var canceled = shot_at(500)
+  canceled.cancel()
+  expect (extra == 0) == is_allowed("station:kabc", state => {
+    for n in 0..10_000 + extra { state.shots.put(("kabc", "{n}"), canceled) }
+  })
+
+  speech = Interruption { reason: "a speech", start: 500, end: 600, scope: :everyone }
+  expect (extra == 0) == is_allowed("desk:dana", state => {
+    for n in 0..1_000 + extra { state.interruptions.put("{n}", speech) }
+  })
+}
