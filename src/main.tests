@@ -1,0 +1,114 @@
+// Tests of the whole server: callers who act at once, failures, and requests that are made up.
+import json
+import tasks
+import server/access_test { Customer }
+import server/request_search
+import server/scenarios { Reply, TestClient, power_loss, start }
+import ./scenes {
+  ask, at, desk, holder_of_key, move_range, new_station, path, reread, set_up_maya, with_server,
+}
+
+with scenarios
+
+test "when three stations want the same minute to themselves, one gets it" {
+  with_server(() => {
+    set_up_maya()
+    stations = ["wxyz", "kabc", "ktop"].map(name => new_station(name))
+    replies = simulate(only: [], () => {
+      tasks.map_index(3, at => ask(stations[at], "10:00:00", "10:00:30", "exclusive"))
+    })
+
+    expect replies.map(reply => reply.text_at("status")).sorted()
+      == ["booked", "waiting", "waiting"]
+    expect desk().get("/rundown").int_at("reports.size") == 1
+  })
+}
+
+test "a request, a withdrawn consent and an interruption may come in any order" {
+  with_server(() => {
+    set_up_maya()
+    (wxyz, kabc) = (new_station("wxyz"), new_station("kabc"))
+    first = ask(wxyz, "09:01:00", "09:02:10", "exclusive")
+    _ = wxyz.put("{path(first)}/consent", "")
+    (second, withdrawn, result) = simulate(
+      only: [],
+      () => tasks.all(
+        () => ask(kabc, "09:01:00", "09:02:10", "shared"),
+        () => wxyz.delete("{path(first)}/consent"),
+        () => desk()
+          .post("/interruptions", `{"reason":"a","start":"2027-03-01T09:01:00Z","seconds":60}`),
+      ),
+    )
+    expect (second.status(), withdrawn.status(), result.status()) == (201, 200, 201)
+
+    rundown = desk().get("/rundown")
+    expect rundown.int_at("reports.size") == 1 and rundown.int_at("unbooked.size") == 1
+    expect rundown.text_at("reports.0.start") == at("09:02:10")
+    expect rundown.int_at("reports.0.stations.size") == 1
+  })
+}
+
+fn call_ohio() -> Reply {
+  desk()
+    .with_header("idempotency-key", "ohio")
+    .post("/interruptions", `{"reason":"Ohio","start":"2027-03-01T20:00:00Z","seconds":60}`)
+}
+
+test "whatever fails, an interruption is saved with its new cues or not at all, and only once" {
+  with_server(() => {
+    set_up_maya()
+    wxyz = new_station("wxyz")
+    asked = ask(wxyz, "20:00:00", "20:10:00", "exclusive")
+    reply = simulate(() => call_ohio())
+
+    is_saved = desk().get("/interruptions").body != "[]"
+    expect is_saved or reply.end is not :status(201)
+    expect reread(wxyz, asked).text_at("cue.start")
+      == at(if is_saved { "20:01:10" } else { "20:00:00" })
+    expect wxyz.get("/requests").int_at("revision") == if is_saved { 2 } else { 1 }
+
+    expect call_ohio().status() == 201
+    power_loss()
+    start([])
+    expect desk().get("/interruptions").int_at("size") == 1
+    expect wxyz.get("/requests?after=1").text_at("requests.0.cue.start") == at("20:01:10")
+  })
+}
+
+fn with_maya(scene: fn()) {
+  with_server(() => {
+    set_up_maya()
+    scene()
+  })
+}
+
+// The next two tests find each route by themselves, and copy these requests with other values.
+fn set_up_station(name: Str) -> Customer {
+  _ = new_station(name)
+  station = holder_of_key(desk().post("/stations/{name}/key", ""))
+  asked = ask(station, "09:02:00", "09:03:00", "exclusive")
+  _ = station.put("{path(asked)}/consent", "")
+  _ = ask(station, "09:02:00", "09:03:10", "shared")
+  later = ask(station, "09:30:00", "09:35:00", "exclusive")
+  _ = move_range(station, later, "09:30:00", "09:40:00")
+
+  speech = json.object().put("reason", "a").put("start", at("09:30:00")).put("seconds", 60)
+  id = desk().post("/interruptions", speech.finish()).text_at("id")
+  _ = desk().patch("/interruptions/{id}", `{"seconds":90}`)
+  Customer {
+    people: [station],
+    staff: [desk()],
+    staff_only: ["/stations/*", "/lines/*", "PUT /reporters/:name", "/interruptions/*", "/rundown"],
+  }
+}
+
+// A station's revision rightly goes up when another's request is merged with its own, so this can't
+// judge the feed. feed_routes.tests checks that it shows nothing else of other stations.
+test "each route keeps stations apart" {
+  set_time_limit(5m)
+  access_test.run(with_maya, set_up_station, [:shared_reply("GET /requests")])
+}
+
+test "no sequence of requests breaks a rule" (seed: request_search.Seed) {
+  request_search.run(with_maya, seed, set_up_station)
+}
