@@ -37,6 +37,8 @@ pub type Board {
   slots: List<Slot?>,
   // The same, before the planner moved anything.
   original_slots: List<Slot?> = [],
+  // How many times the planner has placed a station, which is what most of its time goes on.
+  pub readonly placements: Int = 0,
 }
 
 fn positions(names: [Text]) -> Map<Text, Size> {
@@ -105,7 +107,7 @@ pub fn Board.new(night: Night, now: Int) -> Board {
       board.wants.push(want)
       alone = Group(want)
       if edit reports.get((want.reporter, slot.start)) is some(report) {
-        report.group = report.group.merged(alone)
+        report.group = report.group.merged(alone) else panic("a saved report can't be shared")
       } else {
         reports.put((want.reporter, slot.start), Report { group: alone, slot })
       }
@@ -114,6 +116,7 @@ pub fn Board.new(night: Night, now: Int) -> Board {
 
   for _, report in reports { board.place(report) }
   board.original_slots = board.slots
+  board.placements = 0
   board
 }
 
@@ -125,11 +128,14 @@ fn Board.occupy(edit self, want: Want, line: Size, span: Span) {
 
 // The slot has to be one that a search gave, or that the report was lifted from.
 pub fn Board.place(edit self, take report: Report) {
+  @reporters[report.group.reporter].busy.add(report.span())
+  @lines[report.slot.line].busy.add(report.span())
   for want in report.group.members {
-    @occupy(want, report.slot.line, report.span())
+    @stations[want.station].add(report.span())
     @slots[want.entry] = report.slot
   }
 
+  @placements += report.group.members.size
   @reporters[report.group.reporter].movable.put(report.slot.start, report)
 }
 
@@ -189,11 +195,14 @@ pub fn Board.cue_of(self, want: Want) -> Cue? {
 
 // Adds the request to the earliest report that can take it without moving, if there is one.
 pub fn Board.join(edit self, want: Want) -> Bool {
+  if not want.may_share { return false }
+
   group = Group(want)
   start = @first_to_join(group, want.station) else return false
   report = copy @report_at(want.reporter, start)
   @lift(report)
-  @place(Report { group: report.group.merged(group), slot: report.slot })
+  merged = report.group.merged(group) else panic("it was just found to be compatible")
+  @place(Report { group: merged, slot: report.slot })
   true
 }
 

@@ -40,14 +40,18 @@ pub fn Group.can_merge(self, other: Group) -> Bool {
     )
 }
 
-pub fn Group.merged(take self, other: Group) -> Group {
-  require @can_merge(other)
-  claim result.members == old @members + other.members
+pub fn Group.merged(take self, other: Group) -> Group? {
+  claim (result is not none) == (old self).can_merge(other)
+  claim if result is some(both) { both.members == old @members + other.members }
 
   // No start that suits both is given up.
-  claim every second: Int {
-    result.range.has(second) == ((old @range).has(second) and other.range.has(second))
+  claim if result is some(both) {
+    every second: Int {
+      both.range.has(second) == ((old @range).has(second) and other.range.has(second))
+    }
   }
+
+  if not @can_merge(other) { return none }
 
   range = Range {
     earliest: max(@range.earliest, other.range.earliest),
@@ -62,7 +66,10 @@ pub fn Group.without(self, leaver: Want) -> Group? {
   var rest: Group? = none
   for want in @members {
     if want == leaver { continue }
-    rest = if rest.take() is some(others) { others.merged(Group(want)) } else { Group(want) }
+    rest = match rest.take() {
+      none => Group(want)
+      some(others) => others.merged(Group(want)) else panic("they were already together")
+    }
   }
 
   rest

@@ -33,6 +33,7 @@ fn main() {
   desk_tokens = config.tokens_from_env("DESK_TOKENS")
   http_config = http.Config {
     max_body: 65_536,
+    cpu: 5s,  // An interruption may rebook the whole night, and mustn't be refused for that.
     staff_role: access.desk_role,
     logged_params: ["id", "name"],
   }

@@ -6,8 +6,10 @@ import ./rearrange
 import ./shot { Cue }
 import ./times
 
-// So that one change can't hold up the others for long. The rest still get any time that's free.
-const max_searches = 200
+// So that one change can't hold up the others for long. Once either is used up, the remaining
+// requests still get any time that's free, or join a report as it stands.
+const max_searches = 500
+const max_placements = 500_000
 
 // Displaced stations go first, starting with the one whose range ends soonest. The rest go in the
 // order that they asked.
@@ -23,7 +25,9 @@ pub fn replan(edit night: Night, now: Int, is_affected: fn(Entry) -> Bool) {
   var searches = 0
   for want in queue {
     if board.slot_of(want) is not none or book_alone(edit board, want) { continue }
-    if searches < max_searches and is_affected(night.entries[want.entry]) {
+
+    has_time = searches < max_searches and board.placements < max_placements
+    if has_time and is_affected(night.entries[want.entry]) {
       searches += 1
       search(edit board, want)
     } else {

@@ -84,12 +84,8 @@ fn Layout.merge(edit self, board: Board, stuck: Place) -> Bool {
   places = List.filled_by(@movers.size, at => Place.mover(at))
     + List.filled_by(@stayers.size, at => Place.stayer(at))
   for place in places {
-    other = @group_at(place)
-
-    // It can't with itself, which has the same stations.
-    if not group.can_merge(other) { continue }
-
-    merged = group.merged(other)
+    // It can't merge with itself, which has the same stations.
+    merged = (copy group).merged(@group_at(place)) else continue
     if board.first_slot(merged) is none { continue }
 
     @movers.retain(mover => not merged.members.has(mover.members[0]))
