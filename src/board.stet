@@ -175,6 +175,20 @@ pub fn Board.reports_near(
   found.first_items(count).map(((_, start, reporter)) => @report_at(reporter, start))
 }
 
+// Returns up to `count` movable reports of the group's reporter that start within its range and may
+// be shared, those with the fewest stations first.
+pub fn Board.shareable_reports(self, group: Group, count: Size) -> List<Report> {
+  var found = List<(Size, Int)>()  // each one's stations and start
+  for start, report in @reporters[group.reporter].movable {
+    if group.range.has(start) and report.group.members.all(want => want.may_share) {
+      found.push((report.group.members.size, start))
+    }
+  }
+
+  found.sort()
+  found.first_items(count).map(((_, start)) => @report_at(group.reporter, start))
+}
+
 fn Board.report_at(self, reporter: Size, start: Int) -> read Report {
   @reporters[reporter].movable.get(start) else panic("no movable report starts then")
 }

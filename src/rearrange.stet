@@ -18,10 +18,19 @@ pub type Means = moving | moving_and_merging
 
 // Books the group and keeps every other report booked, or returns false and changes nothing.
 pub fn make_room(edit board: Board, group: Group, means: Means) -> Bool {
-  // Other reporters' reports only matter if a line or a station is what's short.
   own = board.reports_near(group, max_nearby, reporter => reporter == group.reporter)
   if make_room_among(edit board, group, own, means) { return true }
 
+  // In a wide range, the reports that could be merged may be far apart.
+  if means is :moving_and_merging {
+    shareable = board.shareable_reports(group, max_nearby)
+    if not shareable.all(report => own.has(report))
+        and make_room_among(edit board, group, shareable, means) {
+      return true
+    }
+  }
+
+  // Other reporters' reports only matter if a line or a station is what's short.
   anyones = board.reports_near(group, max_nearby, _ => true)
   anyones.any(report => report.group.reporter != group.reporter)
     and make_room_among(edit board, group, anyones, means)

@@ -39,6 +39,18 @@ test "a cue with under 30 seconds to go isn't moved" {
   expect starts(night) == expected
 }
 
+test "two reports are merged to make room, however far apart they are in a wide range" {
+  var night = night_with_lines(1)
+  night.reporters["maya"] = resources.Reporter { switch_seconds: 10, rest_seconds: 0 }
+  last = 100 + 70 * 79
+  for n in 0..80 {
+    ask(edit night, "s{n}", 100, last, if n is 40 | 79 { :shared } else { :exclusive })
+  }
+
+  ask(edit night, "new", 100, last)
+  expect night.entries.all(entry => entry.shot.cue is not none)
+}
+
 // Lays reports end to end with `slack` seconds to spare between them, draws a range around each,
 // and asks in a random order. So there's time to serve each alone. Returns how many weren't.
 fn count_not_served_alone(seed: Int, count: Int, slack: Int) -> Int {
