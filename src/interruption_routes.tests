@@ -82,3 +82,21 @@ test "an interruption starts no sooner than now, and has to take something that 
     }
   })
 }
+
+test "a shared report is cut for all its stations, which are then rebooked" {
+  with_server(() => {
+    set_up_maya()
+    stations = ["wxyz", "kabc"].map(name => new_station(name))
+    asked = stations.map(station => ask(station, "09:01:00", "09:01:00", "shared"))
+    for n, station in stations { _ = move_range(station, asked[n], "09:01:00", "09:02:00") }
+
+    wait(70s)
+    _ = desk().post("/interruptions", `{"reason":"a result","seconds":20,"reporters":["maya"]}`)
+    for n, station in stations {
+      rebooked = reread(station, asked[n])
+      expect rebooked.text_at("cut_short.0.end") == at("09:01:10")
+      expect rebooked.text_at("cue.start") == at("09:01:40")
+        and rebooked.json_at("cue.shared") == "true"
+    }
+  })
+}

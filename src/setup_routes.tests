@@ -90,3 +90,10 @@ test "new times for a reporter or a line are refused if the bookings don't allow
     expect desk().get("/reporters").int_at("maya.switch_seconds") == 10
   })
 }
+
+test "there are at most 100 stations" {
+  with_server(() => {
+    for n in 0..100 { _ = new_station("s{n}") }
+    expect desk().post("/stations", `{"name":"one-more"}`).status() == 409
+  })
+}

@@ -82,3 +82,12 @@ test "a station stores at most 10,000 requests, and the night has at most 1,000 
     for n in 0..1_000 + extra { state.interruptions.put("{n}", speech) }
   })
 }
+
+test "nobody can consent or cancel for another station" {
+  var consenting = shot_at(100), canceled = shot_at(100)
+  consenting.set_consent(true)
+  canceled.cancel()
+  shot = each(consenting, canceled)
+  user = each("station:wxyz", "station:kabc", "desk:dana")
+  expect is_allowed(user, state => state.shots.put(("wxyz", "1"), shot)) == (user == "station:wxyz")
+}
