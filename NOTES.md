@@ -17,3 +17,36 @@
 6. Once I'm booked, only I or the desk's interruption can take that away, or move it at the last
    moment.
 7. Whenever my cue changes, my station can see that it has. No other station sees my requests.
+
+## Other rules
+- A cue is given at least 30 seconds ahead. In its last 30 seconds it's firm: nobody can join it,
+  and only its own station or the desk can change it. A request with no cue is `missed` once it's
+  too late to give one.
+- Until its cue is firm, a request that may share can be merged after it was booked alone. A shared
+  report is split again if free time appears that nobody is waiting for. Exclusive requests get that
+  time first.
+- Of those who wait, displaced stations go first, by the end of their range, and then the rest in
+  the order that they asked. A request stays `displaced` for good, even with a new range.
+- A request can be changed or canceled until its report starts, and a missed one can get a new
+  range. A range that leaves out the cue gives it up, and so does withdrawing consent while sharing.
+- Two requests of one station are never merged. A station needs no time to switch.
+- A range is rounded inward to whole seconds.
+- An interruption starts at once, with no time to switch, and never in the past. What it took needs
+  its usual time to switch back. For a reporter, it counts as rest.
+- A report that's on air runs until the interruption starts, is listed in `cut_short`, and is
+  rebooked at its whole length.
+- Ending an interruption early books those who wait, but doesn't move rebooked cues back or restore
+  a report that was cut.
+- Stations aren't told an interruption's reason, or who shares their report.
+- The feed reports what was saved. A status that changes only because time passes, such as `on_air`
+  or `missed`, makes no new revision.
+- New times for a reporter or a line are refused if the reports from a day ago onward don't allow
+  them. Reporters, lines and stations can't be removed: interrupt the first two, and replace a
+  station's key. The desk can't cancel for a station.
+- Time is the machine's clock, so keep it synchronized.
+- A name is 1 to 40 lower-case letters, digits or hyphens. A report lasts at most an hour, a switch
+  10 minutes, a rest 2 hours, a stretch 4 hours and an interruption a year. Times may be up to a
+  year ahead.
+- There can be 50 reporters, 50 lines and 100 stations. Counting what's to come or under a day old,
+  there can be 1,000 interruptions, and 100 requests of each station. A station can make 10,000
+  requests in all, including those it cancels.

@@ -1,3 +1,104 @@
 # Election Night Live Shots
 
-An HTTP service that books reporters' live appearances for many stations. SPEC.md describes it.
+An HTTP service that books reporters' live appearances for many stations. Each request gets a report
+of its own while there's time, and compatible ones are merged into a shared report when there isn't.
+When the desk interrupts, the displaced stations are rebooked and told their new cues.
+
+## Running it
+
+    stet build
+    DESK_TOKENS=dana:a-long-random-token tmp/main
+
+`DESK_TOKENS` has the desk's `name:token` pairs, separated by commas. The server listens on `HOST`
+and `PORT` (127.0.0.1:8080), and keeps its data in the folder `DATA` (data). In another shell, with
+curl, Python and GNU date:
+
+    call() { curl -s -H "Authorization: Bearer $1" -X "$2" "127.0.0.1:8080$3" ${4:+--json "$4"}; echo; }
+    desk=a-long-random-token
+
+    call $desk PUT /reporters/maya '{"switch_seconds": 15, "stretch_seconds": 1200, "rest_seconds": 180}'
+    call $desk PUT /lines/sat-1 '{"switch_seconds": 10}'
+
+    # Two stations each want a minute with Maya, starting two to six minutes from now.
+    from=$(date -u -d '+2 min' +%FT%TZ) to=$(date -u -d '+6 min' +%FT%TZ)
+    for name in wxyz kabc; do
+      key=$(call $desk POST /stations "{\"name\": \"$name\"}" | python3 -c 'import json; print(json.loads(input())["key"])')
+      call $key POST /requests "{\"reporter\": \"maya\", \"earliest_start\": \"$from\",
+        \"latest_start\": \"$to\", \"seconds\": 60, \"format\": \"shared\"}"
+    done
+
+    # Each got a report of its own. After a five-minute speech, there's only time for a shared one.
+    call $desk POST /interruptions '{"reason": "Concession speech", "seconds": 300}'
+    call $key GET '/requests?after=1&wait=25'
+    call $desk GET /rundown
+
+## Routes
+
+Bodies are JSON, and times are RFC 3339. A refusal has an `error` code and a `message`. A write that
+repeats an `Idempotency-Key` header isn't done twice.
+
+| A station's producers | |
+|-|-|
+| `POST /requests` | Asks for a `reporter`, for `seconds`, starting from `earliest_start` to `latest_start`. `format` is `exclusive` or `shared` |
+| `GET /requests/ID` | Its `status`, which is `waiting`, `booked`, `on_air`, `aired`, `missed` or `canceled`, and its `cue`, with `start`, `end`, `line` and `shared` |
+| `GET /requests?after=N&wait=25` | The requests that changed since revision N, waiting up to that many seconds for one. Pass the reply's `revision` next time, at once if it `has_more`. With no `after`, it lists them all |
+| `PUT /requests/ID/range` | Sets a new `earliest_start` and `latest_start` |
+| `GET /requests/ID/offer` | The `cue` that an exclusive request would have if it consented now. It holds nothing |
+| `PUT`, `DELETE /requests/ID/consent` | Gives or withdraws an exclusive request's consent to be merged |
+| `DELETE /requests/ID` | Cancels it |
+| `GET /reporters` | Who can be asked for |
+
+| The desk | |
+|-|-|
+| `PUT /reporters/NAME`, `GET /reporters` | `switch_seconds` pass between two reports. Reports that are less than `rest_seconds` apart last at most `stretch_seconds` from first to last. The example has the defaults |
+| `PUT /lines/NAME`, `GET /lines` | `switch_seconds` pass between two reports. Any line can carry any reporter |
+| `POST /stations`, `GET /stations` | Adds a station by `name`, and shows its `key` once |
+| `POST /stations/NAME/key` | Replaces its key |
+| `POST /interruptions`, `GET /interruptions` | Takes everyone, or just some `reporters` or `lines`, for a `reason`, for `seconds`, from `start` or now. The reply lists who was `displaced`, with their new cues |
+| `PATCH /interruptions/ID` | Sets its whole length in `seconds`, as when a speech overruns |
+| `DELETE /interruptions/ID` | Ends it now, or calls it off |
+| `GET /rundown?from=TIME&reporter=NAME` | The `reports` in order, with their stations, and the `unbooked` requests. Both filters are optional |
+
+## How it books
+
+A request gets the first of these that works, and otherwise waits until time is freed:
+
+1. The earliest free time in its range.
+2. A time that's freed by moving other reports within their ranges.
+3. A place in a compatible report.
+4. A time that's freed by merging reports, whether its own or others'.
+
+Steps 2 and 4 are a bounded search. On a very tight night, or when thousands are displaced at once,
+it can merge a request or leave it waiting although some other layout had room. NOTES.md has the
+smaller rules and the quotas.
+
+## What's proved, and what isn't
+
+**Proved**
+- When the planner merges requests, every start that's left to choose from is in every station's
+  range, they all want the same reporter and length, and all are marked as willing to share.
+- Canceling, changing a range, withdrawing consent or being displaced never leaves a request with a
+  cue outside its range, or with a shared cue that it hasn't agreed to.
+- The checks for clashes, switching, rest and interruptions refuse exactly the reports that break
+  those rules. In a list that passes, no reporter, line or station is in two different reports at
+  any second. Collecting the saved reports and running those checks on them is only tested.
+
+**Checked on every change,** which saves nothing if a check fails. The planner isn't proved.
+- Each new cue is in its range, has the right length, and is shared only with agreement.
+- The schedule, from a day ago onward, passes the checks above.
+- Only a request's own station changes it or consents for it. Only that station or an interruption
+  takes a booking away, or moves it with under 30 seconds to go.
+
+**Only tested**
+- Nobody waits or shares while there's free time for them, against a slow model on random nights.
+- The order of those who wait, how well the search does, and everything that the routes show.
+- Stations hear of each change and don't see each other's requests. Changes survive crashes, and
+  callers who act at once.
+
+test/night.py plays a night of 2,400 requests against the built server, and slow/full_quota.sh plays
+four of 10,000. At that size the slowest call took 0.4 s.
+
+## The code
+
+src/planner.stet books, with src/rearrange.stet as its search and src/board.stet as its working
+copy. src/safety.stet has the checks, and src/state.stet has the data and the rules for each change.
