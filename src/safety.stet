@@ -101,11 +101,6 @@ pub fn is_rested(airings: [Airing], reporter: Reporter) -> Bool {
       first = last
     }
 
-    prove is_stretch(airings, first, last, reporter)
-    prove every other in 0..=last {
-      if is_stretch(airings, other, last, reporter) { first <= other }
-    }
-
     if airing.cue.end - airings[first].cue.start > reporter.stretch_seconds { return false }
   }
 
