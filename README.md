@@ -96,7 +96,7 @@ smaller rules and the quotas.
   callers who act at once.
 
 test/night.py plays a night of 2,400 requests against the built server, and slow/full_quota.sh plays
-four of 10,000. At that size the slowest call took 0.4 s.
+four of 10,000. At that size the slowest call took 0.4 s, or 1.1 s while the machine was busy.
 
 ## The code
 
