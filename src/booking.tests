@@ -1,0 +1,136 @@
+// Scenes in which a handful of stations compete for one reporter, who has the default times.
+import json
+import time { Timestamp }
+import server/scenarios { Reply, TestClient }
+import ./scenes { at, desk, new_station, reread, wanted, with_server }
+import ./times
+
+with scenarios
+
+data Asked { station: TestClient, reply: Reply }
+
+fn with_one_reporter(scene: fn()) {
+  with_server(() => {
+    expect desk().put("/reporters/maya", `{}`).status() == 201
+    expect desk().put("/lines/sat-1", `{}`).status() == 201
+    scene()
+  })
+}
+
+// Each request comes from a station of its own.
+fn ask_in_turn(requests: [(Str, Str, Int, Str)]) -> List<Asked> {
+  var asked = List<Asked>()
+  for n, (earliest, latest, seconds, format) in requests {
+    station = new_station("station-{n}")
+    reply = station.post("/requests", wanted("maya", earliest, latest, seconds, format))
+    asked.push(Asked { station, reply })
+  }
+
+  asked
+}
+
+fn ask_a_b_and_c(format: Str, c_from: Str = "20:00:00", c_seconds: Int = 60) -> List<Asked> {
+  ask_in_turn([
+    ("20:02:00", "20:02:30", 60, format),
+    ("20:01:00", "20:01:30", 45, format),
+    (c_from, "20:02:00", c_seconds, format),
+  ])
+}
+
+// Returns each request's start as it is now, with * if it's shared, or else its status.
+fn cues(asked: [Asked]) -> Text {
+  asked
+    .map(Asked { station, reply } => {
+      now = reread(station, reply)
+      if now.text_at("status") != "booked" { return now.text_at("status") }
+
+      mark = if now.json_at("cue.shared") == "true" { "*" } else { "" }
+      "{now.text_at("cue.start")[11..19]}{mark}"
+    })
+    .join(" ")
+}
+
+fn revisions(asked: [Asked]) -> List<Int> {
+  asked.map(each => each.station.get("/requests").int_at("revision"))
+}
+
+test "three requests that fit in only one order each get a report" {
+  format = each("exclusive", "shared")
+  with_one_reporter(() => {
+    expect cues(ask_a_b_and_c(format)) == "20:02:15 20:01:15 20:00:00"
+  })
+}
+
+test "three shared requests aren't merged when moving is enough" {
+  with_one_reporter(() => {
+    asked = ask_in_turn([
+      ("20:00:30", "20:01:30", 60, "shared"),
+      ("20:00:00", "20:02:00", 60, "shared"),
+      ("20:01:45", "20:02:45", 60, "shared"),
+    ])
+    expect cues(asked) == "20:01:15 20:00:00 20:02:30"
+  })
+}
+
+test "a request fits with no second to spare, and one that's a second longer changes nothing" {
+  (c_seconds, expected, expected_revisions) = each(
+    (75, "20:02:30 20:01:30 20:00:00", [2, 2, 1]),
+    (76, "20:02:00 20:01:00 waiting", [1, 1, 1]),
+  )
+  with_one_reporter(() => {
+    asked = ask_a_b_and_c("exclusive", c_seconds: c_seconds)
+    expect cues(asked) == expected and revisions(asked) == expected_revisions
+  })
+}
+
+test "six requests are all booked, with the one merge that it takes" {
+  with_one_reporter(() => {
+    asked = ask_in_turn([
+      ("20:01:45", "20:02:45", 60, "shared"),
+      ("20:01:15", "20:06:15", 90, "shared"),
+      ("20:02:30", "20:04:30", 60, "exclusive"),
+      ("20:00:15", "20:01:15", 60, "shared"),
+      ("20:01:15", "20:06:15", 60, "shared"),
+      ("20:03:15", "20:03:45", 60, "exclusive"),
+    ])
+    expect not cues(asked).contains("waiting") and cues(asked).count("*") == 2
+  })
+}
+
+test "a displaced station is rebooked by moving two others, whose feeds show it" {
+  with_one_reporter(() => {
+    asked = ask_a_b_and_c("exclusive", c_from: "19:55:00")
+    expect cues(asked) == "20:02:00 20:01:00 19:55:00"
+
+    body = `{"reason":"a speech","start":"2027-03-01T19:55:00Z","seconds":285}`
+    speech = desk().post("/interruptions", body)
+    expect speech.int_at("displaced.size") == 1
+    expect speech.text_at("displaced.0.request.cue.start") == at("20:00:00")
+    for n, start in ["20:02:15", "20:01:15"] {
+      expect asked[n].station.get("/requests?after=1").text_at("requests.0.cue.start") == at(start)
+    }
+  })
+}
+
+fn after_nine(minutes: Int) -> Text {
+  "{times.timestamp(times.round_down(Timestamp.parse(at("21:00:00"))) + 60 * minutes)}"
+}
+
+test "a handful is served on a night that's busy later, and those cues stay as they are" {
+  with_one_reporter(() => {
+    others = List.filled_by(10, n => new_station("other-{n}"))
+    for n in 0..100 {
+      body = json.object()
+        .put("reporter", "maya")
+        .put("earliest_start", after_nine(2 * n))
+        .put("latest_start", after_nine(2 * n + 5))
+        .put("seconds", 60)
+        .put("format", "shared")
+      expect others[n % 10].post("/requests", body.finish()).text_at("status") == "booked"
+    }
+
+    feeds = others.map(station => station.get("/requests").body)
+    expect cues(ask_a_b_and_c("exclusive")) == "20:02:15 20:01:15 20:00:00"
+    expect others.map(station => station.get("/requests").body) == feeds
+  })
+}
