@@ -21,7 +21,9 @@ pub fn appearances(night: Night, except: Int = -1) -> List<Appearance> {
   found
 }
 
-pub fn is_within(a: Cue, b: Cue, gap: Int) -> Bool { a.start < b.end + gap and b.start < a.end + gap }
+pub fn is_within(a: Cue, b: Cue, gap: Int) -> Bool {
+  a.start < b.end + gap and b.start < a.end + gap
+}
 
 pub fn is_interrupted_in_model(night: Night, new: Appearance) -> Bool {
   night.interruptions.any(Interruption { start, end, scope, .. } => {

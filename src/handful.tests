@@ -1,0 +1,274 @@
+// Plays random nights on which at most six requests want Maya, and compares the planner's work with
+// a model that tries every second and every line for each of them.
+import random
+import ./interruption { Interruption, Scope }
+import ./model { Appearance, appearances, can_add, is_willing }
+import ./night { Entry, Night }
+import ./nights { ask, cancel, night_with_lines, starts }
+import ./planner
+import ./resources { Line, Reporter }
+import ./shot { Ask, Cue, Range, Shot }
+
+// A request that the model has to place. It may share only with others of its `circle`.
+data Open { station: Text, range: Range, seconds: Int, circle: Int? }
+
+// `placed` has the appearances that can't move, and then one for each of the first `done` requests.
+fn has_layout(
+  night: Night,
+  open: [Open],
+  done: Size,
+  edit placed: List<Appearance>,
+  is_accepted: fn([Appearance]) -> Bool,
+) -> Bool {
+  Open { station, range, seconds, circle } = open.get(done) else return is_accepted(placed)
+  for start in range.earliest..=range.latest {
+    if any n in 0..done {
+      open[n].circle != circle and placed.last_items(done)[n].cue.start == start
+    } {
+      continue
+    }
+
+    for line, _ in night.lines {
+      cue = Cue { line, start, end: start + seconds, is_shared: circle is not none }
+      new = Appearance { station, reporter: "maya", cue }
+      if not can_add(night, placed, new) { continue }
+
+      placed.push(new)
+      is_found = has_layout(night, open, done + 1, edit placed, is_accepted)
+      _ = placed.pop()
+      if is_found { return true }
+    }
+  }
+
+  false
+}
+
+// Whether one of the requests' reports could start sooner, if those after it weren't there.
+fn holds_one_back(night: Night, open: [Open], placed: [Appearance]) -> Bool {
+  own = placed.last_items(open.size)
+  for report in own {
+    before = own.filter(other => other.cue.start < report.cue.start)
+    others = before + placed[..placed.size - open.size]
+    for start in (before.map(other => other.cue.end).max() else 0)..report.cue.start {
+      for line, _ in night.lines {
+        cue = Cue { line, start, end: start + report.cue.end - report.cue.start, is_shared: false }
+        suits_all = every n in 0..open.size {
+          own[n].cue.start != report.cue.start
+            or (open[n].range.has(start) and can_add(night, others, Appearance { ..own[n], cue }))
+        }
+
+        if suits_all { return true }
+      }
+    }
+  }
+
+  false
+}
+
+// Whether the entry at `at` has a place beside all who are booked, if Maya's cues that aren't firm
+// may move. Unless it `may_merge`, the entry is alone and nobody gets new company.
+fn has_room(night: Night, at: Size, now: Int, may_merge: Bool, may_hold_back: Bool) -> Bool {
+  var open = List<Open>(), fixed = copy night
+  for n, Entry { station, shot, .. } in night.entries {
+    Ask { reporter, range, seconds, .. } = shot.ask
+    start = shot.cue?.start else 0
+    if n != at and (reporter != "maya" or start < now + 30) { continue }
+
+    fixed.entries[n].shot.cancel()
+    open.push(Open {
+      station,
+      range: Range { ..range, earliest: max(range.earliest, now + 30) },
+      seconds,
+      circle: if not is_willing(shot) {
+        none
+      } else if may_merge {
+        0
+      } else if n == at {
+        none
+      } else {
+        start
+      },
+    })
+  }
+
+  open.sort_by(request => request.range.latest - request.range.earliest)
+  var placed = appearances(fixed)
+  has_layout(
+    night,
+    open,
+    0,
+    edit placed,
+    layout => may_hold_back or not holds_one_back(night, open, layout),
+  )
+}
+
+fn check_is_served(night: Night, at: Size, now: Int, may_hold_back: Bool = true) {
+  shot = night.entries[at].shot
+  if shot.status(now) is :waiting {
+    expect not has_room(night, at, now, may_merge: true, may_hold_back: may_hold_back)
+  } else if shot.cue is some(cue) and cue.is_shared and cue.start >= now + 30 {
+    expect not has_room(night, at, now, may_merge: false, may_hold_back: may_hold_back)
+  }
+}
+
+fn draw_night(edit rng: random.Rng, maya: Reporter, longest_line_switch: Int) -> Night {
+  var night = Night { reporters: Map.of_pairs([("maya", maya), ("omar", maya)]), lines: Map() }
+  for n in 0..=rng.below(3) {
+    night.lines["line-{n}"] = Line { switch_seconds: rng.below(longest_line_switch + 1) }
+  }
+
+  night
+}
+
+fn draw_range(edit rng: random.Rng) -> Range {
+  earliest = 40 + rng.below(14)
+  Range { earliest, latest: earliest + rng.below(10) }
+}
+
+// Adds a request as its route would, and returns where it is.
+fn add(edit night: Night, edit rng: random.Rng, reporter: Str, range: Range, now: Int) -> Size {
+  shot = Shot(Ask {
+    reporter,
+    range,
+    seconds: if rng.below(3) == 0 { 2 + rng.below(4) } else { 3 },
+    format: if reporter == "omar" or rng.below(3) == 0 { :exclusive } else { :shared },
+  })
+
+  at = night.entries.size
+  before = copy night.entries
+  night.entries.push(Entry { station: "s{rng.below(8)}", id: "{at}", shot })
+  planner.replan(edit night, now, entry => entry.id == "{at}")
+  expect night.is_safe()
+  expect night.entries[at].shot.cue is not none or night.entries[..at] == before[..]
+  at
+}
+
+// Cancels a request, gives it a new range, turns its consent, or interrupts.
+fn disturb(edit night: Night, edit rng: random.Rng, now: Int) {
+  kind = rng.below(5)
+  if kind < 3 {
+    edit shot = night.entries[rng.below(night.entries.size)].shot
+    if shot.is_canceled or shot.ask.reporter != "maya" { return }
+    match kind {
+      0 => shot.cancel()
+      1 => shot.set_range(draw_range(edit rng))
+      else => shot.set_consent(not shot.has_consented)
+    }
+  } else {
+    start = 40 + rng.below(20)
+    scope: Scope = if kind == 3 { :everyone } else { :only([], ["line-0"]) }
+    interruption = Interruption { reason: "a result", start, end: start + 1 + rng.below(3), scope }
+    night.interruptions.push(interruption)
+    _ = night.displace(interruption, now)
+  }
+
+  planner.replan(edit night, now, _ => true)
+  expect night.is_safe()
+}
+
+fn cues_of_omar(night: Night) -> List<Appearance> {
+  appearances(night).filter(appearance => appearance.reporter == "omar")
+}
+
+fn play_with_changes(edit rng: random.Rng) {
+  var now = 0
+  var night = draw_night(edit rng, Reporter { switch_seconds: rng.below(3) }, 1 + 6 * rng.below(2))
+  for _ in 0..rng.below(3) {
+    start = 40 + rng.below(25)
+    _ = add(edit night, edit rng, "omar", Range { earliest: start, latest: start }, now)
+  }
+
+  for _ in 0..6 {
+    now += rng.below(5)
+    range = draw_range(edit rng)
+    new = add(edit night, edit rng, "maya", range, now)
+    check_is_served(night, new, now)
+    if rng.below(2) == 0 { continue }
+
+    omars = cues_of_omar(night)
+    disturb(edit night, edit rng, now)
+
+    // The promise takes other reporters' cues as they were when a request had its turn.
+    if not cues_of_omar(night).all(cue => omars.has(cue)) { continue }
+    for at, entry in night.entries {
+      if entry.shot.ask.reporter == "maya" { check_is_served(night, at, now) }
+    }
+  }
+}
+
+fn play_with_short_stretches(edit rng: random.Rng) {
+  maya = Reporter {
+    switch_seconds: 1,
+    stretch_seconds: 5 + rng.below(10),
+    rest_seconds: 2 + rng.below(4),
+  }
+
+  var night = draw_night(edit rng, maya, 1)
+  for _ in 0..6 {
+    range = Range { earliest: 45 + rng.below(8), latest: 52 + rng.below(10) }
+    new = add(edit night, edit rng, "maya", range, 0)
+    check_is_served(night, new, 0, may_hold_back: false)
+  }
+}
+
+test "among a handful, nobody waits if any layout has room, or shares if moving is enough" {
+  set_time_limit(120s)
+  var rng = random.new(each(0..20))
+  for _ in 0..100 { play_with_changes(edit rng) }
+}
+
+test "where rest is due, that holds for every layout that holds no report back" {
+  set_time_limit(120s)
+  var rng = random.new(each(0..10))
+  for _ in 0..50 { play_with_short_stretches(edit rng) }
+}
+
+// They fit only in the order C, B, A, starting 0, 70 and 130 seconds after `from`.
+fn ask_a_b_and_c(edit night: Night, from: Int, a_latest: Int = 150) {
+  ask(edit night, "a", from + 120, from + a_latest)
+  ask(edit night, "b", from + 60, from + 90, seconds: 50)
+  ask(edit night, "c", from, from + 120)
+}
+
+fn night_with_no_rest() -> Night {
+  var night = night_with_lines(1)
+  night.reporters["maya"] = Reporter { switch_seconds: 10, rest_seconds: 0 }
+  night
+}
+
+test "requests that could use a handful's time, but are booked at other times, don't count" {
+  var night = night_with_no_rest()
+  for n in 0..30 { ask(edit night, "s{n}", 100, 9_000) }
+  before = starts(night)
+  ask_a_b_and_c(edit night, 5_000)
+  expect starts(night) == "{before} 5130 5070 5000"
+}
+
+test "nor do those who compete only with a rival's wide range" {
+  var night = night_with_no_rest()
+  for n in 0..30 { ask(edit night, "s{n}", 300 + 70 * n, 300 + 70 * n) }
+  before = starts(night)
+  ask_a_b_and_c(edit night, 100, a_latest: 2_000)
+  expect starts(night) == "{before} 230 170 100"
+}
+
+test "a handful is served after a crowd at another time has used up the wide searches" {
+  var night = night_with_lines(1)
+  night.interruptions.push(Interruption {
+    reason: "a speech",
+    start: 5_000,
+    end: 6_000,
+    scope: :everyone,
+  })
+
+  ask(edit night, "first", 100, 100)
+  shot = Shot(night.entries[0].shot.ask)
+  for n in 0..600 {
+    night.entries.push(Entry { station: "s{n}", id: "000000-{n}", shot })
+  }
+
+  ask_a_b_and_c(edit night, 5_000)
+  night.interruptions.clear()
+  planner.replan(edit night, 0, _ => true)
+  expect starts(night).ends_with("- 5130 5070 5000")
+}
