@@ -30,6 +30,7 @@ pub type Board {
   opens: Int,
   reporters: List<ReporterTime>,
   lines: List<LineTime>,
+  longest_line_switch: Int,
   stations: List<Timeline>,
   // The requests that are waiting, or whose cues aren't firm.
   pub readonly wants: List<Want> = [],
@@ -63,6 +64,7 @@ pub fn Board.new(night: Night, now: Int) -> Board {
     opens: now + times.notice,
     reporters: night.reporters.map((_, needs) => ReporterTime { needs }),
     lines: night.lines.map((name, needs) => LineTime { name, needs }),
+    longest_line_switch: night.lines.map((_, needs) => needs.switch_seconds).max() else 0,
     stations: List.filled(stations.size, Timeline()),
     slots: List.filled(night.entries.size, none),
   }
@@ -126,15 +128,23 @@ fn Board.occupy(edit self, want: Want, line: Size, span: Span) {
   @stations[want.station].add(span)
 }
 
-// The slot has to be one that a search gave, or that the report was lifted from.
-pub fn Board.place(edit self, take report: Report) {
+// Takes up the report's time without booking anyone, to see what else would then fit.
+pub fn Board.hold(edit self, report: Report) {
   @reporters[report.group.reporter].busy.add(report.span())
   @lines[report.slot.line].busy.add(report.span())
-  for want in report.group.members {
-    @stations[want.station].add(report.span())
-    @slots[want.entry] = report.slot
-  }
+  for want in report.group.members { @stations[want.station].add(report.span()) }
+}
 
+pub fn Board.release(edit self, report: Report) {
+  @reporters[report.group.reporter].busy.remove(report.span())
+  @lines[report.slot.line].busy.remove(report.span())
+  for want in report.group.members { @stations[want.station].remove(report.span()) }
+}
+
+// The slot has to be one that a search gave, or that the report was lifted from.
+pub fn Board.place(edit self, take report: Report) {
+  @hold(report)
+  for want in report.group.members { @slots[want.entry] = report.slot }
   @placements += report.group.members.size
   @reporters[report.group.reporter].movable.put(report.slot.start, report)
 }
@@ -142,12 +152,8 @@ pub fn Board.place(edit self, take report: Report) {
 pub fn Board.lift(edit self, report: Report) {
   edit reporter = @reporters[report.group.reporter]
   _ = reporter.movable.swap_remove(report.slot.start) else panic("that report can't be moved")
-  reporter.busy.remove(report.span())
-  @lines[report.slot.line].busy.remove(report.span())
-  for want in report.group.members {
-    @stations[want.station].remove(report.span())
-    @slots[want.entry] = none
-  }
+  @release(report)
+  for want in report.group.members { @slots[want.entry] = none }
 }
 
 // Returns up to `count` movable reports of the chosen reporters, those nearest to the group's range
@@ -187,6 +193,66 @@ pub fn Board.shareable_reports(self, group: Group, count: Size) -> List<Report> 
 
   found.sort()
   found.first_items(count).map(((_, start)) => @report_at(group.reporter, start))
+}
+
+// The time in which a movable report of its reporter could be in the way of a start in its range.
+fn Board.reach(self, want: Want) -> Span {
+  gap = max(@reporters[want.reporter].needs.switch_seconds, @longest_line_switch)
+  Span {
+    start: max(want.range.earliest - gap, @opens),
+    end: want.range.latest + want.seconds + gap,
+  }
+}
+
+// Whether the two want the same reporter, and could clash somewhere in their ranges.
+pub fn Board.compete(self, a: Want, b: Want) -> Bool {
+  a.reporter == b.reporter
+    and @reach(a).overlaps(Span { start: b.range.earliest, end: b.range.latest + b.seconds })
+}
+
+// Returns the booked requests that compete with this one, and any that share their reports, or none
+// if there are over `count`.
+pub fn Board.rivals_by_range(self, want: Want, count: Size) -> List<Want>? {
+  var found = List<Want>()
+  for _, report in @reporters[want.reporter].movable {
+    competes = report.group.members.any(member => @compete(want, member))
+    if competes and not add_rivals(edit found, report, want, count) { return none }
+  }
+
+  found.sorted_by(rival => rival.entry)
+}
+
+// Returns the other requests whose cues are in this one's way, or none if there are over `count`.
+// It fills the list with the nearest whose cues are in the way of any that it already has.
+pub fn Board.rivals_by_cue(self, want: Want, count: Size) -> List<Want>? {
+  busy = @reporters[want.reporter].busy
+  own = @reach(want)
+  var found = List<Want>()
+  for Span { start, .. } in busy.during(own) {
+    if start >= @opens
+        and not add_rivals(edit found, @report_at(want.reporter, start), want, count) {
+      return none
+    }
+  }
+
+  var nearby = busy.spans[max(busy.position(own.start) - count, 0)..].first_items(2 * count + 1)
+    .filter(span => span.start >= @opens and not span.overlaps(own))
+  nearby.sort_by(span => max(own.start - span.end, span.start - own.end))
+  while nearby.find_where(span => found.any(rival => @reach(rival).overlaps(span))) is some(at) {
+    report = @report_at(want.reporter, nearby.remove(at).start)
+    if not add_rivals(edit found, report, want, count) { break }
+  }
+
+  found
+}
+
+// Adds all of the report's requests but `want`, unless that would make over `count`.
+fn add_rivals(edit rivals: List<Want>, report: Report, want: Want, count: Size) -> Bool {
+  members = report.group.members
+  if rivals.size + members.count(member => member != want) > count { return false }
+
+  rivals += members.filter(member => member != want)
+  true
 }
 
 fn Board.report_at(self, reporter: Size, start: Int) -> read Report {
@@ -237,8 +303,43 @@ fn Board.first_to_join(self, group: Group, station: Size) -> Int? {
 }
 
 // Returns the earliest slot that's free for the group, with nothing else moved.
-pub fn Board.first_slot(self, group: Group) -> Slot? {
-  @search(group, group.range.earliest, group.range.latest)
+pub fn Board.first_slot(self, group: Group, from: Int = 0) -> Slot? {
+  @search(group, max(from, group.range.earliest), group.range.latest)
+}
+
+// The soonest that the reporter could start again, after a report in this slot.
+pub fn Board.next_start(self, group: Group, slot: Slot) -> Int {
+  line_switch = if @lines is [only] { only.needs.switch_seconds } else { 0 }
+  slot.start + group.seconds + max(@reporters[group.reporter].needs.switch_seconds, line_switch)
+}
+
+// Returns the group's earliest slot on each line that may be the best one for it, if up to `later`
+// more of its reporter's reports have to follow, and end by `until`.
+pub fn Board.slots_to_try(self, group: Group, from: Int, later: Size, until: Int) -> List<Slot> {
+  earliest = max(from, group.range.earliest)
+  var slots = List<Slot>()
+  for line in 0..@lines.size {
+    if @search(group, earliest, group.range.latest, only_line: line) is some(slot) {
+      slots.push(slot)
+    }
+  }
+
+  own_line = @original_slot_of(group.members[0])?.line
+  slots.sort_by(slot => (slot.start, slot.line != own_line))
+
+  // Those that follow can't need all of these lines.
+  var found = List<Slot>()
+  for slot in slots.first_items(later + 1) {
+    line = @lines[slot.line]
+    if found.any(sooner => @lines[sooner.line].is_like(line, sooner.start, until)) { continue }
+
+    found.push(slot)
+
+    // This line is ready as soon as the reporter is, so using it holds nobody up.
+    if line.needs.switch_seconds <= @reporters[group.reporter].needs.switch_seconds { break }
+  }
+
+  found
 }
 
 // Returns a free slot with the same start as `before`, on the same line if that's free too.
@@ -251,7 +352,7 @@ pub fn Board.slot_like(self, group: Group, before: Slot) -> Slot? {
 }
 
 // Each step skips only the starts that it rules out, so the first that no step skips is the answer.
-fn Board.search(self, group: Group, from: Int, latest: Int) -> Slot? {
+fn Board.search(self, group: Group, from: Int, latest: Int, only_line: Size? = none) -> Slot? {
   reporter = @reporters[group.reporter]
   if group.seconds > reporter.needs.stretch_seconds { return none }
 
@@ -270,6 +371,7 @@ fn Board.search(self, group: Group, from: Int, latest: Int) -> Slot? {
     if next == start {
       next = latest + 1
       for at, line in @lines {
+        if only_line is some(only) and at != only { continue }
         next = min(next, line.next_free(start, next - 1, group.seconds))
         if next == start { return Slot { start, line: at } }
       }
@@ -284,4 +386,12 @@ fn Board.search(self, group: Group, from: Int, latest: Int) -> Slot? {
 // Returns `from` if the line is free then, or else a later start to try.
 fn LineTime.next_free(self, from: Int, latest: Int, seconds: Int) -> Int {
   @taken.first_free(@busy.first_free(from, latest, seconds, @needs.switch_seconds), latest, seconds)
+}
+
+// Whether the two lines could trade any reports between these times.
+fn LineTime.is_like(self, other: LineTime, from: Int, until: Int) -> Bool {
+  time = Span { start: from, end: until + @needs.switch_seconds }
+  @needs == other.needs
+    and @busy.during(time) == other.busy.during(time)
+    and @taken.during(time) == other.taken.during(time)
 }

@@ -4,7 +4,7 @@ import random
 import ./interruption { Interruption, Scope }
 import ./model { Appearance, appearances, can_add, is_willing }
 import ./night { Entry, Night }
-import ./nights { ask, cancel, night_with_lines, starts }
+import ./nights { ask, cancel, interrupt, night_with_lines, starts }
 import ./planner
 import ./resources { Line, Reporter }
 import ./shot { Ask, Cue, Range, Shot }
@@ -271,4 +271,81 @@ test "a handful is served after a crowd at another time has used up the wide sea
   night.interruptions.clear()
   planner.replan(edit night, 0, _ => true)
   expect starts(night).ends_with("- 5130 5070 5000")
+}
+
+test "a request that's far from a cancel is booked, if that frees its rivals to move" {
+  var night = night_with_no_rest()
+  ask(edit night, "far", 2_000, 2_000)
+  ask(edit night, "long", 100, 300, seconds: 1_200)
+  ask(edit night, "middle", 1_310, 1_500, seconds: 680)
+  ask(edit night, "near", 100, 100)
+  expect starts(night) == "2000 100 1310 -"
+
+  night.entries[0].shot.cancel()
+  planner.replan(edit night, 0, entry => entry.shot.is_near(2_000, 2_060))
+  expect starts(night) == "- 170 1380 100"
+}
+
+// The wide search finds some of these layouts too. Marking only the rival "a" as affected keeps it
+// out.
+fn ask_without_wide_search(edit night: Night, earliest: Int, latest: Int) {
+  shot = Shot(Ask {
+    reporter: "maya",
+    range: Range { earliest, latest },
+    seconds: 60,
+    format: :exclusive,
+  })
+
+  night.entries.push(Entry { station: "last", id: "last", shot })
+  planner.replan(edit night, 0, entry => entry.station == "a")
+  expect night.is_safe()
+}
+
+test "a request that competes is moved, even if five other cues are nearer" {
+  var night = night_with_no_rest()
+  for start in [67, 78, 89] { ask(edit night, "s{start}", start, start, seconds: 1) }
+  ask(edit night, "a", 220, 250, seconds: 90)
+  ask(edit night, "b", 60, 190, seconds: 50)
+  ask(edit night, "f", 280, 330)
+  ask_without_wide_search(edit night, 100, 220)
+  expect starts(night) == "67 78 89 230 100 330 160"
+}
+
+test "a rival that doesn't have to move keeps its start and its line" {
+  var night = night_with_lines(2)
+  ask(edit night, "other", 300, 300, reporter: "omar")
+  ask(edit night, "kept", 300, 300)
+  cancel(edit night, 0)
+  cue = copy night.entries[1].shot.cue
+  ask_a_b_and_c(edit night, 100)
+  expect starts(night) == "- 300 230 170 100" and night.entries[1].shot.cue == cue
+}
+
+test "a rival changes to a slow line that's only free for a while, to leave the other one" {
+  var night = night_with_lines(0)
+  for name in ["line-1", "line-2"] { night.lines[name] = Line { switch_seconds: 100 } }
+  ask(edit night, "a", 100, 100)
+  if each(true, false) {
+    interrupt(edit night, 200, 900, :only([], ["line-2"]))
+  } else {
+    ask(edit night, "blocker", 280, 280)
+    ask(edit night, "other", 280, 280, reporter: "omar")
+    cancel(edit night, 1)
+  }
+
+  ask_without_wide_search(edit night, 170, 170)
+  expect night.entries[0].shot.cue?.line == "line-2" and starts(night).ends_with("170")
+}
+
+test "six requests use six slow lines, in the one way that fits" {
+  var night = night_with_lines(0)
+  for n in 0..6 { night.lines["line-{n}"] = Line { switch_seconds: 600 } }
+  for n in 1..6 {
+    interrupt(edit night, 510 - 70 * n, 9_000, :only([], ["line-{n}"]))
+  }
+
+  for n in 0..5 { ask(edit night, "a", 100 + 70 * n, 100 + 70 * n) }
+  ask_without_wide_search(edit night, 450, 450)
+  expect night.entries.map(entry => entry.shot.cue?.line else "-").join(" ")
+    == "line-5 line-4 line-3 line-2 line-1 line-0"
 }

@@ -1,13 +1,14 @@
 // Decides who goes on air when. It only proposes: safety.stet checks its answer before it's saved.
 import ./board { Board, Report, Slot }
 import ./group { Group, Want }
+import ./handful
 import ./night { Entry, Night }
 import ./rearrange
 import ./shot { Cue }
 import ./times
 
 // So that one change can't hold up the others for long. Once either is used up, the remaining
-// requests still get any time that's free, or join a report as it stands.
+// requests still get any time that's free, a search among a handful, or a report as it stands.
 const max_searches = 500
 const max_placements = 500_000
 
@@ -18,21 +19,18 @@ fn place_in_queue(entry: Entry) -> (Int, Str) {
 }
 
 // Books every waiting request that it can. It moves other reports only for those that `is_affected`
-// picks, since a search for the rest has failed before.
+// picks, and for others in their handful, since a search for the rest has failed before.
 pub fn replan(edit night: Night, now: Int, is_affected: fn(Entry) -> Bool) {
   var board = Board(night, now)
   queue = board.wants.sorted_by(want => place_in_queue(night.entries[want.entry]))
-  var searches = 0
+  var searches = 0, handfuls = handful.Searches(night.entries.map(is_affected))
   for want in queue {
     if board.slot_of(want) is not none or book_alone(edit board, want) { continue }
 
     has_time = searches < max_searches and board.placements < max_placements
-    if has_time and is_affected(night.entries[want.entry]) {
-      searches += 1
-      search(edit board, want)
-    } else {
-      _ = board.join(want)
-    }
+    may_search_widely = has_time and is_affected(night.entries[want.entry])
+    if may_search_widely { searches += 1 }
+    search(edit board, edit handfuls, want, may_search_widely)
   }
 
   // Each of these may open time for another, and those who are waiting get it first. It ends
@@ -40,7 +38,7 @@ pub fn replan(edit night: Night, now: Int, is_affected: fn(Entry) -> Bool) {
   // earlier kind.
   consented_first = queue.sorted_by(want => night.entries[want.entry].shot.ask.format is :shared)
   while for_any(queue, want => book_if_it_fits(edit board, want))
-    or for_any(consented_first, want => split_off(edit board, want))
+    or for_any(consented_first, want => split_off(edit board, edit handfuls, want))
     or for_any(queue, want => move_back(edit board, want)) {}
 
   for want in queue {
@@ -57,11 +55,13 @@ fn book_alone(edit board: Board, want: Want) -> Bool {
   true
 }
 
-// Nobody is merged until the search for a report of their own has failed.
-fn search(edit board: Board, want: Want) {
-  _ = rearrange.make_room(edit board, Group(want), :moving)
+// Nobody is merged until the searches for a report of their own have failed.
+fn search(edit board: Board, edit handfuls: handful.Searches, want: Want, may_search_widely: Bool) {
+  _ = (may_search_widely and rearrange.make_room(edit board, Group(want), :moving))
+    or handfuls.make_room(edit board, want, :moving)
     or board.join(want)
-    or rearrange.make_room(edit board, Group(want), :moving_and_merging)
+    or handfuls.make_room(edit board, want, :moving_and_merging)
+    or (may_search_widely and rearrange.make_room(edit board, Group(want), :moving_and_merging))
 }
 
 // Takes the step for every request, and returns whether it worked for any.
@@ -78,14 +78,18 @@ fn book_if_it_fits(edit board: Board, want: Want) -> Bool {
   board.slot_of(want) is none and (book_alone(edit board, want) or board.join(want))
 }
 
-// Gives a station that's sharing a report of its own, if there's free time for one.
-fn split_off(edit board: Board, want: Want) -> Bool {
+// Gives a station that's sharing a report of its own, if there's free time for one, or if moving a
+// handful of others makes it.
+fn split_off(edit board: Board, edit handfuls: handful.Searches, want: Want) -> Bool {
   if not (board.report_of(want) is some(current) and current.group.members.size > 1) {
     return false
   }
 
   alone = Group(want)
-  slot = original_slot(board, alone) else board.first_slot(alone) else return false
+  slot = original_slot(board, alone)
+    else board.first_slot(alone)
+    else return handfuls.make_room(edit board, want, :moving)
+
   report = copy board.report_of(want) else panic("it was just found")
   board.lift(report)
   if report.group.without(want) is some(group) { board.place(Report { group, slot: report.slot }) }

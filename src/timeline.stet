@@ -4,6 +4,8 @@ import ./resources { Reporter }
 // From `start` until just before `end`.
 pub data Span { start: Int, end: Int } where start < end
 
+pub fn Span.overlaps(self, other: Span) -> Bool { @start < other.end and other.start < @end }
+
 // The spans are in order, and don't overlap.
 pub type Timeline { pub readonly spans: List<Span> = [] }
 
@@ -12,6 +14,11 @@ pub fn Timeline.new() -> Timeline { Timeline {} }
 // Returns the position of the first span that ends after this second.
 pub fn Timeline.position(self, second: Int) -> Size {
   @spans.partition_point(span => span.end <= second)
+}
+
+// Returns the spans that overlap this time.
+pub fn Timeline.during(self, time: Span) -> [Span] {
+  @spans[@position(time.start)..@spans.partition_point(span => span.start < time.end)]
 }
 
 // Joins the span to any that it overlaps.

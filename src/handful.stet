@@ -1,0 +1,155 @@
+// Makes room for a request that competes with only a few others, by trying every order and grouping
+// of them. All other reports stay where they are. Each report starts as soon as it can after the
+// one before, which loses no layout unless one has to be held back for the reporter's rest.
+import ./board { Board, Report }
+import ./group { Group, Want }
+import ./rearrange { Means }
+
+const max_rivals = 5
+
+// So that one change can't hold up the others for long. Only rest, or a choice of lines that are
+// slower to switch than the reporter, can lead a search into a dead end.
+const max_dead_ends = 50_000
+
+// The booked requests that may be moved or merged to make room for one.
+pub type Rivals = List<Want> where it.size <= max_rivals
+
+// A subset of a request and its rivals, with one bit for each.
+type Subset = Int where 0 <= it < 2 << max_rivals
+
+// A report that a layout could have.
+data Choice { serves: Subset, group: Group }
+
+fn Choice.is_among(self, requests: Subset) -> Bool { @serves & requests == @serves }
+
+// The searches of one change. `is_affected` has an answer for each of the night's entries, and
+// `unserved` has the requests that a search has left waiting.
+pub type Searches { is_affected: List<Bool>, unserved: List<Want> = [], dead_ends: Int = 0 }
+
+pub fn Searches.new(take is_affected: List<Bool>) -> Searches { Searches { is_affected } }
+
+// Books the request and keeps its rivals booked, or returns false and changes nothing. By moving,
+// it gets a report of its own, even if it has a shared one, and nobody gets new company.
+pub fn Searches.make_room(edit self, edit board: Board, want: Want, means: Means) -> Bool {
+  handfuls = @rivals_of(board, want)
+  if handfuls.any(rivals => @make_room_among(edit board, want, rivals, means)) { return true }
+
+  if means is :moving_and_merging and not handfuls.is_empty() { @unserved.push(want) }
+  false
+}
+
+// Returns the sets of rivals to try. There are none if the request is in a crowd, or if the change
+// affected neither it nor the rivals in its way.
+fn Searches.rivals_of(self, board: Board, want: Want) -> List<Rivals> {
+  by_cue = board.rivals_by_cue(want, max_rivals) else return []
+  if not (@is_affected[want.entry] or by_cue.any(rival => @is_affected[rival.entry])) { return [] }
+
+  // Or else thousands could each search the same five bookings.
+  if @unserved.count(other => board.compete(want, other)) > max_rivals { return [] }
+
+  by_range = board.rivals_by_range(want, max_rivals) else return [by_cue]
+  if by_range.all(rival => by_cue.has(rival)) { [by_cue] } else { [by_cue, by_range] }
+}
+
+fn Searches.make_room_among(
+  edit self,
+  edit board: Board,
+  want: Want,
+  rivals: Rivals,
+  means: Means,
+) -> Bool {
+  var before = List<Report>()
+  for rival in rivals {
+    before.push_unique(board.report_of(rival) else panic("a rival has no cue"))
+  }
+
+  choices = list_choices(board, want, rivals, means)
+  for report in before { board.release(report) }
+  layout = @lay_out(edit board, choices, left: (2 << rivals.size) - 1, from: 0)
+  for report in before { board.hold(report) }
+
+  after = layout else return false
+  for report in before { board.lift(report) }
+  for report in after { board.place(report) }
+  true
+}
+
+// Reports of fewer stations come first, and otherwise they're in the order that they have now.
+fn list_choices(board: Board, want: Want, rivals: Rivals, means: Means) -> List<Choice> {
+  var choices: List<Choice> = [Choice { serves: 1, group: Group(want) }]
+  for at, rival in rivals {
+    alone = Choice { serves: 2 << at, group: Group(rival) }
+    choices += choices.filter_map(Choice { serves, group } => {
+      first = group.members[0]
+      is_new_company = first == want or board.slot_of(first) != board.slot_of(rival)
+      if is_new_company and means is :moving { return none }
+      Choice { serves: serves | alone.serves, group: try (copy group).merged(alone.group) }
+    })
+
+    choices.push(alone)
+  }
+
+  choices.sorted_by(Choice { group, .. } => {
+    (group.members.size, board.slot_of(group.members[0])?.start else group.range.latest)
+  })
+}
+
+// Returns reports for those who are `left`, starting no sooner than `from`. It leaves the board as
+// it was.
+fn Searches.lay_out(
+  edit self,
+  edit board: Board,
+  choices: [Choice],
+  left: Subset,
+  from: Int,
+) -> List<Report>? {
+  if left == 0 { return [] }
+  if not might_fit(board, choices, left, from) { return none }
+
+  until = choices.map(choice => choice.group.range.latest + choice.group.seconds).max() else from
+  dead_ends_before = @dead_ends
+  for choice in choices {
+    if not choice.is_among(left) { continue }
+
+    others = left ^ choice.serves
+    for slot in board.slots_to_try(choice.group, from, others.count_ones(), until) {
+      report = Report { group: choice.group, slot }
+      board.hold(report)
+      after = @lay_out(edit board, choices, others, board.next_start(report.group, slot))
+      board.release(report)
+      if after is some(reports) { return [report] + reports }
+
+      // Past the limit, a search still runs until it meets a dead end of its own.
+      if @dead_ends > max(dead_ends_before, max_dead_ends) { return none }
+    }
+  }
+
+  @dead_ends += 1
+  none
+}
+
+// Whether there's a layout if these reports needed no rest from each other, and only the least time
+// to switch. Then all that matters about the first few is when they end, so this visits each subset
+// once, and spares `lay_out` nearly every order.
+fn might_fit(board: Board, choices: [Choice], left: Subset, from: Int) -> Bool {
+  // The soonest that the next report can start, by who doesn't have one yet.
+  var soonest: [Int?; 2 << max_rivals] = [none; 2 << max_rivals]
+  soonest[left] = from
+  for waiting in reverse 1..=left {
+    start = soonest[waiting] else continue
+    for choice in choices {
+      if not choice.is_among(waiting) { continue }
+
+      slot = board.first_slot(choice.group, from: start) else {
+        if choice.group.members.size == 1 { break }  // It's too late for that request.
+        continue
+      }
+
+      next = board.next_start(choice.group, slot)
+      edit known = soonest[waiting ^ choice.serves]
+      known = min(known else next, next)
+    }
+  }
+
+  soonest[0] is not none
+}
