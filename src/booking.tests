@@ -112,6 +112,18 @@ test "a displaced station is rebooked by moving two others, whose feeds show it"
   })
 }
 
+test "a handful gets the time of a long report that's displaced near its end" {
+  with_one_reporter(() => {
+    long = wanted("maya", "20:00:00", "20:00:00", 1_000, "exclusive")
+    expect new_station("long").post("/requests", long).text_at("status") == "booked"
+    asked = ask_a_b_and_c("exclusive")
+
+    body = `{"reason":"a result","start":"2027-03-01T20:16:00Z","seconds":10}`
+    expect desk().post("/interruptions", body).int_at("displaced.size") == 1
+    expect cues(asked) == "20:02:15 20:01:15 20:00:00"
+  })
+}
+
 fn after_nine(minutes: Int) -> Text {
   "{times.timestamp(times.round_down(Timestamp.parse(at("21:00:00"))) + 60 * minutes)}"
 }
