@@ -2,7 +2,7 @@
 import json
 import time { Timestamp }
 import server/scenarios { Reply, TestClient }
-import ./scenes { at, desk, new_station, reread, wanted, with_server }
+import ./scenes { at, desk, move_range, new_station, path, reread, wanted, with_server }
 import ./times
 
 with scenarios
@@ -121,6 +121,50 @@ test "a handful gets the time of a long report that's displaced near its end" {
     body = `{"reason":"a result","start":"2027-03-01T20:16:00Z","seconds":10}`
     expect desk().post("/interruptions", body).int_at("displaced.size") == 1
     expect cues(asked) == "20:02:15 20:01:15 20:00:00"
+  })
+}
+
+type Freeing = cancel | new_range | displacing(Text) | shortening | calling_off
+
+fn speech_at(start: Str, seconds: Int) -> Reply {
+  body = json.object().put("reason", "a speech").put("start", at(start)).put("seconds", seconds)
+  desk().post("/interruptions", body.finish())
+}
+
+test "however twenty minutes are freed, a handful is served at either end of them" {
+  freeing: Freeing = each(
+    :cancel,
+    :new_range,
+    :displacing("19:59:00"),
+    :displacing("20:18:50"),
+    :shortening,
+    :calling_off,
+  )
+  (first, second, third) = each(("20:00", "20:01", "20:02"), ("20:15", "20:16", "20:17"))
+  with_one_reporter(() => {
+    long = new_station("long")
+    blocker = if freeing is :shortening | :calling_off {
+      speech_at("19:59:00", 1_200)
+    } else {
+      long.post("/requests", wanted("maya", "19:59:00", "19:59:00", 1_200, "exclusive"))
+    }
+
+    asked = ask_in_turn([
+      ("{third}:00", "{third}:30", 60, "exclusive"),
+      ("{second}:00", "{second}:30", 45, "exclusive"),
+      ("{first}:00", "{third}:00", 60, "exclusive"),
+    ])
+    expect cues(asked) == "waiting waiting waiting"
+
+    _ = match freeing {
+      :cancel => long.delete(path(blocker))
+      :new_range => move_range(long, blocker, "22:00:00", "22:00:00")
+      :displacing(start) => speech_at(start, 10)
+      :shortening => desk().patch("/interruptions/{blocker.text_at("id")}", `{"seconds":10}`)
+      :calling_off => desk().delete("/interruptions/{blocker.text_at("id")}")
+    }
+
+    expect cues(asked) == "{third}:15 {second}:15 {first}:00"
   })
 }
 
