@@ -82,14 +82,24 @@ pub fn State.replan(edit self, now: Int, is_affected: fn(Entry) -> Bool) {
 // Saves a new or changed interruption, and rebooks around it. Returns the shots that it displaced.
 pub fn State.interrupt(edit self, id: Str, interruption: Interruption, now: Int) -> List<ShotKey> {
   // If it's been shortened, those near the time that it gave back may now fit.
-  end = max(interruption.end, @interruptions.get(id)?.end else interruption.end)
+  var start: Int = interruption.start
+  var end: Int = max(interruption.end, @interruptions.get(id)?.end else interruption.end)
   @interruptions.put(id, interruption)
 
   var night = @night(now)
-  displaced = night.displace(interruption, now)
-  planner.replan(edit night, now, entry => entry.shot.is_near(interruption.start, end))
+  displaced =
+    night.displace(interruption, now).map(at => (night.entries[at].station, night.entries[at].id))
+
+  // So may those near the time that a displaced report had, which can reach well past it.
+  for key in displaced {
+    lost = @shots.get(key)?.cue else panic("a displaced shot had no cue")
+    start = min(start, lost.start)
+    end = max(end, lost.end)
+  }
+
+  planner.replan(edit night, now, entry => entry.shot.is_near(start, end))
   @save_shots(night)
-  displaced.map(at => (night.entries[at].station, night.entries[at].id))
+  displaced
 }
 
 fn State.save_shots(edit self, night: Night) {
