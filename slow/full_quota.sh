@@ -5,7 +5,7 @@ set -e
 night="$(cd "$(dirname "$0")/../test" && pwd)/night.py"
 work="$(mktemp -d)"
 trap 'rm -r "$work"' EXIT
-for shape in usual wide brief few-lines; do
+for shape in usual wide brief few-lines handfuls; do
   echo "$shape:"
   mkdir "$work/$shape"
   (cd "$work/$shape" && "$night" "$shape" 100 100)

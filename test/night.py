@@ -25,6 +25,7 @@ SHAPES = {
     "wide": (2, 2, 60, [8 * HOUR], [30, 60, 90]),
     "brief": (50, 50, 60, [HOUR], [1, 2]),
     "few-lines": (50, 1, HOUR, [600, 8 * HOUR], [30, 60]),
+    "handfuls": (50, 40, 18 * HOUR, [60, 600], [60, 240]),
 }
 
 slowest = {}
