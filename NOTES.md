@@ -1,12 +1,7 @@
 # Notes
 
 ## Open questions
-- **Does a time range limit the whole report, or its start?** SPEC.md only speaks of the start, so
-  a range is the earliest and the latest start, both included. A report may end after it.
-- **Which requests are compatible?** Those for the same reporter and the same length, from different
-  stations, whose ranges have a second in common. Nobody gets more or less time than they asked for.
-- **May a displaced station be rebooked outside its range, or in another station's place?** Neither.
-  It waits, and its producer can widen the range or consent to share.
+None.
 
 ## What must always hold
 1. My report starts at a second within my range, and runs as long as I asked, shared or not.
@@ -17,14 +12,23 @@
 6. Once I'm booked, only I or the desk's interruption can take that away, or move it at the last
    moment.
 7. Whenever my cue changes, my station can see that it has. No other station sees my requests.
+8. Among a handful of competing requests, mine isn't left waiting when there's a way to fit it in,
+   or merged when there's time for each alone. README.md says where that stops.
+9. Making room never takes away a booking, or moves a firm cue. If there's no room, nobody's cue
+   changes.
 
 ## Other rules
+- A range is the earliest and the latest start, both included. A report may end after it.
+- Requests can merge if they're for the same reporter and the same length, and their ranges have a
+  second in common.
+- A displaced station is never rebooked outside its range, or in a booked station's place. It waits,
+  and its producer can widen the range or consent to share.
 - A cue is given at least 30 seconds ahead. In its last 30 seconds it's firm: nobody can join it,
   and only its own station or the desk can change it. A request with no cue is `missed` once it's
   too late to give one.
 - Until its cue is firm, a request that may share can be merged after it was booked alone. A shared
-  report is split again if free time appears that nobody is waiting for. Exclusive requests get that
-  time first.
+  report is split again if free time appears that nobody is waiting for, or if moving a handful of
+  others makes that time. Exclusive requests get it first.
 - Of those who wait, displaced stations go first, by the end of their range, and then the rest in
   the order that they asked. A request stays `displaced` for good, even with a new range.
 - A request can be changed or canceled until its report starts, and a missed one can get a new

@@ -68,9 +68,38 @@ A request gets the first of these that works, and otherwise waits until time is 
 3. A place in a compatible report.
 4. A time that's freed by merging reports, whether its own or others'.
 
-Steps 2 and 4 are a bounded search. On a very tight night, or when thousands are displaced at once,
-it can merge a request or leave it waiting although some other layout had room. NOTES.md has the
-smaller rules and the quotas.
+NOTES.md has the smaller rules and the quotas.
+
+### Among a handful
+Two requests *compete* if they want the same reporter and could clash somewhere in their ranges,
+allowing for the longest that the reporter or any line takes to switch. One whose cue is firm
+doesn't count, and anyone who shares a report with a competitor does.
+
+If a request competes with at most five others, steps 2 and 4 try every order and grouping of them.
+So it gets a cue if moving or merging them makes room, and a report of its own if moving is enough,
+however busy the night is at other times. If there's no room, no cue changes.
+
+The same is tried with the requests whose cues are in its way, if there are at most five and it
+isn't in a crowd that's waiting. Those are made up to five with the nearest that are in their way in
+turn. A request that waits or shares is tried again when time is freed within ten minutes of its
+range, or of one of those five's.
+
+The promise stops in three places:
+- **Other reports stay put.** It doesn't cover a layout that needs another reporter's report to
+  change its time or line, whether to free a line or a station. Nor does it cover one that gets the
+  reporter's rest by moving a report outside the handful.
+- **No report is held back for rest.** Each starts at the first second that the rules allow after
+  the one before it, including any rest that's due by then. It doesn't cover a layout in which one
+  has to start later than that, only so that its stretch begins later and a following report fits.
+- **One call backs out of at most 50,000 dead ends,** and after that each search stops at its first.
+  A dead end is a partial layout that can't be finished only because of rest, or because there are
+  several lines and some switch more slowly than the reporter. Where neither gets in the way, there
+  are no dead ends, and so no limit.
+
+### In a crowd
+Beyond that promise, steps 2 and 4 are a bounded search, which also moves other reporters' reports.
+On a very tight night, or when thousands are displaced at once, it can merge a request or leave it
+waiting although some other layout had room.
 
 ## What's proved, and what isn't
 
@@ -91,14 +120,16 @@ smaller rules and the quotas.
 
 **Only tested**
 - Nobody waits or shares while there's free time for them, against a slow model on random nights.
+- The promise among a handful, against a model that tries every second and line on random nights.
 - The order of those who wait, how well the search does, and everything that the routes show.
 - Stations hear of each change and don't see each other's requests. Changes survive crashes, and
   callers who act at once.
 
 test/night.py plays a night of 2,400 requests against the built server, and slow/full_quota.sh plays
-four of 10,000. At that size the slowest call took 0.4 s, or 1.1 s while the machine was busy.
+five of 10,000. At that size the slowest call took 0.4 s, or 1.1 s while the machine was busy.
 
 ## The code
 
-src/planner.stet books, with src/rearrange.stet as its search and src/board.stet as its working
-copy. src/safety.stet has the checks, and src/state.stet has the data and the rules for each change.
+src/planner.stet books, with src/board.stet as its working copy. src/handful.stet searches among a
+handful, and src/rearrange.stet in a crowd. src/safety.stet has the checks, and src/state.stet has
+the data and the rules for each change.
