@@ -115,6 +115,8 @@ fn Searches.lay_out(
     for slot in board.slots_to_try(choice.group, from, others.count_ones(), until) {
       report = Report { group: choice.group, slot }
       board.hold(report)
+
+      // allow(may-not-terminate): each call has fewer left, so it's at most seven deep.
       after = @lay_out(edit board, choices, others, board.next_start(report.group, slot))
       board.release(report)
       if after is some(reports) { return [report] + reports }
