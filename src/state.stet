@@ -6,6 +6,7 @@ import ./access
 import ./interruption { Interruption }
 import ./night { Entry, Night }
 import ./planner
+import ./promises
 import ./resources { Line, Reporter }
 import ./shot { Cue, Shot }
 import ./times { second_of }
@@ -151,6 +152,10 @@ pub State is saved_state.Stored {
     tx.guard_rule("only its own station makes, changes or consents for a request", only_own_asks)
 
     now = second_of(tx.now)
+    gives_notice =
+      shots.all_changes(before.shots, (_, was, new) => promises.has_notice(was?.cue, new?.cue, now))
+    tx.guard_rule("a new cue has 30 seconds' notice", gives_notice)
+
     night = after.night(now)
     keeps_promises = shots.all_changes(before.shots, ((station, id), was, new) => {
       shot = was else return true
@@ -204,8 +209,5 @@ fn has_same_wishes(was: Shot?, new: Shot?) -> Bool {
 
 fn keeps_cue(promised: Cue, given: Cue?, now: Int) -> Bool {
   cue = given else return false
-  is_as_promised = cue.start == promised.start
-    and cue.line == promised.line
-    and (promised.is_shared or not cue.is_shared)
-  is_as_promised or min(promised.start, cue.start) >= now + times.notice
+  promises.is_as_promised(promised, cue) or promised.start >= now + times.notice
 }
