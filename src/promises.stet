@@ -1,10 +1,10 @@
 // What one change may do to one request. `State.rules` asks these of every request that it saves.
 // They share no code with the planner, so that one slip can't be in both.
-import ./shot { Cue }
+import ./shot { Ask, Cue, Shot }
 import ./times
 
 // Whether a station that was told `promised` has nothing new to prepare for.
-pub fn is_as_promised(promised: Cue, cue: Cue) -> Bool {
+fn is_as_promised(promised: Cue, cue: Cue) -> Bool {
   cue.start == promised.start
     and cue.end == promised.end
     and cue.line == promised.line
@@ -15,4 +15,32 @@ pub fn is_as_promised(promised: Cue, cue: Cue) -> Bool {
 pub fn has_notice(promised: Cue?, given: Cue?, now: Int) -> Bool {
   cue = given else return true
   cue.start >= now + times.notice or (promised is some(before) and is_as_promised(before, cue))
+}
+
+pub fn has_same_wishes(was: Shot?, new: Shot?) -> Bool {
+  was is some(a)
+    and new is some(b)
+    and a.ask == b.ask
+    and a.has_consented == b.has_consented
+    and a.is_canceled == b.is_canceled
+}
+
+// A station can cancel a request, give it a new range, or consent. It can't make it another one.
+pub fn is_same_request(was: Shot?, new: Shot?) -> Bool {
+  before = was else return true
+  new is some(after)
+    and after.ask == Ask { ..before.ask, range: after.ask.range }
+    and (after.is_canceled or not before.is_canceled)
+}
+
+// Whether what the station now asks for rules out the cue that it had, and it's in time to say so.
+pub fn gives_up(promised: Cue, new: Shot, now: Int) -> Bool {
+  now < promised.start
+    and (new.is_canceled
+      or not (new.ask.range.earliest <= promised.start <= new.ask.range.latest)
+      or (promised.is_shared and new.ask.format is :exclusive and not new.has_consented))
+}
+
+pub fn keeps_cue(promised: Cue, given: Cue?, now: Int) -> Bool {
+  given is some(cue) and (is_as_promised(promised, cue) or promised.start >= now + times.notice)
 }

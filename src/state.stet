@@ -8,7 +8,7 @@ import ./night { Entry, Night }
 import ./planner
 import ./promises
 import ./resources { Line, Reporter }
-import ./shot { Cue, Shot }
+import ./shot { Shot }
 import ./times { second_of }
 
 pub data Station { key_hash: Text }
@@ -134,7 +134,7 @@ pub State is saved_state.Stored {
   // This runs after every change, whichever route made it. If a rule is broken, nothing is saved.
   fn rules(before: State, after: State, edit tx: Tx) {
     // A new table won't compile until it's listed here.
-    State { reporters, lines, stations, shots, revisions: _, interruptions } = after
+    State { reporters, lines, stations, shots: _, revisions: _, interruptions } = after
 
     has_same_setup = reporters.all_changes(before.reporters, (_, _, _) => false)
       and lines.all_changes(before.lines, (_, _, _) => false)
@@ -145,30 +145,54 @@ pub State is saved_state.Stored {
       tx.role == access.desk_role or has_same_setup,
     )
 
-    only_own_asks = shots.all_changes(before.shots, ((station, _), was, new) => {
-      access.station_of(tx.user_id) == some(station[..]) or has_same_wishes(was, new)
-    })
-
-    tx.guard_rule("only its own station makes, changes or consents for a request", only_own_asks)
-
     now = second_of(tx.now)
-    gives_notice =
-      shots.all_changes(before.shots, (_, was, new) => promises.has_notice(was?.cue, new?.cue, now))
-    tx.guard_rule("a new cue has 30 seconds' notice", gives_notice)
-
     night = after.night(now)
-    keeps_promises = shots.all_changes(before.shots, ((station, id), was, new) => {
-      shot = was else return true
-      promised = shot.cue else return true
-      access.station_of(tx.user_id) == some(station[..])
-        or keeps_cue(promised, new?.cue, now)
-        or night.is_interrupted(Entry { station, id, shot }, promised)
-    })
-
-    tx.guard_rule("a booking isn't taken away, or moved at the last moment", keeps_promises)
+    guard_wishes(before, after, edit tx)
+    guard_cues(before, after, night, edit tx)
     tx.guard_rule("the schedule has no clash, and leaves time to switch and rest", night.is_safe())
     guard_quotas(before, after, night, edit tx)
   }
+}
+
+fn guard_wishes(before: State, after: State, edit tx: Tx) {
+  only_own_asks = after.shots.all_changes(before.shots, ((station, _), was, new) => {
+    access.station_of(tx.user_id) == some(station[..]) or promises.has_same_wishes(was, new)
+  })
+
+  tx.guard_rule("only its own station makes, changes or consents for a request", only_own_asks)
+
+  // Or else making room for one request could cancel another of the same station's.
+  var changed = 0
+  only_one = after.shots.all_changes(before.shots, (_, was, new) => {
+    if not promises.has_same_wishes(was, new) { changed += 1 }
+    changed <= 1
+  })
+
+  tx.guard_rule("a station makes or changes one request at a time", only_one)
+
+  are_same =
+    after.shots.all_changes(before.shots, (_, was, new) => promises.is_same_request(was, new))
+  tx.guard_rule("a request stays on record, with its reporter, length and format", are_same)
+}
+
+fn guard_cues(before: State, after: State, night: Night, edit tx: Tx) {
+  now = second_of(tx.now)
+  gives_notice = after.shots.all_changes(before.shots, (_, was, new) => {
+    promises.has_notice(was?.cue, new?.cue, now)
+  })
+
+  tx.guard_rule("a new cue has 30 seconds' notice", gives_notice)
+
+  // This doesn't ask who is calling, since a station's own call mustn't cost it another booking.
+  keeps_bookings = after.shots.all_changes(before.shots, ((station, id), was, new) => {
+    shot = was else return true
+    promised = shot.cue else return true
+    promises.keeps_cue(promised, new?.cue, now)
+      or (new is some(wanted) and promises.gives_up(promised, wanted, now))
+      or night.is_interrupted(Entry { station, id, shot }, promised)
+  })
+
+  tx.guard_rule("a booking isn't taken away, or moved at the last moment", keeps_bookings)
 }
 
 // Every change plans and checks the whole night, so these keep it quick. Unlike the other rules, a
@@ -197,17 +221,4 @@ fn guard_quotas(before: State, after: State, night: Night, edit tx: Tx) {
     after.shots.count_under(station) <= 10_000,
     message: "A station can make at most 10,000 requests in all.",
   )
-}
-
-fn has_same_wishes(was: Shot?, new: Shot?) -> Bool {
-  was is some(a)
-    and new is some(b)
-    and a.ask == b.ask
-    and a.has_consented == b.has_consented
-    and a.is_canceled == b.is_canceled
-}
-
-fn keeps_cue(promised: Cue, given: Cue?, now: Int) -> Bool {
-  cue = given else return false
-  promises.is_as_promised(promised, cue) or promised.start >= now + times.notice
 }

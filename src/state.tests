@@ -1,6 +1,6 @@
 // These tests break the rules in `State.rules` on purpose. The routes never do, so nothing else
 // would notice if one were weakened or removed.
-import ./shot { Ask, Range }
+import ./shot { Ask, Cue, Range }
 
 fn shot_at(start: u16, line: Str = "sat-1") -> Shot {
   range = Range { earliest: 0, latest: 1_000 }
@@ -56,22 +56,70 @@ test "a schedule with a clash, or without rest, isn't saved" {
   expect not is_allowed("station:kabc", state => state.shots.put(("kabc", "2"), shot_at(191)))
 }
 
-test "another station can't take a booking away, or move it with under 30 seconds' notice" {
-  unbooked = Shot(shot_at(100).ask)
-  expect is_allowed("station:wxyz", state => state.shots.put(("wxyz", "1"), unbooked))
-  expect not is_allowed("station:kabc", state => state.shots.put(("wxyz", "1"), unbooked))
+test "nobody's call takes a booking away, or moves it with under 30 seconds' notice" {
+  user = each("station:wxyz", "station:kabc", "desk:dana")
+  expect not is_allowed(user, state => state.shots.put(("wxyz", "1"), Shot(shot_at(100).ask)))
 
-  expect is_allowed("station:kabc", now: 70, state => state.shots.put(("wxyz", "1"), shot_at(200)))
-  expect not is_allowed(
-    "station:kabc",
-    now: 71,
-    state => state.shots.put(("wxyz", "1"), shot_at(200)),
+  (now, moved, expected) = each(
+    (u16(70), shot_at(200), true),
+    (u16(71), shot_at(200), false),
+    (u16(70), shot_at(99), false),
+    (u16(70), shot_at(100, "spare"), true),
+    (u16(71), shot_at(100, "spare"), false),
   )
-  expect not is_allowed(
-    "station:kabc",
-    now: 70,
-    state => state.shots.put(("wxyz", "1"), shot_at(99)),
-  )
+  expect is_allowed(user, now, state => state.shots.put(("wxyz", "1"), moved)) == expected
+}
+
+test "making room for a station's new request can't cost it another booking, or a firm cue" {
+  var canceled = shot_at(100), elsewhere = shot_at(100)
+  canceled.cancel()
+  elsewhere.set_range(Range { earliest: 500, latest: 600 })
+  other = each(Shot(shot_at(100).ask), shot_at(500), canceled, elsewhere)
+  expect not is_allowed("station:wxyz", now: 71, state => {
+    state.shots.put(("wxyz", "1"), other)
+    state.shots.put(("wxyz", "2"), shot_at(110))
+  })
+}
+
+test "a station gives up a cue by canceling, or by its range or consent, until the report starts" {
+  var before = usual_state(), shot = sharing_at(100)
+  before.shots.put(("wxyz", "1"), shot)
+  match each(0..3) {
+    0 => shot.cancel()
+    1 => shot.set_range(Range { earliest: 101, latest: 900 })
+    else => shot.set_consent(false)
+  }
+
+  now = each(0, 99, 100)
+  expect allows(before, "station:wxyz", now, state => state.shots.put(("wxyz", "1"), shot))
+    == (now < 100)
+}
+
+test "a change that the cue still suits doesn't give it up" {
+  var shot = Shot(shot_at(100).ask)
+  if each(true, false) {
+    shot.set_range(Range { earliest: 100, latest: 100 })
+  } else {
+    shot.set_consent(true)
+  }
+
+  expect not is_allowed("station:wxyz", state => state.shots.put(("wxyz", "1"), shot))
+}
+
+test "a request isn't removed, brought back or turned into another" {
+  var before = usual_state(), canceled = shot_at(500)
+  before.reporters.put("omar", Reporter {})
+  ask = copy canceled.ask
+  canceled.cancel()
+  before.shots.put(("wxyz", "2"), Shot(ask))
+  before.shots.put(("wxyz", "3"), canceled)
+  expect not allows(before, "station:wxyz", 0, state => match each(0..5) {
+    0 => state.shots.remove(("wxyz", "2"))
+    1 => state.shots.put(("wxyz", "3"), Shot(ask))
+    2 => state.shots.put(("wxyz", "2"), Shot(Ask { ..ask, reporter: "omar" }))
+    3 => state.shots.put(("wxyz", "2"), Shot(Ask { ..ask, seconds: 30 }))
+    else => state.shots.put(("wxyz", "2"), Shot(Ask { ..ask, format: :shared }))
+  })
 }
 
 test "only the desk interrupts, and nobody stays booked during an interruption" {
@@ -86,11 +134,11 @@ test "only the desk interrupts, and nobody stays booked during an interruption" 
 
 test "a station stores at most 10,000 requests, and the night has at most 1,000 interruptions" {
   extra = each(0, 1)
-  var canceled = shot_at(500)
+  var before = usual_state(), canceled = shot_at(500)
   canceled.cancel()
-  expect (extra == 0) == is_allowed("station:kabc", state => {
-    for n in 0..10_000 + extra { state.shots.put(("kabc", "{n}"), canceled) }
-  })
+  for n in 1..10_000 + extra { before.shots.put(("kabc", "{n}"), canceled) }
+  expect (extra == 0)
+    == allows(before, "station:kabc", 0, state => state.shots.put(("kabc", "last"), shot_at(500)))
 
   speech = Interruption { reason: "a speech", start: 500, end: 600, scope: :everyone }
   expect (extra == 0) == is_allowed("desk:dana", state => {
