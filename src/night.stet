@@ -6,7 +6,9 @@ import ./shot { Cue, Shot }
 
 pub data Entry { station: Text, id: Text, shot: Shot }
 
+// It has every report that starts from `since` on, and may have just some of the earlier ones.
 pub data Night {
+  since: Int = 0,
   reporters: Map<Text, Reporter>,
   lines: Map<Text, Line>,
   interruptions: List<Interruption> = [],
@@ -35,8 +37,16 @@ fn Night.airing(self, entry: Entry, take cue: Cue) -> Airing {
   }
 }
 
+// Leaves out the earlier reports, since the desk may have changed the times that they had to allow.
 fn Night.airings(self) -> List<Airing> {
-  @entries.flat_map(entry => entry.shot.times_on_air().map(cue => @airing(entry, cue)))
+  var found = List<Airing>()
+  for entry in @entries {
+    for cue in entry.shot.times_on_air() {
+      if cue.start >= @since { found.push(@airing(entry, cue)) }
+    }
+  }
+
+  found
 }
 
 pub fn Night.is_interrupted(self, entry: Entry, cue: Cue) -> Bool {

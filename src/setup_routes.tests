@@ -1,5 +1,7 @@
-import server/scenarios { anonymous, kill, start }
-import ./scenes { ask, at, desk, holder_of_key, new_station, reread, set_up_maya, with_server }
+import server/scenarios { anonymous, kill, move_clock, start, wait }
+import ./scenes {
+  ask, at, desk, holder_of_key, new_station, path, reread, set_up_maya, with_server,
+}
 
 with scenarios
 
@@ -36,9 +38,9 @@ test "reporters and lines are listed by name" {
 
 test "there are at most 50 reporters and 50 lines" {
   with_server(() => {
-    path = each("/reporters", "/lines")
-    for n in 0..50 { expect desk().put("{path}/n{n}", `{}`).status() == 201 }
-    expect desk().put("{path}/one-more", `{}`).status() == 409
+    list = each("/reporters", "/lines")
+    for n in 0..50 { expect desk().put("{list}/n{n}", `{}`).status() == 201 }
+    expect desk().put("{list}/one-more", `{}`).status() == 409
   })
 }
 
@@ -95,5 +97,22 @@ test "there are at most 100 stations" {
   with_server(() => {
     for n in 0..100 { _ = new_station("s{n}") }
     expect desk().post("/stations", `{"name":"one-more"}`).status() == 409
+  })
+}
+
+test "a report that was cut over a day ago doesn't stand in the way of a change" {
+  with_server(() => {
+    set_up_maya()
+    wxyz = new_station("wxyz")
+    asked = ask(wxyz, "09:01:00", "09:01:00", "exclusive")
+    wait(110s)
+    _ = desk().post("/interruptions", `{"reason":"a result","seconds":60}`)
+    expect reread(wxyz, asked).text_at("cut_short.0.end") == at("09:01:50")
+
+    move_clock(25h)
+    expect desk().put("/reporters/maya", `{"stretch_seconds":40}`).status() == 200
+    range = `{"earliest_start":"2027-03-02T20:00:00Z","latest_start":"2027-03-02T20:10:00Z"}`
+    expect wxyz.put("{path(asked)}/range", range).status() == 200
+    expect desk().put("/reporters/maya", `{"stretch_seconds":30}`).status() == 200
   })
 }

@@ -64,11 +64,13 @@ pub fn State.last_revision(self, station: Str) -> Int {
 // Leaves out the shots of over a day ago. No report, stretch or rest is long enough for those to
 // matter, so earlier elections don't slow this one.
 pub fn State.night(self, now: Int) -> Night {
-  rows = @shots.all_by(it => it.last_start).from(now - times.day)
+  since = now - times.day
+  rows = @shots.all_by(it => it.last_start).from(since)
   Night {
+    since,
     reporters: @reporters.all().to_map(),
     lines: @lines.all().to_map(),
-    interruptions: @interruptions.all_by(it => it.end).from(now - times.day).values(),
+    interruptions: @interruptions.all_by(it => it.end).from(since).values(),
     entries: rows.map(row => Entry { station: row.key().0, id: row.key().1, shot: row.value() }),
   }
 }
