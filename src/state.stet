@@ -165,12 +165,12 @@ fn guard_wishes(before: State, after: State, edit tx: Tx) {
 
   // Or else making room for one request could cancel another of the same station's.
   var changed = 0
-  only_one = after.shots.all_changes(before.shots, (_, was, new) => {
+  _ = after.shots.all_changes(before.shots, (_, was, new) => {
     if not promises.has_same_wishes(was, new) { changed += 1 }
-    changed <= 1
+    true
   })
 
-  tx.guard_rule("a station makes or changes one request at a time", only_one)
+  tx.guard_rule("a station makes or changes one request at a time", changed <= 1)
 
   are_same =
     after.shots.all_changes(before.shots, (_, was, new) => promises.is_same_request(was, new))
