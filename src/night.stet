@@ -30,6 +30,7 @@ pub fn Night.count_requests(self, station: Str) -> Size {
 fn Night.airing(self, entry: Entry, take cue: Cue) -> Airing {
   Airing {
     station: entry.station,
+    id: entry.id,
     reporter: entry.shot.ask.reporter,
     reporter_switch: @reporter(entry.shot.ask.reporter).switch_seconds,
     line_switch: @line(cue.line).switch_seconds,
@@ -37,11 +38,57 @@ fn Night.airing(self, entry: Entry, take cue: Cue) -> Airing {
   }
 }
 
+pub spec fn Night.is_airing_of(self, entry: Entry, airing: Airing) -> Bool {
+  entry.station == airing.station
+    and entry.id == airing.id
+    and entry.shot.ask.reporter == airing.reporter
+    and entry.shot.airs(airing.cue)
+    and airing.cue.start >= @since
+    and @reporters.get(airing.reporter)?.switch_seconds == some(airing.reporter_switch)
+    and @lines.get(airing.cue.line)?.switch_seconds == some(airing.line_switch)
+}
+
+pub spec fn Night.has_airing(self, airing: Airing) -> Bool {
+  any entry in @entries { @is_airing_of(entry, airing) }
+}
+
+pub spec fn Night.knows_the_names_in(self, entry: Entry) -> Bool {
+  every cue: Cue {
+    if entry.shot.airs(cue) and cue.start >= @since {
+      @reporters.has(entry.shot.ask.reporter) and @lines.has(cue.line)
+    }
+  }
+}
+
 // Leaves out the earlier reports, since the desk may have changed the times that they had to allow.
 fn Night.airings(self) -> List<Airing> {
+  claim every airing: Airing { result.has(airing) == @has_airing(airing) }
+  claim every entry in @entries { @knows_the_names_in(entry) }
+
   var found = List<Airing>()
-  for entry in @entries {
-    for cue in entry.shot.times_on_air() {
+  for at, entry in @entries {
+    invariant every airing in found { @has_airing(airing) }
+    invariant every airing: Airing {
+      every i in 0..at {
+        if @is_airing_of(@entries[i], airing) { found.has(airing) }
+      }
+    }
+
+    cues = entry.shot.times_on_air()
+    for done, cue in cues {
+      invariant every airing in found { @has_airing(airing) }
+      invariant every airing: Airing {
+        every i in 0..at {
+          if @is_airing_of(@entries[i], airing) { found.has(airing) }
+        }
+      }
+
+      invariant every airing: Airing {
+        every i in 0..done {
+          if @is_airing_of(entry, airing) and airing.cue == cues[i] { found.has(airing) }
+        }
+      }
+
       if cue.start >= @since { found.push(@airing(entry, cue)) }
     }
   }
@@ -73,6 +120,29 @@ pub fn Night.displace(edit self, interruption: Interruption, now: Int) -> List<S
 }
 
 pub fn Night.is_safe(self) -> Bool {
+  claim every entry in @entries { @knows_the_names_in(entry) }
+  claim if result {
+    every a: Airing {
+      every b: Airing {
+        if @has_airing(a) and @has_airing(b) and a != b and a.cue.start <= b.cue.start {
+          safety.can_follow(a, b)
+        }
+      }
+    }
+  }
+
+  claim if result {
+    every a: Airing {
+      every interruption in @interruptions {
+        every second: Int {
+          if @has_airing(a) and safety.is_on_air(a, second) {
+            not safety.is_taken(a, interruption, second)
+          }
+        }
+      }
+    }
+  }
+
   var airings = @airings()
   airings.sort_by(airing => airing.cue.start)
   for name, reporter in @reporters {

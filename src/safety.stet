@@ -7,13 +7,14 @@ import ./shot { Cue }
 // One station's time on air. A shared report has an airing for each of its stations.
 pub data Airing {
   station: Text,
+  id: Text,
   reporter: Text,
   cue: Cue,
   reporter_switch: SwitchSeconds,
   line_switch: SwitchSeconds,
 }
 
-spec fn is_in_order(airings: [Airing]) -> Bool {
+pub spec fn is_in_order(airings: [Airing]) -> Bool {
   every i in 0..airings.size {
     every j in i..airings.size { airings[i].cue.start <= airings[j].cue.start }
   }
@@ -23,7 +24,7 @@ spec fn is_one_report(a: Airing, b: Airing) -> Bool {
   a.reporter == b.reporter and a.cue == b.cue and a.cue.is_shared and a.station != b.station
 }
 
-spec fn can_follow(earlier: Airing, later: Airing) -> Bool {
+pub spec fn can_follow(earlier: Airing, later: Airing) -> Bool {
   gap = later.cue.start - earlier.cue.end
   is_one_report(earlier, later)
     or ((earlier.station != later.station or gap >= 0)
@@ -31,7 +32,7 @@ spec fn can_follow(earlier: Airing, later: Airing) -> Bool {
       and (earlier.cue.line != later.cue.line or gap >= earlier.line_switch))
 }
 
-spec fn is_on_air(airing: Airing, second: Int) -> Bool {
+pub spec fn is_on_air(airing: Airing, second: Int) -> Bool {
   airing.cue.start <= second < airing.cue.end
 }
 
@@ -73,7 +74,7 @@ pub proof fn nothing_carries_two_reports(airings: [Airing], i: Size, j: Size, se
   }
 }
 
-spec fn is_stretch(airings: [Airing], first: Int, last: Int, reporter: Reporter) -> Bool {
+pub spec fn is_stretch(airings: [Airing], first: Int, last: Int, reporter: Reporter) -> Bool {
   0 <= first <= last < airings.size and every k in first..last {
     airings[k + 1].cue.start - airings[k].cue.end < reporter.rest_seconds
   }
@@ -107,7 +108,7 @@ pub fn is_rested(airings: [Airing], reporter: Reporter) -> Bool {
   true
 }
 
-spec fn is_taken(airing: Airing, interruption: Interruption, second: Int) -> Bool {
+pub spec fn is_taken(airing: Airing, interruption: Interruption, second: Int) -> Bool {
   (is_reporter, is_line) = match interruption.scope {
     :everyone => (true, true)
     :only(reporters, lines) => (reporters.has(airing.reporter), lines.has(airing.cue.line))

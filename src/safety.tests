@@ -1,7 +1,7 @@
 // A minute on air, after which the reporter needs 10 seconds to switch, and the line 5.
 fn minute(station: Str, reporter: Str, line: Str, start: u16, is_shared: Bool = false) -> Airing {
   cue = Cue { line, start, end: Int(start) + 60, is_shared }
-  Airing { station, reporter, cue, reporter_switch: 10, line_switch: 5 }
+  Airing { station, id: "1", reporter, cue, reporter_switch: 10, line_switch: 5 }
 }
 
 test "a reporter, a line and a station each need their own gap between reports" {

@@ -82,14 +82,24 @@ pub fn Shot.give_way(edit self, start: Second, now: Int, is_in_the_way: fn(Cue) 
   true
 }
 
+pub spec fn Shot.airs(self, cue: Cue) -> Bool { @cue == some(cue) or @cuts.has(cue) }
+
 // Every time that the station was on air for this shot, or is to be.
 pub fn Shot.times_on_air(self) -> List<Cue> {
+  claim every cue: Cue { result.has(cue) == @airs(cue) }
+
   if @cue is some(cue) { @cuts + [cue] } else { @cuts }
 }
 
 // The last second at which this shot went on air, or still may. It's none if there's neither.
 pub fn Shot.last_start(self) -> Int? {
-  if @is_canceled { @cuts.last()?.start } else { @cue?.start else @ask.range.latest }
+  claim every cue: Cue {
+    if @airs(cue) { result is some(last) and cue.start <= last }
+  }
+
+  last_cut: Int? = @cuts.max_by(cut => cut.start)?.start
+  if @is_canceled { return last_cut }
+  max(@cue?.start else @ask.range.latest, last_cut else 0)
 }
 
 // Whether the range is close enough to these times that a change to them could make room for it.

@@ -3,12 +3,14 @@ import error
 import server/saved_state { Tx }
 import server/store
 import ./access
+import ./guarantees
 import ./interruption { Interruption }
 import ./night { Entry, Night }
 import ./planner
 import ./promises
 import ./resources { Line, Reporter }
-import ./shot { Shot }
+import ./safety
+import ./shot { Cue, Shot }
 import ./times { second_of }
 
 pub data Station { key_hash: Text }
@@ -64,14 +66,38 @@ pub fn State.last_revision(self, station: Str) -> Int {
 // Leaves out the shots of over a day ago. No report, stretch or rest is long enough for those to
 // matter, so earlier elections don't slow this one.
 pub fn State.night(self, now: Int) -> Night {
+  claim result.since == now - times.day
+  claim every name: Text { result.reporters.get(name) == @reporters.row(name) }
+  claim every name: Text { result.lines.get(name) == @lines.row(name) }
+  claim every id: Text {
+    if @interruptions.row(id) is some(interruption) and interruption.end >= result.since {
+      result.interruptions.has(interruption)
+    }
+  }
+
+  claim every entry in result.entries { @shots.row((entry.station, entry.id)) == some(entry.shot) }
+  claim every key: ShotKey {
+    every cue: Cue {
+      if @shots.row(key) is some(shot) and shot.airs(cue) and cue.start >= result.since {
+        result.entries.has(Entry { station: key.0, id: key.1, shot })
+      }
+    }
+  }
+
   since = now - times.day
-  rows = @shots.all_by(it => it.last_start).from(since)
+  rows = @shots.all_by(it => it.last_start).from(since).to_list()
+  prove every key: ShotKey {
+    if @shots.row(key) is some(shot) and shot.last_start() is some(last) and last >= since {
+      rows.has((key, shot))
+    }
+  }
+
   Night {
     since,
     reporters: @reporters.all().to_map(),
     lines: @lines.all().to_map(),
     interruptions: @interruptions.all_by(it => it.end).from(since).values(),
-    entries: rows.map(row => Entry { station: row.key().0, id: row.key().1, shot: row.value() }),
+    entries: rows.map(((key, shot)) => Entry { station: key.0, id: key.1, shot }),
   }
 }
 
@@ -135,6 +161,17 @@ pub State is saved_state.Stored {
 
   // This runs after every change, whichever route made it. If a rule is broken, nothing is saved.
   fn rules(before: State, after: State, edit tx: Tx) {
+    claim if tx.broken_rule is none {
+      guarantees.knows_every_reporter_and_line(after, second_of(tx.now))
+    }
+
+    claim if tx.broken_rule is none {
+      guarantees.nothing_carries_two_reports(after, second_of(tx.now))
+    }
+
+    claim if tx.broken_rule is none { guarantees.leaves_time_to_switch(after, second_of(tx.now)) }
+    claim if tx.broken_rule is none { guarantees.stays_off_what_is_taken(after, second_of(tx.now)) }
+
     // A new table won't compile until it's listed here.
     State { reporters, lines, stations, shots: _, revisions: _, interruptions } = after
 
@@ -149,6 +186,10 @@ pub State is saved_state.Stored {
 
     now = second_of(tx.now)
     night = after.night(now)
+    prove every airing: safety.Airing {
+      guarantees.is_saved(airing, after, now) == night.has_airing(airing)
+    }
+
     guard_wishes(before, after, edit tx)
     guard_cues(before, after, night, edit tx)
     tx.guard_rule("the schedule has no clash, and leaves time to switch and rest", night.is_safe())
