@@ -57,6 +57,39 @@ pub spec fn leaves_time_to_switch(state: State, now: Int) -> Bool {
   }
 }
 
+// Rule 4. If two of a reporter's reports span more than a stretch, a whole rest lies between them.
+pub spec fn leaves_time_to_rest(state: State, now: Int) -> Bool {
+  every a: Airing {
+    every b: Airing {
+      if is_saved(a, state, now)
+          and is_saved(b, state, now)
+          and a.reporter == b.reporter
+          and state.reporters.row(a.reporter) is some(needs)
+          and b.cue.end - a.cue.start > needs.stretch_seconds {
+        any last: Airing {
+          is_saved(last, state, now)
+            and last.reporter == a.reporter
+            and a.cue.start <= last.cue.start < b.cue.start
+            and every other: Airing {
+              if is_saved(other, state, now) and other.reporter == a.reporter {
+                safety.keeps_out_of_rest(other, last, needs)
+              }
+            }
+        }
+      }
+    }
+  }
+}
+
+pub proof fn rests_are_saved(airings: [Airing], state: State, now: Int) {
+  require every airing: Airing { airings.has(airing) == is_saved(airing, state, now) }
+  require every name: Text {
+    if state.reporters.row(name) is some(needs) { safety.has_rests(airings, name, needs) }
+  }
+
+  claim leaves_time_to_rest(state, now)
+}
+
 // Rule 5. What the desk took has its time to switch back too.
 pub spec fn stays_off_what_is_taken(state: State, now: Int) -> Bool {
   every airing: Airing {

@@ -61,7 +61,8 @@ pub spec fn Night.knows_the_names_in(self, entry: Entry) -> Bool {
 }
 
 // Leaves out the earlier reports, since the desk may have changed the times that they had to allow.
-fn Night.airings(self) -> List<Airing> {
+pub fn Night.airings(self) -> List<Airing> {
+  claim safety.is_in_order(result)
   claim every airing: Airing { result.has(airing) == @has_airing(airing) }
   claim every entry in @entries { @knows_the_names_in(entry) }
 
@@ -93,6 +94,7 @@ fn Night.airings(self) -> List<Airing> {
     }
   }
 
+  found.sort_by(airing => airing.cue.start)
   found
 }
 
@@ -143,12 +145,13 @@ pub fn Night.is_safe(self) -> Bool {
     }
   }
 
-  var airings = @airings()
-  airings.sort_by(airing => airing.cue.start)
+  claim if result {
+    every name, reporter in @reporters { safety.has_rests(@airings(), name, reporter) }
+  }
+
+  airings = @airings()
   for name, reporter in @reporters {
-    if not safety.is_rested(airings.filter(airing => airing.reporter == name), reporter) {
-      return false
-    }
+    if not safety.gets_rest(airings, name, reporter) { return false }
   }
 
   safety.has_no_clash(airings)

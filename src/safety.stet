@@ -74,7 +74,7 @@ pub proof fn nothing_carries_two_reports(airings: [Airing], i: Size, j: Size, se
   }
 }
 
-pub spec fn is_stretch(airings: [Airing], first: Int, last: Int, reporter: Reporter) -> Bool {
+spec fn is_stretch(airings: [Airing], first: Int, last: Int, reporter: Reporter) -> Bool {
   0 <= first <= last < airings.size and every k in first..last {
     airings[k + 1].cue.start - airings[k].cue.end < reporter.rest_seconds
   }
@@ -105,6 +105,75 @@ pub fn is_rested(airings: [Airing], reporter: Reporter) -> Bool {
     if airing.cue.end - airings[first].cue.start > reporter.stretch_seconds { return false }
   }
 
+  true
+}
+
+pub spec fn keeps_out_of_rest(other: Airing, last: Airing, reporter: Reporter) -> Bool {
+  other.cue.start <= last.cue.start or last.cue.end + reporter.rest_seconds <= other.cue.start
+}
+
+// Whether one of this reporter's reports, from `a` until before `b`, is followed by a whole rest.
+pub spec fn rests_between(airings: [Airing], a: Airing, b: Airing, reporter: Reporter) -> Bool {
+  any last in airings {
+    last.reporter == a.reporter
+      and a.cue.start <= last.cue.start < b.cue.start
+      and every other in airings {
+        if other.reporter == a.reporter { keeps_out_of_rest(other, last, reporter) }
+      }
+  }
+}
+
+pub spec fn has_rests(airings: [Airing], name: Str, reporter: Reporter) -> Bool {
+  every a in airings {
+    every b in airings {
+      if a.reporter == name
+          and b.reporter == name
+          and b.cue.end - a.cue.start > reporter.stretch_seconds {
+        rests_between(airings, a, b, reporter)
+      }
+    }
+  }
+}
+
+proof fn long_span_has_rest(own: [Airing], reporter: Reporter, i: Size, j: Size) {
+  require is_in_order(own), is_rested(own, reporter), i < own.size, j < own.size
+  require every airing in own { airing.reporter == own[i].reporter }
+  require own[j].cue.end - own[i].cue.start > reporter.stretch_seconds
+  claim rests_between(own, own[i], own[j], reporter)
+
+  prove is_stretch(own, j, j, reporter)
+  prove i < j
+  prove not is_stretch(own, i, j, reporter)
+  prove every k in i..j {
+    if own[k + 1].cue.start - own[k].cue.end >= reporter.rest_seconds {
+      every other in own { keeps_out_of_rest(other, own[k], reporter) }
+    }
+  }
+}
+
+// `airings` are everyone's.
+pub fn gets_rest(airings: [Airing], name: Str, reporter: Reporter) -> Bool {
+  proved require is_in_order(airings)
+  claim if result { has_rests(airings, name, reporter) }
+
+  own = airings.filter(airing => airing.reporter == name)
+  if not is_rested(own, reporter) { return false }
+
+  prove every i in 0..own.size {
+    every j in 0..own.size {
+      if own[j].cue.end - own[i].cue.start > reporter.stretch_seconds {
+        rests_between(own, own[i], own[j], reporter)
+      }
+    }
+  } by {
+    long_span_has_rest(own, reporter, i, j)
+  }
+
+  prove every airing in airings {
+    if airing.reporter == name { own.has(airing) }
+  }
+
+  prove every airing in own { airings.has(airing) }
   true
 }
 

@@ -170,6 +170,7 @@ pub State is saved_state.Stored {
     }
 
     claim if tx.broken_rule is none { guarantees.leaves_time_to_switch(after, second_of(tx.now)) }
+    claim if tx.broken_rule is none { guarantees.leaves_time_to_rest(after, second_of(tx.now)) }
     claim if tx.broken_rule is none { guarantees.stays_off_what_is_taken(after, second_of(tx.now)) }
 
     // A new table won't compile until it's listed here.
@@ -192,7 +193,13 @@ pub State is saved_state.Stored {
 
     guard_wishes(before, after, edit tx)
     guard_cues(before, after, night, edit tx)
-    tx.guard_rule("the schedule has no clash, and leaves time to switch and rest", night.is_safe())
+
+    is_safe = night.is_safe()
+    prove if is_safe { guarantees.leaves_time_to_rest(after, now) } by {
+      guarantees.rests_are_saved(night.airings(), after, now)
+    }
+
+    tx.guard_rule("the schedule has no clash, and leaves time to switch and rest", is_safe)
     guard_quotas(before, after, night, edit tx)
   }
 }
