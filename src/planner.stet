@@ -18,9 +18,23 @@ fn place_in_queue(entry: Entry) -> (Int, Str) {
   (if entry.shot.was_displaced { entry.shot.ask.range.latest } else { Int.max_value() }, entry.id)
 }
 
+// Nobody loses a booking, and what each station asked for and agreed to is as it was.
+spec fn only_gives_cues(before: [Entry], after: [Entry]) -> Bool {
+  after.size == before.size and every at in 0..before.size {
+    (was, new) = (before[at], after[at])
+    (new.station, new.id, new.shot.ask) == (was.station, was.id, was.shot.ask)
+      and new.shot.has_consented == was.shot.has_consented
+      and new.shot.is_canceled == was.shot.is_canceled
+      and new.shot.cuts == was.shot.cuts
+      and (was.shot.cue is none or new.shot.cue is not none)
+  }
+}
+
 // Books every waiting request that it can. It moves other reports only for those that `is_affected`
 // picks, and for others in their handful, since a search for the rest has failed before.
 pub fn replan(edit night: Night, now: Int, is_affected: fn(Entry) -> Bool) {
+  claim only_gives_cues(old night.entries, night.entries)
+
   var board = Board(night, now)
   queue = board.wants.sorted_by(want => place_in_queue(night.entries[want.entry]))
   var searches = 0, handfuls = handful.Searches(night.entries.map(is_affected))

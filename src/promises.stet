@@ -3,6 +3,11 @@
 import ./shot { Ask, Cue, Shot }
 import ./times
 
+// A report stops being shared when the other stations drop out.
+spec fn is_unchanged(told: Cue, cue: Cue) -> Bool {
+  cue == told or cue == Cue { ..told, is_shared: false }
+}
+
 // Whether a station that was told `promised` has nothing new to prepare for.
 fn is_as_promised(promised: Cue, cue: Cue) -> Bool {
   cue.start == promised.start
@@ -13,6 +18,14 @@ fn is_as_promised(promised: Cue, cue: Cue) -> Bool {
 
 // Joining a report gives a station a new cue, so this also keeps everyone out of one that's firm.
 pub fn has_notice(promised: Cue?, given: Cue?, now: Int) -> Bool {
+  // With under 30 seconds to go, nobody is told of a new time, a new line or new company.
+  claim result
+    == if given is some(cue) and cue.start < now + 30 {
+      promised is some(told) and is_unchanged(told, cue)
+    } else {
+      true
+    }
+
   cue = given else return true
   cue.start >= now + times.notice or (promised is some(before) and is_as_promised(before, cue))
 }
@@ -34,13 +47,27 @@ pub fn is_same_request(was: Shot?, new: Shot?) -> Bool {
 }
 
 // Whether what the station now asks for rules out the cue that it had, and it's in time to say so.
-pub fn gives_up(promised: Cue, new: Shot, now: Int) -> Bool {
+fn gives_up(promised: Cue, new: Shot, now: Int) -> Bool {
   now < promised.start
     and (new.is_canceled
       or not (new.ask.range.earliest <= promised.start <= new.ask.range.latest)
       or (promised.is_shared and new.ask.format is :exclusive and not new.has_consented))
 }
 
-pub fn keeps_cue(promised: Cue, given: Cue?, now: Int) -> Bool {
-  given is some(cue) and (is_as_promised(promised, cue) or promised.start >= now + times.notice)
+// If this is false, it takes an interruption to allow the change.
+pub fn keeps_booking(was: Shot, new: Shot?, now: Int) -> Bool {
+  // A request that's left as it was, or whose report has begun, still has a cue. If that was firm,
+  // it's the same one.
+  claim if result and was.cue is some(told) and (has_same_wishes(was, new) or told.start <= now) {
+    new?.cue is some(cue) and (told.start >= now + 30 or is_unchanged(told, cue))
+  }
+
+  // Until its report starts, a station can always cancel.
+  claim if was.cue is some(told) and now < told.start and new?.is_canceled == true { result }
+
+  promised = was.cue else return true
+  shot = new else return false
+  gives_up(promised, shot, now)
+    or (shot.cue is some(cue)
+      and (is_as_promised(promised, cue) or promised.start >= now + times.notice))
 }

@@ -237,8 +237,7 @@ fn guard_cues(before: State, after: State, night: Night, edit tx: Tx) {
   keeps_bookings = after.shots.all_changes(before.shots, ((station, id), was, new) => {
     shot = was else return true
     promised = shot.cue else return true
-    promises.keeps_cue(promised, new?.cue, now)
-      or (new is some(wanted) and promises.gives_up(promised, wanted, now))
+    promises.keeps_booking(shot, new, now)
       or night.is_interrupted(Entry { station, id, shot }, promised)
   })
 
