@@ -33,6 +33,13 @@ fn follow(producer: Producer, edit out: http.Stream, request: Request, position:
 }
 
 fn changes_after(state: State, station: Str, after: Int, now: Int) -> Changes {
+  // The feed shows nothing but the station's own requests, as they're saved.
+  claim if succeeds {
+    every shown in result.requests {
+      state.shots.row((station, shown.id)) is some(shot) and shown == views.of_shot(shown.id, shot, now)
+    }
+  }
+
   last = state.last_revision(station)
   if after > last {
     // The data may have been restored from a backup, and waiting on would hide new cues.

@@ -4,6 +4,7 @@ import tasks
 import server/access_test { Customer }
 import server/request_search
 import server/scenarios { Reply, TestClient, power_loss, start }
+import server/two_worlds
 import ./scenes {
   ask, at, desk, holder_of_key, move_range, new_station, path, reread, set_up_maya, with_server,
 }
@@ -82,7 +83,16 @@ fn with_maya(scene: fn()) {
   })
 }
 
-// The next two tests find each route by themselves, and copy these requests with other values.
+const desk_routes: List<Text> = [
+  "/stations/*",
+  "/lines/*",
+  "PUT /reporters/:name",
+  "/interruptions/*",
+  "/rundown",
+]
+
+// The access test and the request search find each route by themselves, and copy these requests
+// with other values.
 fn set_up_station(name: Str) -> Customer {
   _ = new_station(name)
   station = holder_of_key(desk().post("/stations/{name}/key", ""))
@@ -95,18 +105,53 @@ fn set_up_station(name: Str) -> Customer {
   speech = json.object().put("reason", "a").put("start", at("09:30:00")).put("seconds", 60)
   id = desk().post("/interruptions", speech.finish()).text_at("id")
   _ = desk().patch("/interruptions/{id}", `{"seconds":90}`)
-  Customer {
-    people: [station],
-    staff: [desk()],
-    staff_only: ["/stations/*", "/lines/*", "PUT /reporters/:name", "/interruptions/*", "/rundown"],
-  }
+  Customer { people: [station], staff: [desk()], staff_only: desk_routes }
 }
 
 // A station's revision rightly goes up when another's request is merged with its own, so this can't
-// judge the feed. feed_routes.tests checks that it shows nothing else of other stations.
+// judge the feed. The test after it does.
 test "each route keeps stations apart" {
   set_time_limit(5m)
   access_test.run(with_maya, set_up_station, [:shared_reply("GET /requests")])
+}
+
+// Each station has an hour to itself, so neither moves the other's cues.
+fn set_up_lone_station(name: Str) -> Customer {
+  hour = 10 + (access_test.names.find(name) else panic("it's one of the test's names"))
+  station = new_station(name)
+  asked = ask(station, "{hour}:02:00", "{hour}:03:00", "exclusive")
+  _ = station.put("{path(asked)}/consent", "")
+  _ = move_range(station, asked, "{hour}:02:00", "{hour}:10:00")
+  Customer { people: [station], staff: [desk()], staff_only: desk_routes }
+}
+
+test "so does the feed, when their requests don't compete" {
+  set_time_limit(5m)
+  access_test.run(with_maya, set_up_lone_station)
+}
+
+// A station that asks for the same time is rightly given another. So its writes are tried only
+// against a request that's been canceled.
+test "a station can't tell that another has made a request, except by competing with it" {
+  is_canceled = each(false, true)
+  competing: List<Str> = if is_canceled {
+    []
+  } else {
+    ["POST /requests", "PUT /requests/:id/range"]
+  }
+
+  two_worlds.run(with_maya, worlds => {
+    (wxyz, kabc) = (new_station("wxyz"), new_station("kabc"))
+    _ = ask(kabc, "10:00:00", "10:10:00", "exclusive")
+    _ = ask(wxyz, "14:00:00", "14:10:00", "shared")
+    _ = worlds.secretly(owner: wxyz, outsiders: [kabc], () => {
+      asked = ask(wxyz, "15:00:00", "15:10:00", "shared")
+      if is_canceled { wxyz.delete(path(asked)) } else { asked }
+    })
+
+    _ = ask(kabc, "11:00:00", "11:10:00", "shared")
+    worlds.also_get(["/requests?after=1", "/requests?after=2&wait=1", "/requests?after=3"])
+  }, except: competing)
 }
 
 test "no sequence of requests breaks a rule" (seed: request_search.Seed) {
