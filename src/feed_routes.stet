@@ -36,7 +36,8 @@ fn changes_after(state: State, station: Str, after: Int, now: Int) -> Changes {
   // The feed shows nothing but the station's own requests, as they're saved.
   claim if succeeds {
     every shown in result.requests {
-      state.shots.row((station, shown.id)) is some(shot) and shown == views.of_shot(shown.id, shot, now)
+      state.shots.row((station, shown.id)) is some(shot)
+        and shown == views.of_shot(shown.id, shot, now)
     }
   }
 

@@ -78,3 +78,61 @@ pub fn can_add(night: Night, others: [Appearance], new: Appearance) -> Bool {
 }
 
 pub fn is_willing(shot: Shot) -> Bool { shot.ask.format is :shared or shot.has_consented }
+
+fn has_time_alone(night: Night, at: Size, now: Int) -> Bool {
+  Entry { station, shot, .. } = night.entries[at]
+  others = appearances(night, except: at)
+  for start in max(shot.ask.range.earliest, now + 30)..=shot.ask.range.latest {
+    for line, _ in night.lines {
+      cue = Cue { line, start, end: start + shot.ask.seconds, is_shared: false }
+      if can_add(night, others, Appearance { station, reporter: shot.ask.reporter, cue }) {
+        return true
+      }
+    }
+  }
+
+  false
+}
+
+fn could_join(night: Night, at: Size, now: Int) -> Bool {
+  Entry { station, shot, .. } = night.entries[at]
+  is_willing(shot) and night.entries.any(host => {
+    cue = host.shot.cue else return false
+    is_willing(host.shot)
+      and host.shot.ask.reporter == shot.ask.reporter
+      and host.shot.ask.seconds == shot.ask.seconds
+      and max(shot.ask.range.earliest, now + 30) <= cue.start <= shot.ask.range.latest
+      and not appearances(night).any(own => own.station == station and is_within(own.cue, cue, 0))
+  })
+}
+
+// `changed` is the entry that its own station has just changed, or -1.
+pub fn check_rules(before: Night, night: Night, changed: Int, now: Int) {
+  for at, Entry { station, shot, .. } in night.entries {
+    reporter = shot.ask.reporter
+    if at != changed
+        and before.entries[at].shot.cue is some(promised)
+        and not is_interrupted_in_model(night, Appearance { station, reporter, cue: promised }) {
+      expect shot.cue is some(cue)
+        and (promised.start >= now + 30 or (cue.start, cue.line) == (promised.start, promised.line))
+    }
+
+    cue = shot.cue else {
+      expect shot.is_canceled or not (has_time_alone(night, at, now) or could_join(night, at, now))
+      continue
+    }
+
+    others = appearances(night, except: at)
+    expect shot.ask.range.earliest <= cue.start <= shot.ask.range.latest
+    expect cue.end == cue.start + shot.ask.seconds
+    expect can_add(night, others, Appearance { station, reporter, cue })
+    expect cue.start >= now + 30 or before.entries.get(at)?.shot.cue?.start == cue.start
+
+    has_company = others.any(other => other.reporter == reporter and other.cue.start == cue.start)
+    expect has_company == cue.is_shared
+    if has_company {
+      expect is_willing(shot)
+      expect cue.start < now + 30 or not has_time_alone(night, at, now)
+    }
+  }
+}
