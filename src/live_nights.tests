@@ -1,0 +1,118 @@
+// Plays random nights through the routes, and has the slow models judge each step.
+import random
+import server/scenarios
+import ./interruption { Interruption, Scope }
+import ./live { LiveNight }
+import ./model { Appearance, check_rules, is_interrupted_in_model }
+import ./night { Entry, Night }
+import ./resources { Reporter }
+import ./scenes { with_server }
+import ./shot { Ask, Cue, Range }
+
+with scenarios
+
+fn draw_reporter(edit rng: random.Rng) -> Reporter {
+  Reporter {
+    switch_seconds: rng.below(6),
+    stretch_seconds: 20 + rng.below(80),
+    rest_seconds: rng.below(25),
+  }
+}
+
+fn draw_range(edit rng: random.Rng, now: Int) -> Range {
+  earliest = now + 20 + rng.below(60)
+  Range { earliest, latest: earliest + 10 + rng.below(50) }
+}
+
+fn draw_scope(edit rng: random.Rng, reporter: Str) -> Scope {
+  match rng.below(3) {
+    0 => :everyone
+    1 => :only([reporter], [])
+    else => :only([], ["line-0"])
+  }
+}
+
+// Picks one of the last few of a list.
+fn draw_recent(edit rng: random.Rng, size: Size, few: Size) -> Size {
+  size - 1 - rng.below(min(size, few))
+}
+
+fn take_step(edit live: LiveNight, edit rng: random.Rng, now: Int) {
+  reporter = if rng.below(3) == 0 { "omar" } else { "maya" }
+  (requests, interruptions) = (live.night.entries.size, live.night.interruptions.size)
+  match rng.below(20) {
+    0 => live.put_reporter(reporter, draw_reporter(edit rng))
+    1 => live.put_line("line-{rng.below(2)}", rng.below(8))
+    2 | 3 => {
+      start = now + rng.below(2) * rng.below(30)
+      live.interrupt(Interruption {
+        reason: "a result",
+        start,
+        end: start + 1 + rng.below(60),
+        scope: draw_scope(edit rng, reporter),
+      })
+    }
+    4 | 5 if interruptions > 0 => live.resize(interruptions - 1, 1 + rng.below(90))
+    6 if interruptions > 0 => live.end_interruption(draw_recent(edit rng, interruptions, 2))
+    7 if requests > 0 => live.cancel(draw_recent(edit rng, requests, 6))
+    8 | 9 if requests > 0 =>
+      live.set_range(draw_recent(edit rng, requests, 6), draw_range(edit rng, now))
+    10 | 11 if requests > 0 => live.turn_consent(draw_recent(edit rng, requests, 6))
+    else => live.ask("s{rng.below(4)}", Ask {
+      reporter,
+      range: draw_range(edit rng, now),
+      seconds: if rng.below(4) == 0 { 25 } else { 15 },
+      format: if rng.below(2) == 0 { :exclusive } else { :shared },
+    })
+  }
+}
+
+// Whatever is on air runs until an interruption starts, and stays on record.
+fn expected_cuts(night: Night, entry: Entry, now: Int) -> List<Cue> {
+  Entry { station, shot, .. } = entry
+  var cuts = List<Cue>()
+  for cue in shot.times_on_air() {
+    appearance = Appearance { station, reporter: shot.ask.reporter, cue }
+    first = night.interruptions.first_where(
+      each => is_interrupted_in_model(Night { ..night, interruptions: [each] }, appearance)
+    )
+    match first {
+      none => if shot.cue != cue { cuts.push(cue) }
+      some(Interruption { start, .. }) => if cue.start <= now and cue.start < start {
+        cuts.push(Cue { ..cue, end: start })
+      }
+    }
+  }
+
+  cuts
+}
+
+test "on any night that's played through the routes, every valid call works and the rules hold" (
+  seed: u32,
+) {
+  set_time_limit(120s)
+  var rng = random.new(seed)
+  with_server(() => {
+    var live = LiveNight(unit: 1)
+    for name in ["maya", "omar"] { live.put_reporter(name, draw_reporter(edit rng)) }
+    live.put_line("line-0", rng.below(8))
+    for _ in 0..50 {
+      live.wait(rng.below(2) * rng.below(25))
+      (now, requests) = (live.now(), live.night.entries.size)
+      take_step(edit live, edit rng, now)
+      expect live.now() == now
+
+      asked = copy live.night
+      live.catch_up()
+      check_rules(asked, live.night, -1, now)
+      for at, entry in asked.entries {
+        expect live.night.entries[at].shot.cuts == expected_cuts(asked, entry, now)
+      }
+
+      // If there was no room for a new request, nobody's cue has changed.
+      if live.night.entries.get(requests) is some(new) and new.shot.cue is none {
+        expect live.night.entries == asked.entries
+      }
+    }
+  })
+}
