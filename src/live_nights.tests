@@ -2,6 +2,7 @@
 import random
 import server/scenarios
 import ./interruption { Interruption, Scope }
+import ./layouts { check_is_served }
 import ./live { LiveNight }
 import ./model { Appearance, check_rules, is_interrupted_in_model }
 import ./night { Entry, Night }
@@ -113,6 +114,71 @@ test "on any night that's played through the routes, every valid call works and 
       if live.night.entries.get(requests) is some(new) and new.shot.cue is none {
         expect live.night.entries == asked.entries
       }
+    }
+  })
+}
+
+// The planner searches only for those who are within ten minutes of what a route has changed. So
+// these nights count in units of five minutes, and their few requests are spread over hours.
+const five_minutes = 300
+
+// A few are on their own, so that a new range can bring a request in from far away.
+fn draw_far_range(edit rng: random.Rng) -> Range {
+  earliest = if rng.below(6) == 0 { 120 } else { 40 + rng.below(20) }
+  Range { earliest, latest: earliest + rng.below(12) }
+}
+
+fn draw_tireless_reporter(edit rng: random.Rng) -> Reporter {
+  Reporter { switch_seconds: rng.below(3), stretch_seconds: 12, rest_seconds: 0 }
+}
+
+fn take_far_step(edit live: LiveNight, edit rng: random.Rng) {
+  open = live.night.entries.count(entry => not entry.shot.is_canceled)
+  (requests, interruptions) = (live.night.entries.size, live.night.interruptions.size)
+  if open < 2 + rng.below(5) + rng.below(2) and open < 6 {
+    return live.ask("s{rng.below(8)}", Ask {
+      reporter: "maya",
+      range: draw_far_range(edit rng),
+      seconds: if rng.below(3) == 0 { 1 + rng.below(12) } else { 4 },
+      format: if rng.below(2) == 0 { :exclusive } else { :shared },
+    })
+  }
+
+  match rng.below(12) {
+    0 => live.put_reporter("maya", draw_tireless_reporter(edit rng))
+    1 => live.put_line("line-{rng.below(5) / 4}", rng.below(3))
+    2 | 3 => live.cancel(draw_recent(edit rng, requests, 6))
+    4 | 5 => live.set_range(draw_recent(edit rng, requests, 6), draw_far_range(edit rng))
+    6 => live.turn_consent(draw_recent(edit rng, requests, 6))
+    7 | 8 if interruptions > 0 => live.resize(rng.below(interruptions), 1 + rng.below(15))
+    9 | 10 if interruptions > 0 => live.end_interruption(rng.below(interruptions))
+    else => {
+      start = 40 + rng.below(30)
+      live.interrupt(Interruption {
+        reason: "a speech",
+        start,
+        end: start + 1 + rng.below(15),
+        scope: draw_scope(edit rng, "maya"),
+      })
+    }
+  }
+}
+
+test "whichever route makes room for one of a handful, however far off, that one is served" (
+  seed: u32,
+) {
+  set_time_limit(120s)
+  var rng = random.new(seed)
+  with_server(() => {
+    var live = LiveNight(unit: five_minutes)
+    live.put_reporter("maya", draw_tireless_reporter(edit rng))
+    live.put_line("line-0", rng.below(3))
+    for _ in 0..40 {
+      take_far_step(edit live, edit rng)
+      asked = copy live.night
+      live.catch_up()
+      check_rules(asked, live.night, -1, 0)
+      for at in 0..asked.entries.size { check_is_served(live.night, at, 0) }
     }
   })
 }
