@@ -34,7 +34,9 @@ pub fn LiveNight.now(self) -> Int { (clock_second() - @origin) / @unit }
 // It stops early in a second, so that the next call is made within that second.
 pub fn LiveNight.wait(self, seconds: Int) {
   scenarios.wait(Duration.from_seconds(seconds))
-  if Clock.now().ms() % 1_000 > 300 { scenarios.wait(Duration.from_ms(1_000 - Clock.now().ms() % 1_000)) }
+  if Clock.now().ms() % 1_000 > 300 {
+    scenarios.wait(Duration.from_ms(1_000 - Clock.now().ms() % 1_000))
+  }
 }
 
 fn LiveNight.stamp(self, at: Int) -> Timestamp {
@@ -93,7 +95,11 @@ pub fn LiveNight.cancel(edit self, at: Size) {
 }
 
 pub fn LiveNight.set_range(edit self, at: Size, range: Range) {
-  body = json.encode(Times { earliest_start: @stamp(range.earliest), latest_start: @stamp(range.latest) })
+  body = json.encode(Times {
+    earliest_start: @stamp(range.earliest),
+    latest_start: @stamp(range.latest),
+  })
+
   reply = @call_about(at, "PUT", "/range", body)
   if @is_accepted(at, reply) { @night.entries[at].shot.set_range(range) }
 }
@@ -112,8 +118,13 @@ pub fn LiveNight.turn_consent(edit self, at: Size) {
 
 pub fn LiveNight.interrupt(edit self, interruption: Interruption) {
   Interruption { reason, start, end, scope } = interruption
-  var body = json.object().put("reason", reason).put("start", @stamp(start)).put("seconds", (end - start) * @unit)
-  if scope is :only(reporters, lines) { body = body.put("reporters", reporters).put("lines", lines) }
+  var body = json.object()
+    .put("reason", reason)
+    .put("start", @stamp(start))
+    .put("seconds", (end - start) * @unit)
+  if scope is :only(reporters, lines) {
+    body = body.put("reporters", reporters).put("lines", lines)
+  }
 
   reply = desk().post("/interruptions", body.finish())
   expect reply.status() == 201
@@ -138,7 +149,8 @@ pub fn LiveNight.resize(edit self, at: Size, length: Int) {
 // The desk is told of just those whose cues were in the way.
 fn LiveNight.check_displaced(self, reply: Reply) {
   in_the_way = @night.entries.filter(Entry { station, shot, .. } => {
-    shot.cue is some(cue) and is_interrupted_in_model(@night, Appearance { station, reporter: shot.ask.reporter, cue })
+    shot.cue is some(cue)
+      and is_interrupted_in_model(@night, Appearance { station, reporter: shot.ask.reporter, cue })
   })
 
   expect reply.int_at("displaced.size") == in_the_way.size
@@ -206,13 +218,19 @@ pub fn LiveNight.catch_up(edit self) {
 }
 
 fn LiveNight.cue_of(self, view: CueView) -> Cue {
-  Cue { line: view.line, start: @time_of(view.start), end: @time_of(view.end), is_shared: view.shared }
+  Cue {
+    line: view.line,
+    start: @time_of(view.start),
+    end: @time_of(view.end),
+    is_shared: view.shared,
+  }
 }
 
 // Checks that the view has what was asked for, and returns that with the view's cue and cuts.
 fn LiveNight.told(self, asked: Shot, view: ShotView) -> Shot {
   range = Range { earliest: @time_of(view.earliest_start), latest: @time_of(view.latest_start) }
-  expect Ask { reporter: view.reporter, range, seconds: view.seconds / @unit, format: view.format } == asked.ask
+  expect Ask { reporter: view.reporter, range, seconds: view.seconds / @unit, format: view.format }
+    == asked.ask
   expect (view.consented, view.status == :canceled) == (asked.has_consented, asked.is_canceled)
 
   // Only giving way adds a cut, which may have had another range or consent.
