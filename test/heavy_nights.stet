@@ -1,0 +1,207 @@
+// Has the desk interrupt the heaviest nights that we know of, on the built server in PROGRAM. Each
+// has 10,000 requests, which would take minutes to send, so this writes them straight to the store.
+//
+// They all wait behind a speech. The desk calls that off, so that they're planned at once, and then
+// takes the night's first hours again.
+import error
+import exec
+import io
+import json
+import settings
+import tasks
+import web
+import server/rules
+import server/saved_state { Tx }
+import server/store
+import /src/interruption { Interruption, Scope }
+import /src/night { Entry, Night }
+import /src/resources { Line, Reporter }
+import /src/shot { Ask, Format, Range, Shot }
+import /src/state {
+  InterruptionIndexes, RevisionIndexes, ShotIndexes, ShotKey, Station, StationIndexes,
+}
+import /src/times
+
+// The server's tables without its rules, which would take the requests only one at a time.
+type Tables {
+  reporters: store.Table<Text, Reporter> = store.Table(),
+  lines: store.Table<Text, Line> = store.Table(),
+  stations: store.Table<Text, Station, store.InMemory, StationIndexes> = store.Table(),
+  shots: store.Table<ShotKey, Shot, store.InMemory, ShotIndexes> = store.Table(),
+  revisions: store.Table<ShotKey, Int, store.InMemory, RevisionIndexes> = store.Table(),
+  interruptions: store.Table<Text, Interruption, store.InMemory, InterruptionIndexes> =
+    store.Table(),
+}
+
+Tables is store.Tables
+
+Tables is saved_state.Stored {
+  fn rules(_before: Tables, _after: Tables, edit _tx: Tx) {}
+}
+
+// Names that are as long as they may be, and differ only at the end, are the slowest to compare.
+fn name(n: Int) -> Text { n.zero_pad(40) }
+
+type Plan { opens: Int, night: Night = Night { reporters: Map(), lines: Map() } }
+
+fn Plan.set_up(edit self, reporters: Int, needs: Reporter, lines: Int, line_switch: Int) {
+  for n in 0..reporters { @night.reporters[name(n)] = needs }
+  for n in 0..lines { @night.lines[name(n)] = Line { switch_seconds: line_switch } }
+}
+
+fn Plan.ask(edit self, reporter: Int, from: Int, width: Int, seconds: Int, format: Format) {
+  n = @night.entries.size
+  range = Range { earliest: @opens + from, latest: @opens + from + width }
+  shot = Shot(Ask { reporter: name(reporter), range, seconds, format })
+  @night.entries.push(Entry { station: name(n % 100), id: n.zero_pad(32), shot })
+}
+
+fn Plan.interrupt(edit self, from: Int, seconds: Int, take scope: Scope) {
+  @night.interruptions.push(Interruption {
+    reason: "a result",
+    start: @opens + from,
+    end: @opens + from + seconds,
+    scope,
+  })
+}
+
+// `unbooked` is how many may be left waiting once the speech is called off.
+table Shape             | unbooked: Int {
+  short_of_rest         | 1_666
+  sharing_short_of_rest | 0
+  slow_lines            | 1_666
+  lines_in_pieces       | 10_000
+  one_long_queue        | 961
+  all_share             | 0
+}
+
+fn plan_of(shape: Shape, opens: Int) -> Plan {
+  var plan = Plan { opens }
+  match shape {
+    // Handfuls that would fit, if the reporter needed no rest.
+    :short_of_rest | :sharing_short_of_rest => {
+      plan.set_up(1, Reporter { switch_seconds: 0, stretch_seconds: 320, rest_seconds: 300 }, 1, 0)
+      for n in 0..10_000 {
+        plan.ask(
+          0,
+          n / 6 * 2_000,
+          400,
+          60,
+          if shape is :short_of_rest { :exclusive } else { :shared },
+        )
+      }
+    }
+    // Handfuls that would fit, if they had a sixth line.
+    :slow_lines => {
+      plan.set_up(1, Reporter { switch_seconds: 0, rest_seconds: 0 }, 5, 0)
+      for n in 0..5 { plan.night.lines[name(n)] = Line { switch_seconds: 600 - n } }
+      for n in 0..10_000 { plan.ask(0, n / 6 * 2_000, 400, 60, :exclusive) }
+    }
+    // Each line comes free 997 times, and never for long enough.
+    :lines_in_pieces => {
+      plan.set_up(50, Reporter {}, 50, 0)
+      for n in 0..998 {
+        plan.interrupt(100 * n, 50, :only([], plan.night.lines.keys()))
+      }
+
+      for n in 0..10_000 { plan.ask(n % 50, 0, 99_000, 60, :shared) }
+    }
+    // There's time for half of them, and each could go anywhere in it.
+    :one_long_queue => {
+      plan.set_up(
+        1,
+        Reporter { switch_seconds: 1, stretch_seconds: 14_400, rest_seconds: 2 },
+        50,
+        3,
+      )
+      for n in 0..10_000 {
+        plan.ask(0, 0, 10_000, 1, if n % 5 == 0 { :exclusive } else { :shared })
+      }
+    }
+    // Every station is in every report, and all are within one switch of each other.
+    :all_share => {
+      plan.set_up(50, Reporter { switch_seconds: 600 }, 50, 600)
+      for n in 0..10_000 {
+        plan.ask(n / 100 % 50, n / 100 % 50 + n / 5_000 * 601, 0, 1, :shared)
+      }
+    }
+  }
+
+  plan
+}
+
+fn save(night: Night, speech: Interruption) {
+  database = saved_state.Database<Tables>.new()
+  with saved_state.Store = database.open() {
+    database.upkeep().run(() => {
+      database.change(rules.no_caller(), (tables, _) => {
+        for key, needs in night.reporters { tables.reporters.put(key, needs) }
+        for key, needs in night.lines { tables.lines.put(key, needs) }
+        for n, interruption in night.interruptions { tables.interruptions.put("{n}", interruption) }
+        tables.interruptions.put("speech", speech)
+        for Entry { station, id, shot } in night.entries { tables.shots.put((station, id), shot) }
+      })
+    })
+  }
+}
+
+fn call(server: web.Client, method: Str, path: Url, body: Str = "") -> web.Response {
+  began = Clock.monotonic()
+  response = server.request(path, web.Request {
+    method,
+    headers: [("authorization", "Bearer [REDACTED]")],
+    credential_headers: web.allow_credential_headers(),
+    body: if body.is_empty() { :empty } else { :json(body) },
+  })
+
+  Console.print("  {method} {Str(path)}: {(Clock.monotonic() - began).ms()} ms")
+  response
+}
+
+fn play(shape: Shape, program: exec.Command, server: web.Client) {
+  Console.print(shape.name)
+  opens = times.second_of(Clock.now()) + 7_200
+  save(plan_of(shape, opens).night, Interruption {
+    reason: "a speech",
+    start: opens,
+    end: opens + 100 * times.day,
+    scope: :everyone,
+  })
+
+  options = exec.Start {
+    error: :inherit,
+    settings: [exec.EnvVar { name: "DESK_TOKENS", value: "dana:[REDACTED]" }],
+  }
+
+  :started(child) = exec.start(program, options) else fail error.other("the server didn't start")
+  for _ in 0..600 {
+    if server.send("/healthz", web.Request {}) is :response(_) { break }
+    _ = tasks.sleep(100ms)
+  }
+
+  _ = call(server, "DELETE", "/interruptions/speech")
+  unbooked = call(server, "GET", "/rundown").json().at("unbooked").items().count()
+  if unbooked > shape.unbooked { fail error.other("{unbooked} were left waiting") }
+  _ = call(
+    server,
+    "POST",
+    "/interruptions",
+    json.object()
+      .put("reason", "a result")
+      .put("start", times.timestamp(opens))
+      .put("seconds", 5_000)
+      .finish(),
+  )
+  _ = exec.stop(child, :term, 20s)
+  io.remove_tree("data")
+}
+
+fn main() {
+  program = settings.program("PROGRAM") else fail error.other("PROGRAM isn't set")
+  url = settings.url("URL") else fail error.other("URL isn't set")
+  server = web.Client { site: web.site(url), timeout: 120s }
+  chosen = Env.args()
+  for shape in Shape.all {
+    if chosen.is_empty() or chosen.any(word => word == shape.name) { play(shape, program, server) }
+  }
+}
