@@ -98,9 +98,14 @@ pub fn Night.airings(self) -> List<Airing> {
   found
 }
 
-pub fn Night.is_interrupted(self, entry: Entry, cue: Cue) -> Bool {
+pub fn Night.is_interrupted_by(
+  self,
+  interruptions: [Interruption],
+  entry: Entry,
+  cue: Cue,
+) -> Bool {
   airing = @airing(entry, cue)
-  @interruptions.any(interruption => safety.runs_into(airing, interruption))
+  interruptions.any(interruption => safety.runs_into(airing, interruption))
 }
 
 // Takes away the cues that are in the way of this interruption, and returns where their entries
@@ -154,6 +159,5 @@ pub fn Night.is_safe(self) -> Bool {
     if not safety.gets_rest(airings, name, reporter) { return false }
   }
 
-  safety.has_no_clash(airings)
-    and airings.all(airing => not @interruptions.any(each => safety.runs_into(airing, each)))
+  safety.has_no_clash(airings) and @interruptions.all(each => safety.keep_clear_of(airings, each))
 }

@@ -204,3 +204,19 @@ pub fn runs_into(airing: Airing, interruption: Interruption) -> Bool {
 
   does
 }
+
+// With a thousand interruptions, it takes seconds to search their lists of names for every airing.
+pub fn keep_clear_of(airings: [Airing], interruption: Interruption) -> Bool {
+  claim result == every airing in airings { not runs_into(airing, interruption) }
+
+  :only(reporter_list, line_list) =
+    interruption.scope else return not airings.any(airing => runs_into(airing, interruption))
+
+  (reporters, lines) = (Set.of(reporter_list), Set.of(line_list))
+  not airings.any(airing => {
+    since_end = airing.cue.start - interruption.end
+    interruption.start < airing.cue.end
+      and ((since_end < airing.reporter_switch and reporters.has(airing.reporter))
+        or (since_end < airing.line_switch and lines.has(airing.cue.line)))
+  })
+}

@@ -233,12 +233,19 @@ fn guard_cues(before: State, after: State, night: Night, edit tx: Tx) {
 
   tx.guard_rule("a new cue has 30 seconds' notice", gives_notice)
 
+  // One that was already there can't be why a booking has to go.
+  var new_interruptions = List<Interruption>()
+  _ = after.interruptions.all_changes(before.interruptions, (_, _, new) => {
+    if new is some(interruption) { new_interruptions.push(interruption) }
+    true
+  })
+
   // This doesn't ask who is calling, since a station's own call mustn't cost it another booking.
   keeps_bookings = after.shots.all_changes(before.shots, ((station, id), was, new) => {
     shot = was else return true
     promised = shot.cue else return true
     promises.keeps_booking(shot, new, now)
-      or night.is_interrupted(Entry { station, id, shot }, promised)
+      or night.is_interrupted_by(new_interruptions, Entry { station, id, shot }, promised)
   })
 
   tx.guard_rule("a booking isn't taken away, or moved at the last moment", keeps_bookings)

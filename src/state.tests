@@ -186,3 +186,19 @@ test "nobody joins a firm report, whether or not it's already shared" {
     for station in ["wxyz", "kabc"] { state.shots.put((station, "1"), sharing_at(100)) }
   })
 }
+
+test "a longer time to switch back from an interruption displaces nobody" {
+  var before = usual_state()
+  result = Interruption { reason: "a result", start: 80, end: 90, scope: :everyone }
+  before.interruptions.put("1", result)
+  is_overrun = each(true, false)
+  expect is_overrun == allows(before, "desk:dana", 0, state => {
+    if is_overrun {
+      state.interruptions.put("1", Interruption { ..result, end: 91 })
+    } else {
+      state.lines.put("sat-1", Line { switch_seconds: 11 })
+    }
+
+    state.shots.put(("wxyz", "1"), Shot(shot_at(100).ask))
+  })
+}

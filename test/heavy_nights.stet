@@ -73,6 +73,7 @@ table Shape             | unbooked: Int {
   lines_in_pieces       | 10_000
   one_long_queue        | 961
   all_share             | 0
+  many_scopes           | 0
 }
 
 fn plan_of(shape: Shape, opens: Int) -> Plan {
@@ -117,6 +118,13 @@ fn plan_of(shape: Shape, opens: Int) -> Plan {
       for n in 0..10_000 {
         plan.ask(0, 0, 10_000, 1, if n % 5 == 0 { :exclusive } else { :shared })
       }
+    }
+    // Every report is compared with every name in every interruption.
+    :many_scopes => {
+      plan.set_up(50, Reporter { switch_seconds: 0, rest_seconds: 0 }, 50, 0)
+      others = List.filled_by(49, n => name(n + 1))
+      for _ in 0..998 { plan.interrupt(0, 30_000, :only(others, others)) }
+      for _ in 0..10_000 { plan.ask(0, 0, 20_000, 1, :exclusive) }
     }
     // Every station is in every report, and all are within one switch of each other.
     :all_share => {
