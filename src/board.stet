@@ -1,5 +1,6 @@
 // The planner's working copy of the night, which knows when each reporter, line and station is
 // free. Reports that start before `opens` are firm: they take up time here, but can't be lifted.
+import ./effort { Limits }
 import ./group { Group, Want }
 import ./interruption { Interruption }
 import ./night { Night }
@@ -40,6 +41,9 @@ pub type Board {
   original_slots: List<Slot?> = [],
   // How many times the planner has placed a station, which is what most of its time goes on.
   pub readonly placements: Int = 0,
+  // The work that's been done, in nanoseconds or so. A loop that can be long has to add to it.
+  pub steps: Int = 0,
+  pub readonly limits: Limits,
 }
 
 fn positions(names: [Text]) -> Map<Text, Size> {
@@ -56,7 +60,7 @@ fn time_taken(interruption: Interruption, switch_seconds: Int) -> Span {
   Span { start: interruption.start, end: interruption.end + switch_seconds }
 }
 
-pub fn Board.new(night: Night, now: Int) -> Board {
+pub fn Board.new(night: Night, now: Int, limits: Limits) -> Board {
   reporters = positions(night.reporters.keys())
   lines = positions(night.lines.keys())
   stations = positions(night.entries.map(entry => entry.station))
@@ -67,6 +71,7 @@ pub fn Board.new(night: Night, now: Int) -> Board {
     longest_line_switch: night.lines.map((_, needs) => needs.switch_seconds).max() else 0,
     stations: List.filled(stations.size, Timeline()),
     slots: List.filled(night.entries.size, none),
+    limits,
   }
 
   for interruption in night.interruptions {
@@ -119,8 +124,11 @@ pub fn Board.new(night: Night, now: Int) -> Board {
   for _, report in reports { board.place(report) }
   board.original_slots = board.slots
   board.placements = 0
+  board.steps = 0
   board
 }
+
+pub fn Board.may_search(self) -> Bool { @steps < @limits.steps }
 
 fn Board.occupy(edit self, want: Want, line: Size, span: Span) {
   @reporters[want.reporter].busy.add(span)
@@ -130,6 +138,8 @@ fn Board.occupy(edit self, want: Want, line: Size, span: Span) {
 
 // Takes up the report's time without booking anyone, to see what else would then fit.
 pub fn Board.hold(edit self, report: Report) {
+  @steps += @reporters[report.group.reporter].busy.steps_to_edit(report.span())
+    + @lines[report.slot.line].busy.steps_to_edit(report.span())
   @reporters[report.group.reporter].busy.add(report.span())
   @lines[report.slot.line].busy.add(report.span())
   for want in report.group.members { @stations[want.station].add(report.span()) }
@@ -212,9 +222,10 @@ pub fn Board.compete(self, a: Want, b: Want) -> Bool {
 
 // Returns the booked requests that compete with this one, and any that share their reports, or none
 // if there are over `count`.
-pub fn Board.rivals_by_range(self, want: Want, count: Size) -> List<Want>? {
+pub fn Board.rivals_by_range(edit self, want: Want, count: Size) -> List<Want>? {
   var found = List<Want>()
   for _, report in @reporters[want.reporter].movable {
+    @steps += 8 * report.group.members.size
     competes = report.group.members.any(member => @compete(want, member))
     if competes and not add_rivals(edit found, report, want, count) { return none }
   }
@@ -286,15 +297,19 @@ pub fn Board.join(edit self, want: Want) -> Bool {
   true
 }
 
-fn Board.first_to_join(self, group: Group, station: Size) -> Int? {
+fn Board.first_to_join(edit self, group: Group, station: Size) -> Int? {
   busy = @reporters[group.reporter].busy
   from = max(group.range.earliest, @opens)
   for Span { start, end } in busy.spans[busy.position(from)..] {
     if start > group.range.latest { break }
-    if start >= from
-        and end - start == group.seconds
-        and @report_at(group.reporter, start).group.can_merge(group)
-        and @stations[station].first_free(start, start, group.seconds) == start {
+    @steps += 1
+    if start < from or end - start != group.seconds { continue }
+
+    host = @report_at(group.reporter, start).group
+    (can_merge, stations) = (host.can_merge(group), host.members.size)
+    @steps += 16 + stations
+    if can_merge
+        and @stations[station].first_free(edit @steps, start, start, group.seconds) == start {
       return start
     }
   }
@@ -303,7 +318,7 @@ fn Board.first_to_join(self, group: Group, station: Size) -> Int? {
 }
 
 // Returns the earliest slot that's free for the group, with nothing else moved.
-pub fn Board.first_slot(self, group: Group, from: Int = 0) -> Slot? {
+pub fn Board.first_slot(edit self, group: Group, from: Int = 0) -> Slot? {
   @search(group, max(from, group.range.earliest), group.range.latest)
 }
 
@@ -315,7 +330,13 @@ pub fn Board.next_start(self, group: Group, slot: Slot) -> Int {
 
 // Returns the group's earliest slot on each line that may be the best one for it, if up to `later`
 // more of its reporter's reports have to follow, and end by `until`.
-pub fn Board.slots_to_try(self, group: Group, from: Int, later: Size, until: Int) -> List<Slot> {
+pub fn Board.slots_to_try(
+  edit self,
+  group: Group,
+  from: Int,
+  later: Size,
+  until: Int,
+) -> List<Slot> {
   earliest = max(from, group.range.earliest)
   var slots = List<Slot>()
   for line in 0..@lines.size {
@@ -343,36 +364,48 @@ pub fn Board.slots_to_try(self, group: Group, from: Int, later: Size, until: Int
 }
 
 // Returns a free slot with the same start as `before`, on the same line if that's free too.
-pub fn Board.slot_like(self, group: Group, before: Slot) -> Slot? {
+pub fn Board.slot_like(edit self, group: Group, before: Slot) -> Slot? {
   if not group.range.has(before.start) { return none }
 
   slot = try @search(group, before.start, before.start)
-  keeps_line = @lines[before.line].next_free(slot.start, slot.start, group.seconds) == slot.start
+  keeps_line =
+    @lines[before.line].next_free(edit @steps, slot.start, slot.start, group.seconds) == slot.start
   if keeps_line { before } else { slot }
 }
 
-// Each step skips only the starts that it rules out, so the first that no step skips is the answer.
-fn Board.search(self, group: Group, from: Int, latest: Int, only_line: Size? = none) -> Slot? {
+// Each test skips only the starts that it rules out, so the first that no test skips is the answer.
+// It finds nothing once the last step has been taken.
+fn Board.search(edit self, group: Group, from: Int, latest: Int, only_line: Size? = none) -> Slot? {
   reporter = @reporters[group.reporter]
   if group.seconds > reporter.needs.stretch_seconds { return none }
 
   var start = max(from, @opens)
-  while start <= latest {
-    var next = reporter.busy.first_free(start, latest, group.seconds, reporter.needs.switch_seconds)
-    next = reporter.taken.first_free(next, latest, group.seconds)
+  while start <= latest and @steps < @limits.last_step {
+    var next = reporter.busy.first_free(
+      edit @steps,
+      start,
+      latest,
+      group.seconds,
+      reporter.needs.switch_seconds,
+    )
+    next = reporter.taken.first_free(edit @steps, next, latest, group.seconds)
     for want in group.members {
-      next = @stations[want.station].first_free(next, latest, group.seconds)
+      next = @stations[want.station].first_free(edit @steps, next, latest, group.seconds)
     }
 
     if next == start {
-      next = reporter.busy.next_rested(Span { start, end: start + group.seconds }, reporter.needs)
+      next = reporter.busy.next_rested(
+        edit @steps,
+        Span { start, end: start + group.seconds },
+        reporter.needs,
+      )
     }
 
     if next == start {
       next = latest + 1
       for at, line in @lines {
         if only_line is some(only) and at != only { continue }
-        next = min(next, line.next_free(start, next - 1, group.seconds))
+        next = min(next, line.next_free(edit @steps, start, next - 1, group.seconds))
         if next == start { return Slot { start, line: at } }
       }
     }
@@ -384,8 +417,9 @@ fn Board.search(self, group: Group, from: Int, latest: Int, only_line: Size? = n
 }
 
 // Returns `from` if the line is free then, or else a later start to try.
-fn LineTime.next_free(self, from: Int, latest: Int, seconds: Int) -> Int {
-  @taken.first_free(@busy.first_free(from, latest, seconds, @needs.switch_seconds), latest, seconds)
+fn LineTime.next_free(self, edit steps: Int, from: Int, latest: Int, seconds: Int) -> Int {
+  idle = @busy.first_free(edit steps, from, latest, seconds, @needs.switch_seconds)
+  @taken.first_free(edit steps, idle, latest, seconds)
 }
 
 // Whether the two lines could trade any reports between these times.

@@ -7,10 +7,6 @@ import ./rearrange { Means }
 
 const max_rivals = 5
 
-// So that one change can't hold up the others for long. Only rest, or a choice of lines that are
-// slower to switch than the reporter, can lead a search into a dead end.
-const max_dead_ends = 50_000
-
 // The booked requests that may be moved or merged to make room for one.
 pub type Rivals = List<Want> where it.size <= max_rivals
 
@@ -31,7 +27,7 @@ pub fn Searches.new(take is_affected: List<Bool>) -> Searches { Searches { is_af
 // Books the request and keeps its rivals booked, or returns false and changes nothing. By moving,
 // it gets a report of its own, even if it has a shared one, and nobody gets new company.
 pub fn Searches.make_room(edit self, edit board: Board, want: Want, means: Means) -> Bool {
-  handfuls = @rivals_of(board, want)
+  handfuls = @rivals_of(edit board, want)
   if handfuls.any(rivals => @make_room_among(edit board, want, rivals, means)) { return true }
 
   if means is :moving_and_merging and not handfuls.is_empty() { @unserved.push(want) }
@@ -40,11 +36,14 @@ pub fn Searches.make_room(edit self, edit board: Board, want: Want, means: Means
 
 // Returns the sets of rivals to try. There are none if the request is in a crowd, or if the change
 // affected neither it nor the rivals in its way.
-fn Searches.rivals_of(self, board: Board, want: Want) -> List<Rivals> {
+fn Searches.rivals_of(self, edit board: Board, want: Want) -> List<Rivals> {
+  if not board.may_search() { return [] }
+
   by_cue = board.rivals_by_cue(want, max_rivals) else return []
   if not (@is_affected[want.entry] or by_cue.any(rival => @is_affected[rival.entry])) { return [] }
 
   // Or else thousands could each search the same five bookings.
+  board.steps += @unserved.size
   if @unserved.count(other => board.compete(want, other)) > max_rivals { return [] }
 
   by_range = board.rivals_by_range(want, max_rivals) else return [by_cue]
@@ -104,7 +103,7 @@ fn Searches.lay_out(
   from: Int,
 ) -> List<Report>? {
   if left == 0 { return [] }
-  if not might_fit(board, choices, left, from) { return none }
+  if not might_fit(edit board, choices, left, from) { return none }
 
   until = choices.map(choice => choice.group.range.latest + choice.group.seconds).max() else from
   dead_ends_before = @dead_ends
@@ -122,7 +121,9 @@ fn Searches.lay_out(
       if after is some(reports) { return [report] + reports }
 
       // Past the limit, a search still runs until it meets a dead end of its own.
-      if @dead_ends > max(dead_ends_before, max_dead_ends) { return none }
+      if @dead_ends > max(dead_ends_before, board.limits.dead_ends) or not board.may_search() {
+        return none
+      }
     }
   }
 
@@ -133,12 +134,13 @@ fn Searches.lay_out(
 // Whether there's a layout if these reports needed no rest from each other, and only the least time
 // to switch. Then all that matters about the first few is when they end, so this visits each subset
 // once, and spares `lay_out` nearly every order.
-fn might_fit(board: Board, choices: [Choice], left: Subset, from: Int) -> Bool {
+fn might_fit(edit board: Board, choices: [Choice], left: Subset, from: Int) -> Bool {
   // The soonest that the next report can start, by who doesn't have one yet.
   var soonest: [Int?; 2 << max_rivals] = [none; 2 << max_rivals]
   soonest[left] = from
   for waiting in reverse 1..=left {
     start = soonest[waiting] else continue
+    board.steps += choices.size
     for choice in choices {
       if not choice.is_among(waiting) { continue }
 

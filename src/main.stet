@@ -33,7 +33,8 @@ fn main() {
   desk_tokens = config.tokens_from_env("DESK_TOKENS")
   http_config = http.Config {
     max_body: 65_536,
-    cpu: 5s,  // An interruption may rebook the whole night, and mustn't be refused for that.
+    // effort.stet stops the planner long before this, so that no change is refused for its work.
+    cpu: 60s,
     staff_role: access.desk_role,
     logged_params: ["id", "name"],
   }

@@ -1,16 +1,12 @@
 // Decides who goes on air when. It only proposes: safety.stet checks its answer before it's saved.
 import ./board { Board, Report, Slot }
+import ./effort { Limits }
 import ./group { Group, Want }
 import ./handful
 import ./night { Entry, Night }
 import ./rearrange
 import ./shot { Cue }
 import ./times
-
-// So that one change can't hold up the others for long. Once either is used up, the remaining
-// requests still get any time that's free, a search among a handful, or a report as it stands.
-const max_searches = 500
-const max_placements = 500_000
 
 // Displaced stations go first, starting with the one whose range ends soonest. The rest go in the
 // order that they asked.
@@ -32,17 +28,26 @@ spec fn only_gives_cues(before: [Entry], after: [Entry]) -> Bool {
 
 // Books every waiting request that it can. It moves other reports only for those that `is_affected`
 // picks, and for others in their handful, since a search for the rest has failed before.
-pub fn replan(edit night: Night, now: Int, is_affected: fn(Entry) -> Bool) {
+pub fn replan(
+  edit night: Night,
+  now: Int,
+  is_affected: fn(Entry) -> Bool,
+  limits: Limits = Limits {},
+) {
   claim only_gives_cues(old night.entries, night.entries)
 
-  var board = Board(night, now)
+  var board = Board(night, now, limits)
   queue = board.wants.sorted_by(want => place_in_queue(night.entries[want.entry]))
-  var searches = 0, handfuls = handful.Searches(night.entries.map(is_affected))
+  affected = night.entries.map(is_affected)
+  var searches = 0, handfuls = handful.Searches(affected)
   for want in queue {
-    if board.slot_of(want) is not none or book_alone(edit board, want) { continue }
+    if not has_turn(edit board, affected, want) or board.slot_of(want) is not none { continue }
+    if book_alone(edit board, want) { continue }
 
-    has_time = searches < max_searches and board.placements < max_placements
-    may_search_widely = has_time and is_affected(night.entries[want.entry])
+    has_time = searches < limits.wide_searches
+      and board.placements < limits.placements
+      and board.may_search()
+    may_search_widely = has_time and affected[want.entry]
     if may_search_widely { searches += 1 }
     search(edit board, edit handfuls, want, may_search_widely)
   }
@@ -51,15 +56,27 @@ pub fn replan(edit night: Night, now: Int, is_affected: fn(Entry) -> Bool) {
   // because a step books someone, or else adds a report, or else moves one back, and none undoes an
   // earlier kind.
   consented_first = queue.sorted_by(want => night.entries[want.entry].shot.ask.format is :shared)
-  while for_any(queue, want => book_if_it_fits(edit board, want))
-    or for_any(consented_first, want => split_off(edit board, edit handfuls, want))
-    or for_any(queue, want => move_back(edit board, want)) {}
+  while for_any(edit board, affected, queue, book_if_it_fits)
+    or for_any(
+      edit board,
+      affected,
+      consented_first,
+      (same, want) => split_off(edit same, edit handfuls, want),
+    )
+    or for_any(edit board, affected, queue, move_back) {}
 
   for want in queue {
     if board.cue_of(want) is some(cue) { night.entries[want.entry].shot.book(cue) }
   }
 
   unmark_lone_reports(edit night, now)
+}
+
+// When the steps run short, the last go to those whom the change affects. So a crowd that can't be
+// served doesn't keep a new request from time that's free.
+fn has_turn(edit board: Board, affected: [Bool], want: Want) -> Bool {
+  board.steps += 16
+  board.may_search() or (affected[want.entry] and board.steps < board.limits.last_step)
 }
 
 fn book_alone(edit board: Board, want: Want) -> Bool {
@@ -78,11 +95,16 @@ fn search(edit board: Board, edit handfuls: handful.Searches, want: Want, may_se
     or (may_search_widely and rearrange.make_room(edit board, Group(want), :moving_and_merging))
 }
 
-// Takes the step for every request, and returns whether it worked for any.
-fn for_any(queue: [Want], step: fn(Want) -> Bool) -> Bool {
+// Takes the step for every request that has a turn, and returns whether it worked for any.
+fn for_any(
+  edit board: Board,
+  affected: [Bool],
+  queue: [Want],
+  step: fn(edit Board, Want) -> Bool,
+) -> Bool {
   var has_worked = false
   for want in queue {
-    if step(want) { has_worked = true }
+    if has_turn(edit board, affected, want) and step(edit board, want) { has_worked = true }
   }
 
   has_worked
@@ -100,7 +122,7 @@ fn split_off(edit board: Board, edit handfuls: handful.Searches, want: Want) -> 
   }
 
   alone = Group(want)
-  slot = original_slot(board, alone)
+  slot = original_slot(edit board, alone)
     else board.first_slot(alone)
     else return handfuls.make_room(edit board, want, :moving)
 
@@ -119,7 +141,7 @@ fn move_back(edit board: Board, want: Want) -> Bool {
   if report.group.members.any(member => has_original_start(board, member)) { return false }
 
   board.lift(report)
-  slot = original_slot(board, report.group)
+  slot = original_slot(edit board, report.group)
   board.place(Report { group: report.group, slot: slot else report.slot })
   slot is not none
 }
@@ -129,7 +151,7 @@ fn has_original_start(board: Board, want: Want) -> Bool {
 }
 
 // Returns a free slot that starts when one of the group's stations was last told.
-fn original_slot(board: Board, group: Group) -> Slot? {
+fn original_slot(edit board: Board, group: Group) -> Slot? {
   for want in group.members {
     before = board.original_slot_of(want) else continue
     if board.slot_like(group, before) is some(slot) { return slot }

@@ -43,7 +43,9 @@ fn make_room_among(edit board: Board, group: Group, nearby: [Report], means: Mea
   for _ in 0..max_rounds {
     stuck = layout.try_on(edit board) else return true
     if stuck == :mover(0) { break }  // It doesn't fit even by itself.
-    if not (means is :moving_and_merging and layout.merge(board, stuck)) { layout.promote(stuck) }
+    if not (means is :moving_and_merging and layout.merge(edit board, stuck)) {
+      layout.promote(stuck)
+    }
   }
 
   for report in nearby { board.place(report) }
@@ -88,7 +90,7 @@ fn Layout.place_until_stuck(self, edit board: Board, edit placed: List<Report>) 
 
 // Merges the report that was stuck with another, if they could go on air together somewhere. It
 // prefers one that has to move anyway.
-fn Layout.merge(edit self, board: Board, stuck: Place) -> Bool {
+fn Layout.merge(edit self, edit board: Board, stuck: Place) -> Bool {
   group = copy @group_at(stuck)
   places = List.filled_by(@movers.size, at => Place.mover(at))
     + List.filled_by(@stayers.size, at => Place.stayer(at))

@@ -26,7 +26,8 @@ test "the first free start is the one that trying each second finds" (
     expected += 1
   }
 
-  found = timeline_of(spans).first_free(from, 60, 1 + more, gap)
+  var steps = 0
+  found = timeline_of(spans).first_free(edit steps, from, 60, 1 + more, gap)
   expect if expected <= 60 { found == expected } else { found > 60 }
 }
 
@@ -47,15 +48,15 @@ test "the search for rest accepts just the starts that leave it, and skips none 
   rest: Few,
 ) {
   reporter = Reporter { stretch_seconds: 9 + stretch / 3, rest_seconds: rest }
-  var timeline = Timeline()
+  var timeline = Timeline(), steps = 0
   for (start, more) in spans {
-    if timeline.first_free(start, start, 1 + more) != start { continue }
+    if timeline.first_free(edit steps, start, start, 1 + more) != start { continue }
 
     report = Span { start, end: start + 1 + more }
-    next = timeline.next_rested(report, reporter)
+    next = timeline.next_rested(edit steps, report, reporter)
     expect next >= start and (next == start) == is_rested_with(timeline, report, reporter)
     for skipped in start..next {
-      is_free = timeline.first_free(skipped, skipped, 1 + more) == skipped
+      is_free = timeline.first_free(edit steps, skipped, skipped, 1 + more) == skipped
       later = Span { start: skipped, end: skipped + 1 + more }
       expect not (is_free and is_rested_with(timeline, later, reporter))
     }

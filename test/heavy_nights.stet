@@ -66,14 +66,17 @@ fn Plan.interrupt(edit self, from: Int, seconds: Int, take scope: Scope) {
 }
 
 // `unbooked` is how many may be left waiting once the speech is called off.
-table Shape             | unbooked: Int {
-  short_of_rest         | 1_666
-  sharing_short_of_rest | 0
-  slow_lines            | 1_666
-  lines_in_pieces       | 10_000
-  one_long_queue        | 961
-  all_share             | 0
-  many_scopes           | 0
+table Shape                 | unbooked: Int {
+  short_of_rest             | 1_666
+  sharing_short_of_rest     | 0
+  slow_lines                | 1_666
+  lines_in_pieces           | 10_000
+  one_long_queue            | 961
+  all_share                 | 0
+  many_scopes               | 0
+  out_of_step               | 5_002
+  handfuls_in_pieces        | 9_750
+  out_of_step_on_many_lines | 9_002
 }
 
 fn plan_of(shape: Shape, opens: Int) -> Plan {
@@ -125,6 +128,41 @@ fn plan_of(shape: Shape, opens: Int) -> Plan {
       others = List.filled_by(49, n => name(n + 1))
       for _ in 0..998 { plan.interrupt(0, 30_000, :only(others, others)) }
       for _ in 0..10_000 { plan.ask(0, 0, 20_000, 1, :exclusive) }
+    }
+    // Whenever the first reporter is free, two others have both lines.
+    :out_of_step => {
+      plan.set_up(
+        3,
+        Reporter { switch_seconds: 0, stretch_seconds: 14_400, rest_seconds: 7_200 },
+        2,
+        0,
+      )
+      for n in 0..4_998 { plan.ask(n % 3, n / 3 * 2 + min(n % 3, 1), 0, 1, :exclusive) }
+      for _ in 0..5_002 { plan.ask(0, 0, 3_331, 1, :exclusive) }
+    }
+    // The same, but it's the desk that has the lines.
+    :out_of_step_on_many_lines => {
+      plan.set_up(1, Reporter { switch_seconds: 0, rest_seconds: 0 }, 50, 0)
+      for n in 0..998 {
+        plan.interrupt(2 * n + 1, 1, :only([], plan.night.lines.keys()))
+        plan.ask(0, 2 * n, 0, 1, :exclusive)
+      }
+
+      for _ in 998..10_000 { plan.ask(0, 0, 1_995, 1, :exclusive) }
+    }
+    // The lines come free for long enough six times, and a stretch reaches only five of those.
+    :handfuls_in_pieces => {
+      plan.set_up(
+        50,
+        Reporter { switch_seconds: 0, stretch_seconds: 1_700, rest_seconds: 7_200 },
+        50,
+        0,
+      )
+      for n in 0..995 {
+        plan.interrupt(2 + 2 * n + n / 199, 1, :only([], plan.night.lines.keys()))
+      }
+
+      for n in 0..10_000 { plan.ask(n % 50, 0, 1_996, 2, :exclusive) }
     }
     // Every station is in every report, and all are within one switch of each other.
     :all_share => {
