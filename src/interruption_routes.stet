@@ -12,10 +12,15 @@ import ./times { Second, second_of, timestamp }
 import ./views { StationShotView }
 
 pub fn add_routes(edit router: http.Router<Text>) {
-  router.write("POST /interruptions", create)
   router.read("GET /interruptions", list)
-  router.write("PATCH /interruptions/:id", resize)
-  router.write("DELETE /interruptions/:id", end_now)
+
+  // On a heavy night, the changes that are ahead of the desk's can take all of the usual 30
+  // seconds.
+  router.with(http.Options { time_limit: 10m }, group => {
+    group.write("POST /interruptions", create)
+    group.write("PATCH /interruptions/:id", resize)
+    group.write("DELETE /interruptions/:id", end_now)
+  })
 }
 
 // `reporters` and `lines` are left out if it takes everyone. `displaced` is in the reply to a

@@ -2,7 +2,8 @@
 // has 10,000 requests, which would take minutes to send, so this writes them straight to the store.
 //
 // They all wait behind a speech. The desk calls that off, so that they're planned at once, and then
-// takes the night's first hours again.
+// takes the night's first hours again. With the argument `busy`, it plays one night, on which that
+// has to wait for other changes.
 import error
 import exec
 import io
@@ -191,20 +192,24 @@ fn save(night: Night, speech: Interruption) {
   }
 }
 
-fn call(server: web.Client, method: Str, path: Url, body: Str = "") -> web.Response {
-  began = Clock.monotonic()
-  response = server.request(path, web.Request {
+fn as_desk(method: Str, body: Str) -> web.Request {
+  web.Request {
     method,
     headers: [("authorization", "Bearer [REDACTED]")],
     credential_headers: web.allow_credential_headers(),
     body: if body.is_empty() { :empty } else { :json(body) },
-  })
+  }
+}
 
+// Fails unless the call is accepted.
+fn call(server: web.Client, method: Str, path: Url, body: Str = "") -> web.Response {
+  began = Clock.monotonic()
+  response = server.request(path, as_desk(method, body))
   Console.print("  {method} {Str(path)}: {(Clock.monotonic() - began).ms()} ms")
   response
 }
 
-fn play(shape: Shape, program: exec.Command, server: web.Client) {
+fn play(shape: Shape, program: exec.Command, server: web.Client, changes_ahead: Size = 0) {
   Console.print(shape.name)
   opens = times.second_of(Clock.now()) + 7_200
   save(plan_of(shape, opens).night, Interruption {
@@ -228,15 +233,24 @@ fn play(shape: Shape, program: exec.Command, server: web.Client) {
   _ = call(server, "DELETE", "/interruptions/speech")
   unbooked = call(server, "GET", "/rundown").json().at("unbooked").items().count()
   if unbooked > shape.unbooked { fail error.other("{unbooked} were left waiting") }
-  _ = call(
-    server,
-    "POST",
-    "/interruptions",
-    json.object()
-      .put("reason", "a result")
-      .put("start", times.timestamp(opens))
-      .put("seconds", 5_000)
-      .finish(),
+
+  // Behind other changes, it leaves the crowd as it is, so that its own replan is heavy too.
+  start = if changes_ahead > 0 { opens + 10_000 } else { opens }
+  result = json.object()
+    .put("reason", "a result")
+    .put("start", times.timestamp(start))
+    .put("seconds", 5_000)
+    .finish()
+  _ = tasks.all(
+    // Each of these replans the whole night. They may time out.
+    () => tasks.map_index(
+      changes_ahead,
+      _ => server.send("/lines/{name(0)}", as_desk("PUT", `{"switch_seconds":0}`)),
+    ),
+    () => {
+      if changes_ahead > 0 { _ = tasks.sleep(500ms) }
+      call(server, "POST", "/interruptions", result)
+    },
   )
   _ = exec.stop(child, :term, 20s)
   io.remove_tree("data")
@@ -246,8 +260,9 @@ fn main() {
   program = settings.program("PROGRAM") else fail error.other("PROGRAM isn't set")
   url = settings.url("URL") else fail error.other("URL isn't set")
   server = web.Client { site: web.site(url), timeout: 120s }
-  chosen = Env.args()
-  for shape in Shape.all {
-    if chosen.is_empty() or chosen.any(word => word == shape.name) { play(shape, program, server) }
+  if Env.args().any(word => word == "busy") {
+    return play(:out_of_step, program, server, changes_ahead: 12)
   }
+
+  for shape in Shape.all { play(shape, program, server) }
 }
