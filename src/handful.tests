@@ -1,6 +1,7 @@
 // Plays random nights on which at most six requests want Maya, and compares the planner's work with
 // a model that tries every second and every line for each of them.
 import random
+import ./effort { Limits }
 import ./interruption { Interruption, Scope }
 import ./layouts { check_is_served }
 import ./model { Appearance, appearances }
@@ -247,4 +248,74 @@ test "six requests use six slow lines, in the one way that fits" {
   ask_without_wide_search(edit night, 450, 450)
   expect night.entries.map(entry => entry.shot.cue?.line else "-").join(" ")
     == "line-5 line-4 line-3 line-2 line-1 line-0"
+}
+
+fn add_waiting(edit night: Night, earliest: Int, latest: Int, seconds: Int = 60) {
+  shot =
+    Shot(Ask { reporter: "maya", range: Range { earliest, latest }, seconds, format: :exclusive })
+  id = night.entries.size.zero_pad(6)
+  night.entries.push(Entry { station: "s{id}", id, shot })
+}
+
+// Each handful has five booked, and a sixth that would fit if Maya needed no rest. A search sees
+// that only when it has placed five, so every order of up to four is a dead end: 1 + 6 + 30 +
+// 120 + 360.
+fn night_short_of_rest(handfuls: Int) -> Night {
+  var night = night_with_lines(0)
+  night.lines["line-1"] = Line { switch_seconds: 0 }
+  night.reporters["maya"] = Reporter { switch_seconds: 0, stretch_seconds: 320, rest_seconds: 50 }
+  for n in 0..6 * handfuls {
+    add_waiting(edit night, 100 + n / 6 * 2_000, 440 + n / 6 * 2_000)
+  }
+
+  planner.replan(edit night, 0, _ => false)
+  night
+}
+
+// Returns how many dead ends it takes to search for everyone who waits.
+fn count_dead_ends(night: Night) -> Int {
+  var board = Board(night, 0, Limits {}), searches = Searches(night.entries.map(_ => true))
+  for want in copy board.wants {
+    if board.slot_of(want) is none { expect not searches.make_room(edit board, want, :moving) }
+  }
+
+  searches.dead_ends
+}
+
+test "a call backs out of 50,000 dead ends, and then each search stops at its first" {
+  set_time_limit(120s)
+  expect count_dead_ends(night_short_of_rest(96)) == 96 * 517
+
+  // The 97th search is stopped partway, and three more follow.
+  expect count_dead_ends(night_short_of_rest(100)) == 50_001 + 3
+}
+
+// Returns whether the last request gets a cue, once the call has met this many dead ends.
+fn is_booked_after(dead_ends: Int, night: Night) -> Bool {
+  var board = Board(night, 0, Limits {})
+  var searches = Searches { is_affected: night.entries.map(_ => true), dead_ends }
+  wants = copy board.wants
+  before = wants.map(want => board.cue_of(want))
+  is_booked = searches.make_room(edit board, wants.last() else panic("nobody asked"), :moving)
+  expect is_booked or wants.map(want => board.cue_of(want)) == before
+  is_booked
+}
+
+test "past the limit, a handful is still served unless its search meets a dead end" {
+  var easy = night_with_no_rest()
+  ask(edit easy, "a", 220, 250)
+  ask(edit easy, "b", 160, 190, seconds: 50)
+  add_waiting(edit easy, 100, 220)
+  expect is_booked_after(50_000, easy)
+
+  // The first line that's tried for "a" leaves none for the last request.
+  var hard = night_with_lines(0)
+  for n in 0..3 { hard.lines["line-{n}"] = Line { switch_seconds: 600 } }
+  for n in 1..3 {
+    interrupt(edit hard, 300 - 70 * n, 9_000, :only([], ["line-{n}"]))
+  }
+
+  for n in 0..2 { ask(edit hard, "a", 100 + 70 * n, 100 + 70 * n) }
+  add_waiting(edit hard, 240, 240)
+  expect is_booked_after(49_990, hard) and not is_booked_after(50_000, hard)
 }
