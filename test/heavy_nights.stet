@@ -24,6 +24,8 @@ import /src/state {
 import /src/times
 
 // The server's tables without its rules, which would take the requests only one at a time.
+// Leave stet's warning about these types as it is. Once `stet accept` has recorded them for this
+// file, the server takes them for a later release's, and won't open the data.
 type Tables {
   reporters: store.Table<Text, Reporter> = store.Table(),
   lines: store.Table<Text, Line> = store.Table(),
