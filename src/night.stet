@@ -68,6 +68,8 @@ pub fn Night.airings(self) -> List<Airing> {
 
   var found = List<Airing>()
   for at, entry in @entries {
+    // Without this, the proof takes a long search.
+    invariant every i in 0..at { @knows_the_names_in(@entries[i]) }
     invariant every airing in found { @has_airing(airing) }
     invariant every airing: Airing {
       every i in 0..at {
@@ -77,6 +79,13 @@ pub fn Night.airings(self) -> List<Airing> {
 
     cues = entry.shot.times_on_air()
     for done, cue in cues {
+      // `airing` panics at a name that it doesn't know.
+      invariant every i in 0..done {
+        if cues[i].start >= @since {
+          @reporters.has(entry.shot.ask.reporter) and @lines.has(cues[i].line)
+        }
+      }
+
       invariant every airing in found { @has_airing(airing) }
       invariant every airing: Airing {
         every i in 0..at {
