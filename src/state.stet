@@ -92,12 +92,15 @@ pub fn State.night(self, now: Int) -> Night {
     }
   }
 
+  var entries = List<Entry>()
+  for ((station, id), shot) in take rows { entries.push(Entry { station, id, shot }) }
+
   Night {
     since,
     reporters: @reporters.all().to_map(),
     lines: @lines.all().to_map(),
     interruptions: @interruptions.all_by(it => it.end).from(since).values(),
-    entries: rows.map(((key, shot)) => Entry { station: key.0, id: key.1, shot }),
+    entries,
   }
 }
 
