@@ -1,7 +1,10 @@
 # Notes
 
 ## Open questions
-None.
+- Rules 8 and 10 can conflict: some nights within the quotas take the planner over half a minute.
+  For now rule 10 wins. A call stops searching after about five seconds' work, where it used to be
+  refused, and may leave a request waiting that had room. Is that the right trade, or should the
+  quotas be smaller?
 
 ## What must always hold
 1. My report starts at a second within my range, and runs as long as I asked, shared or not.
@@ -16,6 +19,7 @@ None.
    or merged when there's time for each alone. README.md says where that stops.
 9. Making room never takes away a booking, or moves a firm cue. If there's no room, nobody's cue
    changes.
+10. The desk's interruption goes through on any night within the quotas.
 
 ## Other rules
 - A range is the earliest and the latest start, both included. A report may end after it.
@@ -47,6 +51,8 @@ None.
 - New times for a reporter or a line are refused if the reports from a day ago onward don't allow
   them. Reporters, lines and stations can't be removed: interrupt the first two, and replace a
   station's key. The desk can't cancel for a station.
+- Changes take turns. An interruption waits up to ten minutes for its turn, and any other call gets
+  503 after 30 seconds.
 - Time is the machine's clock, so keep it synchronized.
 - A name is 1 to 40 lower-case letters, digits or hyphens. A report lasts at most an hour, a switch
   10 minutes, a rest 2 hours, a stretch 4 hours and an interruption a year. Times may be up to a

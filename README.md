@@ -84,7 +84,7 @@ isn't in a crowd that's waiting. Those are made up to five with the nearest that
 turn. A request that waits or shares is tried again when time is freed within ten minutes of its
 range, or of one of those five's.
 
-The promise stops in three places:
+The promise stops in three places, and on a night that's too heavy (below):
 - **Other reports stay put.** It doesn't cover a layout that needs another reporter's report to
   change its time or line, whether to free a line or a station. Nor does it cover one that gets the
   reporter's rest by moving a report outside the handful.
@@ -94,42 +94,71 @@ The promise stops in three places:
 - **One call backs out of at most 50,000 dead ends,** and after that each search stops at its first.
   A dead end is a partial layout that can't be finished only because of rest, or because there are
   several lines and some switch more slowly than the reporter. Where neither gets in the way, there
-  are no dead ends, and so no limit.
+  are no dead ends.
 
 ### In a crowd
 Beyond that promise, steps 2 and 4 are a bounded search, which also moves other reporters' reports.
 On a very tight night, or when thousands are displaced at once, it can merge a request or leave it
 waiting although some other layout had room.
 
+### On a night that's too heavy
+So that the desk is never refused, one call stops searching after about five seconds' work, which
+it counts in steps. For about one second more, it gives those whom the change affects any time
+that's free, or a place in a report as it stands. The rest stay as they are, even if there's room,
+until a later change has the steps to reach them. No booking is lost. Only nights that were built
+for it have reached this limit, and on those any change can take that long while the crowd waits.
+
 ## What's proved, and what isn't
 
+The proofs take the store's word for what its tables and indexes return, and use the machine's clock.
+
 **Proved**
+- No request has a cue outside its range or of another length, or a shared cue that it hasn't agreed
+  to. The planner's cues are checked for that on every call.
 - When the planner merges requests, every start that's left to choose from is in every station's
   range, they all want the same reporter and length, and all are marked as willing to share.
-- Canceling, changing a range, withdrawing consent or being displaced never leaves a request with a
-  cue outside its range, or with a shared cue that it hasn't agreed to.
-- The checks for clashes, switching, rest and interruptions refuse exactly the reports that break
-  those rules. In a list that passes, no reporter, line or station is in two different reports at
-  any second. Collecting the saved reports and running those checks on them is only tested.
+- The planner never leaves a booked request without a cue, or changes what a station asked for or
+  agreed to. Its choice of times and lines isn't proved.
+- Each request in a station's feed is that station's own, as it's saved. That the caller is that
+  station, and that the feed misses nothing, are only tested.
 
-**Checked on every change,** which saves nothing if a check fails. The planner isn't proved.
-- Each new cue is in its range, has the right length, and is shared only with agreement.
-- The schedule, from a day ago onward, passes the checks above.
-- Only a request's own station changes it or consents for it. Only that station or an interruption
-  takes a booking away, or moves it with under 30 seconds to go.
+**Checked on every change, by a check that's proved** from the saved rows on. If it fails, nothing is
+saved. It covers the reports and cut reports that start from a day ago onward, and the interruptions
+that end from then on. src/guarantees.stet has the exact words.
+- No reporter, line or station has two different reports at once.
+- Reporters and lines get their time to switch, and reporters get their rest.
+- Nobody is on air with a reporter or a line that the desk has taken, or that's switching back.
+
+**Checked on every change,** in the same way. The first two checks are proved for one request.
+Applying them to each request that changed, and the rest of this list, are only tested.
+- With under 30 seconds to go, nobody is given a cue, a new time or a new line, and a report that
+  wasn't shared doesn't become so. So nobody joins a firm report.
+- Whoever calls, a booked request that's left as it was keeps a cue, and the same one if that's firm.
+  The only exception is an interruption that the change adds or resizes.
+- A station gives up a cue only by canceling, by a range that leaves it out, or by withdrawing
+  consent while sharing.
+- Only a request's own station changes it or consents for it, one request at a time. A request is
+  never removed, and keeps its reporter, length and format.
 
 **Only tested**
-- Nobody waits or shares while there's free time for them, against a slow model on random nights.
-- The promise among a handful, against a model that tries every second and line on random nights.
-- The order of those who wait, how well the search does, and everything that the routes show.
-- Stations hear of each change and don't see each other's requests. Changes survive crashes, and
-  callers who act at once.
+- A valid call is accepted, nobody waits or shares while there's free time for them, and no cue
+  changes if there's no room. A slow model judges random nights that are played through the routes.
+- The promise among a handful, against a model that tries every second and line, both on the planner
+  and through the routes. Its limit of 50,000 dead ends has a test of its own.
+- The order of those who wait, how well the search does, and everything else that the routes show.
+- Stations hear of each change. One can't tell that another has made a request, except from its own
+  cues and offers when they compete.
+- Changes survive crashes, and callers who act at once.
+- The desk's interruption goes through on the heaviest nights that we could build.
 
 test/night.py plays a night of 2,400 requests against the built server, and slow/full_quota.sh plays
-five of 10,000. At that size the slowest call took 0.4 s, or 1.1 s while the machine was busy.
+five of 10,000. At that size the slowest call took 0.5 s. test/heavy_nights.stet replans ten nights
+of 10,000 that are built to be slow. Seven take up to 3 s. Three reach the limit on work, in 6 to
+12 s, against a CPU limit of 60 s. slow/busy_desk.sh has the desk wait behind such calls.
 
 ## The code
 
 src/planner.stet books, with src/board.stet as its working copy. src/handful.stet searches among a
-handful, and src/rearrange.stet in a crowd. src/safety.stet has the checks, and src/state.stet has
-the data and the rules for each change.
+handful, and src/rearrange.stet in a crowd, within the limits in src/effort.stet. src/safety.stet
+has the checks on the schedule, and src/promises.stet those on one request. src/state.stet has the
+data and the rules for each change.

@@ -1,5 +1,5 @@
 #!/bin/sh
-# Plays each shape of night with every station at its quota, which takes several minutes.
+# Plays each shape of night with every station at its quota, which takes about twenty minutes.
 # PROGRAM is the built server's whole path, and PORT is a free port.
 set -e
 night="$(cd "$(dirname "$0")/../test" && pwd)/night.py"
