@@ -168,6 +168,22 @@ test "however twenty minutes are freed, a handful is served at either end of the
   })
 }
 
+// Maya's stretch may last twenty minutes, so the first report decides when she has to rest.
+test "a cancel that starts the reporter's stretch later makes room at the far end of it" {
+  with_one_reporter(() => {
+    asked = ask_in_turn([
+      ("20:00:00", "20:00:00", 60, "exclusive"),
+      ("20:01:15", "20:01:15", 1_000, "exclusive"),
+      ("20:18:10", "20:19:45", 60, "exclusive"),
+      ("20:18:10", "20:18:10", 60, "exclusive"),
+    ])
+    expect cues(asked) == "20:00:00 20:01:15 20:18:10 waiting"
+
+    _ = asked[0].station.delete(path(asked[0].reply))
+    expect cues(asked) == "canceled 20:01:15 20:19:25 20:18:10"
+  })
+}
+
 fn after_nine(minutes: Int) -> Text {
   "{times.timestamp(times.round_down(Timestamp.parse(at("21:00:00"))) + 60 * minutes)}"
 }
