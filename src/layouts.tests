@@ -2,7 +2,7 @@
 // request that wants Maya.
 import ./model { Appearance, appearances, can_add, is_willing }
 import ./night { Entry, Night }
-import ./shot { Ask, Cue, Range }
+import ./shot { Ask, Cue, Range, Shot }
 
 // A request that the model has to place. It may share only with others of its `circle`.
 data Open { station: Text, range: Range, seconds: Int, circle: Int? }
@@ -16,8 +16,9 @@ fn has_layout(
   is_accepted: fn([Appearance]) -> Bool,
 ) -> Bool {
   Open { station, range, seconds, circle } = open.get(done) else return is_accepted(placed)
+  fixed = placed[..placed.size - done].filter(other => other.reporter == "maya")
   for start in range.earliest..=range.latest {
-    if any n in 0..done {
+    if fixed.any(other => other.cue.start == start) or any n in 0..done {
       open[n].circle != circle and placed.last_items(done)[n].cue.start == start
     } {
       continue
@@ -60,14 +61,19 @@ fn holds_one_back(night: Night, open: [Open], placed: [Appearance]) -> Bool {
   false
 }
 
-// Whether the entry at `at` has a place beside all who are booked, if Maya's cues that aren't firm
-// may move. Unless it `may_merge`, the entry is alone and nobody gets new company.
-fn has_room(night: Night, at: Size, now: Int, may_merge: Bool, may_hold_back: Bool) -> Bool {
+// Whether the entry at `at` waits or shares although it has a place beside all who are booked, if
+// the `movable` ones may move. One that shares has to be alone there, with no new company for
+// anyone.
+fn is_denied_room(night: Night, at: Size, movable: [Size], now: Int, may_hold_back: Bool) -> Bool {
+  own = night.entries[at].shot
+  if not is_open(own, now) or own.cue?.is_shared == false { return false }
+
+  may_merge = own.cue is none
   var open = List<Open>(), fixed = copy night
   for n, Entry { station, shot, .. } in night.entries {
-    Ask { reporter, range, seconds, .. } = shot.ask
+    Ask { range, seconds, .. } = shot.ask
     start = shot.cue?.start else 0
-    if n != at and (reporter != "maya" or start < now + 30) { continue }
+    if n != at and (shot.cue is none or not movable.has(n)) { continue }
 
     fixed.entries[n].shot.cancel()
     open.push(Open {
@@ -97,11 +103,50 @@ fn has_room(night: Night, at: Size, now: Int, may_merge: Bool, may_hold_back: Bo
   )
 }
 
+// Whether it wants Maya, and is waiting or has a cue that isn't firm.
+fn is_open(shot: Shot, now: Int) -> Bool {
+  shot.ask.reporter == "maya"
+    and (shot.status(now) is :waiting or (shot.cue is some(cue) and cue.start >= now + 30))
+}
+
+fn open_requests(night: Night, now: Int) -> List<Size> {
+  List.filled_by(night.entries.size, n => Size(n)).filter(n => is_open(night.entries[n].shot, now))
+}
+
+// For a night on which at most six requests want Maya.
 pub fn check_is_served(night: Night, at: Size, now: Int, may_hold_back: Bool = true) {
-  shot = night.entries[at].shot
-  if shot.status(now) is :waiting {
-    expect not has_room(night, at, now, may_merge: true, may_hold_back: may_hold_back)
-  } else if shot.cue is some(cue) and cue.is_shared and cue.start >= now + 30 {
-    expect not has_room(night, at, now, may_merge: false, may_hold_back: may_hold_back)
+  expect not is_denied_room(night, at, open_requests(night, now), now, may_hold_back)
+}
+
+// Returns the request and those that README.md counts as competing with it, or none in a crowd.
+fn handful_of(night: Night, at: Size, now: Int) -> List<Size>? {
+  var gap = night.reporter("maya").switch_seconds
+  for _, line in night.lines { gap = max(gap, line.switch_seconds) }
+
+  own = (try night.entries.get(at)).shot.ask
+  open = open_requests(night, now)
+  competing = open.filter(n => {
+    other = night.entries[n].shot.ask
+    own.range.earliest < other.range.latest + other.seconds + gap
+      and other.range.earliest < own.range.latest + own.seconds + gap
+  })
+
+  cues = competing.filter_map(n => night.entries[n].shot.cue)
+  handful =
+    open.filter(n => competing.has(n) or (night.entries[n].shot.cue is some(cue) and cues.has(cue)))
+  if handful.size <= 6 { handful } else { none }
+}
+
+fn is_denied_among_handful(night: Night, at: Size, now: Int, may_hold_back: Bool) -> Bool {
+  handful_of(night, at, now) is some(handful)
+    and is_denied_room(night, at, handful, now, may_hold_back)
+}
+
+// For a night of any size: whoever a change has made room for among a handful is served. It didn't
+// make the room if a layout was already there, and was passed over for holding a report back.
+pub fn check_handfuls_are_served(before: Night, night: Night, now: Int) {
+  for at in 0..night.entries.size {
+    expect not is_denied_among_handful(night, at, now, may_hold_back: false)
+      or is_denied_among_handful(before, at, now, may_hold_back: true)
   }
 }

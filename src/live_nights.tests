@@ -2,7 +2,7 @@
 import random
 import server/scenarios
 import ./interruption { Interruption, Scope }
-import ./layouts { check_is_served }
+import ./layouts { check_handfuls_are_served, check_is_served }
 import ./live { LiveNight }
 import ./model { Appearance, check_rules, is_interrupted_in_model }
 import ./night { Entry, Night }
@@ -118,8 +118,8 @@ test "on any night that's played through the routes, every valid call works and 
   })
 }
 
-// The planner searches only for those who are within ten minutes of what a route has changed. So
-// these nights count in units of five minutes, and their few requests are spread over hours.
+// The planner searches only for those who are near what a route has changed. So these nights count
+// in units of five minutes, and their requests are spread over hours.
 const five_minutes = 300
 
 // A few are on their own, so that a new range can bring a request in from far away.
@@ -179,6 +179,58 @@ test "whichever route makes room for one of a handful, however far off, that one
       live.catch_up()
       check_rules(asked, live.night, -1, 0)
       for at in 0..asked.entries.size { check_is_served(live.night, at, 0) }
+    }
+  })
+}
+
+fn take_step_among_many(edit live: LiveNight, edit rng: random.Rng) {
+  open = live.night.entries.count(entry => not entry.shot.is_canceled)
+  (requests, interruptions) = (live.night.entries.size, live.night.interruptions.size)
+  earliest = 40 + rng.below(40)
+  range = Range { earliest, latest: earliest + rng.below(2) * rng.below(10) }
+  if open < 6 + rng.below(10) {
+    return live.ask("s{rng.below(8)}", Ask {
+      reporter: "maya",
+      range,
+      seconds: if rng.below(3) == 0 { 1 + rng.below(8) } else { 3 },
+      format: if rng.below(2) == 0 { :exclusive } else { :shared },
+    })
+  }
+
+  match rng.below(8) {
+    0 | 1 => live.set_range(draw_recent(edit rng, requests, 14), range)
+    2 => live.interrupt(Interruption {
+      reason: "a result",
+      start: earliest,
+      end: earliest + 1,
+      scope: :everyone,
+    })
+    3 if interruptions > 0 => live.end_interruption(rng.below(interruptions))
+    else => live.cancel(draw_recent(edit rng, requests, 14))
+  }
+}
+
+test "so is each handful of a long night, when it's the reporter's rest that was in the way" (
+  seed: u32,
+) {
+  set_time_limit(120s)
+  var rng = random.new(seed)
+  with_server(() => {
+    var live = LiveNight(unit: five_minutes)
+    live.put_reporter("maya", Reporter {
+      switch_seconds: rng.below(2),
+      stretch_seconds: 8 + rng.below(16),
+      rest_seconds: 2 + rng.below(5),
+    })
+
+    live.put_line("line-0", rng.below(2))
+    for _ in 0..50 {
+      before = copy live.night
+      take_step_among_many(edit live, edit rng)
+      asked = copy live.night
+      live.catch_up()
+      check_rules(asked, live.night, -1, 0)
+      check_handfuls_are_served(before, live.night, 0)
     }
   })
 }
