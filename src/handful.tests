@@ -10,6 +10,7 @@ import ./nights { ask, cancel, interrupt, night_with_lines, starts }
 import ./planner
 import ./resources { Line, Reporter }
 import ./shot { Ask, Range, Shot }
+import ./timeline { Span }
 
 fn draw_night(edit rng: random.Rng, maya: Reporter, longest_line_switch: Int) -> Night {
   var night = Night { reporters: Map.of_pairs([("maya", maya), ("omar", maya)]), lines: Map() }
@@ -182,7 +183,7 @@ test "a request that's far from a cancel is booked, if that frees its rivals to 
   expect starts(night) == "2000 100 1310 -"
 
   night.entries[0].shot.cancel()
-  planner.replan(edit night, 0, entry => entry.shot.is_near(2_000, 2_060))
+  planner.replan(edit night, 0, _ => false, freed: Span { start: 2_000, end: 2_060 })
   expect starts(night) == "- 170 1380 100"
 }
 

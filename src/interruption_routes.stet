@@ -8,6 +8,7 @@ import ./access { Desk }
 import ./interruption { Interruption, Scope }
 import ./names { Name }
 import ./state { database, State }
+import ./timeline { Span }
 import ./times { Second, second_of, timestamp }
 import ./views { StationShotView }
 
@@ -160,7 +161,7 @@ fn end_now(desk: Desk, request: Request, id: Str) -> Response {
       _ = state.interrupt(id, Interruption { ..before, end: now }, now)
     } else {
       state.interruptions.remove(id)
-      state.replan(now, entry => entry.shot.is_near(before.start, before.end))
+      state.replan(now, _ => false, freed: Span { start: before.start, end: before.end })
     }
 
     http.empty(204)

@@ -5,7 +5,8 @@ import ./group { Group, Want }
 import ./handful
 import ./night { Entry, Night }
 import ./rearrange
-import ./shot { Cue }
+import ./shot { Ask, Cue }
+import ./timeline { Span }
 import ./times
 
 // Displaced stations go first, starting with the one whose range ends soonest. The rest go in the
@@ -26,19 +27,31 @@ spec fn only_gives_cues(before: [Entry], after: [Entry]) -> Bool {
   }
 }
 
+// The time outside which nothing can stand in the way of a start in the request's range.
+fn surroundings(night: Night, entry: Entry) -> Span {
+  Ask { reporter, range, seconds, .. } = entry.shot.ask
+  horizon = night.reporter(reporter).horizon()
+  Span { start: range.earliest - horizon, end: range.latest + seconds + horizon }
+}
+
 // Books every waiting request that it can. It moves other reports only for those that `is_affected`
-// picks, and for others in their handful, since a search for the rest has failed before.
+// picks or that are near the `freed` time, and for others in their handful, since a search for the
+// rest has failed before.
 pub fn replan(
   edit night: Night,
   now: Int,
   is_affected: fn(Entry) -> Bool,
   limits: Limits = Limits {},
+  freed: Span? = none,
 ) {
   claim only_gives_cues(old night.entries, night.entries)
 
   var board = Board(night, now, limits)
   queue = board.wants.sorted_by(want => place_in_queue(night.entries[want.entry]))
-  affected = night.entries.map(is_affected)
+  affected = night.entries.map(
+    entry => is_affected(entry)
+      or (freed is some(time) and time.overlaps(surroundings(night, entry)))
+  )
   var searches = 0, handfuls = handful.Searches(affected)
   for want in queue {
     if not has_turn(edit board, affected, want) or board.slot_of(want) is not none { continue }

@@ -9,6 +9,7 @@ import ./access { Producer }
 import ./names { Name }
 import ./shot { Ask, Format, Length, Range, Shot }
 import ./state { database, State }
+import ./timeline { Span }
 import ./times { second_of }
 import ./views { ShotView }
 
@@ -97,14 +98,10 @@ fn change(
     :waiting | :missed | :booked => {}
   }
 
-  before = shot.ask.range
+  freed = Span { start: shot.ask.range.earliest, end: shot.ask.range.latest + shot.ask.seconds }
   apply(edit shot)
-  seconds = shot.ask.seconds
   state.shots.put((producer.station, id), shot)
-  state.replan(
-    now,
-    entry => entry.id == id or entry.shot.is_near(before.earliest, before.latest + seconds),
-  )
+  state.replan(now, entry => entry.id == id, freed)
 }
 
 fn save_change(

@@ -1,7 +1,9 @@
 // Reporters and transmission lines, and the time that each needs off the air.
 import json { Json }
 
-pub type SwitchSeconds = Int where 0 <= it <= 600
+const longest_switch = 600
+
+pub type SwitchSeconds = Int where 0 <= it <= longest_switch
 pub type StretchSeconds = Int where 1 <= it <= 14_400
 pub type RestSeconds = Int where 0 <= it <= 7_200
 
@@ -14,6 +16,12 @@ pub data Reporter {
 }
 
 pub Reporter is Json
+
+// Nothing that's this far from one of their reports can stand in its way. Another report can do so
+// from the far end of a stretch, by making the stretch too long.
+pub fn Reporter.horizon(self) -> Int {
+  max(longest_switch, if @rest_seconds == 0 { 0 } else { @stretch_seconds + @rest_seconds })
+}
 
 // Any line can carry any reporter. `switch_seconds` pass between any two of its reports.
 pub data Line { switch_seconds: SwitchSeconds = 10 }

@@ -102,12 +102,6 @@ pub fn Shot.last_start(self) -> Int? {
   max(@cue?.start else @ask.range.latest, last_cut else 0)
 }
 
-// Whether the range is close enough to these times that a change to them could make room for it.
-pub fn Shot.is_near(self, start: Int, end: Int) -> Bool {
-  margin = 600
-  @ask.range.earliest <= end + margin and start - margin <= @ask.range.latest + @ask.seconds
-}
-
 pub type Status = waiting | missed | booked | on_air | aired | canceled
 
 pub fn Shot.status(self, now: Int) -> Status {

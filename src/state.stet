@@ -11,6 +11,7 @@ import ./promises
 import ./resources { Line, Reporter }
 import ./safety
 import ./shot { Cue, Shot }
+import ./timeline { Span }
 import ./times { second_of }
 
 pub data Station { key_hash: Text }
@@ -105,9 +106,9 @@ pub fn State.night(self, now: Int) -> Night {
 }
 
 // Plans the night again after a change, and saves the cues that differ.
-pub fn State.replan(edit self, now: Int, is_affected: fn(Entry) -> Bool) {
+pub fn State.replan(edit self, now: Int, is_affected: fn(Entry) -> Bool, freed: Span? = none) {
   var night = @night(now)
-  planner.replan(edit night, now, is_affected)
+  planner.replan(edit night, now, is_affected, freed: freed)
   @save_shots(night)
 }
 
@@ -129,7 +130,7 @@ pub fn State.interrupt(edit self, id: Str, interruption: Interruption, now: Int)
     end = max(end, lost.end)
   }
 
-  planner.replan(edit night, now, entry => entry.shot.is_near(start, end))
+  planner.replan(edit night, now, _ => false, freed: Span { start, end })
   @save_shots(night)
   displaced
 }
