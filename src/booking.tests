@@ -184,6 +184,22 @@ test "a cancel that starts the reporter's stretch later makes room at the far en
   })
 }
 
+test "a handful gets the line that's freed when a report is moved for someone else" {
+  with_one_reporter(() => {
+    expect desk().put("/reporters/omar", `{}`).status() == 201
+    ktop = new_station("ktop")
+    long = ktop.post("/requests", wanted("omar", "19:50:00", "21:00:00", 630, "exclusive"))
+    _ = ktop.post("/requests", wanted("omar", "20:04:50", "20:04:50", 60, "exclusive"))
+    asked = ask_a_b_and_c("exclusive")
+    expect cues(asked) == "20:02:00 20:01:00 waiting"
+
+    _ = new_station("wxyz")
+      .post("/requests", wanted("omar", "19:50:00", "19:50:00", 60, "exclusive"))
+    expect reread(ktop, long).text_at("cue.start") == at("20:06:05")
+    expect cues(asked) == "20:02:15 20:01:15 20:00:00"
+  })
+}
+
 fn after_nine(minutes: Int) -> Text {
   "{times.timestamp(times.round_down(Timestamp.parse(at("21:00:00"))) + 60 * minutes)}"
 }
