@@ -4,7 +4,6 @@ import random
 import ./effort { Limits }
 import ./interruption { Interruption, Scope }
 import ./layouts { check_is_served }
-import ./model { Appearance, appearances }
 import ./night { Entry, Night }
 import ./nights { ask, cancel, interrupt, night_with_lines, starts }
 import ./planner
@@ -67,33 +66,29 @@ fn disturb(edit night: Night, edit rng: random.Rng, now: Int) {
   expect night.is_safe()
 }
 
-fn cues_of_omar(night: Night) -> List<Appearance> {
-  appearances(night).filter(appearance => appearance.reporter == "omar")
+fn check_all_are_served(night: Night, now: Int) {
+  for at in 0..night.entries.size { check_is_served(night, at, now) }
 }
 
 fn play_with_changes(edit rng: random.Rng) {
   var now = 0
   var night = draw_night(edit rng, Reporter { switch_seconds: rng.below(3) }, 1 + 6 * rng.below(2))
-  for _ in 0..rng.below(3) {
-    start = 40 + rng.below(25)
-    _ = add(edit night, edit rng, "omar", Range { earliest: start, latest: start }, now)
-  }
-
   for _ in 0..6 {
     now += rng.below(5)
+    if rng.below(2) == 0 {
+      earliest = 40 + rng.below(25)
+      range = Range { earliest, latest: earliest + rng.below(2) * rng.below(25) }
+      _ = add(edit night, edit rng, "omar", range, now)
+      check_all_are_served(night, now)
+    }
+
     range = draw_range(edit rng)
-    new = add(edit night, edit rng, "maya", range, now)
-    check_is_served(night, new, now)
+    _ = add(edit night, edit rng, "maya", range, now)
+    check_all_are_served(night, now)
     if rng.below(2) == 0 { continue }
 
-    omars = cues_of_omar(night)
     disturb(edit night, edit rng, now)
-
-    // The promise takes other reporters' cues as they were when a request had its turn.
-    if not cues_of_omar(night).all(cue => omars.has(cue)) { continue }
-    for at, entry in night.entries {
-      if entry.shot.ask.reporter == "maya" { check_is_served(night, at, now) }
-    }
+    check_all_are_served(night, now)
   }
 }
 
