@@ -214,6 +214,25 @@ fn Board.reach(self, want: Want) -> Span {
   }
 }
 
+// Returns the times that the planner has moved requests out of.
+pub fn Board.vacated(self) -> Timeline {
+  Timeline.of(@wants.filter_map(want => {
+    before = try @original_slot_of(want)
+    if @slot_of(want) == before { return none }
+    Span { start: before.start, end: before.start + want.seconds }
+  }))
+}
+
+// Marks the entries that anything in the `freed` time could have kept from a start in their range.
+pub fn Board.mark_near(edit self, freed: Timeline, edit marks: [Bool]) {
+  @steps += 64 * @wants.size
+  for Want { entry, reporter, range, seconds, .. } in @wants {
+    horizon = @reporters[reporter].needs.horizon()
+    around = Span { start: range.earliest - horizon, end: range.latest + seconds + horizon }
+    if not freed.during(around).is_empty() { marks[entry] = true }
+  }
+}
+
 // Whether the two want the same reporter, and could clash somewhere in their ranges.
 pub fn Board.compete(self, a: Want, b: Want) -> Bool {
   a.reporter == b.reporter

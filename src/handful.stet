@@ -24,6 +24,12 @@ pub type Searches { is_affected: List<Bool>, unserved: List<Want> = [], dead_end
 
 pub fn Searches.new(take is_affected: List<Bool>) -> Searches { Searches { is_affected } }
 
+// Once reports have moved, a search that failed may work. The dead ends still count.
+pub fn Searches.start_again(edit self, take is_affected: List<Bool>) {
+  @is_affected = is_affected
+  @unserved.clear()
+}
+
 // Books the request and keeps its rivals booked, or returns false and changes nothing. By moving,
 // it gets a report of its own, even if it has a shared one, and nobody gets new company.
 pub fn Searches.make_room(edit self, edit board: Board, want: Want, means: Means) -> Bool {

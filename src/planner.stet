@@ -5,8 +5,8 @@ import ./group { Group, Want }
 import ./handful
 import ./night { Entry, Night }
 import ./rearrange
-import ./shot { Ask, Cue }
-import ./timeline { Span }
+import ./shot { Cue }
+import ./timeline { Span, Timeline }
 import ./times
 
 // Displaced stations go first, starting with the one whose range ends soonest. The rest go in the
@@ -27,16 +27,9 @@ spec fn only_gives_cues(before: [Entry], after: [Entry]) -> Bool {
   }
 }
 
-// The time outside which nothing can stand in the way of a start in the request's range.
-fn surroundings(night: Night, entry: Entry) -> Span {
-  Ask { reporter, range, seconds, .. } = entry.shot.ask
-  horizon = night.reporter(reporter).horizon()
-  Span { start: range.earliest - horizon, end: range.latest + seconds + horizon }
-}
-
 // Books every waiting request that it can. It moves other reports only for those that `is_affected`
-// picks or that are near the `freed` time, and for others in their handful, since a search for the
-// rest has failed before.
+// picks, those near time that the caller has `freed` or that it frees itself, and others in their
+// handful, since a search for the rest has failed before.
 pub fn replan(
   edit night: Night,
   now: Int,
@@ -48,35 +41,26 @@ pub fn replan(
 
   var board = Board(night, now, limits)
   queue = board.wants.sorted_by(want => place_in_queue(night.entries[want.entry]))
-  affected = night.entries.map(
-    entry => is_affected(entry)
-      or (freed is some(time) and time.overlaps(surroundings(night, entry)))
-  )
-  var searches = 0, handfuls = handful.Searches(affected)
-  for want in queue {
-    if not has_turn(edit board, affected, want) or board.slot_of(want) is not none { continue }
-    if book_alone(edit board, want) { continue }
-
-    has_time = searches < limits.wide_searches
-      and board.placements < limits.placements
-      and board.may_search()
-    may_search_widely = has_time and affected[want.entry]
-    if may_search_widely { searches += 1 }
-    search(edit board, edit handfuls, want, may_search_widely)
-  }
+  consented_first = queue.sorted_by(want => night.entries[want.entry].shot.ask.format is :shared)
+  var affected = night.entries.map(is_affected)
+  if freed is some(time) { board.mark_near(Timeline.of([time]), edit affected) }
 
   // Each of these may open time for another, and those who are waiting get it first. It ends
   // because a step books someone, or else adds a report, or else moves one back, and none undoes an
   // earlier kind.
-  consented_first = queue.sorted_by(want => night.entries[want.entry].shot.ask.format is :shared)
-  while for_any(edit board, affected, queue, book_if_it_fits)
-    or for_any(
-      edit board,
-      affected,
-      consented_first,
-      (same, want) => split_off(edit same, edit handfuls, want),
-    )
-    or for_any(edit board, affected, queue, move_back) {}
+  var handfuls = handful.Searches(affected), wide_searches = limits.wide_searches
+  while book_waiting(edit board, edit handfuls, affected, queue, wide_searches)
+      or for_any(
+        edit board,
+        affected,
+        consented_first,
+        (same, want) => split_off(edit same, edit handfuls, want),
+      )
+      or for_any(edit board, affected, queue, move_back) {
+    if board.may_search() { board.mark_near(board.vacated(), edit affected) }
+    handfuls.start_again(affected)
+    wide_searches = 0  // Only the search among a handful is worth repeating.
+  }
 
   for want in queue {
     if board.cue_of(want) is some(cue) { night.entries[want.entry].shot.book(cue) }
@@ -99,9 +83,35 @@ fn book_alone(edit board: Board, want: Want) -> Bool {
   true
 }
 
+// Gives each waiting request its turn, and returns whether any was booked.
+fn book_waiting(
+  edit board: Board,
+  edit handfuls: handful.Searches,
+  affected: [Bool],
+  queue: [Want],
+  wide_searches: Int,
+) -> Bool {
+  var searches = 0
+  for_any(edit board, affected, queue, (same, want) => {
+    if same.slot_of(want) is not none { return false }
+    if book_alone(edit same, want) { return true }
+
+    has_time =
+      searches < wide_searches and same.placements < same.limits.placements and same.may_search()
+    may_search_widely = has_time and affected[want.entry]
+    if may_search_widely { searches += 1 }
+    search(edit same, edit handfuls, want, may_search_widely)
+  })
+}
+
 // Nobody is merged until the searches for a report of their own have failed.
-fn search(edit board: Board, edit handfuls: handful.Searches, want: Want, may_search_widely: Bool) {
-  _ = (may_search_widely and rearrange.make_room(edit board, Group(want), :moving))
+fn search(
+  edit board: Board,
+  edit handfuls: handful.Searches,
+  want: Want,
+  may_search_widely: Bool,
+) -> Bool {
+  (may_search_widely and rearrange.make_room(edit board, Group(want), :moving))
     or handfuls.make_room(edit board, want, :moving)
     or board.join(want)
     or handfuls.make_room(edit board, want, :moving_and_merging)
@@ -121,10 +131,6 @@ fn for_any(
   }
 
   has_worked
-}
-
-fn book_if_it_fits(edit board: Board, want: Want) -> Bool {
-  board.slot_of(want) is none and (book_alone(edit board, want) or board.join(want))
 }
 
 // Gives a station that's sharing a report of its own, if there's free time for one, or if moving a

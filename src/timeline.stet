@@ -15,6 +15,12 @@ pub type Timeline { pub readonly spans: List<Span> = [] }
 
 pub fn Timeline.new() -> Timeline { Timeline {} }
 
+pub fn Timeline.of(spans: [Span]) -> Timeline {
+  var timeline = Timeline()
+  for span in spans.sorted_by(each => each.start) { timeline.add(span) }
+  timeline
+}
+
 // Returns the position of the first span that ends after this second.
 pub fn Timeline.position(self, second: Int) -> Size {
   @spans.partition_point(span => span.end <= second)
