@@ -200,6 +200,29 @@ test "a handful gets the line that's freed when a report is moved for someone el
   })
 }
 
+// The last request needs the first one's time, which needs the second's, which needs the third's.
+test "a competitor's chance to move is noticed, even if five other cues are nearer than its own" {
+  with_one_reporter(() => {
+    expect speech_at("20:05:00", 3_600).status() == 201
+    brief = new_station("brief")
+    for start in ["20:00:36", "20:00:52", "20:01:08", "20:01:24"] {
+      _ = brief.post("/requests", wanted("maya", start, start, 1, "exclusive"))
+    }
+
+    asked = ask_in_turn([
+      ("20:00:40", "20:02:55", 60, "exclusive"),
+      ("20:04:00", "20:04:00", 60, "exclusive"),
+      ("21:05:15", "21:05:15", 60, "exclusive"),
+      ("20:01:40", "20:01:40", 60, "exclusive"),
+    ])
+    _ = move_range(asked[1].station, asked[1].reply, "20:02:50", "21:05:15")
+    expect cues(asked) == "20:01:40 20:04:00 21:05:15 waiting"
+
+    _ = asked[2].station.delete(path(asked[2].reply))
+    expect cues(asked) == "20:02:55 21:05:15 canceled 20:01:40"
+  })
+}
+
 fn after_nine(minutes: Int) -> Text {
   "{times.timestamp(times.round_down(Timestamp.parse(at("21:00:00"))) + 60 * minutes)}"
 }
