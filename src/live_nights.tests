@@ -234,3 +234,31 @@ test "so is each handful of a long night, when it's the reporter's rest that was
     }
   })
 }
+
+// Every unit has a report, and a new request wants the first of a few that are drawn. The report in
+// each of those could move to the next, so canceling the last makes room. No other can move.
+test "a handful is served by a chain of moves, wherever its cues are in a full night" (seed: u32) {
+  set_time_limit(120s)
+  var rng = random.new(seed), units = List.filled_by(24, n => Size(n))
+  rng.shuffle(edit units)
+  chain = units.first_items(3 + rng.below(4))
+  with_server(() => {
+    var live = LiveNight(unit: five_minutes)
+    live.put_reporter("maya", Reporter { switch_seconds: 0, rest_seconds: 0, stretch_seconds: 1 })
+    live.put_line("line-0", 0)
+    for unit in units.sorted() + [chain[0]] {
+      range = Range { earliest: 40 + unit, latest: 40 + unit }
+      live.ask("s{rng.below(8)}", Ask { reporter: "maya", range, seconds: 1, format: :exclusive })
+    }
+
+    // Each range takes in the new request's unit, so that they compete.
+    for n in 1..chain.size {
+      reached = [chain[0], chain[n - 1], chain[n]].sorted()
+      live.set_range(chain[n - 1], Range { earliest: 40 + reached[0], latest: 40 + reached[2] })
+    }
+
+    live.cancel(chain[chain.size - 1])
+    live.catch_up()
+    expect live.night.entries.all(entry => entry.shot.is_canceled or entry.shot.cue is not none)
+  })
+}
