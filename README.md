@@ -81,9 +81,11 @@ however busy the night is at other times. If there's no room, no cue changes.
 
 The same is tried with the requests whose cues are in its way, if there are at most five and it
 isn't in a crowd that's waiting. Those are made up to five with the nearest that are in their way in
-turn. A request that waits or shares is tried again when a call or a move frees time near its range,
-or near one of those five's. That means within a stretch and a rest of its reporter's, or ten minutes if that's
-longer or the reporter needs no rest.
+turn.
+
+A request that waits or shares is tried again whenever a call or a move frees time near its range,
+or near that of any of these others. Near means within the reporter's stretch and rest together, if
+they need rest, and always within ten minutes.
 
 The promise stops in three places, and on a night that's too heavy (below):
 - **Other reports stay put.** It doesn't cover a layout that needs another reporter's report to

@@ -18,16 +18,25 @@ data Choice { serves: Subset, group: Group }
 
 fn Choice.is_among(self, requests: Subset) -> Bool { @serves & requests == @serves }
 
-// The searches of one change. `is_affected` has an answer for each of the night's entries, and
-// `unserved` has the requests that a search has left waiting.
-pub type Searches { is_affected: List<Bool>, unserved: List<Want> = [], dead_ends: Int = 0 }
+// The searches of one change.
+pub type Searches {
+  // This has an answer for each of the night's entries.
+  is_affected: List<Bool>,
+  affected_bookings: List<Want>,
+  // The requests that a search has left waiting.
+  unserved: List<Want> = [],
+  dead_ends: Int = 0,
+}
 
-pub fn Searches.new(take is_affected: List<Bool>) -> Searches { Searches { is_affected } }
+pub fn Searches.new(board: Board, take is_affected: List<Bool>) -> Searches {
+  affected_bookings =
+    board.wants.filter(want => is_affected[want.entry] and board.slot_of(want) is not none)
+  Searches { is_affected, affected_bookings }
+}
 
 // Once reports have moved, a search that failed may work. The dead ends still count.
-pub fn Searches.start_again(edit self, take is_affected: List<Bool>) {
-  @is_affected = is_affected
-  @unserved.clear()
+pub fn Searches.start_again(edit self, board: Board, take is_affected: List<Bool>) {
+  self = Searches { ..Searches(board, is_affected), dead_ends: @dead_ends }
 }
 
 // Books the request and keeps its rivals booked, or returns false and changes nothing. By moving,
@@ -41,12 +50,15 @@ pub fn Searches.make_room(edit self, edit board: Board, want: Want, means: Means
 }
 
 // Returns the sets of rivals to try. There are none if the request is in a crowd, or if the change
-// affected neither it nor the rivals in its way.
+// affected neither it nor any rival.
 fn Searches.rivals_of(self, edit board: Board, want: Want) -> List<Rivals> {
   if not board.may_search() { return [] }
 
   by_cue = board.rivals_by_cue(want, max_rivals) else return []
-  if not (@is_affected[want.entry] or by_cue.any(rival => @is_affected[rival.entry])) { return [] }
+  if not (@is_affected[want.entry] or by_cue.any(rival => @is_affected[rival.entry])) {
+    board.steps += @affected_bookings.size
+    if not @affected_bookings.any(other => board.compete(want, other)) { return [] }
+  }
 
   // Or else thousands could each search the same five bookings.
   board.steps += @unserved.size

@@ -270,7 +270,8 @@ fn night_short_of_rest(handfuls: Int) -> Night {
 
 // Returns how many dead ends it takes to search for everyone who waits.
 fn count_dead_ends(night: Night) -> Int {
-  var board = Board(night, 0, Limits {}), searches = Searches(night.entries.map(_ => true))
+  var board = Board(night, 0, Limits {})
+  var searches = Searches(board, night.entries.map(_ => true))
   for want in copy board.wants {
     if board.slot_of(want) is none { expect not searches.make_room(edit board, want, :moving) }
   }
@@ -289,7 +290,7 @@ test "a call backs out of 50,000 dead ends, and then each search stops at its fi
 // Returns whether the last request gets a cue, once the call has met this many dead ends.
 fn is_booked_after(dead_ends: Int, night: Night) -> Bool {
   var board = Board(night, 0, Limits {})
-  var searches = Searches { is_affected: night.entries.map(_ => true), dead_ends }
+  var searches = Searches { ..Searches(board, night.entries.map(_ => true)), dead_ends }
   wants = copy board.wants
   before = wants.map(want => board.cue_of(want))
   is_booked = searches.make_room(edit board, wants.last() else panic("nobody asked"), :moving)

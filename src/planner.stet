@@ -48,7 +48,7 @@ pub fn replan(
   // Each of these may open time for another, and those who are waiting get it first. It ends
   // because a step books someone, or else adds a report, or else moves one back, and none undoes an
   // earlier kind.
-  var handfuls = handful.Searches(affected), wide_searches = limits.wide_searches
+  var handfuls = handful.Searches(board, affected), wide_searches = limits.wide_searches
   while book_waiting(edit board, edit handfuls, affected, queue, wide_searches)
       or for_any(
         edit board,
@@ -58,7 +58,7 @@ pub fn replan(
       )
       or for_any(edit board, affected, queue, move_back) {
     if board.may_search() { board.mark_near(board.vacated(), edit affected) }
-    handfuls.start_again(affected)
+    handfuls.start_again(board, affected)
     wide_searches = 0  // Only the search among a handful is worth repeating.
   }
 
