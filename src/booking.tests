@@ -223,6 +223,24 @@ test "a competitor's chance to move is noticed, even if five other cues are near
   })
 }
 
+// If the first report moved to 20:00:00, Maya's rest would fall due at a worse time.
+test "a request is booked by moving its one competitor, although others nearby could move too" {
+  with_one_reporter(() => {
+    var asked = ask_in_turn([
+      ("20:05:00", "20:05:00", 600, "exclusive"),
+      ("20:15:00", "20:15:15", 485, "exclusive"),
+      ("20:23:20", "20:28:35", 700, "exclusive"),
+    ])
+    _ = move_range(asked[0].station, asked[0].reply, "20:00:00", "20:05:00")
+    expect cues(asked) == "20:05:00 20:15:15 20:26:20"
+
+    station = new_station("wxyz")
+    reply = station.post("/requests", wanted("maya", "20:24:10", "20:26:20", 120, "exclusive"))
+    asked.push(Asked { station, reply })
+    expect cues(asked) == "20:05:00 20:15:15 20:28:35 20:26:20"
+  })
+}
+
 fn after_nine(minutes: Int) -> Text {
   "{times.timestamp(times.round_down(Timestamp.parse(at("21:00:00"))) + 60 * minutes)}"
 }
