@@ -3,7 +3,7 @@
 import random
 import ./effort { Limits }
 import ./interruption { Interruption, Scope }
-import ./layouts { check_is_served }
+import ./layouts { check_handfuls_are_served, check_is_served }
 import ./night { Entry, Night }
 import ./nights { ask, cancel, interrupt, night_with_lines, starts }
 import ./planner
@@ -107,6 +107,27 @@ fn play_with_short_stretches(edit rng: random.Rng) {
   }
 }
 
+// Books a row of reports, and then widens their ranges, so that few are at their earliest start.
+fn draw_row(edit rng: random.Rng) -> Night {
+  maya = Reporter {
+    switch_seconds: 0,
+    stretch_seconds: 8 + rng.below(8),
+    rest_seconds: 2 + rng.below(4),
+  }
+
+  var night = draw_night(edit rng, maya, 0), start = 50
+  for n in 0..6 {
+    seconds = 1 + rng.below(7)
+    ask(edit night, "s{n}", start, start, seconds: seconds)
+    range = Range { earliest: start - rng.below(6), latest: start + rng.below(4) }
+    night.entries[n].shot.set_range(range)
+    start += seconds + rng.below(2) * maya.rest_seconds
+  }
+
+  planner.replan(edit night, 0, _ => true)
+  night
+}
+
 test "among a handful, nobody waits if any layout has room, or shares if moving is enough" {
   set_time_limit(120s)
   var rng = random.new(each(0..20))
@@ -117,6 +138,19 @@ test "where rest is due, that holds for every layout that holds no report back" 
   set_time_limit(120s)
   var rng = random.new(each(0..10))
   for _ in 0..50 { play_with_short_stretches(edit rng) }
+}
+
+test "and for every such layout of a request's competitors, whichever others could move too" {
+  set_time_limit(120s)
+  var rng = random.new(each(0..10))
+  for _ in 0..100 {
+    before = draw_row(edit rng)
+    for earliest in 55..80 {
+      var night = copy before
+      ask(edit night, "new", earliest, earliest + rng.below(5), seconds: 1 + rng.below(3))
+      check_handfuls_are_served(before, night, 0)
+    }
+  }
 }
 
 // They fit only in the order C, B, A, starting 0, 70 and 130 seconds after `from`.
