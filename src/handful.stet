@@ -65,7 +65,10 @@ fn Searches.rivals_of(self, edit board: Board, want: Want) -> List<Rivals> {
   if @unserved.count(other => board.compete(want, other)) > max_rivals { return [] }
 
   by_range = board.rivals_by_range(want, max_rivals) else return [by_cue]
-  if by_range.all(rival => by_cue.has(rival)) { [by_cue] } else { [by_cue, by_range] }
+
+  // A search among more doesn't cover one among fewer, since starting a report sooner can bring the
+  // reporter's rest to a worse time.
+  if by_range == by_cue.sorted_by(rival => rival.entry) { [by_cue] } else { [by_cue, by_range] }
 }
 
 fn Searches.make_room_among(
