@@ -1,4 +1,4 @@
-import server/scenarios { wait }
+import server/scenarios { move_clock, wait }
 import ./scenes { ask, at, desk, move_range, new_station, reread, set_up_maya, with_server }
 
 with scenarios
@@ -98,5 +98,21 @@ test "a shared report is cut for all its stations, which are then rebooked" {
       expect rebooked.text_at("cue.start") == at("09:01:40")
         and rebooked.json_at("cue.shared") == "true"
     }
+  })
+}
+
+test "the desk can interrupt again after a fast clock is put back to before a cut report" {
+  with_server(() => {
+    set_up_maya()
+    (wxyz, kabc) = (new_station("wxyz"), new_station("kabc"))
+    _ = ask(wxyz, "09:05:00", "09:05:00", "exclusive")
+    later = ask(kabc, "09:05:00", "09:10:00", "exclusive")
+    wait(330s)
+    expect desk().post("/interruptions", `{"reason":"Ohio","seconds":10}`).status() == 201
+
+    move_clock(-2m)
+    speech = `{"reason":"a speech","start":"2027-03-01T09:06:00Z","seconds":600}`
+    expect desk().post("/interruptions", speech).status() == 201
+    expect reread(kabc, later).text_at("status") == "waiting"
   })
 }
