@@ -118,6 +118,28 @@ test "on any night that's played through the routes, every valid call works and 
   })
 }
 
+// The store's time stands still through a step back of up to a minute, and follows a larger one.
+test "every valid call still works when the clock is put back" (seed: u32) {
+  set_time_limit(120s)
+  var rng = random.new(seed)
+  with_server(() => {
+    var live = LiveNight(unit: 1)
+    for name in ["maya", "omar"] { live.put_reporter(name, draw_reporter(edit rng)) }
+    live.put_line("line-0", rng.below(8))
+    live.wait(1_000)
+    for step in 0..50 {
+      live.wait(rng.below(2) * rng.below(25))
+      if step % 20 == 15 {
+        scenarios.move_clock(Duration.from_seconds(-90 - rng.below(200)))
+      }
+
+      now = live.now()
+      take_step(edit live, edit rng, now)
+      live.catch_up()
+    }
+  })
+}
+
 // The planner searches only for those who are near what a route has changed. So these nights count
 // in units of five minutes, and their requests are spread over hours.
 const five_minutes = 300
