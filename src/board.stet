@@ -17,7 +17,7 @@ pub fn Report.span(self) -> Span {
 }
 
 // `taken` is when the desk has it, and the switch back. `movable` has the reports that aren't firm,
-// by their start.
+// by their start. A cut report is never there, even if the clock has been put back to before it.
 type ReporterTime {
   needs: Reporter,
   busy: Timeline = Timeline(),
@@ -183,7 +183,7 @@ pub fn Board.reports_near(
     at = reporter.busy.position(from)
     for span in reporter.busy.spans[max(at - count, 0)..].first_items(2 * count) {
       distance = max(max(from - span.end, span.start - until), 0)
-      if span.start >= @opens { found.push((distance, span.start, index)) }
+      if reporter.movable.has(span.start) { found.push((distance, span.start, index)) }
     }
   }
 
@@ -255,18 +255,17 @@ pub fn Board.rivals_by_range(edit self, want: Want, count: Size) -> List<Want>? 
 // Returns the other requests whose cues are in this one's way, or none if there are over `count`.
 // It fills the list with the nearest whose cues are in the way of any that it already has.
 pub fn Board.rivals_by_cue(self, want: Want, count: Size) -> List<Want>? {
-  busy = @reporters[want.reporter].busy
+  ReporterTime { busy, movable, .. } = @reporters[want.reporter]
   own = @reach(want)
   var found = List<Want>()
   for Span { start, .. } in busy.during(own) {
-    if start >= @opens
-        and not add_rivals(edit found, @report_at(want.reporter, start), want, count) {
+    if movable.get(start) is some(report) and not add_rivals(edit found, report, want, count) {
       return none
     }
   }
 
   var nearby = busy.spans[max(busy.position(own.start) - count, 0)..].first_items(2 * count + 1)
-    .filter(span => span.start >= @opens and not span.overlaps(own))
+    .filter(span => movable.has(span.start) and not span.overlaps(own))
   nearby.sort_by(span => max(own.start - span.end, span.start - own.end))
   while nearby.find_where(span => found.any(rival => @reach(rival).overlaps(span))) is some(at) {
     report = @report_at(want.reporter, nearby.remove(at).start)
@@ -324,7 +323,7 @@ fn Board.first_to_join(edit self, group: Group, station: Size) -> Int? {
     @steps += 1
     if start < from or end - start != group.seconds { continue }
 
-    host = @report_at(group.reporter, start).group
+    host = (@reporters[group.reporter].movable.get(start) else continue).group
     (can_merge, stations) = (host.can_merge(group), host.members.size)
     @steps += 16 + stations
     if can_merge
