@@ -1,9 +1,7 @@
 // Reporters and transmission lines, and the time that each needs off the air.
 import json { Json }
 
-const longest_switch = 600
-
-pub type SwitchSeconds = Int where 0 <= it <= longest_switch
+pub type SwitchSeconds = Int where 0 <= it <= 600
 pub type StretchSeconds = Int where 1 <= it <= 14_400
 pub type RestSeconds = Int where 0 <= it <= 7_200
 
@@ -20,7 +18,10 @@ pub Reporter is Json
 // Nothing that's this far from one of their reports can stand in its way. Another report can do so
 // from the far end of a stretch, by making the stretch too long.
 pub fn Reporter.horizon(self) -> Int {
-  max(longest_switch, if @rest_seconds == 0 { 0 } else { @stretch_seconds + @rest_seconds })
+  // No reporter or line takes longer to switch.
+  claim every switch: SwitchSeconds { switch <= result }
+
+  max(600, if @rest_seconds == 0 { 0 } else { @stretch_seconds + @rest_seconds })
 }
 
 // Any line can carry any reporter. `switch_seconds` pass between any two of its reports.
