@@ -4,7 +4,19 @@
 - Rules 8 and 10 can conflict: some nights within the quotas take the planner over half a minute.
   For now rule 10 wins. A call stops searching after about five seconds' work, where it used to be
   refused, and may leave a request waiting that had room. Is that the right trade, or should the
-  quotas be smaller?
+  quotas be smaller? On such a night, a new cue's 30 seconds of notice count from when the call's
+  work began, so its station hears of it that much later. An interruption for now begins only when
+  its turn comes, which took about 30 seconds behind a dozen such calls.
+- Should rule 8 cover requests for different reporters that are short of a line? With one line and
+  the default times, ask for three reporters in turn: 60 s from 20:02:00 to 20:02:30, 45 s from
+  20:01:00 to 20:01:30, and 60 s from 20:00:00 to 20:02:00. The third waits, although 20:02:10,
+  20:01:10 and 20:00:00 would serve all three. For one reporter, all three are booked.
+- Should it cover a rest that's taken before it's due? With the default times, ask for one reporter:
+  485 s at 20:15:00, 700 s from 20:23:20 to 20:28:35, and 120 s from 20:24:10 to 20:26:20. The third
+  waits, although it fits at 20:26:20 with the second at 20:28:35.
+- Should a report that's on air keep its cue until an interruption actually starts? Now it's cut as
+  soon as one is scheduled. So a station that has nine minutes left on air can read `missed`, with
+  no cue, and calling the interruption off doesn't give it back its ending.
 
 ## What must always hold
 1. My report starts at a second within my range, and runs as long as I asked, shared or not.
@@ -53,10 +65,11 @@
   station's key. The desk can't cancel for a station.
 - Changes take turns. An interruption waits up to ten minutes for its turn, and any other call gets
   503 after 30 seconds.
-- Time is the machine's clock, so keep it synchronized.
+- Time is the machine's clock, so keep it synchronized. If it's put back by over a minute, a report
+  that had aired can be `booked` again, and moved. A cut one stays where it is.
 - A name is 1 to 40 lower-case letters, digits or hyphens. A report lasts at most an hour, a switch
   10 minutes, a rest 2 hours, a stretch 4 hours and an interruption a year. Times may be up to a
-  year ahead.
+  year ahead. An interruption's reason is 1 to 200 bytes.
 - There can be 50 reporters, 50 lines and 100 stations. Counting what's to come or under a day old,
   there can be 1,000 interruptions, and 100 requests of each station. A station can make 10,000
   requests in all, including those it cancels.

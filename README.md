@@ -32,6 +32,10 @@ curl, Python and GNU date:
     call $key GET '/requests?after=1&wait=25'
     call $desk GET /rundown
 
+Behind a proxy, set `STET_BEHIND_PROXY` and have the proxy send `X-Forwarded-For`. If all callers
+seem to have one address, thousands of waiting feeds can delay the desk's interruption, or get it
+refused with 503.
+
 ## Routes
 
 Bodies are JSON, and times are RFC 3339. A refusal has an `error` code and a `message`. A write that
@@ -122,8 +126,8 @@ The proofs take the store's word for what its tables and indexes return, and use
   range, they all want the same reporter and length, and all are marked as willing to share.
 - The planner never leaves a booked request without a cue, or changes what a station asked for or
   agreed to. Its choice of times and lines isn't proved.
-- Each request in a station's feed is that station's own, as it's saved. That the caller is that
-  station, and that the feed misses nothing, are only tested.
+- Each request in a station's feed is one of that station's own saved requests. That the caller is
+  that station, that the fields are shown rightly and that the feed misses nothing are only tested.
 
 **Checked on every change, by a check that's proved** from the saved rows on. If it fails, nothing is
 saved. It covers the reports and cut reports that start from a day ago onward, and the interruptions
@@ -137,7 +141,7 @@ Applying them to each request that changed, and the rest of this list, are only 
 - With under 30 seconds to go, nobody is given a cue, a new time or a new line, and a report that
   wasn't shared doesn't become so. So nobody joins a firm report.
 - Whoever calls, a booked request that's left as it was keeps a cue, and the same one if that's firm.
-  The only exception is an interruption that the change adds or resizes.
+  The only exception is a cue that runs into an interruption that the change adds or resizes.
 - A station gives up a cue only by canceling, by a range that leaves it out, or by withdrawing
   consent while sharing.
 - Only a request's own station changes it or consents for it, one request at a time. A request is
@@ -147,11 +151,12 @@ Applying them to each request that changed, and the rest of this list, are only 
 - A valid call is accepted, nobody waits or shares while there's free time for them, and no cue
   changes if there's no room. A slow model judges random nights that are played through the routes.
 - The promise among a handful, against a model that tries every second and line, both on the planner
-  and through the routes. Its limit of 50,000 dead ends has a test of its own.
+  and through the routes. That includes who is tried again when time is freed. Its limit of 50,000
+  dead ends has a test of its own.
 - The order of those who wait, how well the search does, and everything else that the routes show.
 - Stations hear of each change. One can't tell that another has made a request, except from its own
   cues and offers when they compete.
-- Changes survive crashes, and callers who act at once.
+- Changes survive crashes, and callers who act at once. Calls work after the clock is put back.
 - The desk's interruption goes through on the heaviest nights that we could build.
 
 test/night.py plays a night of 2,400 requests against the built server, and slow/full_quota.sh plays
