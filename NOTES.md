@@ -14,6 +14,9 @@
 - Should it cover a rest that's taken before it's due? With the default times, ask for one reporter:
   485 s at 20:15:00, 700 s from 20:23:20 to 20:28:35, and 120 s from 20:24:10 to 20:26:20. The third
   waits, although it fits at 20:26:20 with the second at 20:28:35.
+- Should a crowd be planned afresh, at the cost of changing many cues? Requests are fitted in as
+  they come. On slow/full_quota.sh's `wide` night that books about 6,600 of 10,000, but about
+  8,100 are booked once a long speech has displaced them and been cut back.
 - Should a report that's on air keep its cue until an interruption actually starts? Now it's cut as
   soon as one is scheduled. So a station that has nine minutes left on air can read `missed`, with
   no cue, and calling the interruption off doesn't give it back its ending.
