@@ -2,7 +2,7 @@
 import json
 import time { Timestamp }
 import server/scenarios { Reply, TestClient }
-import ./scenes { at, desk, move_range, new_station, path, reread, wanted, with_server }
+import ./scenes { at, desk, move_range, new_station, path, reread, speech_at, wanted, with_server }
 import ./times
 
 with scenarios
@@ -125,11 +125,6 @@ test "a handful gets the time of a long report that's displaced near its end" {
 }
 
 type Freeing = cancel | new_range | displacing(Text) | shortening | calling_off
-
-fn speech_at(start: Str, seconds: Int) -> Reply {
-  body = json.object().put("reason", "a speech").put("start", at(start)).put("seconds", seconds)
-  desk().post("/interruptions", body.finish())
-}
 
 test "however twenty minutes are freed, a handful is served at either end of them" {
   freeing: Freeing = each(

@@ -1,5 +1,6 @@
 // Helpers for the tests that run the real server on a simulated network, disk and clock.
 import json
+import time
 import server/scenarios { Reply, TestClient, as_user }
 import ./main
 
@@ -31,6 +32,11 @@ pub fn set_up_maya() {
 // A scene begins just after 09:00:00 on this day.
 pub fn at(time_of_day: Str) -> Text { "2027-03-01T{time_of_day}Z" }
 
+pub fn wait_until(time_of_day: Str) {
+  then = time.parse(at(time_of_day)) else panic("that is no time of day")
+  scenarios.wait(then - Clock.now())
+}
+
 pub fn wanted(reporter: Str, earliest: Str, latest: Str, seconds: Int, format: Str) -> Text {
   json.object()
     .put("reporter", reporter)
@@ -54,4 +60,9 @@ pub fn reread(station: TestClient, reply: Reply) -> Reply { station.get(path(rep
 pub fn move_range(station: TestClient, reply: Reply, earliest: Str, latest: Str) -> Reply {
   range = json.object().put("earliest_start", at(earliest)).put("latest_start", at(latest))
   station.put("{path(reply)}/range", range.finish())
+}
+
+pub fn speech_at(start: Str, seconds: Int) -> Reply {
+  body = json.object().put("reason", "a speech").put("start", at(start)).put("seconds", seconds)
+  desk().post("/interruptions", body.finish())
 }
