@@ -4,7 +4,7 @@ import json { Json }
 import time { Timestamp }
 import server/scenarios { Reply, TestClient }
 import ./interruption { Interruption }
-import ./model { Appearance, appearances, can_add, is_interrupted_in_model }
+import ./model { Appearance, appearances, can_add, is_interrupted_in_model, is_on_air }
 import ./night { Entry, Night }
 import ./resources { Line, Reporter }
 import ./scenes { desk, new_station }
@@ -79,7 +79,7 @@ fn LiveNight.is_accepted(self, at: Size, reply: Reply, refusal: Str? = none) -> 
   shot = @night.entries[at].shot
   error: Str? = if shot.is_canceled {
     "canceled"
-  } else if shot.cue is some(cue) and cue.start <= @now() {
+  } else if is_on_air(shot, @now()) or (shot.cue is some(cue) and cue.start <= @now()) {
     "already_started"
   } else {
     refusal
@@ -214,6 +214,7 @@ pub fn LiveNight.catch_up(edit self) {
   for at in 0..@night.entries.size {
     view = json.decode<ShotView>(@call_about(at, "GET", "").body)
     expect @told(@night.entries[at].shot, view) == @night.entries[at].shot
+    expect (view.status == :on_air) == is_on_air(@night.entries[at].shot, @now())
   }
 }
 

@@ -88,6 +88,21 @@ fn expected_cuts(night: Night, entry: Entry, now: Int) -> List<Cue> {
   cuts
 }
 
+// The night had this many `requests` before the step.
+fn check_step(edit live: LiveNight, requests: Size) {
+  (asked, now) = (copy live.night, live.now())
+  live.catch_up()
+  check_rules(asked, live.night, -1, now)
+  for at, entry in asked.entries {
+    expect live.night.entries[at].shot.cuts == expected_cuts(asked, entry, now)
+  }
+
+  // If there was no room for a new request, nobody's cue has changed.
+  if live.night.entries.get(requests) is some(new) and new.shot.cue is none {
+    expect live.night.entries == asked.entries
+  }
+}
+
 test "on any night that's played through the routes, every valid call works and the rules hold" (
   seed: u32,
 ) {
@@ -102,18 +117,56 @@ test "on any night that's played through the routes, every valid call works and 
       (now, requests) = (live.now(), live.night.entries.size)
       take_step(edit live, edit rng, now)
       expect live.now() == now
+      check_step(edit live, requests)
+    }
+  })
+}
 
-      asked = copy live.night
-      live.catch_up()
-      check_rules(asked, live.night, -1, now)
-      for at, entry in asked.entries {
-        expect live.night.entries[at].shot.cuts == expected_cuts(asked, entry, now)
-      }
+// Reports are long, and the desk's interruptions are brief and still to come.
+fn take_step_on_air(edit live: LiveNight, edit rng: random.Rng, now: Int) {
+  reporter = ["maya", "omar", "tess"][rng.below(3)]
+  (requests, interruptions) = (live.night.entries.size, live.night.interruptions.size)
+  match rng.below(12) {
+    0..=3 => {
+      start = now + 1 + rng.below(45)
+      live.interrupt(Interruption {
+        reason: "a result",
+        start,
+        end: start + 1 + rng.below(15),
+        scope: draw_scope(edit rng, reporter),
+      })
+    }
+    4..=7 if interruptions > 0 => live.end_interruption(draw_recent(edit rng, interruptions, 2))
+    8 if requests > 0 =>
+      live.set_range(draw_recent(edit rng, requests, 6), draw_range(edit rng, now))
+    else => {
+      earliest = now + 30 + rng.below(10)
+      live.ask("s{rng.below(5)}", Ask {
+        reporter,
+        range: Range { earliest, latest: earliest + rng.below(2) * rng.below(150) },
+        seconds: if rng.below(3) == 0 { 5 } else { 80 },
+        format: if rng.below(3) == 0 { :exclusive } else { :shared },
+      })
+    }
+  }
+}
 
-      // If there was no room for a new request, nobody's cue has changed.
-      if live.night.entries.get(requests) is some(new) and new.shot.cue is none {
-        expect live.night.entries == asked.entries
-      }
+test "they hold too when the desk keeps scheduling interruptions over what's on air" {
+  set_time_limit(120s)
+  var rng = random.new(each(0..20))
+  with_server(() => {
+    var live = LiveNight(unit: 1)
+    for name in ["maya", "omar", "tess"] {
+      live.put_reporter(name, Reporter { ..draw_reporter(edit rng), stretch_seconds: 130 })
+    }
+
+    for n in 0..=rng.below(3) { live.put_line("line-{n}", rng.below(8)) }
+    for _ in 0..60 {
+      live.wait(rng.below(2) * rng.below(15))
+      (now, requests) = (live.now(), live.night.entries.size)
+      take_step_on_air(edit live, edit rng, now)
+      expect live.now() == now
+      check_step(edit live, requests)
     }
   })
 }

@@ -77,6 +77,13 @@ pub fn can_add(night: Night, others: [Appearance], new: Appearance) -> Bool {
     and not is_interrupted_in_model(night, new)
 }
 
+// A canceled request has a report to come only if the clock has been put back.
+pub fn is_on_air(shot: Shot, now: Int) -> Bool {
+  not shot.is_canceled
+    and (shot.cuts.any(cut => cut.start <= now < cut.end)
+      or (shot.cue is some(cue) and cue.start <= now < cue.end))
+}
+
 pub fn is_willing(shot: Shot) -> Bool { shot.ask.format is :shared or shot.has_consented }
 
 fn has_time_alone(night: Night, at: Size, now: Int) -> Bool {

@@ -105,6 +105,10 @@ pub fn Shot.last_start(self) -> Int? {
 pub type Status = waiting | missed | booked | on_air | aired | canceled
 
 pub fn Shot.status(self, now: Int) -> Status {
+  // While its station is on air, a request says so, and at no other time.
+  claim (result is :on_air)
+    == (not @is_canceled and any cue: Cue { @airs(cue) and cue.start <= now < cue.end })
+
   match @cue {
     none if @is_canceled => :canceled
     none => if @ask.range.latest < now + times.notice { :missed } else { :waiting }
