@@ -17,9 +17,6 @@
 - Should a crowd be planned afresh, at the cost of changing many cues? Requests are fitted in as
   they come. On slow/full_quota.sh's `wide` night that books about 6,600 of 10,000, but about
   8,100 are booked once a long speech has displaced them and been cut back.
-- Should a report that's on air keep its cue until an interruption actually starts? Now it's cut as
-  soon as one is scheduled. So a station that has nine minutes left on air can read `missed`, with
-  no cue, and calling the interruption off doesn't give it back its ending.
 
 ## What must always hold
 1. My report starts at a second within my range, and runs as long as I asked, shared or not.
@@ -35,6 +32,7 @@
 9. Making room never takes away a booking, or moves a firm cue. If there's no room, nobody's cue
    changes.
 10. The desk's interruption goes through on any night within the quotas.
+11. While my station is on air, my request says so.
 
 ## Other rules
 - A range is the earliest and the latest start, both included. A report may end after it.
@@ -57,7 +55,8 @@
 - An interruption starts at once, with no time to switch, and never in the past. What it took needs
   its usual time to switch back. For a reporter, it counts as rest.
 - A report that's on air runs until the interruption starts, is listed in `cut_short`, and is
-  rebooked at its whole length.
+  rebooked at its whole length. Until it's cut, the request reads `on_air` and can't be changed or
+  canceled. Its `cue` is the rebooking, and with none it's among the rundown's `unbooked`.
 - Ending an interruption early books those who wait, but doesn't move rebooked cues back or restore
   a report that was cut.
 - Stations aren't told an interruption's reason, or who shares their report.

@@ -105,7 +105,7 @@ pub fn Board.new(night: Night, now: Int, limits: Limits) -> Board {
       board.occupy(want, position(lines, cut.line), Span { start: cut.start, end: cut.end })
     }
 
-    if shot.status(now) is :waiting { board.wants.push(want) }
+    if shot.is_waiting(now) { board.wants.push(want) }
     cue = shot.cue else continue
     slot = Slot { start: cue.start, line: position(lines, cue.line) }
     if cue.start < board.opens {

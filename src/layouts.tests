@@ -106,7 +106,8 @@ fn is_denied_room(night: Night, at: Size, movable: [Size], now: Int, may_hold_ba
 // Whether it wants Maya, and is waiting or has a cue that isn't firm.
 fn is_open(shot: Shot, now: Int) -> Bool {
   shot.ask.reporter == "maya"
-    and (shot.status(now) is :waiting or (shot.cue is some(cue) and cue.start >= now + 30))
+    and not shot.is_canceled
+    and (shot.cue?.start else shot.ask.range.latest) >= now + 30
 }
 
 fn open_requests(night: Night, now: Int) -> List<Size> {

@@ -46,6 +46,12 @@ pub fn is_same_request(was: Shot?, new: Shot?) -> Bool {
     and (after.is_canceled or not before.is_canceled)
 }
 
+// A report that's going to be cut short holds its request as any other on air does.
+pub fn is_left_alone_on_air(was: Shot?, new: Shot?, now: Int) -> Bool {
+  shot = was else return true
+  has_same_wishes(was, new) or not shot.times_on_air().any(cue => cue.start <= now < cue.end)
+}
+
 // Whether what the station now asks for rules out the cue that it had, and it's in time to say so.
 fn gives_up(promised: Cue, new: Shot, now: Int) -> Bool {
   now < promised.start

@@ -67,7 +67,9 @@ fn reports(night: Night, from: Int) -> List<ReportView> {
 // These are in the order that their ranges end.
 fn unbooked(night: Night, from: Int, now: Int) -> List<StationShotView> {
   night.entries.filter_map(Entry { station, id, shot } => {
-    if shot.status(now) is not (:waiting | :missed) or shot.ask.range.latest < from { return none }
+    is_current =
+      from <= shot.ask.range.latest or (shot.cut_on_air(now) is some(cut) and from < cut.end)
+    if not (shot.is_unbooked() and is_current) { return none }
     views.of_station_shot((station, id), shot, now)
   })
 }

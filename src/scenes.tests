@@ -34,7 +34,7 @@ pub fn at(time_of_day: Str) -> Text { "2027-03-01T{time_of_day}Z" }
 
 pub fn wait_until(time_of_day: Str) {
   then = time.parse(at(time_of_day)) else panic("that is no time of day")
-  scenarios.wait(then - Clock.now())
+  scenarios.wait(then - Clock.now() + 1ms)  // A wait is rounded down to whole milliseconds.
 }
 
 pub fn wanted(reporter: Str, earliest: Str, latest: Str, seconds: Int, format: Str) -> Text {

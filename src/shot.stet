@@ -27,7 +27,7 @@ pub type Shot {
   pub readonly is_canceled: Bool = false,
   // Whether the desk has ever taken its cue away.
   pub readonly was_displaced: Bool = false,
-  // The reports that the desk cut short, each as far as it ran.
+  // The reports that the desk cut short, each as far as it ran or is to run.
   pub readonly cuts: List<Cue> = [],
 }
   claim if @cue is some(cue) {
@@ -102,6 +102,18 @@ pub fn Shot.last_start(self) -> Int? {
   max(@cue?.start else @ask.range.latest, last_cut else 0)
 }
 
+// Returns the report that's on air and is going to be cut short, if there is one.
+pub fn Shot.cut_on_air(self, now: Int) -> Cue? {
+  @cuts.first_where(cut => cut.start <= now < cut.end)
+}
+
+// This can be so while its first report is still on air, as can `is_waiting`.
+pub fn Shot.is_unbooked(self) -> Bool { @cue is none and not @is_canceled }
+
+pub fn Shot.is_waiting(self, now: Int) -> Bool {
+  @is_unbooked() and @ask.range.latest >= now + times.notice
+}
+
 pub type Status = waiting | missed | booked | on_air | aired | canceled
 
 pub fn Shot.status(self, now: Int) -> Status {
@@ -111,7 +123,8 @@ pub fn Shot.status(self, now: Int) -> Status {
 
   match @cue {
     none if @is_canceled => :canceled
-    none => if @ask.range.latest < now + times.notice { :missed } else { :waiting }
+    _ if @cut_on_air(now) is not none => :on_air
+    none => if @is_waiting(now) { :waiting } else { :missed }
     some(cue) => if now < cue.start { :booked } else if now < cue.end { :on_air } else { :aired }
   }
 }

@@ -227,6 +227,13 @@ fn guard_wishes(before: State, after: State, edit tx: Tx) {
   are_same =
     after.shots.all_changes(before.shots, (_, was, new) => promises.is_same_request(was, new))
   tx.guard_rule("a request stays on record, with its reporter, length and format", are_same)
+
+  now = second_of(tx.now)
+  are_left_alone = after.shots.all_changes(
+    before.shots,
+    (_, was, new) => promises.is_left_alone_on_air(was, new, now),
+  )
+  tx.guard_rule("a request isn't changed or canceled while it's on air", are_left_alone)
 }
 
 fn guard_cues(before: State, after: State, night: Night, edit tx: Tx) {

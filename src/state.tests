@@ -202,3 +202,29 @@ test "a longer time to switch back from an interruption displaces nobody" {
     state.shots.put(("wxyz", "1"), Shot(shot_at(100).ask))
   })
 }
+
+// WXYZ's report from 100 is to be cut at 150, and it has no rebooking.
+fn state_with_a_cut() -> State {
+  var state = usual_state(), shot = shot_at(100)
+  state.interruptions.put("1", Interruption {
+    reason: "a result",
+    start: 150,
+    end: 155,
+    scope: :everyone,
+  })
+
+  _ = shot.give_way(150, 100, _ => true)
+  state.shots.put(("wxyz", "1"), shot)
+  state
+}
+
+test "a request isn't changed or canceled until its report has been cut" {
+  (kind, now) = (each(0..3), each(100, 149, 150))
+  expect (now == 150) == allows(state_with_a_cut(), "station:wxyz", now, state => {
+    _ = state.shots.update(("wxyz", "1"), shot => match kind {
+      0 => shot.cancel()
+      1 => shot.set_range(Range { earliest: 500, latest: 900 })
+      else => shot.set_consent(true)
+    })
+  })
+}
