@@ -3,8 +3,9 @@
 import json { Json }
 import time { Timestamp }
 import server/scenarios { Reply, TestClient }
+import ./call_offs { after_calling_off }
 import ./interruption { Interruption }
-import ./model { Appearance, appearances, can_add, is_interrupted_in_model, is_on_air }
+import ./model { Appearance, is_interrupted_in_model, is_on_air, keeps_the_rules, shot_with }
 import ./night { Entry, Night }
 import ./resources { Line, Reporter }
 import ./scenes { desk, new_station }
@@ -162,7 +163,9 @@ pub fn LiveNight.end_interruption(edit self, at: Size) {
   reply = desk().delete("/interruptions/{@interruption_ids[at]}")
   expect reply.status() == if end <= @now() { 409 } else { 204 }
   if @now() <= start {
-    _ = (@night.interruptions.remove(at), @interruption_ids.remove(at))
+    _ = @interruption_ids.remove(at)
+    called_off = @night.interruptions.remove(at)
+    @night = after_calling_off(@night, called_off, @now())
   } else {
     @night.interruptions[at].end = min(end, @now())
   }
@@ -188,8 +191,7 @@ pub fn LiveNight.put_line(edit self, name: Str, switch: Int) {
 
 // New times are accepted just if every report allows them.
 fn LiveNight.set_up(edit self, take night: Night, reply: Reply) {
-  all = appearances(night)
-  if every at in 0..all.size { can_add(night, all[..at] + all[at + 1..], all[at]) } {
+  if keeps_the_rules(night) {
     expect reply.status() is 200 | 201
     @night = night
   } else {
@@ -234,18 +236,5 @@ fn LiveNight.told(self, asked: Shot, view: ShotView) -> Shot {
     == asked.ask
   expect (view.consented, view.status == :canceled) == (asked.has_consented, asked.is_canceled)
 
-  // Only giving way adds a cut, which may have had another range or consent.
-  var shot = Shot(Ask { ..asked.ask, range: Range { earliest: 0, latest: 1 << 30 } })
-  shot.set_consent(true)
-  for cut in view.cut_short.map(each => @cue_of(each)) {
-    whole = Cue { ..cut, end: cut.start + asked.ask.seconds }
-    shot.book(whole)
-    _ = shot.give_way(cut.end, cut.start, cue => cue == whole)
-  }
-
-  shot.set_range(range)
-  shot.set_consent(view.consented)
-  if asked.is_canceled { shot.cancel() }
-  if view.cue is some(cue) { shot.book(@cue_of(cue)) }
-  shot
+  shot_with(asked, view.cue.map(cue => @cue_of(cue)), view.cut_short.map(cut => @cue_of(cut)))
 }

@@ -1,7 +1,7 @@
 // A slow model of the spec's rules. It calls none of the planner's code or the safety check's.
 import ./interruption { Interruption }
 import ./night { Entry, Night }
-import ./shot { Cue, Shot }
+import ./shot { Ask, Cue, Range, Shot }
 
 pub data Appearance { station: Text, reporter: Text, cue: Cue }
 
@@ -75,6 +75,29 @@ pub fn can_add(night: Night, others: [Appearance], new: Appearance) -> Bool {
 
   stretch.end - stretch.start <= reporter.stretch_seconds
     and not is_interrupted_in_model(night, new)
+}
+
+pub fn keeps_the_rules(night: Night) -> Bool {
+  all = appearances(night)
+  every at in 0..all.size { can_add(night, all[..at] + all[at + 1..], all[at]) }
+}
+
+// Returns a shot that asks for the same, and has this cue and these cuts.
+pub fn shot_with(asked: Shot, cue: Cue?, cuts: [Cue]) -> Shot {
+  // Only giving way adds a cut, which may have had another range or consent.
+  var shot = Shot(Ask { ..asked.ask, range: Range { earliest: 0, latest: 1 << 30 } })
+  shot.set_consent(true)
+  for cut in cuts {
+    whole = Cue { ..cut, end: cut.start + asked.ask.seconds }
+    shot.book(whole)
+    _ = shot.give_way(cut.end, cut.start, each => each == whole)
+  }
+
+  shot.set_range(asked.ask.range)
+  shot.set_consent(asked.has_consented)
+  if asked.is_canceled { shot.cancel() }
+  if cue is some(given) { shot.book(given) }
+  shot
 }
 
 // A canceled request has a report to come only if the clock has been put back.
