@@ -25,7 +25,7 @@
 4. Reporters and lines get their time to switch, and reporters get their rest.
 5. Nobody is on air with a reporter or a line that the desk has taken.
 6. Once I'm booked, only I or the desk's interruption can take that away, or move it at the last
-   moment.
+   moment. A rebooking also goes if the report that it was to replace gets its ending back.
 7. Whenever my cue changes, my station can see that it has. No other station sees my requests.
 8. Among a handful of competing requests, mine isn't left waiting when there's a way to fit it in,
    or merged when there's time for each alone. README.md says where that stops.
@@ -33,6 +33,8 @@
    changes.
 10. The desk's interruption goes through on any night within the quotas.
 11. While my station is on air, my request says so.
+12. Giving a report its ending back never takes away another request's booking, moves its firm cue,
+    or costs a reporter or a line their switch or rest.
 
 ## Other rules
 - A range is the earliest and the latest start, both included. A report may end after it.
@@ -57,8 +59,14 @@
 - A report that's on air runs until the interruption starts, is listed in `cut_short`, and is
   rebooked at its whole length. Until it's cut, the request reads `on_air` and can't be changed or
   canceled. Its `cue` is the rebooking, and with none it's among the rundown's `unbooked`.
-- Ending an interruption early books those who wait, but doesn't move rebooked cues back or restore
-  a report that was cut.
+- Calling an interruption off before it starts gives a report that's on air its ending back, for all
+  of its stations, ahead of anyone who waits. Each has its cue again, and the entry leaves
+  `cut_short`. Their rebookings go, even firm ones, and any other station in one keeps a cue. If
+  another interruption still takes the report, it runs until that one, and its rebookings stand.
+- If the rules don't allow the whole of that longer run, with every other cue where it is, the
+  report stays cut as it is. It's tried again only if another interruption over it is called off.
+- Ending an interruption that has begun books those who wait, but doesn't move rebooked cues back or
+  restore a report that was cut. That's so from its first second.
 - Stations aren't told an interruption's reason, or who shares their report.
 - The feed reports what was saved. A status that changes only because time passes, such as `on_air`
   or `missed`, makes no new revision.

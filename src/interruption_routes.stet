@@ -8,7 +8,6 @@ import ./access { Desk }
 import ./interruption { Interruption, Scope }
 import ./names { Name }
 import ./state { database, State }
-import ./timeline { Span }
 import ./times { Second, second_of, timestamp }
 import ./views { StationShotView }
 
@@ -160,8 +159,7 @@ fn end_now(desk: Desk, request: Request, id: Str) -> Response {
     if before.start < now {
       _ = state.interrupt(id, Interruption { ..before, end: now }, now)
     } else {
-      state.interruptions.remove(id)
-      state.replan(now, _ => false, freed: Span { start: before.start, end: before.end })
+      state.call_off(id, before, now)
     }
 
     http.empty(204)

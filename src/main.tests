@@ -6,7 +6,8 @@ import server/request_search
 import server/scenarios { Reply, TestClient, power_loss, start }
 import server/two_worlds
 import ./scenes {
-  ask, at, desk, holder_of_key, move_range, new_station, path, reread, set_up_maya, with_server,
+  ask, at, desk, holder_of_key, move_range, new_station, path, reread, set_up_maya, speech_at,
+  wait_until, with_server,
 }
 
 with scenarios
@@ -46,6 +47,26 @@ test "a request, a withdrawn consent and an interruption may come in any order" 
     expect rundown.int_at("reports.size") == 1 and rundown.int_at("unbooked.size") == 1
     expect rundown.text_at("reports.0.start") == at("09:02:10")
     expect rundown.int_at("reports.0.stations.size") == 1
+  })
+}
+
+test "a report gets its ending back unless a request for that time is booked first" {
+  with_server(() => {
+    set_up_maya()
+    (wxyz, kabc) = (new_station("wxyz"), new_station("kabc"))
+    first = ask(wxyz, "09:01:00", "09:01:00", "exclusive")
+    wait_until("09:01:00")
+    speech = speech_at("09:01:30", 5)
+    (second, called_off) = simulate(
+      only: [],
+      () => tasks.all(
+        () => ask(kabc, "09:01:50", "09:01:50", "exclusive"),
+        () => desk().delete("/interruptions/{speech.text_at("id")}"),
+      ),
+    )
+    expect (second.status(), called_off.status()) == (201, 204)
+    expect reread(kabc, second).body == second.body
+    expect (reread(wxyz, first).json_at("cue") == "null") == (second.text_at("status") == "booked")
   })
 }
 

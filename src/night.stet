@@ -27,7 +27,7 @@ pub fn Night.count_requests(self, station: Str) -> Size {
   @entries.count(entry => entry.station == station)
 }
 
-fn Night.airing(self, entry: Entry, take cue: Cue) -> Airing {
+pub fn Night.airing(self, entry: Entry, take cue: Cue) -> Airing {
   Airing {
     station: entry.station,
     id: entry.id,

@@ -1,6 +1,6 @@
 // Scenes in which the desk schedules an interruption over a report that's on air. Everyone has the
 // default times.
-import server/scenarios { Reply, TestClient, kill, start }
+import server/scenarios { Reply, TestClient, kill, move_clock, start }
 import ./scenes {
   at, desk, move_range, new_station, path, reread, speech_at, wait_until, wanted, with_server,
 }
@@ -216,6 +216,30 @@ test "a report stays cut if its ending would cost the reporter their rest" {
   })
 }
 
+test "or if its reporter or its station is needed too soon on another line" {
+  (reporter, start, has_room) = each(
+    ("maya", "20:10:14", false),
+    ("maya", "20:10:15", true),
+    ("omar", "20:09:59", false),
+    ("omar", "20:10:00", true),
+  )
+  with_one_line(() => {
+    expect desk().put("/reporters/omar", `{}`).status() == 201
+    expect desk().put("/lines/sat-2", `{}`).status() == 201
+    wxyz = ask_for_eight("wxyz")
+    wait_until("20:00:05")
+    body = `{"reason":"rain","start":"2027-03-01T20:05:00Z","seconds":600,"lines":["sat-1"]}`
+    rain = desk().post("/interruptions", body)
+    station = if reporter == "maya" { new_station("kabc") } else { wxyz.station }
+    other = station.post("/requests", wanted(reporter, start, start, 60, "exclusive"))
+
+    call_off(rain)
+    expect wxyz.shown()
+      == if has_room { "on_air 20:00:00-20:10:00" } else { "on_air cut 20:00:00-20:05:00" }
+    expect other.text_at("cue.line") == "sat-2" and reread(station, other).body == other.body
+  })
+}
+
 // Omar's range ends sooner, so he's rebooked first, on the line that Maya has now.
 test "two reports that were rebooked on each other's lines both get their endings, or neither" {
   is_blocked = each(false, true)
@@ -253,5 +277,27 @@ test "a handful gets the time of a rebooking that goes, however far off it was" 
 
     call_off(speech)
     expect handful.all(asked => asked.shown().starts_with("booked"))
+  })
+}
+
+test "a report stays cut if its request was changed before the clock was put back" {
+  (is_canceled, expected) = each(
+    (true, "canceled cut 20:00:00-20:05:00"),
+    (false, "on_air 21:00:00-21:10:00 cut 20:00:00-20:05:00"),
+  )
+  with_one_line(() => {
+    wxyz = ask_for_eight("wxyz")
+    wait_until("20:00:05")
+    speech = speech_at("20:05:00", 60)
+    wait_until("20:05:00")
+    _ = if is_canceled {
+      wxyz.station.delete(path(wxyz.reply))
+    } else {
+      move_range(wxyz.station, wxyz.reply, "21:00:00", "21:00:00")
+    }
+
+    move_clock(-2m)
+    call_off(speech)
+    expect wxyz.shown() == expected
   })
 }

@@ -42,12 +42,16 @@ pub fn Shot.new(take ask: Ask) -> Shot { Shot { ask } }
 
 pub fn Shot.may_share(self) -> Bool { @ask.format is :shared or @has_consented }
 
+pub fn Shot.would_take(self, cue: Cue) -> Bool {
+  @ask.range.has(cue.start)
+    and cue.end - cue.start == @ask.seconds
+    and (@may_share() or not cue.is_shared)
+    and not @is_canceled
+}
+
 // Panics if the cue isn't one that the station asked for, so that a planner's bug saves nothing.
 pub fn Shot.book(edit self, take cue: Cue) {
-  require @ask.range.earliest <= cue.start <= @ask.range.latest
-  require cue.end - cue.start == @ask.seconds
-  require @may_share() or not cue.is_shared
-  require not @is_canceled
+  require @would_take(cue)
 
   @cue = cue
 }
@@ -80,6 +84,17 @@ pub fn Shot.give_way(edit self, start: Second, now: Int, is_in_the_way: fn(Cue) 
   @cue = none
   @was_displaced = true
   true
+}
+
+// Lets a cut report run for longer. At its whole length it's the cue again, and any rebooking goes.
+pub fn Shot.run_on(edit self, cut: Cue, take longer: Cue) {
+  at = @cuts.find(cut) else panic("that report wasn't cut")
+  if longer.end - longer.start < @ask.seconds {
+    @cuts[at] = longer
+  } else {
+    _ = @cuts.remove(at)
+    @book(longer)
+  }
 }
 
 pub spec fn Shot.airs(self, cue: Cue) -> Bool { @cue == some(cue) or @cuts.has(cue) }

@@ -3,6 +3,7 @@ import error
 import server/saved_state { Tx }
 import server/store
 import ./access
+import ./endings
 import ./guarantees
 import ./interruption { Interruption }
 import ./night { Entry, Night }
@@ -135,6 +136,23 @@ pub fn State.interrupt(edit self, id: Str, interruption: Interruption, now: Int)
   displaced
 }
 
+// Removes an interruption that hasn't begun. What's on air gets its time before those who wait.
+pub fn State.call_off(edit self, id: Str, interruption: Interruption, now: Int) {
+  @interruptions.remove(id)
+  var night = @night(now)
+  var start: Int = interruption.start, end: Int = interruption.end
+
+  // A request that has its report back is no longer in anyone's way in the rest of its range.
+  for at in endings.give_back(edit night, interruption, now) {
+    ask = night.entries[at].shot.ask
+    start = min(start, ask.range.earliest)
+    end = max(end, ask.range.latest + ask.seconds)
+  }
+
+  planner.replan(edit night, now, _ => false, freed: Span { start, end })
+  @save_shots(night)
+}
+
 fn State.save_shots(edit self, night: Night) {
   for Entry { station, id, shot } in night.entries {
     if @shots.read((station, id), saved => saved == shot) != true {
@@ -238,18 +256,21 @@ fn guard_wishes(before: State, after: State, edit tx: Tx) {
 
 fn guard_cues(before: State, after: State, night: Night, edit tx: Tx) {
   now = second_of(tx.now)
-  gives_notice = after.shots.all_changes(before.shots, (_, was, new) => {
+
+  // One that was already there can't be why a booking has to go.
+  var new_interruptions = List<Interruption>(), called_off = List<Interruption>()
+  _ = after.interruptions.all_changes(before.interruptions, (_, was, new) => {
+    if new is some(interruption) { new_interruptions.push(interruption) }
+    if new is none and was is some(interruption) { called_off.push(interruption) }
+    true
+  })
+
+  gives_notice = after.shots.all_changes(before.shots, (key, was, new) => {
     promises.has_notice(was?.cue, new?.cue, now)
+      or is_restored(night, called_off, key, was, new, now)
   })
 
   tx.guard_rule("a new cue has 30 seconds' notice", gives_notice)
-
-  // One that was already there can't be why a booking has to go.
-  var new_interruptions = List<Interruption>()
-  _ = after.interruptions.all_changes(before.interruptions, (_, _, new) => {
-    if new is some(interruption) { new_interruptions.push(interruption) }
-    true
-  })
 
   // This doesn't ask who is calling, since a station's own call mustn't cost it another booking.
   keeps_bookings = after.shots.all_changes(before.shots, ((station, id), was, new) => {
@@ -257,9 +278,25 @@ fn guard_cues(before: State, after: State, night: Night, edit tx: Tx) {
     promised = shot.cue else return true
     promises.keeps_booking(shot, new, now)
       or night.is_interrupted_by(new_interruptions, Entry { station, id, shot }, promised)
+      or is_restored(night, called_off, (station, id), was, new, now)
   })
 
   tx.guard_rule("a booking isn't taken away, or moved at the last moment", keeps_bookings)
+}
+
+// Whether the shot has got back an ending that one of these interruptions was to take.
+fn is_restored(
+  night: Night,
+  called_off: [Interruption],
+  key: ShotKey,
+  was: Shot?,
+  new: Shot?,
+  now: Int,
+) -> Bool {
+  was is some(shot)
+    and new?.cue is some(cue)
+    and promises.is_report_on_air(shot, cue, now)
+    and night.is_interrupted_by(called_off, Entry { station: key.0, id: key.1, shot }, cue)
 }
 
 // Every change plans and checks the whole night, so these keep it quick. Unlike the other rules, a

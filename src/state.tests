@@ -228,3 +228,38 @@ test "a request isn't changed or canceled until its report has been cut" {
     })
   })
 }
+
+test "a cue that has begun is given only to a report on air, as its interruption is called off" {
+  var before = state_with_a_cut()
+  if each(true, false) {
+    _ = before.shots.update(("wxyz", "1"), shot => shot.book(Cue {
+      line: "sat-1",
+      start: 170,
+      end: 230,
+      is_shared: false,
+    }))
+  }
+
+  (now, whole, expected) = each(
+    (149, shot_at(100), true),
+    (150, shot_at(100), false),
+    (149, shot_at(101), false),
+    (149, shot_at(100, "spare"), false),
+  )
+  expect expected == allows(before, "desk:dana", now, state => {
+    state.interruptions.remove("1")
+    state.shots.put(("wxyz", "1"), whole)
+  })
+
+  before.interruptions.put("1", Interruption {
+    reason: "a result",
+    start: 500,
+    end: 505,
+    scope: :everyone,
+  })
+
+  expect not allows(before, "desk:dana", now, state => {
+    state.interruptions.remove("1")
+    state.shots.put(("wxyz", "1"), whole)
+  })
+}
