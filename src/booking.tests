@@ -1,4 +1,4 @@
-// Scenes in which a handful of stations compete for one reporter, who has the default times.
+// Scenes in which a handful of stations compete for reporters and lines with the default times.
 import json
 import time { Timestamp }
 import server/scenarios { Reply, TestClient }
@@ -18,15 +18,20 @@ fn with_one_reporter(scene: fn()) {
 }
 
 // Each request comes from a station of its own.
-fn ask_in_turn(requests: [(Str, Str, Int, Str)]) -> List<Asked> {
+fn send_in_turn(bodies: [Text]) -> List<Asked> {
   var asked = List<Asked>()
-  for n, (earliest, latest, seconds, format) in requests {
+  for n, body in bodies {
     station = new_station("station-{n}")
-    reply = station.post("/requests", wanted("maya", earliest, latest, seconds, format))
-    asked.push(Asked { station, reply })
+    asked.push(Asked { station, reply: station.post("/requests", body) })
   }
 
   asked
+}
+
+fn ask_in_turn(requests: [(Str, Str, Int, Str)]) -> List<Asked> {
+  send_in_turn(requests.map(((earliest, latest, seconds, format)) => {
+    wanted("maya", earliest, latest, seconds, format)
+  }))
 }
 
 fn ask_a_b_and_c(format: Str, c_from: Str = "20:00:00", c_seconds: Int = 60) -> List<Asked> {
@@ -256,5 +261,65 @@ test "a handful is served on a night that's busy later, and those cues stay as t
     feeds = others.map(station => station.get("/requests").body)
     expect cues(ask_a_b_and_c("exclusive")) == "20:02:15 20:01:15 20:00:00"
     expect others.map(station => station.get("/requests").body) == feeds
+  })
+}
+
+fn with_three_reporters(scene: fn()) {
+  with_one_reporter(() => {
+    for name in ["omar", "tess"] { expect desk().put("/reporters/{name}", `{}`).status() == 201 }
+    scene()
+  })
+}
+
+fn ask_for_all_three(tess_from: Str = "20:00:00") -> List<Asked> {
+  send_in_turn([
+    wanted("maya", "20:02:00", "20:02:30", 60, "exclusive"),
+    wanted("omar", "20:01:00", "20:01:30", 45, "exclusive"),
+    wanted("tess", tess_from, "20:02:00", 60, "exclusive"),
+  ])
+}
+
+test "three reporters take turns on one line, and if there's no room, no cue changes" {
+  (tess_from, expected, expected_revisions) = each(
+    ("20:00:00", "20:02:05 20:01:10 20:00:00", [2, 2, 1]),
+    ("20:00:30", "20:02:00 20:01:00 waiting", [1, 1, 1]),
+  )
+  with_three_reporters(() => {
+    asked = ask_for_all_three(tess_from)
+    expect cues(asked) == expected and revisions(asked) == expected_revisions
+  })
+}
+
+test "four requests fit on two lines, if some change their lines" {
+  with_three_reporters(() => {
+    expect desk().put("/lines/sat-2", `{}`).status() == 201
+    asked = send_in_turn([
+      wanted("maya", "20:01:30", "20:02:00", 60, "exclusive"),
+      wanted("maya", "20:00:00", "20:02:00", 45, "exclusive"),
+      wanted("omar", "20:00:00", "20:00:00", 60, "exclusive"),
+      wanted("tess", "20:00:30", "20:01:00", 45, "exclusive"),
+    ])
+    expect cues(asked) == "20:01:30 20:00:00 20:00:00 20:00:55"
+  })
+}
+
+test "shared requests aren't merged when moving another reporter's report is enough" {
+  with_three_reporters(() => {
+    asked = send_in_turn([
+      wanted("tess", "20:03:00", "20:04:00", 45, "exclusive"),
+      wanted("maya", "20:01:45", "20:02:45", 60, "shared"),
+      wanted("maya", "20:00:00", "20:01:00", 60, "shared"),
+      wanted("maya", "20:01:30", "20:03:30", 60, "shared"),
+    ])
+    expect cues(asked) == "20:03:55 20:02:45 20:00:00 20:01:30"
+  })
+}
+
+test "three reporters take turns on a line that's freed later" {
+  with_three_reporters(() => {
+    speech = speech_at("19:59:00", 1_200)
+    asked = ask_for_all_three()
+    expect desk().delete("/interruptions/{speech.text_at("id")}").status() == 204
+    expect cues(asked) == "20:02:05 20:01:10 20:00:00"
   })
 }
