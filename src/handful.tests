@@ -1,9 +1,9 @@
-// Plays random nights on which at most six requests want Maya, and compares the planner's work with
-// a model that tries every second and every line for each of them.
+// Plays random nights on which at most six requests want Maya, or there are six in all, and
+// compares the planner's work with a model that tries every second and every line for each of them.
 import random
 import ./effort { Limits }
 import ./interruption { Interruption, Scope }
-import ./layouts { check_handfuls_are_served, check_is_served }
+import ./layouts { check_handfuls_are_served, check_is_served, check_is_served_among_all }
 import ./night { Entry, Night }
 import ./nights { ask, cancel, interrupt, night_with_lines, starts }
 import ./planner
@@ -34,9 +34,13 @@ fn add(edit night: Night, edit rng: random.Rng, reporter: Str, range: Range, now
     format: if reporter == "omar" or rng.below(3) == 0 { :exclusive } else { :shared },
   })
 
+  add_shot(edit night, "s{rng.below(8)}", shot, now)
+}
+
+fn add_shot(edit night: Night, station: Str, shot: Shot, now: Int) -> Size {
   at = night.entries.size
   before = copy night.entries
-  night.entries.push(Entry { station: "s{rng.below(8)}", id: "{at}", shot })
+  night.entries.push(Entry { station, id: "{at}", shot })
   planner.replan(edit night, now, entry => entry.id == "{at}")
   expect night.is_safe()
   expect night.entries[at].shot.cue is not none or night.entries[..at] == before[..]
@@ -149,6 +153,53 @@ test "and for every such layout of a request's competitors, whichever others cou
       var night = copy before
       ask(edit night, "new", earliest, earliest + rng.below(5), seconds: 1 + rng.below(3))
       check_handfuls_are_served(before, night, 0)
+    }
+  }
+}
+
+fn add_for_anyone(edit night: Night, edit rng: random.Rng, spread: Int, now: Int) -> Size {
+  earliest = 40 + rng.below(spread)
+  shot = Shot(Ask {
+    reporter: ["maya", "maya", "omar", "tess"][rng.below(4)],
+    range: Range { earliest, latest: earliest + rng.below(8) },
+    seconds: if rng.below(2) == 0 { 2 + rng.below(5) } else { 4 },
+    format: if rng.below(3) == 0 { :exclusive } else { :shared },
+  })
+
+  add_shot(edit night, "s{rng.below(6)}", shot, now)
+}
+
+test "among six, nobody waits or shares while there's room, whichever reporters they want" {
+  set_time_limit(120s)
+  var rng = random.new(each(0..20))
+  for _ in 0..100 {
+    var night = draw_night(edit rng, Reporter { switch_seconds: rng.below(4) }, 4), now = 0
+    night.reporters["tess"] = Reporter { switch_seconds: rng.below(4) }
+    for _ in 0..6 {
+      now += rng.below(5)
+      _ = add_for_anyone(edit night, edit rng, 18 / night.lines.size, now)
+      if rng.below(3) == 0 { disturb(edit night, edit rng, now) }
+      for at in 0..night.entries.size { check_is_served_among_all(night, at, now) }
+    }
+  }
+}
+
+test "or, where rest is due, while there's room that holds no report back" {
+  set_time_limit(120s)
+  var rng = random.new(each(0..10))
+  for _ in 0..100 {
+    needs = Reporter {
+      switch_seconds: rng.below(2),
+      stretch_seconds: 6 + rng.below(8),
+      rest_seconds: 3 + rng.below(10),
+    }
+
+    var night = draw_night(edit rng, needs, 1)
+    night.reporters["tess"] = needs
+    spread = 10 + rng.below(40)
+    for _ in 0..6 {
+      new = add_for_anyone(edit night, edit rng, spread, 0)
+      check_is_served_among_all(night, new, 0, may_hold_back: false)
     }
   }
 }

@@ -1,11 +1,11 @@
 // A slow model of the promise among a handful. It tries every second and every line for each
-// request that wants Maya.
+// of its requests.
 import ./model { Appearance, appearances, can_add, is_willing }
 import ./night { Entry, Night }
 import ./shot { Ask, Cue, Range, Shot }
 
 // A request that the model has to place. It may share only with others of its `circle`.
-data Open { station: Text, range: Range, seconds: Int, circle: Int? }
+data Open { station: Text, reporter: Text, range: Range, seconds: Int, circle: Int? }
 
 // `placed` has the appearances that can't move, and then one for each of the first `done` requests.
 fn has_layout(
@@ -15,18 +15,18 @@ fn has_layout(
   edit placed: List<Appearance>,
   is_accepted: fn([Appearance]) -> Bool,
 ) -> Bool {
-  Open { station, range, seconds, circle } = open.get(done) else return is_accepted(placed)
-  fixed = placed[..placed.size - done].filter(other => other.reporter == "maya")
+  Open { station, reporter, range, seconds, circle } = open.get(done) else return is_accepted(placed)
+  fixed = placed[..placed.size - done].filter(other => other.reporter == reporter)
   for start in range.earliest..=range.latest {
     if fixed.any(other => other.cue.start == start) or any n in 0..done {
-      open[n].circle != circle and placed.last_items(done)[n].cue.start == start
+      open[n].reporter == reporter and open[n].circle != circle and placed.last_items(done)[n].cue.start == start
     } {
       continue
     }
 
     for line, _ in night.lines {
       cue = Cue { line, start, end: start + seconds, is_shared: circle is not none }
-      new = Appearance { station, reporter: "maya", cue }
+      new = Appearance { station, reporter, cue }
       if not can_add(night, placed, new) { continue }
 
       placed.push(new)
@@ -45,11 +45,15 @@ fn holds_one_back(night: Night, open: [Open], placed: [Appearance]) -> Bool {
   for report in own {
     before = own.filter(other => other.cue.start < report.cue.start)
     others = before + placed[..placed.size - open.size]
-    for start in (before.map(other => other.cue.end).max() else 0)..report.cue.start {
+    turns = before.map(other => {
+      if other.reporter == report.reporter { other.cue.end } else { other.cue.start }
+    })
+
+    for start in (turns.max() else 0)..report.cue.start {
       for line, _ in night.lines {
         cue = Cue { line, start, end: start + report.cue.end - report.cue.start, is_shared: false }
         suits_all = every n in 0..open.size {
-          own[n].cue.start != report.cue.start
+          (own[n].reporter, own[n].cue.start) != (report.reporter, report.cue.start)
             or (open[n].range.has(start) and can_add(night, others, Appearance { ..own[n], cue }))
         }
 
@@ -66,18 +70,19 @@ fn holds_one_back(night: Night, open: [Open], placed: [Appearance]) -> Bool {
 // anyone.
 fn is_denied_room(night: Night, at: Size, movable: [Size], now: Int, may_hold_back: Bool) -> Bool {
   own = night.entries[at].shot
-  if not is_open(own, now) or own.cue?.is_shared == false { return false }
+  if not movable.has(at) or own.cue?.is_shared == false { return false }
 
   may_merge = own.cue is none
   var open = List<Open>(), fixed = copy night
   for n, Entry { station, shot, .. } in night.entries {
-    Ask { range, seconds, .. } = shot.ask
+    Ask { reporter, range, seconds, .. } = shot.ask
     start = shot.cue?.start else 0
     if n != at and (shot.cue is none or not movable.has(n)) { continue }
 
     fixed.entries[n].shot.cancel()
     open.push(Open {
       station,
+      reporter,
       range: Range { ..range, earliest: max(range.earliest, now + 30) },
       seconds,
       circle: if not is_willing(shot) {
@@ -103,20 +108,21 @@ fn is_denied_room(night: Night, at: Size, movable: [Size], now: Int, may_hold_ba
   )
 }
 
-// Whether it wants Maya, and is waiting or has a cue that isn't firm.
-fn is_open(shot: Shot, now: Int) -> Bool {
-  shot.ask.reporter == "maya"
-    and not shot.is_canceled
-    and (shot.cue?.start else shot.ask.range.latest) >= now + 30
+// Returns those who are waiting, or whose cues aren't firm.
+fn open_requests(night: Night, now: Int) -> List<Size> {
+  List.filled_by(night.entries.size, n => Size(n)).filter(n => {
+    shot = night.entries[n].shot
+    not shot.is_canceled and (shot.cue?.start else shot.ask.range.latest) >= now + 30
+  })
 }
 
-fn open_requests(night: Night, now: Int) -> List<Size> {
-  List.filled_by(night.entries.size, n => Size(n)).filter(n => is_open(night.entries[n].shot, now))
+fn open_for_maya(night: Night, now: Int) -> List<Size> {
+  open_requests(night, now).filter(n => night.entries[n].shot.ask.reporter == "maya")
 }
 
 // For a night on which at most six requests want Maya.
 pub fn check_is_served(night: Night, at: Size, now: Int, may_hold_back: Bool = true) {
-  expect not is_denied_room(night, at, open_requests(night, now), now, may_hold_back)
+  expect not is_denied_room(night, at, open_for_maya(night, now), now, may_hold_back)
 }
 
 // Returns the request and those that README.md counts as competing with it, or none in a crowd.
@@ -125,7 +131,7 @@ fn handful_of(night: Night, at: Size, now: Int) -> List<Size>? {
   for _, line in night.lines { gap = max(gap, line.switch_seconds) }
 
   own = (try night.entries.get(at)).shot.ask
-  open = open_requests(night, now)
+  open = open_for_maya(night, now)
   competing = open.filter(n => {
     other = night.entries[n].shot.ask
     own.range.earliest < other.range.latest + other.seconds + gap
@@ -149,5 +155,35 @@ pub fn check_handfuls_are_served(before: Night, night: Night, now: Int) {
   for at in 0..night.entries.size {
     expect not is_denied_among_handful(night, at, now, may_hold_back: false)
       or is_denied_among_handful(before, at, now, may_hold_back: true)
+  }
+}
+
+// For a night of at most six requests, whichever reporters they want.
+pub fn check_is_served_among_all(night: Night, at: Size, now: Int, may_hold_back: Bool = true) {
+  expect not is_denied_room(night, at, open_requests(night, now), now, may_hold_back)
+}
+
+// Any two could be on one line, and a station needs no time to switch.
+fn could_clash(night: Night, a: Ask, b: Ask) -> Bool {
+  var gap = if a.reporter == b.reporter { night.reporter(a.reporter).switch_seconds } else { 0 }
+  for _, line in night.lines { gap = max(gap, line.switch_seconds) }
+  a.range.earliest < b.range.latest + b.seconds + gap
+    and b.range.earliest < a.range.latest + a.seconds + gap
+}
+
+// For a night of any size on which nobody needs rest: wherever at most six could be in each other's
+// way, directly or through one another, each is served.
+pub fn check_clusters_are_served(night: Night, now: Int) {
+  open = open_requests(night, now)
+  for at in open {
+    var cluster: List<Size> = [at]
+    while open.first_where(n => {
+      not cluster.has(n)
+        and cluster.any(m => could_clash(night, night.entries[m].shot.ask, night.entries[n].shot.ask))
+    }) is some(next) {
+      cluster.push(next)
+    }
+
+    expect cluster.size > 6 or not is_denied_room(night, at, cluster, now, may_hold_back: true)
   }
 }

@@ -2,7 +2,7 @@
 import random
 import server/scenarios
 import ./interruption { Interruption, Scope }
-import ./layouts { check_handfuls_are_served, check_is_served }
+import ./layouts { check_clusters_are_served, check_handfuls_are_served, check_is_served }
 import ./live { LiveNight }
 import ./model { Appearance, check_rules, is_interrupted_in_model }
 import ./night { Entry, Night }
@@ -207,12 +207,13 @@ fn draw_tireless_reporter(edit rng: random.Rng) -> Reporter {
   Reporter { switch_seconds: rng.below(3), stretch_seconds: 12, rest_seconds: 0 }
 }
 
-fn take_far_step(edit live: LiveNight, edit rng: random.Rng) {
+// The night has up to `most` requests at a time, and a new one is for this reporter.
+fn take_far_step(edit live: LiveNight, edit rng: random.Rng, reporter: Str = "maya", most: Int = 6) {
   open = live.night.entries.count(entry => not entry.shot.is_canceled)
   (requests, interruptions) = (live.night.entries.size, live.night.interruptions.size)
-  if open < 2 + rng.below(5) + rng.below(2) and open < 6 {
+  if open < most - 4 + rng.below(5) + rng.below(2) and open < most {
     return live.ask("s{rng.below(8)}", Ask {
-      reporter: "maya",
+      reporter,
       range: draw_far_range(edit rng),
       seconds: if rng.below(3) == 0 { 1 + rng.below(12) } else { 4 },
       format: if rng.below(2) == 0 { :exclusive } else { :shared },
@@ -254,6 +255,24 @@ test "whichever route makes room for one of a handful, however far off, that one
       live.catch_up()
       check_rules(asked, live.night, -1, 0)
       for at in 0..asked.entries.size { check_is_served(live.night, at, 0) }
+    }
+  })
+}
+
+test "that holds whichever reporters they want, and when a seventh leaves them" {
+  set_time_limit(120s)
+  var rng = random.new(each(0..20))
+  with_server(() => {
+    var live = LiveNight(unit: five_minutes)
+    names = ["maya", "omar", "tess"]
+    for name in names { live.put_reporter(name, draw_tireless_reporter(edit rng)) }
+    live.put_line("line-0", rng.below(3))
+    for _ in 0..60 {
+      take_far_step(edit live, edit rng, names[rng.below(3)], most: 8)
+      asked = copy live.night
+      live.catch_up()
+      check_rules(asked, live.night, -1, 0)
+      check_clusters_are_served(live.night, 0)
     }
   })
 }
