@@ -7,11 +7,7 @@
   quotas be smaller? On such a night, a new cue's 30 seconds of notice count from when the call's
   work began, so its station hears of it that much later. An interruption for now begins only when
   its turn comes, which took about 30 seconds behind a dozen such calls.
-- Should rule 8 cover requests for different reporters that are short of a line? With one line and
-  the default times, ask for three reporters in turn: 60 s from 20:02:00 to 20:02:30, 45 s from
-  20:01:00 to 20:01:30, and 60 s from 20:00:00 to 20:02:00. The third waits, although 20:02:10,
-  20:01:10 and 20:00:00 would serve all three. For one reporter, all three are booked.
-- Should it cover a rest that's taken before it's due? With the default times, ask for one reporter:
+- Should rule 8 cover a rest that's taken before it's due? With the default times, ask for one reporter:
   485 s at 20:15:00, 700 s from 20:23:20 to 20:28:35, and 120 s from 20:24:10 to 20:26:20. The third
   waits, although it fits at 20:26:20 with the second at 20:28:35.
 - Should a crowd be planned afresh, at the cost of changing many cues? Requests are fitted in as
@@ -27,8 +23,9 @@
 6. Once I'm booked, only I or the desk's interruption can take that away, or move it at the last
    moment. A rebooking also goes if the report that it was to replace gets its ending back.
 7. Whenever my cue changes, my station can see that it has. No other station sees my requests.
-8. Among a handful of competing requests, mine isn't left waiting when there's a way to fit it in,
-   or merged when there's time for each alone. README.md says where that stops.
+8. Among a handful of requests that could be in each other's way, whichever reporters they want,
+   mine isn't left waiting when there's a way to fit it in, or merged when there's time for each
+   alone. README.md says where that stops.
 9. Making room never takes away a booking, or moves a firm cue. If there's no room, nobody's cue
    changes.
 10. The desk's interruption goes through on any night within the quotas.

@@ -1,5 +1,6 @@
 // The planner's working copy of the night, which knows when each reporter, line and station is
 // free. Reports that start before `opens` are firm: they take up time here, but can't be lifted.
+import ./clusters { Clusters }
 import ./effort { Limits }
 import ./group { Group, Want }
 import ./interruption { Interruption }
@@ -35,12 +36,16 @@ pub type Board {
   stations: List<Timeline>,
   // The requests that are waiting, or whose cues aren't firm.
   pub readonly wants: List<Want> = [],
+  // Those requests' clusters if only the time to switch links them, and then if rest does too.
+  pub readonly clusters: List<Clusters> = [],
   // Where each of the night's entries is, if it's one of those and is booked.
   slots: List<Slot?>,
   // The same, before the planner moved anything.
   original_slots: List<Slot?> = [],
   // How many times the planner has placed a station, which is what most of its time goes on.
   pub readonly placements: Int = 0,
+  // How many times a search has had to pass over a start for the reporter's rest.
+  pub readonly delays_for_rest: Int = 0,
   // The work that's been done, in nanoseconds or so. A loop that can be long has to add to it.
   pub steps: Int = 0,
   pub readonly limits: Limits,
@@ -122,10 +127,20 @@ pub fn Board.new(night: Night, now: Int, limits: Limits) -> Board {
   }
 
   for _, report in reports { board.place(report) }
+  board.clusters = board.find_clusters()
   board.original_slots = board.slots
   board.placements = 0
   board.steps = 0
   board
+}
+
+fn Board.find_clusters(self) -> List<Clusters> {
+  var wants = copy @wants
+  wants.sort_by_int(want => want.range.earliest)
+  to_switch: List<Int> = @reporters.map(each => each.needs.switch_seconds)
+  to_rest: List<Int> =
+    @reporters.map(each => max(each.needs.switch_seconds, each.needs.rest_seconds))
+  [to_switch, to_rest].map(gaps => Clusters(wants, @slots.size, @longest_line_switch, gaps))
 }
 
 pub fn Board.may_search(self) -> Bool { @steps < @limits.steps }
@@ -223,7 +238,8 @@ pub fn Board.vacated(self) -> Timeline {
   }))
 }
 
-// Marks the entries that anything in the `freed` time could have kept from a start in their range.
+// Marks the entries that anything in the `freed` time could have kept from a start in their range,
+// and the others in their clusters.
 pub fn Board.mark_near(edit self, freed: Timeline, edit marks: [Bool]) {
   @steps += 64 * @wants.size
   for Want { entry, reporter, range, seconds, .. } in @wants {
@@ -231,6 +247,8 @@ pub fn Board.mark_near(edit self, freed: Timeline, edit marks: [Bool]) {
     around = Span { start: range.earliest - horizon, end: range.latest + seconds + horizon }
     if not freed.during(around).is_empty() { marks[entry] = true }
   }
+
+  for each in @clusters { each.spread(edit marks) }
 }
 
 // Whether the two want the same reporter, and could clash somewhere in their ranges.
@@ -346,21 +364,29 @@ pub fn Board.next_start(self, group: Group, slot: Slot) -> Int {
   slot.start + group.seconds + max(@reporters[group.reporter].needs.switch_seconds, line_switch)
 }
 
+// Returns the group's earliest start on each line, or none where there isn't one.
+pub fn Board.starts_by_line(edit self, group: Group, from: Int) -> List<Int?> {
+  earliest = max(from, group.range.earliest)
+  List.filled_by(
+    @lines.size,
+    line => @search(group, earliest, group.range.latest, only_line: line)?.start,
+  )
+}
+
 // Returns the group's earliest slot on each line that may be the best one for it, if up to `later`
-// more of its reporter's reports have to follow, and end by `until`.
+// more reports have to start no sooner, and end by `until`. `is_one_reporter` says that those all
+// have its reporter.
 pub fn Board.slots_to_try(
   edit self,
   group: Group,
   from: Int,
   later: Size,
   until: Int,
+  is_one_reporter: Bool = true,
 ) -> List<Slot> {
-  earliest = max(from, group.range.earliest)
   var slots = List<Slot>()
-  for line in 0..@lines.size {
-    if @search(group, earliest, group.range.latest, only_line: line) is some(slot) {
-      slots.push(slot)
-    }
+  for line, start in @starts_by_line(group, from) {
+    if start is some(second) { slots.push(Slot { start: second, line }) }
   }
 
   own_line = @original_slot_of(group.members[0])?.line
@@ -370,12 +396,15 @@ pub fn Board.slots_to_try(
   var found = List<Slot>()
   for slot in slots.first_items(later + 1) {
     line = @lines[slot.line]
-    if found.any(sooner => @lines[sooner.line].is_like(line, sooner.start, until)) { continue }
+    if found.any(sooner => @lines[sooner.line].is_like(line, slot.start, until)) { continue }
 
     found.push(slot)
 
     // This line is ready as soon as the reporter is, so using it holds nobody up.
-    if line.needs.switch_seconds <= @reporters[group.reporter].needs.switch_seconds { break }
+    if is_one_reporter
+        and line.needs.switch_seconds <= @reporters[group.reporter].needs.switch_seconds {
+      break
+    }
   }
 
   found
@@ -417,6 +446,7 @@ fn Board.search(edit self, group: Group, from: Int, latest: Int, only_line: Size
         Span { start, end: start + group.seconds },
         reporter.needs,
       )
+      if next != start { @delays_for_rest += 1 }
     }
 
     if next == start {

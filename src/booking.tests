@@ -189,7 +189,12 @@ test "a handful gets the line that's freed when a report is moved for someone el
     expect desk().put("/reporters/omar", `{}`).status() == 201
     ktop = new_station("ktop")
     long = ktop.post("/requests", wanted("omar", "19:50:00", "21:00:00", 630, "exclusive"))
-    _ = ktop.post("/requests", wanted("omar", "20:04:50", "20:04:50", 60, "exclusive"))
+
+    // The last two make it a crowd, or else the long report would be moved for the handful at once.
+    for start in ["20:04:50", "20:50:00", "20:55:00"] {
+      _ = ktop.post("/requests", wanted("omar", start, start, 60, "exclusive"))
+    }
+
     asked = ask_a_b_and_c("exclusive")
     expect cues(asked) == "20:02:00 20:01:00 waiting"
 

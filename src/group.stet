@@ -11,6 +11,8 @@ pub data Want {
   may_share: Bool,
 }
 
+pub fn Want.last_end(self) -> Int { @range.latest + @seconds }
+
 pub type Group {
   pub readonly reporter: Size,
   pub readonly range: Range,

@@ -1,11 +1,13 @@
-// Makes room for a request that competes with only a few others, by trying every order and grouping
-// of them. All other reports stay where they are. Each report starts as soon as it can after the
-// one before, which loses no layout unless one has to be held back for the reporter's rest.
+// Makes room for a request that only a few others could be in the way of, by trying every order and
+// grouping of them. All other reports stay where they are. Each report starts as soon as it can
+// after the one before, which loses no layout unless one has to be held back for the reporter's
+// rest.
 import ./board { Board, Report }
+import ./clusters
 import ./group { Group, Want }
 import ./rearrange { Means }
 
-const max_rivals = 5
+const max_rivals = clusters.max_size - 1
 
 // The booked requests that may be moved or merged to make room for one.
 pub type Rivals = List<Want> where it.size <= max_rivals
@@ -26,6 +28,8 @@ pub type Searches {
   // The requests that a search has left waiting.
   unserved: List<Want> = [],
   dead_ends: Int = 0,
+  // These are counted apart, so that they can't cut short a search among one reporter's requests.
+  cluster_dead_ends: Int = 0,
 }
 
 pub fn Searches.new(board: Board, take is_affected: List<Bool>) -> Searches {
@@ -36,14 +40,22 @@ pub fn Searches.new(board: Board, take is_affected: List<Bool>) -> Searches {
 
 // Once reports have moved, a search that failed may work. The dead ends still count.
 pub fn Searches.start_again(edit self, board: Board, take is_affected: List<Bool>) {
-  self = Searches { ..Searches(board, is_affected), dead_ends: @dead_ends }
+  self = Searches {
+    ..Searches(board, is_affected),
+    dead_ends: @dead_ends,
+    cluster_dead_ends: @cluster_dead_ends,
+  }
 }
 
 // Books the request and keeps its rivals booked, or returns false and changes nothing. By moving,
 // it gets a report of its own, even if it has a shared one, and nobody gets new company.
 pub fn Searches.make_room(edit self, edit board: Board, want: Want, means: Means) -> Bool {
   handfuls = @rivals_of(edit board, want)
-  if handfuls.any(rivals => @make_room_among(edit board, want, rivals, means)) { return true }
+  if handfuls.any(rivals => @make_room_among(edit board, want, rivals, means, :one_reporter))
+      or @clusters_of(board, want, handfuls)
+        .any(rivals => @make_room_among(edit board, want, rivals, means, :cluster)) {
+    return true
+  }
 
   if means is :moving_and_merging and not handfuls.is_empty() { @unserved.push(want) }
   false
@@ -71,12 +83,29 @@ fn Searches.rivals_of(self, edit board: Board, want: Want) -> List<Rivals> {
   if by_range == by_cue.sorted_by(rival => rival.entry) { [by_cue] } else { [by_cue, by_range] }
 }
 
+// Returns those who are booked in each of the request's clusters, unless they've been `tried`.
+fn Searches.clusters_of(self, board: Board, want: Want, tried: [Rivals]) -> List<Rivals> {
+  var found = List<Rivals>()
+  if not (board.may_search() and @is_affected[want.entry]) { return found }
+
+  for each in board.clusters {
+    rivals = each.of(want).filter(other => other != want and board.slot_of(other) is not none)
+    is_tried = tried.any(set => set.size == rivals.size and rivals.all(rival => set.has(rival)))
+    if not (rivals.is_empty() or is_tried) { found.push_unique(rivals) }
+  }
+
+  found
+}
+
+type Among = one_reporter | cluster
+
 fn Searches.make_room_among(
   edit self,
   edit board: Board,
   want: Want,
   rivals: Rivals,
   means: Means,
+  among: Among,
 ) -> Bool {
   var before = List<Report>()
   for rival in rivals {
@@ -85,7 +114,13 @@ fn Searches.make_room_among(
 
   choices = list_choices(board, want, rivals, means)
   for report in before { board.release(report) }
-  layout = @lay_out(edit board, choices, left: (2 << rivals.size) - 1, from: 0)
+  everyone = (2 << rivals.size) - 1
+  var hopeless = Hopeless()
+  layout = match among {
+    :one_reporter => @lay_out(edit board, choices, everyone, from: 0)
+    :cluster => @lay_out_cluster(edit board, choices, everyone, from: 0, edit hopeless)
+  }
+
   for report in before { board.hold(report) }
 
   after = layout else return false
@@ -177,4 +212,90 @@ fn might_fit(edit board: Board, choices: [Choice], left: Subset, from: Int) -> B
   }
 
   soonest[0] is not none
+}
+
+// The earliest start on each line, for each request that has no report yet. Apart from rest, that's
+// all that a partial layout decides for the reports that follow it.
+type Prospects = List<Int?>
+
+// The prospects that have led to no layout, by who had no report yet.
+type Hopeless = Map<Subset, List<Prospects>>
+
+// Returns none if it's too late for one of those who are `left`.
+fn find_prospects(edit board: Board, choices: [Choice], left: Subset, from: Int) -> Prospects? {
+  var prospects = Prospects()
+  for choice in choices {
+    if choice.group.members.size > 1 or not choice.is_among(left) { continue }
+
+    starts = board.starts_by_line(choice.group, from)
+    if starts.all(start => start is none) { return none }
+    prospects += starts
+  }
+
+  prospects
+}
+
+// Whether any start is sooner than in `other`.
+fn is_better(edit steps: Int, prospects: Prospects, other: Prospects) -> Bool {
+  for at, start in prospects {
+    steps += 2
+    if start is some(own) and (other[at] else own + 1) > own { return true }
+  }
+
+  false
+}
+
+// As `lay_out`, but for any reporters, so a report may start as soon as the one before it does.
+fn Searches.lay_out_cluster(
+  edit self,
+  edit board: Board,
+  choices: [Choice],
+  left: Subset,
+  from: Int,
+  edit hopeless: Hopeless,
+) -> List<Report>? {
+  if left == 0 { return [] }
+
+  (delays_before, dead_ends_before) = (board.delays_for_rest, @cluster_dead_ends)
+  prospects = try find_prospects(edit board, choices, left, from)
+  if hopeless.get(left) is some(failed)
+      and not failed.all(other => is_better(edit board.steps, prospects, other)) {
+    return none
+  }
+
+  until = choices.map(choice => choice.group.range.latest + choice.group.seconds).max() else from
+  for choice in choices {
+    if not choice.is_among(left) { continue }
+
+    others = left ^ choice.serves
+    for slot in board.slots_to_try(
+      choice.group,
+      from,
+      others.count_ones(),
+      until,
+      is_one_reporter: false,
+    ) {
+      report = Report { group: choice.group, slot }
+      board.hold(report)
+
+      // allow(may-not-terminate): each call has fewer left, so it's at most seven deep.
+      after = @lay_out_cluster(edit board, choices, others, slot.start, edit hopeless)
+      board.release(report)
+      if after is some(reports) { return [report] + reports }
+
+      if @cluster_dead_ends > max(dead_ends_before, board.limits.dead_ends)
+          or not board.may_search() {
+        return none
+      }
+    }
+  }
+
+  // If rest had a part in it, a layout with no better prospects might still be finished.
+  if board.delays_for_rest == delays_before {
+    hopeless.get_or_insert(left, []).push(prospects)
+  } else {
+    @cluster_dead_ends += 1
+  }
+
+  none
 }

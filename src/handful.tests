@@ -4,6 +4,7 @@ import random
 import ./effort { Limits }
 import ./interruption { Interruption, Scope }
 import ./layouts { check_handfuls_are_served, check_is_served, check_is_served_among_all }
+import ./model { Appearance, appearances, can_add }
 import ./night { Entry, Night }
 import ./nights { ask, cancel, interrupt, night_with_lines, starts }
 import ./planner
@@ -44,6 +45,19 @@ fn add_shot(edit night: Night, station: Str, shot: Shot, now: Int) -> Size {
   planner.replan(edit night, now, entry => entry.id == "{at}")
   expect night.is_safe()
   expect night.entries[at].shot.cue is not none or night.entries[..at] == before[..]
+
+  // Nobody is left with a new time or line who could have the old one back.
+  for n, was in before {
+    if was.shot.cue is some(cue)
+        and not cue.is_shared
+        and night.entries[n].shot.cue is some(new)
+        and not new.is_shared
+        and new != cue {
+      appearance = Appearance { station: was.station, reporter: was.shot.ask.reporter, cue }
+      expect not can_add(night, appearances(night, except: n), appearance)
+    }
+  }
+
   at
 }
 

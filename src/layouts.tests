@@ -15,11 +15,14 @@ fn has_layout(
   edit placed: List<Appearance>,
   is_accepted: fn([Appearance]) -> Bool,
 ) -> Bool {
-  Open { station, reporter, range, seconds, circle } = open.get(done) else return is_accepted(placed)
+  Open { station, reporter, range, seconds, circle } =
+    open.get(done) else return is_accepted(placed)
   fixed = placed[..placed.size - done].filter(other => other.reporter == reporter)
   for start in range.earliest..=range.latest {
     if fixed.any(other => other.cue.start == start) or any n in 0..done {
-      open[n].reporter == reporter and open[n].circle != circle and placed.last_items(done)[n].cue.start == start
+      open[n].reporter == reporter
+        and open[n].circle != circle
+        and placed.last_items(done)[n].cue.start == start
     } {
       continue
     }
@@ -179,7 +182,9 @@ pub fn check_clusters_are_served(night: Night, now: Int) {
     var cluster: List<Size> = [at]
     while open.first_where(n => {
       not cluster.has(n)
-        and cluster.any(m => could_clash(night, night.entries[m].shot.ask, night.entries[n].shot.ask))
+        and cluster.any(
+          m => could_clash(night, night.entries[m].shot.ask, night.entries[n].shot.ask)
+        )
     }) is some(next) {
       cluster.push(next)
     }

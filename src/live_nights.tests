@@ -208,7 +208,12 @@ fn draw_tireless_reporter(edit rng: random.Rng) -> Reporter {
 }
 
 // The night has up to `most` requests at a time, and a new one is for this reporter.
-fn take_far_step(edit live: LiveNight, edit rng: random.Rng, reporter: Str = "maya", most: Int = 6) {
+fn take_far_step(
+  edit live: LiveNight,
+  edit rng: random.Rng,
+  reporter: Str = "maya",
+  most: Int = 6,
+) {
   open = live.night.entries.count(entry => not entry.shot.is_canceled)
   (requests, interruptions) = (live.night.entries.size, live.night.interruptions.size)
   if open < most - 4 + rng.below(5) + rng.below(2) and open < most {

@@ -46,8 +46,8 @@ pub fn replan(
   if freed is some(time) { board.mark_near(Timeline.of([time]), edit affected) }
 
   // Each of these may open time for another, and those who are waiting get it first. It ends
-  // because a step books someone, or else adds a report, or else moves one back, and none undoes an
-  // earlier kind.
+  // because a step books someone, or else adds a report, or else moves one back to its time or its
+  // line, and none undoes an earlier kind.
   var handfuls = handful.Searches(board, affected), wide_searches = limits.wide_searches
   while book_waiting(edit board, edit handfuls, affected, queue, wide_searches)
       or for_any(
@@ -56,7 +56,8 @@ pub fn replan(
         consented_first,
         (same, want) => split_off(edit same, edit handfuls, want),
       )
-      or for_any(edit board, affected, queue, move_back) {
+      or for_any(edit board, affected, queue, move_back)
+      or for_any(edit board, affected, queue, return_to_line) {
     if board.may_search() { board.mark_near(board.vacated(), edit affected) }
     handfuls.start_again(board, affected)
     wide_searches = 0  // Only the search among a handful is worth repeating.
@@ -163,6 +164,18 @@ fn move_back(edit board: Board, want: Want) -> Bool {
   slot = original_slot(edit board, report.group)
   board.place(Report { group: report.group, slot: slot else report.slot })
   slot is not none
+}
+
+// Or off a line that it then doesn't use.
+fn return_to_line(edit board: Board, want: Want) -> Bool {
+  before = board.original_slot_of(want) else return false
+  if board.slot_of(want) == before or not has_original_start(board, want) { return false }
+
+  report = copy board.report_of(want) else panic("it has its original start")
+  board.lift(report)
+  is_free = board.slot_like(report.group, before) == before
+  board.place(Report { group: report.group, slot: if is_free { before } else { report.slot } })
+  is_free
 }
 
 fn has_original_start(board: Board, want: Want) -> Bool {
