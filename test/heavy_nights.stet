@@ -80,6 +80,9 @@ table Shape                 | unbooked: Int {
   out_of_step               | 5_002
   handfuls_in_pieces        | 9_750
   out_of_step_on_many_lines | 9_002
+  short_of_lines            | 1_111
+  short_of_slow_lines       | 1_666
+  many_lines_short_of_rest  | 1_666
 }
 
 fn plan_of(shape: Shape, opens: Int) -> Plan {
@@ -166,6 +169,36 @@ fn plan_of(shape: Shape, opens: Int) -> Plan {
       }
 
       for n in 0..10_000 { plan.ask(n % 50, 0, 1_996, 2, :exclusive) }
+    }
+    // Six reporters would fit on the line if there were a little more time. Then three more fit
+    // only in one order, which shows that the limit on work isn't reached.
+    :short_of_lines => {
+      plan.set_up(6, Reporter {}, 1, 10)
+      for n in 0..1_111 {
+        for reporter in 0..6 { plan.ask(reporter, n * 2_000, 340, 60, :exclusive) }
+        plan.ask(0, n * 2_000 + 1_120, 30, 60, :exclusive)
+        plan.ask(1, n * 2_000 + 1_060, 30, 45, :exclusive)
+        plan.ask(2, n * 2_000 + 1_000, 120, 60, :exclusive)
+      }
+    }
+    // Six reporters would fit if they had a sixth line, and no two lines are alike.
+    :short_of_slow_lines => {
+      plan.set_up(6, Reporter {}, 5, 0)
+      for n in 0..5 {
+        plan.night.lines[name(n)] = Line { switch_seconds: 400 - 10 * n }
+      }
+
+      for n in 0..10_000 {
+        plan.ask(n % 6, n / 6 * 2_000 + n % 6, 400, 60 + n % 6, :exclusive)
+      }
+    }
+    // One of two reporters would need no rest, and there are fifty lines to try.
+    :many_lines_short_of_rest => {
+      plan.set_up(2, Reporter { switch_seconds: 0, stretch_seconds: 260, rest_seconds: 600 }, 50, 0)
+      for n in 0..50 { plan.night.lines[name(n)] = Line { switch_seconds: 50 + n } }
+      for n in 0..10_000 {
+        plan.ask(if n % 6 == 0 { 1 } else { 0 }, n / 6 * 2_000, 400, 60, :exclusive)
+      }
     }
     // Every station is in every report, and all are within one switch of each other.
     :all_share => {
