@@ -328,3 +328,14 @@ test "three reporters take turns on a line that's freed later" {
     expect cues(asked) == "20:02:05 20:01:10 20:00:00"
   })
 }
+
+test "reports that are clear of a handful don't count, though they're in a reporter's stretch" {
+  with_three_reporters(() => {
+    other = new_station("other")
+    for start in ["20:03:45", "20:05:00", "20:06:15", "20:07:30"] {
+      expect other.post("/requests", wanted("maya", start, start, 60, "exclusive")).status() == 201
+    }
+
+    expect cues(ask_for_all_three()) == "20:02:05 20:01:10 20:00:00"
+  })
+}

@@ -38,11 +38,17 @@ fn add(edit night: Night, edit rng: random.Rng, reporter: Str, range: Range, now
   add_shot(edit night, "s{rng.below(8)}", shot, now)
 }
 
-fn add_shot(edit night: Night, station: Str, shot: Shot, now: Int) -> Size {
+fn add_shot(
+  edit night: Night,
+  station: Str,
+  shot: Shot,
+  now: Int,
+  limits: Limits = Limits {},
+) -> Size {
   at = night.entries.size
   before = copy night.entries
   night.entries.push(Entry { station, id: "{at}", shot })
-  planner.replan(edit night, now, entry => entry.id == "{at}")
+  planner.replan(edit night, now, entry => entry.id == "{at}", limits)
   expect night.is_safe()
   expect night.entries[at].shot.cue is not none or night.entries[..at] == before[..]
 
@@ -180,7 +186,9 @@ fn add_for_anyone(edit night: Night, edit rng: random.Rng, spread: Int, now: Int
     format: if rng.below(3) == 0 { :exclusive } else { :shared },
   })
 
-  add_shot(edit night, "s{rng.below(6)}", shot, now)
+  // The wide search finds most of these layouts too, and would hide a miss.
+  limits = Limits { wide_searches: rng.below(4) / 3 }
+  add_shot(edit night, "s{rng.below(6)}", shot, now, limits)
 }
 
 test "among six, nobody waits or shares while there's room, whichever reporters they want" {
@@ -345,9 +353,14 @@ test "six requests use six slow lines, in the one way that fits" {
     == "line-5 line-4 line-3 line-2 line-1 line-0"
 }
 
-fn add_waiting(edit night: Night, earliest: Int, latest: Int, seconds: Int = 60) {
-  shot =
-    Shot(Ask { reporter: "maya", range: Range { earliest, latest }, seconds, format: :exclusive })
+fn add_waiting(
+  edit night: Night,
+  earliest: Int,
+  latest: Int,
+  seconds: Int = 60,
+  reporter: Str = "maya",
+) {
+  shot = Shot(Ask { reporter, range: Range { earliest, latest }, seconds, format: :exclusive })
   id = night.entries.size.zero_pad(6)
   night.entries.push(Entry { station: "s{id}", id, shot })
 }
@@ -414,4 +427,53 @@ test "past the limit, a handful is still served unless its search meets a dead e
   for n in 0..2 { ask(edit hard, "a", 100 + 70 * n, 100 + 70 * n) }
   add_waiting(edit hard, 240, 240)
   expect is_booked_after(49_990, hard) and not is_booked_after(50_000, hard)
+}
+
+// In each cluster Omar goes first, and then five want Maya, who has to rest after four.
+fn search_clusters_short_of_rest(handfuls: Int, limit: Int) -> Searches {
+  var night = night_with_lines(0)
+  night.lines["line-1"] = Line { switch_seconds: 0 }
+  night.reporters["maya"] = Reporter { switch_seconds: 0, stretch_seconds: 260, rest_seconds: 200 }
+  for n in 0..handfuls {
+    add_waiting(edit night, 41 + 2_000 * n, 41 + 2_000 * n, reporter: "omar")
+    for _ in 0..5 { add_waiting(edit night, 100 + 2_000 * n, 400 + 2_000 * n) }
+  }
+
+  planner.replan(edit night, 0, _ => false)
+  var board = Board(night, 0, Limits { dead_ends: limit })
+  var searches = Searches(board, night.entries.map(_ => true))
+  for want in copy board.wants {
+    if board.slot_of(want) is none { expect not searches.make_room(edit board, want, :moving) }
+  }
+
+  searches
+}
+
+test "searches in clusters have the same limit, and use up none of one reporter's dead ends" {
+  // After Omar, every order of up to three is a dead end. At a limit of 100, the second search is
+  // stopped partway, and two more follow.
+  (limit, expected) = each((1_000, 4 * (1 + 1 + 5 + 20 + 60)), (100, 101 + 2))
+  searches = search_clusters_short_of_rest(4, limit)
+  expect (searches.dead_ends, searches.cluster_dead_ends) == (4 * (1 + 5), expected)
+}
+
+test "a cluster that's only short of lines meets no dead end" {
+  var night = night_with_lines(0)
+  for n in 0..6 {
+    night.lines["line-{n}"] = Line { switch_seconds: n }
+    night.reporters["reporter-{n}"] = Reporter {}
+  }
+
+  // The longest report fits only the line that's taken last, and so on down.
+  for n in 0..6 {
+    interrupt(edit night, 160 - 10 * n, 9_000, :only([], ["line-{n}"]))
+  }
+
+  for n in 1..=6 {
+    add_waiting(edit night, 100, 100, 10 * n, "reporter-{n - 1}")
+  }
+
+  planner.replan(edit night, 0, _ => true, Limits { wide_searches: 0, dead_ends: 0 })
+  expect night.entries.map(entry => entry.shot.cue?.line else "-").join(" ")
+    == "line-5 line-4 line-3 line-2 line-1 line-0"
 }
