@@ -1,18 +1,10 @@
 # Notes
 
 ## Open questions
-- Rules 8 and 10 can conflict: some nights within the quotas take the planner over half a minute.
-  For now rule 10 wins. A call stops searching after about five seconds' work, where it used to be
-  refused, and may leave a request waiting that had room. Is that the right trade, or should the
-  quotas be smaller? On such a night, a new cue's 30 seconds of notice count from when the call's
-  work began, so its station hears of it that much later. An interruption for now begins only when
-  its turn comes, which took about 30 seconds behind a dozen such calls.
-- Should rule 8 cover a rest that's taken before it's due? With the default times, ask for one reporter:
-  485 s at 20:15:00, 700 s from 20:23:20 to 20:28:35, and 120 s from 20:24:10 to 20:26:20. The third
-  waits, although it fits at 20:26:20 with the second at 20:28:35.
-- Should a crowd be planned afresh, at the cost of changing many cues? Requests are fitted in as
-  they come. On slow/full_quota.sh's `wide` night that books about 6,600 of 10,000, but about
-  8,100 are booked once a long speech has displaced them and been cut back.
+- When could two requests for different reporters be in each other's way over a line? For now it's
+  whenever their times could clash, however many lines there are. So on a night with lines to spare,
+  a seventh request at the same time still ends the promise between reporters, and leaves the one
+  for each reporter. Should such a request not count?
 
 ## What must always hold
 1. My report starts at a second within my range, and runs as long as I asked, shared or not.
@@ -28,7 +20,8 @@
    alone. README.md says where that stops.
 9. Making room never takes away a booking, or moves a firm cue. If there's no room, nobody's cue
    changes.
-10. The desk's interruption goes through on any night within the quotas.
+10. The desk's interruption goes through on any night within the quotas. On the heaviest, this wins
+    over rule 8, but an ordinary night never reaches the limit on work.
 11. While my station is on air, my request says so.
 12. Giving a report its ending back never takes away another request's booking, moves its firm cue,
     or costs a reporter or a line their switch or rest.

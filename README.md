@@ -44,7 +44,7 @@ repeats an `Idempotency-Key` header isn't done twice.
 | A station's producers | |
 |-|-|
 | `POST /requests` | Asks for a `reporter`, for `seconds`, starting from `earliest_start` to `latest_start`. `format` is `exclusive` or `shared` |
-| `GET /requests/ID` | Its `status`, which is `waiting`, `booked`, `on_air`, `aired`, `missed` or `canceled`, and its `cue`, with `start`, `end`, `line` and `shared` |
+| `GET /requests/ID` | Its `status`, which is `waiting`, `booked`, `on_air`, `aired`, `missed` or `canceled`, and its `cue`, with `start`, `end`, `line` and `shared`. A report that the desk cuts is in `cut_short`, and `on_air` until then |
 | `GET /requests?after=N&wait=25` | The requests that changed since revision N, waiting up to that many seconds for one. Pass the reply's `revision` next time, at once if it `has_more`. With no `after`, it lists them all |
 | `PUT /requests/ID/range` | Sets a new `earliest_start` and `latest_start` |
 | `GET /requests/ID/offer` | The `cue` that an exclusive request would have if it consented now. It holds nothing |
@@ -60,7 +60,7 @@ repeats an `Idempotency-Key` header isn't done twice.
 | `POST /stations/NAME/key` | Replaces its key |
 | `POST /interruptions`, `GET /interruptions` | Takes everyone, or just some `reporters` or `lines`, for a `reason`, for `seconds`, from `start` or now. The reply lists who was `displaced`, with their new cues |
 | `PATCH /interruptions/ID` | Sets its whole length in `seconds`, as when a speech overruns |
-| `DELETE /interruptions/ID` | Ends it now, or calls it off |
+| `DELETE /interruptions/ID` | Ends it now, or calls it off. That gives a report on air its ending back, if there's still room |
 | `GET /rundown?from=TIME&reporter=NAME` | The `reports` in order, with their stations, and the `unbooked` requests. Both filters are optional |
 
 ## How it books
@@ -87,26 +87,39 @@ The same is tried with the requests whose cues are in its way, if there are at m
 isn't in a crowd that's waiting. Those are made up to five with the nearest that are in their way in
 turn.
 
+Between reporters, what counts is a *cluster*: all the requests that could be in each other's way,
+directly or through one another. Any line can carry any reporter, so that's any two that could clash
+somewhere in their ranges, allowing for the slowest line's switch, and the reporter's if they want
+the same one. Those that wait count, and firm ones don't. In a cluster of at most six, every order,
+line and grouping is tried, whichever reporters they want. Requests that could be within their
+reporter's rest of each other make a wider cluster, which is tried next if it too has at most six.
+
 A request that waits or shares is tried again whenever a call or a move frees time near its range,
 or near that of any of these others. Near means within the reporter's stretch and rest together, if
-they need rest, and always within ten minutes.
+they need rest, and always within ten minutes. Time passing isn't enough, even if it leaves a crowd
+with only six cues that aren't firm.
 
 The promise stops in three places, and on a night that's too heavy (below):
-- **Other reports stay put.** It doesn't cover a layout that needs another reporter's report to
-  change its time or line, whether to free a line or a station. Nor does it cover one that gets the
-  reporter's rest by moving a report outside the handful.
+- **Other reports stay put.** In a cluster of over six, it doesn't cover a layout that needs another
+  reporter's report to change its time or line, whether to free a line or a station. Nor does it
+  cover one that gets the reporter's rest by moving a report outside the handful.
 - **No report is held back for rest.** Each starts at the first second that the rules allow after
   the one before it, including any rest that's due by then. It doesn't cover a layout in which one
   has to start later than that, only so that its stretch begins later and a following report fits.
+  So no rest is taken before it's due.
 - **One call backs out of at most 50,000 dead ends,** and after that each search stops at its first.
   A dead end is a partial layout that can't be finished only because of rest, or because there are
   several lines and some switch more slowly than the reporter. Where neither gets in the way, there
-  are no dead ends.
+  are no dead ends. Searches in clusters have 50,000 of their own. There a dead end is a partial
+  layout that can't be finished and in which rest has put off some start, so lines alone make none.
 
 ### In a crowd
 Beyond that promise, steps 2 and 4 are a bounded search, which also moves other reporters' reports.
 On a very tight night, or when thousands are displaced at once, it can merge a request or leave it
 waiting although some other layout had room.
+
+A crowd isn't planned afresh, since steady cues matter more. Requests are fitted in as they come,
+which books about 6,600 of the 10,000 on slow/full_quota.sh's `wide` night, where about 8,100 fit.
 
 ### On a night that's too heavy
 So that the desk is never refused, one call stops searching after about five seconds' work, which
@@ -114,6 +127,10 @@ it counts in steps. For about one second more, it gives those whom the change af
 that's free, or a place in a report as it stands. The rest stay as they are, even if there's room,
 until a later change has the steps to reach them. No booking is lost. Only nights that were built
 for it have reached this limit, and on those any change can take that long while the crowd waits.
+
+A new cue's 30 seconds of notice count from when the call's work began, so there its station hears
+of it that much later. An interruption for now begins only when its turn comes, which took about 30
+seconds behind a dozen such calls.
 
 ## What's proved, and what isn't
 
@@ -126,6 +143,8 @@ The proofs take the store's word for what its tables and indexes return, and use
   range, they all want the same reporter and length, and all are marked as willing to share.
 - The planner never leaves a booked request without a cue, or changes what a station asked for or
   agreed to. Its choice of times and lines isn't proved.
+- A request's status is `on_air` just while its cue or one of its cut reports is running, unless
+  it's been canceled. That the routes work it out for the right moment is only tested.
 - Each request in a station's feed is one of that station's own saved requests. That the caller is
   that station, that the fields are shown rightly and that the feed misses nothing are only tested.
 
@@ -137,11 +156,15 @@ that end from then on. src/guarantees.stet has the exact words.
 - Nobody is on air with a reporter or a line that the desk has taken, or that's switching back.
 
 **Checked on every change,** in the same way. The first two checks are proved for one request.
-Applying them to each request that changed, and the rest of this list, are only tested.
+Applying them to each request that changed, their exceptions, and the rest of this list, are only
+tested.
 - With under 30 seconds to go, nobody is given a cue, a new time or a new line, and a report that
   wasn't shared doesn't become so. So nobody joins a firm report.
 - Whoever calls, a booked request that's left as it was keeps a cue, and the same one if that's firm.
-  The only exception is a cue that runs into an interruption that the change adds or resizes.
+  The exception is a cue that runs into an interruption that the change adds or resizes.
+- Both of those have one more exception. A change that calls off an interruption can give a request
+  back the report that it's airing, in place of any rebooking, if that interruption ran into it.
+- A request isn't changed or canceled while it's on air, even if its report is going to be cut.
 - A station gives up a cue only by canceling, by a range that leaves it out, or by withdrawing
   consent while sharing.
 - Only a request's own station changes it or consents for it, one request at a time. A request is
@@ -150,9 +173,11 @@ Applying them to each request that changed, and the rest of this list, are only 
 **Only tested**
 - A valid call is accepted, nobody waits or shares while there's free time for them, and no cue
   changes if there's no room. A slow model judges random nights that are played through the routes.
-- The promise among a handful, against a model that tries every second and line, both on the planner
-  and through the routes. That includes who is tried again when time is freed. Its limit of 50,000
-  dead ends has a test of its own.
+- The promise among a handful, for one reporter and in a cluster, against a model that tries every
+  second and line, both on the planner and through the routes. That includes who is tried again when
+  time is freed. Its limits on dead ends have tests of their own.
+- A report gets its ending back just when there's room with every other cue where it is. A slow
+  model tries every set of the reports that are on air.
 - The order of those who wait, how well the search does, and everything else that the routes show.
 - Stations hear of each change. One can't tell that another has made a request, except from its own
   cues and offers when they compete.
@@ -160,13 +185,14 @@ Applying them to each request that changed, and the rest of this list, are only 
 - The desk's interruption goes through on the heaviest nights that we could build.
 
 test/night.py plays a night of 2,400 requests against the built server, and slow/full_quota.sh plays
-five of 10,000. At that size the slowest call took 0.5 s. test/heavy_nights.stet replans ten nights
-of 10,000 that are built to be slow. Seven take up to 3 s. Three reach the limit on work, in 6 to
+five of 10,000. At that size the slowest call took 0.5 s. test/heavy_nights.stet replans 13 nights
+of 10,000 that are built to be slow. Eight take up to 3 s. Five reach the limit on work, in 5 to
 12 s, against a CPU limit of 60 s. slow/busy_desk.sh has the desk wait behind such calls.
 
 ## The code
 
 src/planner.stet books, with src/board.stet as its working copy. src/handful.stet searches among a
-handful, and src/rearrange.stet in a crowd, within the limits in src/effort.stet. src/safety.stet
-has the checks on the schedule, and src/promises.stet those on one request. src/state.stet has the
-data and the rules for each change.
+handful, and src/rearrange.stet in a crowd, within the limits in src/effort.stet. src/clusters.stet
+finds the clusters, and src/endings.stet gives reports their endings back. src/safety.stet has the
+checks on the schedule, and src/promises.stet those on one request. src/state.stet has the data and
+the rules for each change.

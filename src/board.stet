@@ -134,6 +134,7 @@ pub fn Board.new(night: Night, now: Int, limits: Limits) -> Board {
   board
 }
 
+// Rest can join a handful to a crowd, or to the one report that has to move, so both are kept.
 fn Board.find_clusters(self) -> List<Clusters> {
   var wants = copy @wants
   wants.sort_by_int(want => want.range.earliest)

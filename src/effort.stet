@@ -7,7 +7,7 @@ pub data Limits {
   wide_searches: Int = 500,
   placements: Int = 500_000,
   // Only rest, or a choice of lines that are slower to switch than the reporter, can lead a search
-  // among a handful into a dead end.
+  // among a handful into a dead end. Searches in clusters have as many again.
   dead_ends: Int = 50_000,
   // About five seconds' work. After that there's no more searching, and only the requests that the
   // change affects get time that's free, or a report as it stands. After `last_step`, nobody does.

@@ -166,7 +166,7 @@ fn move_back(edit board: Board, want: Want) -> Bool {
   slot is not none
 }
 
-// Or off a line that it then doesn't use.
+// A search may also leave a report at its time, but on another line, when its own is free.
 fn return_to_line(edit board: Board, want: Want) -> Bool {
   before = board.original_slot_of(want) else return false
   if board.slot_of(want) == before or not has_original_start(board, want) { return false }
