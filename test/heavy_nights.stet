@@ -3,7 +3,7 @@
 //
 // They all wait behind a speech. The desk calls that off, so that they're planned at once, and then
 // takes the night's first hours again. With the argument `busy`, it plays one night, on which that
-// has to wait for other changes.
+// has to wait for other changes. With `clusters`, it plays two that would take it past a minute.
 import error
 import exec
 import io
@@ -299,5 +299,9 @@ fn main() {
     return play(:out_of_step, program, server, changes_ahead: 12)
   }
 
-  for shape in Shape.all { play(shape, program, server) }
+  wants_clusters = Env.args().any(word => word == "clusters")
+  for shape in Shape.all {
+    is_slow_cluster = shape is :short_of_slow_lines | :many_lines_short_of_rest
+    if is_slow_cluster == wants_clusters { play(shape, program, server) }
+  }
 }
