@@ -187,7 +187,7 @@ tested.
 test/night.py plays a night of 2,400 requests against the built server, and slow/full_quota.sh plays
 five of 10,000. At that size the slowest call took 0.5 s. test/heavy_nights.stet replans 11 nights
 of 10,000 that are built to be slow, and slow/slow_clusters.sh two more. Eight take up to 3 s. Five
-reach the limit on work, in 5 to 12 s, against a CPU limit of 60 s. slow/busy_desk.sh has the desk
+reach the limit on work, in 4 to 12 s, against a CPU limit of 60 s. slow/busy_desk.sh has the desk
 wait behind such calls.
 
 ## The code
