@@ -1,58 +1,77 @@
 # Notes
 
 ## Open questions
-- When could two requests for different reporters be in each other's way over a line? For now it's
-  whenever their times could clash, however many lines there are. So on a night with lines to spare,
-  a seventh request at the same time still ends the promise between reporters, and leaves the one
-  for each reporter. Should such a request not count?
+- Should others be moved to make a short report longer, if it still wouldn't be whole? For now they
+  aren't, since steady cues matter more. So a request for 30 to 600 seconds keeps a free gap of 30,
+  even if moving its neighbor would give it 590.
 
 ## What must always hold
-1. My report starts at a second within my range, and runs as long as I asked, shared or not.
+1. My report starts at a second within my range. Shared or not, it's never longer than I asked, or
+   shorter than my minimum unless the desk cuts it on air.
 2. If I asked for my own conversation, I'm never merged unless my station has consented.
 3. No reporter, line or station has two different reports at once.
 4. Reporters and lines get their time to switch, and reporters get their rest.
 5. Nobody is on air with a reporter or a line that the desk has taken.
 6. Once I'm booked, only I or the desk's interruption can take that away, or move it at the last
-   moment. A rebooking also goes if the report that it was to replace gets its ending back.
+   moment. A rebooking also goes if the report that it was to replace gets its ending back, or enough
+   of it to reach my minimum.
 7. Whenever my cue changes, my station can see that it has. No other station sees my requests.
 8. Among a handful of requests that could be in each other's way, whichever reporters they want,
-   mine isn't left waiting when there's a way to fit it in, or merged when there's time for each
-   alone. README.md says where that stops.
+   mine isn't left waiting when any allowed lengths fit it in, or merged when there's time for each
+   alone at no cost in seconds. Nor is it left short when moving others would give all who are
+   booked their whole length. README.md says where that stops.
 9. Making room never takes away a booking, or moves a firm cue. If there's no room, nobody's cue
    changes.
 10. The desk's interruption goes through on any night within the quotas. On the heaviest, this wins
-    over rule 8, but an ordinary night never reaches the limit on work.
+    over rules 8 and 14, but an ordinary night never reaches the limit on work.
 11. While my station is on air, my request says so.
 12. Giving a report its ending back never takes away another request's booking, moves its firm cue,
     or costs a reporter or a line their switch or rest.
+13. Once my cue is firm, only the desk's interruption changes its length.
+14. I'm not left short when there's free time for more, or waiting when a shorter report would fit,
+    within README.md's limits.
 
 ## Other rules
 - A range is the earliest and the latest start, both included. A report may end after it.
-- Requests can merge if they're for the same reporter and the same length, and their ranges have a
-  second in common.
+- A report has one length. Requests can merge if they're for the same reporter, allow a common
+  length, and their ranges have a second in common.
 - A displaced station is never rebooked outside its range, or in a booked station's place. It waits,
   and its producer can widen the range or consent to share.
 - A cue is given at least 30 seconds ahead. In its last 30 seconds it's firm: nobody can join it,
   and only its own station or the desk can change it. A request with no cue is `missed` once it's
   too late to give one.
 - Until its cue is firm, a request that may share can be merged after it was booked alone. A shared
-  report is split again if free time appears that nobody is waiting for, or if moving a handful of
-  others makes that time. Exclusive requests get it first.
+  report is split again if free time appears, or if moving a handful of others makes that time.
+  Exclusive requests get it first. A split never costs a station seconds.
+- Freed time goes first to those who wait, then to those who are short, then to splitting. A report
+  that grows keeps its start if that gives it as much.
 - Of those who wait, displaced stations go first, by the end of their range, and then the rest in
   the order that they asked. A request stays `displaced` for good, even with a new range.
 - A request can be changed or canceled until its report starts, and a missed one can get a new
   range. A range that leaves out the cue gives it up, and so does withdrawing consent while sharing.
+- A new length is refused while the cue is firm, and keeps the request's place in the queue. The cue
+  stays if its length is still allowed, and just ends sooner if it's too long and isn't shared.
+  Otherwise the request gives it up, and is booked afresh.
+- `too_long` goes by `seconds`, whatever the minimum. A `min_seconds` that's left out or null is
+  `seconds`, also in a new length.
 - Two requests of one station are never merged. A station needs no time to switch.
 - A range is rounded inward to whole seconds.
 - An interruption starts at once, with no time to switch, and never in the past. What it took needs
   its usual time to switch back. For a reporter, it counts as rest.
 - A report that's on air runs until the interruption starts, is listed in `cut_short`, and is
-  rebooked at its whole length. Until it's cut, the request reads `on_air` and can't be changed or
-  canceled. Its `cue` is the rebooking, and with none it's among the rundown's `unbooked`.
+  rebooked as any displaced request is. Until it's cut, the request reads `on_air` and can't be
+  changed or canceled. Its `cue` is the rebooking, and with none it's among the rundown's
+  `unbooked`. A report that's merely booked short isn't `cut_short`.
+- A station whose report is cut after at least its minimum has been served. It has no `cue`, isn't
+  rebooked or `unbooked`, and reads `aired` from the cut. That's judged for each station, and again
+  whenever the cut moves, but not when a minimum is lowered afterward.
+- An interruption's `displaced` are those whose `cue` it took. That leaves out a station whose cut
+  it only moves, even one that's then no longer served.
 - Calling an interruption off before it starts gives a report that's on air its ending back, for all
-  of its stations, ahead of anyone who waits. Each has its cue again, and the entry leaves
-  `cut_short`. Their rebookings go, even firm ones, and any other station in one keeps a cue. If
-  another interruption still takes the report, it runs until that one, and its rebookings stand.
+  of its stations, ahead of anyone who waits. Each has its cue again, at the length that it was
+  booked for and no more, and the entry leaves `cut_short`. Their rebookings go, even firm ones, and
+  any other station in one keeps a cue. If another interruption still takes the report, it runs
+  until that one, and only the stations that this serves lose their rebookings.
 - If the rules don't allow the whole of that longer run, with every other cue where it is, the
   report stays cut as it is. It's tried again only if another interruption over it is called off.
 - Ending an interruption that has begun books those who wait, but doesn't move rebooked cues back or
