@@ -7,7 +7,7 @@ import server/scenarios { Reply, TestClient, power_loss, start }
 import server/two_worlds
 import ./scenes {
   ask, at, desk, holder_of_key, move_range, new_station, path, reread, set_up_maya, speech_at,
-  wait_until, with_server,
+  wait_until, wanted, with_server,
 }
 
 with scenarios
@@ -112,15 +112,21 @@ const desk_routes: List<Text> = [
   "/rundown",
 ]
 
+// The access test can't make up a valid minimum, so its requests have to show it one.
+fn ask_with_minimum(station: TestClient, earliest: Str, latest: Str, format: Str) -> Reply {
+  body = wanted("maya", earliest, latest, 60, format)
+  station.post("/requests", body.replace(`"seconds"`, `"min_seconds":45,"seconds"`))
+}
+
 // The access test and the request search find each route by themselves, and copy these requests
 // with other values.
 fn set_up_station(name: Str) -> Customer {
   _ = new_station(name)
   station = holder_of_key(desk().post("/stations/{name}/key", ""))
-  asked = ask(station, "09:02:00", "09:03:00", "exclusive")
+  asked = ask_with_minimum(station, "09:02:00", "09:03:00", "exclusive")
   _ = station.put("{path(asked)}/consent", "")
-  _ = ask(station, "09:02:00", "09:03:10", "shared")
-  later = ask(station, "09:30:00", "09:35:00", "exclusive")
+  _ = ask_with_minimum(station, "09:02:00", "09:03:10", "shared")
+  later = ask_with_minimum(station, "09:30:00", "09:35:00", "exclusive")
   _ = move_range(station, later, "09:30:00", "09:40:00")
 
   speech = json.object().put("reason", "a").put("start", at("09:30:00")).put("seconds", 60)
@@ -140,7 +146,7 @@ test "each route keeps stations apart" {
 fn set_up_lone_station(name: Str) -> Customer {
   hour = 10 + (access_test.names.find(name) else panic("it's one of the test's names"))
   station = new_station(name)
-  asked = ask(station, "{hour}:02:00", "{hour}:03:00", "exclusive")
+  asked = ask_with_minimum(station, "{hour}:02:00", "{hour}:03:00", "exclusive")
   _ = station.put("{path(asked)}/consent", "")
   _ = move_range(station, asked, "{hour}:02:00", "{hour}:10:00")
   Customer { people: [station], staff: [desk()], staff_only: desk_routes }

@@ -47,16 +47,23 @@ fn read_range(earliest_start: Timestamp, latest_start: Timestamp, now: Int) -> R
   Range { earliest, latest }
 }
 
+fn read_spare_seconds(seconds: Length, min_seconds: Length?) -> Size {
+  spare = Size.of(seconds - (min_seconds else seconds))
+  error.check_field("min_seconds", spare, "must be from 1 to seconds")
+}
+
 // `format` has no default, since it says whether the request may be merged.
 data NewRequest is Json {
   reporter: Name,
   earliest_start: Timestamp,
   latest_start: Timestamp,
   seconds: Length,
+  min_seconds: Length? = none,
   format: Format,
 }
 
 fn create(producer: Producer, request: Request, new: NewRequest) -> Response {
+  spare_seconds = read_spare_seconds(new.seconds, new.min_seconds)
   database.write(request, producer.caller, (state, tx) => {
     now = second_of(tx.now)
     range = read_range(new.earliest_start, new.latest_start, now)
@@ -66,7 +73,14 @@ fn create(producer: Producer, request: Request, new: NewRequest) -> Response {
     }
 
     id = tx.new_id()
-    shot = Shot(Ask { reporter: new.reporter, range, seconds: new.seconds, format: new.format })
+    shot = Shot(Ask {
+      reporter: new.reporter,
+      range,
+      seconds: new.seconds,
+      format: new.format,
+      spare_seconds,
+    })
+
     state.shots.insert((producer.station, id), shot)
     state.replan(now, entry => entry.id == id)
     http.json_of(201, view(state, producer, id, now))

@@ -10,7 +10,16 @@ pub data Range { earliest: Second, latest: Second } where earliest <= latest
 
 pub fn Range.has(self, second: Int) -> Bool { @earliest <= second <= @latest }
 
-pub data Ask { reporter: Text, range: Range, seconds: Length, format: Format }
+// `spare_seconds` is how many of its `seconds` the station can do without.
+pub data Ask {
+  reporter: Text,
+  range: Range,
+  seconds: Length,
+  format: Format,
+  spare_seconds: Size = 0,
+} where spare_seconds < seconds
+
+pub fn Ask.min_seconds(self) -> Length { @seconds - @spare_seconds }
 
 // The station is on air from `start` until just before `end`.
 pub data Cue { line: Text, start: Second, end: Second, is_shared: Bool } where start < end

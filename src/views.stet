@@ -14,6 +14,7 @@ pub data ShotView {
   earliest_start: Timestamp,
   latest_start: Timestamp,
   seconds: Int,
+  min_seconds: Int,
   format: Format,
   consented: Bool,
   status: Status,
@@ -40,6 +41,7 @@ pub fn of_shot(id: Str, shot: Shot, now: Int) -> ShotView {
     earliest_start: timestamp(shot.ask.range.earliest),
     latest_start: timestamp(shot.ask.range.latest),
     seconds: shot.ask.seconds,
+    min_seconds: shot.ask.min_seconds(),
     format: shot.ask.format,
     consented: shot.has_consented,
     status: shot.status(now),
