@@ -40,6 +40,13 @@ pub fn is_report_on_air(was: Shot, given: Cue, now: Int) -> Bool {
   )
 }
 
+// Returns the report on air, if it now runs for long enough to take the place of a rebooking.
+pub fn report_that_serves(was: Shot, new: Shot, now: Int) -> Cue? {
+  cue = try (new.cue else new.cut_on_air(now))
+  is_enough = cue.end - cue.start >= new.ask.seconds - new.ask.spare_seconds
+  if is_enough and is_report_on_air(was, cue, now) { cue } else { none }
+}
+
 pub fn has_same_wishes(was: Shot?, new: Shot?) -> Bool {
   was is some(a)
     and new is some(b)

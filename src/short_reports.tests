@@ -1,8 +1,8 @@
 // Scenes in which producers would take less than they ask for. Each has Maya, one line and the
 // default times.
 import json
-import server/scenarios { Reply, TestClient }
-import ./scenes { at, desk, new_station, reread, speech_at, with_server }
+import server/scenarios { Reply, TestClient, kill, start }
+import ./scenes { at, desk, new_station, path, reread, speech_at, wait_until, with_server }
 
 with scenarios
 
@@ -39,6 +39,31 @@ fn ask(name: Str, length: Str, range: Str, format: Str = "exclusive") -> Asked {
 
 fn Asked.now(self) -> Reply { reread(@station, @reply) }
 
+fn times_at(reply: Reply, field: Str) -> Text {
+  "{reply.text_at("{field}.start")[11..19]}-{reply.text_at("{field}.end")[11..19]}"
+}
+
+// Returns the request's status, its cue with * if that's shared, and its cut reports.
+fn Asked.shown(self) -> Text {
+  now = @now()
+  var text = now.text_at("status")
+  if now.json_at("cue") != "null" {
+    text.add(" {times_at(now, "cue")}{if now.json_at("cue.shared") == "true" { "*" } else { "" }}")
+  }
+
+  for n in 0..now.int_at("cut_short.size") { text.add(" cut {times_at(now, "cut_short.{n}")}") }
+  text
+}
+
+fn call_off(interruption: Reply) {
+  expect desk().delete("/interruptions/{interruption.text_at("id")}").status() == 204
+}
+
+fn restart() {
+  kill()
+  start([])
+}
+
 test "every view of a request shows its minimum, which is its whole length unless it's given" {
   (length, expected) = each(("60-90", 60), ("1-90", 1), ("90-90", 90), ("90", 90), ("null-90", 90))
   with_one_line(() => {
@@ -62,5 +87,63 @@ test "a minimum is a whole number from 1 to the length, and doesn't excuse one t
 
     refused = ask("wxyz", "60-1201", "20:00:00").reply
     expect refused.status() == 409 and refused.text_at("error") == "too_long"
+  })
+}
+
+test "a cut serves each station whose minimum it reaches, and is judged again when it moves" {
+  with_one_line(() => {
+    wxyz = ask("wxyz", "300-600", "20:00:00-20:09:00", "shared")
+    kabc = ask("kabc", "500-600", "20:00:00-20:09:00", "shared")
+    expect [wxyz, kabc].all(each => each.shown() == "booked 20:00:00-20:10:00*")
+
+    wait_until("20:00:05")
+    _ = speech_at("20:06:00", 60)
+    after_first = ("on_air cut 20:00:00-20:06:00", "on_air 20:07:15-20:17:15 cut 20:00:00-20:06:00")
+    expect (wxyz.shown(), kabc.shown()) == after_first
+    expect desk().get("/rundown").int_at("unbooked.size") == 0
+
+    second = speech_at("20:04:00", 30)
+    expect [wxyz, kabc].all(
+      each => each.shown() == "on_air 20:07:15-20:17:15* cut 20:00:00-20:04:00"
+    )
+
+    wait_until("20:01:00")
+    call_off(second)
+    expect (wxyz.shown(), kabc.shown()) == after_first
+
+    wait_until("20:06:00")
+    for _ in 0..2 {
+      expect wxyz.shown() == "aired cut 20:00:00-20:06:00"
+      expect kabc.shown() == "booked 20:07:15-20:17:15 cut 20:00:00-20:06:00"
+      expect wxyz.station.delete(path(wxyz.reply)).text_at("error") == "already_started"
+      restart()
+    }
+  })
+}
+
+test "exactly its minimum serves a station, which still gets its ending back" {
+  (cut, expected) = each(
+    ("20:04:59", "on_air 20:06:14-20:16:14 cut 20:00:00-20:04:59"),
+    ("20:05:00", "on_air cut 20:00:00-20:05:00"),
+  )
+  with_one_line(() => {
+    wxyz = ask("wxyz", "300-600", "20:00:00-20:30:00")
+    wait_until("20:00:05")
+    speech = speech_at(cut, 60)
+    expect wxyz.shown() == expected
+    call_off(speech)
+    expect wxyz.shown() == "on_air 20:00:00-20:10:00"
+  })
+}
+
+test "a firm rebooking goes when the cut moves past the minimum" {
+  with_one_line(() => {
+    wxyz = ask("wxyz", "60-90", "20:00:00-20:30:00")
+    wait_until("20:00:05")
+    (first, _) = (speech_at("20:00:59", 1), speech_at("20:01:00", 1))
+    expect wxyz.shown() == "on_air 20:01:16-20:02:46 cut 20:00:00-20:00:59"
+    wait_until("20:00:58")
+    call_off(first)
+    expect wxyz.shown() == "on_air cut 20:00:00-20:01:00"
   })
 }

@@ -24,6 +24,8 @@ pub fn Ask.min_seconds(self) -> Length { @seconds - @spare_seconds }
 // The station is on air from `start` until just before `end`.
 pub data Cue { line: Text, start: Second, end: Second, is_shared: Bool } where start < end
 
+pub fn Cue.seconds(self) -> Int { @end - @start }
+
 // Returns the part that's before this second, if there is any.
 fn Cue.until(self, second: Second) -> Cue? {
   if @start < second { Cue { ..self, end: min(@end, second) } } else { none }
@@ -38,12 +40,19 @@ pub type Shot {
   pub readonly was_displaced: Bool = false,
   // The reports that the desk cut short, each as far as it ran or is to run.
   pub readonly cuts: List<Cue> = [],
+  // Whether its report was cut late enough to need no rebooking. The cuts alone can't tell, since a
+  // station may lower its minimum after one.
+  pub readonly is_served: Bool = false,
 }
   claim if @cue is some(cue) {
     @ask.range.earliest <= cue.start <= @ask.range.latest and cue.end - cue.start == @ask.seconds
   }
   claim if @cue is some(cue) and cue.is_shared { @ask.format is :shared or @has_consented }
-  claim if @is_canceled { @cue is none }
+  claim if @is_canceled or @is_served { @cue is none }
+  // Nobody goes without a rebooking who had less than their minimum.
+  claim if @is_served {
+    any cut in @cuts { cut.end - cut.start >= @ask.seconds - @ask.spare_seconds }
+  }
 
 pub Shot is store.Row, Equal
 
@@ -60,7 +69,7 @@ pub fn Shot.would_take(self, cue: Cue) -> Bool {
 
 // Panics if the cue isn't one that the station asked for, so that a planner's bug saves nothing.
 pub fn Shot.book(edit self, take cue: Cue) {
-  require @would_take(cue)
+  require @would_take(cue), not @is_served
 
   @cue = cue
 }
@@ -83,25 +92,50 @@ pub fn Shot.cancel(edit self) {
 }
 
 // Gives way to an interruption from `start`, if `is_in_the_way` of any time on air. A report that
-// has begun runs until then. Returns whether the shot lost its cue.
+// has begun runs until then, and serves the station if that's its minimum. Returns whether the shot
+// lost its cue.
 pub fn Shot.give_way(edit self, start: Second, now: Int, is_in_the_way: fn(Cue) -> Bool) -> Bool {
-  @cuts = @cuts.filter_map(cut => if is_in_the_way(cut) { cut.until(start) } else { cut })
+  var cuts = List<Cue>()
+  for cut in @cuts {
+    if not is_in_the_way(cut) {
+      cuts.push(cut)
+      continue
+    }
+
+    if start - cut.start < @ask.min_seconds() { @is_served = false }
+    if cut.until(start) is some(part) { cuts.push(part) }
+  }
+
+  @cuts = cuts
   cue = copy @cue else return false
   if not is_in_the_way(cue) { return false }
 
-  if cue.start <= now and cue.until(start) is some(cut) { @cuts.push(cut) }
+  if cue.start <= now and cue.until(start) is some(cut) {
+    @cuts.push(cut)
+    @is_served = cut.seconds() >= @ask.min_seconds()
+  }
+
   @cue = none
   @was_displaced = true
   true
 }
 
-// Lets a cut report run for longer. At its whole length it's the cue again, and any rebooking goes.
+// Lets a cut report run for longer. At its whole length it's the cue again. Any rebooking goes if
+// it reaches the station's minimum.
 pub fn Shot.run_on(edit self, cut: Cue, take longer: Cue) {
+  require longer.seconds() >= cut.seconds()
+
   at = @cuts.find(cut) else panic("that report wasn't cut")
   if longer.end - longer.start < @ask.seconds {
+    if longer.seconds() >= @ask.min_seconds() {
+      @cue = none
+      @is_served = true
+    }
+
     @cuts[at] = longer
   } else {
     _ = @cuts.remove(at)
+    @is_served = false
     @book(longer)
   }
 }
@@ -122,7 +156,7 @@ pub fn Shot.last_start(self) -> Int? {
   }
 
   last_cut: Int? = @cuts.max_by(cut => cut.start)?.start
-  if @is_canceled { return last_cut }
+  if @is_canceled or @is_served { return last_cut }
   max(@cue?.start else @ask.range.latest, last_cut else 0)
 }
 
@@ -132,7 +166,7 @@ pub fn Shot.cut_on_air(self, now: Int) -> Cue? {
 }
 
 // This can be so while its first report is still on air, as can `is_waiting`.
-pub fn Shot.is_unbooked(self) -> Bool { @cue is none and not @is_canceled }
+pub fn Shot.is_unbooked(self) -> Bool { @cue is none and not @is_canceled and not @is_served }
 
 pub fn Shot.is_waiting(self, now: Int) -> Bool {
   @is_unbooked() and @ask.range.latest >= now + times.notice
@@ -148,6 +182,7 @@ pub fn Shot.status(self, now: Int) -> Status {
   match @cue {
     none if @is_canceled => :canceled
     _ if @cut_on_air(now) is not none => :on_air
+    none if @is_served => :aired
     none => if @is_waiting(now) { :waiting } else { :missed }
     some(cue) => if now < cue.start { :booked } else if now < cue.end { :on_air } else { :aired }
   }

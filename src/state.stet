@@ -284,7 +284,8 @@ fn guard_cues(before: State, after: State, night: Night, edit tx: Tx) {
   tx.guard_rule("a booking isn't taken away, or moved at the last moment", keeps_bookings)
 }
 
-// Whether the shot has got back an ending that one of these interruptions was to take.
+// Whether the shot has got back an ending that one of these interruptions was to take, or enough of
+// it to reach its minimum.
 fn is_restored(
   night: Night,
   called_off: [Interruption],
@@ -294,9 +295,13 @@ fn is_restored(
   now: Int,
 ) -> Bool {
   was is some(shot)
-    and new?.cue is some(cue)
-    and promises.is_report_on_air(shot, cue, now)
-    and night.is_interrupted_by(called_off, Entry { station: key.0, id: key.1, shot }, cue)
+    and new is some(after)
+    and promises.report_that_serves(shot, after, now) is some(cue)
+    and night.is_interrupted_by(
+      called_off,
+      Entry { station: key.0, id: key.1, shot },
+      Cue { ..cue, end: cue.start + shot.ask.seconds },
+    )
 }
 
 // Every change plans and checks the whole night, so these keep it quick. Unlike the other rules, a
