@@ -6,7 +6,7 @@ import ./group { Group, Want }
 import ./interruption { Interruption }
 import ./night { Night }
 import ./resources { Line, Reporter }
-import ./shot { Cue }
+import ./shot { Cue, Length }
 import ./timeline { Span, Timeline }
 import ./times
 
@@ -16,6 +16,9 @@ pub data Report { group: Group, slot: Slot }
 pub fn Report.span(self) -> Span {
   Span { start: @slot.start, end: @slot.start + @group.seconds }
 }
+
+// What a search has done: it lifted the reports `before`, and placed those `after`.
+pub data Change { before: List<Report>, after: List<Report> }
 
 // `taken` is when the desk has it, and the switch back. `movable` has the reports that aren't firm,
 // by their start. A cut report is never there, even if the clock has been put back to before it.
@@ -102,6 +105,7 @@ pub fn Board.new(night: Night, now: Int, limits: Limits) -> Board {
       station: position(stations, entry.station),
       reporter: position(reporters, shot.ask.reporter),
       range: shot.ask.range,
+      min_seconds: shot.ask.min_seconds(),
       seconds: shot.ask.seconds,
       may_share: shot.may_share(),
     }
@@ -117,7 +121,7 @@ pub fn Board.new(night: Night, now: Int, limits: Limits) -> Board {
       board.occupy(want, slot.line, Span { start: cue.start, end: cue.end })
     } else {
       board.wants.push(want)
-      alone = Group(want)
+      alone = Group(want, cue.seconds())
       if edit reports.get((want.reporter, slot.start)) is some(report) {
         report.group = report.group.merged(alone) else panic("a saved report can't be shared")
       } else {
@@ -180,6 +184,28 @@ pub fn Board.lift(edit self, report: Report) {
   _ = reporter.movable.swap_remove(report.slot.start) else panic("that report can't be moved")
   @release(report)
   for want in report.group.members { @slots[want.entry] = none }
+}
+
+pub fn Board.replace(edit self, before: [Report], after: [Report]) {
+  for report in before { @lift(report) }
+  for report in after { @place(report) }
+}
+
+// Puts the request in this report, which takes the place of any `host`. If it's leaving a shared
+// one, that stays for the others.
+pub fn Board.seat(edit self, want: Want, take report: Report, take host: Report? = none) -> Change {
+  var change = Change { before: [], after: [] }
+  if @report_of(want) is some(own) {
+    change.before.push(own)
+    if own.group.without(want) is some(group) {
+      change.after.push(Report { group, slot: own.slot })
+    }
+  }
+
+  if take host is some(joined) { change.before.push(joined) }
+  change.after.push(report)
+  @replace(change.before, change.after)
+  change
 }
 
 // Returns up to `count` movable reports of the chosen reporters, those nearest to the group's range
@@ -315,23 +341,26 @@ pub fn Board.report_of(self, want: Want) -> read Report? {
   @report_at(want.reporter, (try @slot_of(want)).start)
 }
 
+pub fn Board.length_of(self, want: Want) -> Length? { @report_of(want)?.group.seconds }
+
 pub fn Board.cue_of(self, want: Want) -> Cue? {
-  Slot { start, line } = try @slot_of(want)
-  is_shared = @report_at(want.reporter, start).group.members.size > 1
-  Cue { line: @lines[line].name, start, end: start + want.seconds, is_shared }
+  Report { group, slot: Slot { start, line } } = try @report_of(want)
+  Cue {
+    line: @lines[line].name,
+    start,
+    end: start + group.seconds,
+    is_shared: group.members.size > 1,
+  }
 }
 
-// Adds the request to the earliest report that can take it without moving, if there is one.
-pub fn Board.join(edit self, want: Want) -> Bool {
-  if not want.may_share { return false }
+// Adds the request to the earliest report of at least `seconds` that can take it as it stands.
+pub fn Board.join(edit self, want: Want, seconds: Length) -> Change? {
+  if not want.may_share { return none }
 
-  group = Group(want)
-  start = @first_to_join(group, want.station) else return false
-  report = copy @report_at(want.reporter, start)
-  @lift(report)
-  merged = report.group.merged(group) else panic("it was just found to be compatible")
-  @place(Report { group: merged, slot: report.slot })
-  true
+  group = Group(want, seconds)
+  host = copy @report_at(want.reporter, try @first_to_join(group, want.station))
+  merged = (copy host.group).merged(group) else panic("it was just found to be compatible")
+  @seat(want, Report { group: merged, slot: host.slot }, host)
 }
 
 fn Board.first_to_join(edit self, group: Group, station: Size) -> Int? {
@@ -340,13 +369,13 @@ fn Board.first_to_join(edit self, group: Group, station: Size) -> Int? {
   for Span { start, end } in busy.spans[busy.position(from)..] {
     if start > group.range.latest { break }
     @steps += 1
-    if start < from or end - start != group.seconds { continue }
+    if start < from or not (group.seconds <= end - start <= group.max_seconds) { continue }
 
     host = (@reporters[group.reporter].movable.get(start) else continue).group
     (can_merge, stations) = (host.can_merge(group), host.members.size)
     @steps += 16 + stations
     if can_merge
-        and @stations[station].first_free(edit @steps, start, start, group.seconds) == start {
+        and @stations[station].first_free(edit @steps, start, start, end - start) == start {
       return start
     }
   }

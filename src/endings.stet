@@ -39,7 +39,7 @@ fn find_endings(night: Night, called_off: Interruption, now: Int) -> List<Ending
 
   on_air.filter_map((cut, entries) => {
     entry = night.entries[entries[0]]
-    whole = Cue { ..cut, end: cut.start + entry.shot.ask.seconds }
+    whole = entry.shot.as_booked(cut)
     airing = night.airing(entry, whole)
     if not safety.runs_into(airing, called_off) { return none }
 

@@ -2,10 +2,11 @@
 // grouping of them. All other reports stay where they are. Each report starts as soon as it can
 // after the one before, which loses no layout unless one has to be held back for the reporter's
 // rest.
-import ./board { Board, Report }
+import ./board { Board, Change, Report }
 import ./clusters
 import ./group { Group, Want }
 import ./rearrange { Means }
+import ./shot { Length }
 
 const max_rivals = clusters.max_size - 1
 
@@ -47,18 +48,28 @@ pub fn Searches.start_again(edit self, board: Board, take is_affected: List<Bool
   }
 }
 
-// Books the request and keeps its rivals booked, or returns false and changes nothing. By moving,
+// A cue of at least `seconds` for this request.
+pub data Goal { want: Want, seconds: Length, means: Means }
+
+// Books the request and keeps its rivals booked, or returns none and changes nothing. By moving,
 // it gets a report of its own, even if it has a shared one, and nobody gets new company.
-pub fn Searches.make_room(edit self, edit board: Board, want: Want, means: Means) -> Bool {
+pub fn Searches.make_room(edit self, edit board: Board, goal: Goal) -> Change? {
+  want = goal.want
   handfuls = @rivals_of(edit board, want)
-  if handfuls.any(rivals => @make_room_among(edit board, want, rivals, means, :one_reporter))
-      or @clusters_of(board, want, handfuls)
-        .any(rivals => @make_room_among(edit board, want, rivals, means, :cluster)) {
-    return true
+  for rivals in handfuls {
+    if @make_room_among(edit board, goal, rivals, :one_reporter) is some(change) { return change }
   }
 
-  if means is :moving_and_merging and not handfuls.is_empty() { @unserved.push(want) }
-  false
+  for rivals in @clusters_of(board, want, handfuls) {
+    if @make_room_among(edit board, goal, rivals, :cluster) is some(change) { return change }
+  }
+
+  // A request may be tried at several lengths in a row.
+  if goal.means is :moving_and_merging and not handfuls.is_empty() and @unserved.last() != want {
+    @unserved.push(want)
+  }
+
+  none
 }
 
 // Returns the sets of rivals to try. There are none if the request is in a crowd, or if the change
@@ -74,7 +85,10 @@ fn Searches.rivals_of(self, edit board: Board, want: Want) -> List<Rivals> {
 
   // Or else thousands could each search the same five bookings.
   board.steps += @unserved.size
-  if @unserved.count(other => board.compete(want, other)) > max_rivals { return [] }
+  if @unserved.count(other => other.entry != want.entry and board.compete(want, other))
+      > max_rivals {
+    return []
+  }
 
   by_range = board.rivals_by_range(want, max_rivals) else return [by_cue]
 
@@ -102,17 +116,16 @@ type Among = one_reporter | cluster
 fn Searches.make_room_among(
   edit self,
   edit board: Board,
-  want: Want,
+  goal: Goal,
   rivals: Rivals,
-  means: Means,
   among: Among,
-) -> Bool {
+) -> Change? {
   var before = List<Report>()
   for rival in rivals {
     before.push_unique(board.report_of(rival) else panic("a rival has no cue"))
   }
 
-  choices = list_choices(board, want, rivals, means)
+  choices = list_choices(board, goal, rivals)
   for report in before { board.release(report) }
   everyone = (2 << rivals.size) - 1
   var hopeless = Hopeless()
@@ -123,17 +136,18 @@ fn Searches.make_room_among(
 
   for report in before { board.hold(report) }
 
-  after = layout else return false
-  for report in before { board.lift(report) }
-  for report in after { board.place(report) }
-  true
+  after = try layout
+  board.replace(before, after)
+  Change { before, after }
 }
 
 // Reports of fewer stations come first, and otherwise they're in the order that they have now.
-fn list_choices(board: Board, want: Want, rivals: Rivals, means: Means) -> List<Choice> {
-  var choices: List<Choice> = [Choice { serves: 1, group: Group(want) }]
+fn list_choices(board: Board, goal: Goal, rivals: Rivals) -> List<Choice> {
+  Goal { want, seconds, means } = goal
+  var choices: List<Choice> = [Choice { serves: 1, group: Group(want, seconds) }]
   for at, rival in rivals {
-    alone = Choice { serves: 2 << at, group: Group(rival) }
+    length = board.length_of(rival) else panic("a rival has no cue")
+    alone = Choice { serves: 2 << at, group: Group(rival, length) }
     choices += choices.filter_map(Choice { serves, group } => {
       first = group.members[0]
       is_new_company = first == want or board.slot_of(first) != board.slot_of(rival)

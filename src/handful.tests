@@ -380,12 +380,16 @@ fn night_short_of_rest(handfuls: Int) -> Night {
   night
 }
 
+fn moves_for(edit searches: Searches, edit board: Board, want: Want) -> Bool {
+  searches.make_room(edit board, Goal { want, seconds: want.seconds, means: :moving }) is not none
+}
+
 // Returns how many dead ends it takes to search for everyone who waits.
 fn count_dead_ends(night: Night) -> Int {
   var board = Board(night, 0, Limits {})
   var searches = Searches(board, night.entries.map(_ => true))
   for want in copy board.wants {
-    if board.slot_of(want) is none { expect not searches.make_room(edit board, want, :moving) }
+    if board.slot_of(want) is none { expect not moves_for(edit searches, edit board, want) }
   }
 
   searches.dead_ends
@@ -405,7 +409,7 @@ fn is_booked_after(dead_ends: Int, night: Night) -> Bool {
   var searches = Searches { ..Searches(board, night.entries.map(_ => true)), dead_ends }
   wants = copy board.wants
   before = wants.map(want => board.cue_of(want))
-  is_booked = searches.make_room(edit board, wants.last() else panic("nobody asked"), :moving)
+  is_booked = moves_for(edit searches, edit board, wants.last() else panic("nobody asked"))
   expect is_booked or wants.map(want => board.cue_of(want)) == before
   is_booked
 }
@@ -443,7 +447,7 @@ fn search_clusters_short_of_rest(handfuls: Int, limit: Int) -> Searches {
   var board = Board(night, 0, Limits { dead_ends: limit })
   var searches = Searches(board, night.entries.map(_ => true))
   for want in copy board.wants {
-    if board.slot_of(want) is none { expect not searches.make_room(edit board, want, :moving) }
+    if board.slot_of(want) is none { expect not moves_for(edit searches, edit board, want) }
   }
 
   searches

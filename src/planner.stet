@@ -1,11 +1,12 @@
 // Decides who goes on air when. It only proposes: safety.stet checks its answer before it's saved.
-import ./board { Board, Report, Slot }
+import ./board { Board, Change, Report, Slot }
 import ./effort { Limits }
 import ./group { Group, Want }
-import ./handful
+import ./handful { Goal }
+import ./lengths
 import ./night { Entry, Night }
-import ./rearrange
-import ./shot { Cue }
+import ./rearrange { Means }
+import ./shot { Cue, Length }
 import ./timeline { Span, Timeline }
 import ./times
 
@@ -78,7 +79,7 @@ fn has_turn(edit board: Board, affected: [Bool], want: Want) -> Bool {
 }
 
 fn book_alone(edit board: Board, want: Want) -> Bool {
-  group = Group(want)
+  group = Group(want, want.seconds)
   slot = board.first_slot(group) else return false
   board.place(Report { group, slot })
   true
@@ -101,7 +102,8 @@ fn book_waiting(
       searches < wide_searches and same.placements < same.limits.placements and same.may_search()
     may_search_widely = has_time and affected[want.entry]
     if may_search_widely { searches += 1 }
-    search(edit same, edit handfuls, want, may_search_widely)
+    search(edit same, edit handfuls, want, want.seconds, may_search_widely) is not none
+      or book_shorter(edit same, edit handfuls, want, may_search_widely)
   })
 }
 
@@ -110,13 +112,53 @@ fn search(
   edit board: Board,
   edit handfuls: handful.Searches,
   want: Want,
+  seconds: Length,
+  may_search_widely: Bool,
+) -> Change? {
+  goal = Goal { want, seconds, means: :moving }
+  make_room(edit board, edit handfuls, goal, may_search_widely)
+    else board.join(want, seconds)
+    else make_room(
+      edit board,
+      edit handfuls,
+      Goal { ..goal, means: :moving_and_merging },
+      may_search_widely,
+    )
+}
+
+// The wide search moves fewer reports, and the search among a handful merges fewer.
+fn make_room(
+  edit board: Board,
+  edit handfuls: handful.Searches,
+  goal: Goal,
+  may_search_widely: Bool,
+) -> Change? {
+  if not may_search_widely { return handfuls.make_room(edit board, goal) }
+
+  group = Group(goal.want, goal.seconds)
+  match goal.means {
+    :moving =>
+      rearrange.make_room(edit board, group, goal.means) else handfuls.make_room(edit board, goal)
+    :moving_and_merging =>
+      handfuls.make_room(edit board, goal) else rearrange.make_room(edit board, group, goal.means)
+  }
+}
+
+// Others are moved only if there's no cue without that, and merged only if moving isn't enough.
+fn book_shorter(
+  edit board: Board,
+  edit handfuls: handful.Searches,
+  want: Want,
   may_search_widely: Bool,
 ) -> Bool {
-  (may_search_widely and rearrange.make_room(edit board, Group(want), :moving))
-    or handfuls.make_room(edit board, want, :moving)
-    or board.join(want)
-    or handfuls.make_room(edit board, want, :moving_and_merging)
-    or (may_search_widely and rearrange.make_room(edit board, Group(want), :moving_and_merging))
+  if not want.is_flexible() { return false }
+  if lengths.take_longest(edit board, want, want.min_seconds) is not none { return true }
+
+  Means.all.any(means => {
+    lengths.highest(edit board, want.min_seconds, want.seconds - 1, (same, seconds) => {
+      make_room(edit same, edit handfuls, Goal { want, seconds, means }, may_search_widely)
+    }) is not none
+  })
 }
 
 // Takes the step for every request that has a turn, and returns whether it worked for any.
@@ -135,21 +177,19 @@ fn for_any(
 }
 
 // Gives a station that's sharing a report of its own, if there's free time for one, or if moving a
-// handful of others makes it.
+// handful of others makes it. It's as long as the one that it leaves.
 fn split_off(edit board: Board, edit handfuls: handful.Searches, want: Want) -> Bool {
   if not (board.report_of(want) is some(current) and current.group.members.size > 1) {
     return false
   }
 
-  alone = Group(want)
+  seconds = board.length_of(want) else panic("it was just found")
+  alone = Group(want, seconds)
   slot = original_slot(edit board, alone)
     else board.first_slot(alone)
-    else return handfuls.make_room(edit board, want, :moving)
+    else return handfuls.make_room(edit board, Goal { want, seconds, means: :moving }) is not none
 
-  report = copy board.report_of(want) else panic("it was just found")
-  board.lift(report)
-  if report.group.without(want) is some(group) { board.place(Report { group, slot: report.slot }) }
-  board.place(Report { group: alone, slot })
+  _ = board.seat(want, Report { group: alone, slot })
   true
 }
 

@@ -30,13 +30,14 @@ pub fn has_notice(promised: Cue?, given: Cue?, now: Int) -> Bool {
   cue.start >= now + times.notice or (promised is some(before) and is_as_promised(before, cue))
 }
 
-// Whether the station is on air already with this cue's start, line and company. Then the cue needs
-// no notice, and may take the place of a firm one.
-pub fn is_report_on_air(was: Shot, given: Cue, now: Int) -> Bool {
+// Whether the station is on air already with this cue's start, line and company, and was booked for
+// at least as long. Then the cue needs no notice, and may take the place of a firm one.
+fn is_report_on_air(was: Shot, given: Cue, now: Int) -> Bool {
   was.cuts.any(
     cut => cut.start <= now < cut.end
       and given.start == cut.start
       and given == Cue { ..cut, end: given.end }
+      and given.end <= was.as_booked(cut).end
   )
 }
 

@@ -1,7 +1,7 @@
 // Makes room for a request by moving other reports within their ranges, or by merging some. Finding
 // the best layout is NP-hard, so this is a search of bounded size, which starts from the layout as
 // it is and disturbs only the reports that get in the way.
-import ./board { Board, Report }
+import ./board { Board, Change, Report }
 import ./group { Group }
 
 const max_nearby = 24
@@ -16,32 +16,36 @@ type Place = mover(Size) | stayer(Size)
 
 pub type Means = moving | moving_and_merging
 
-// Books the group and keeps every other report booked, or returns false and changes nothing.
-pub fn make_room(edit board: Board, group: Group, means: Means) -> Bool {
+// Books the group and keeps every other report booked, or returns none and changes nothing.
+pub fn make_room(edit board: Board, group: Group, means: Means) -> Change? {
   own = board.reports_near(group, max_nearby, reporter => reporter == group.reporter)
-  if make_room_among(edit board, group, own, means) { return true }
+  if make_room_among(edit board, group, own, means) is some(change) { return change }
 
   // In a wide range, the reports that could be merged may be far apart.
   if means is :moving_and_merging {
     shareable = board.shareable_reports(group, max_nearby)
     if not shareable.all(report => own.has(report))
-        and make_room_among(edit board, group, shareable, means) {
-      return true
+        and make_room_among(edit board, group, shareable, means) is some(change) {
+      return change
     }
   }
 
   // Other reporters' reports only matter if a line or a station is what's short.
   anyones = board.reports_near(group, max_nearby, _ => true)
-  anyones.any(report => report.group.reporter != group.reporter)
-    and make_room_among(edit board, group, anyones, means)
+  if anyones.all(report => report.group.reporter == group.reporter) { return none }
+  make_room_among(edit board, group, anyones, means)
 }
 
-fn make_room_among(edit board: Board, group: Group, nearby: [Report], means: Means) -> Bool {
+fn make_room_among(edit board: Board, group: Group, nearby: [Report], means: Means) -> Change? {
   for report in nearby { board.lift(report) }
 
   var layout = Layout { movers: [group], stayers: nearby }
   for _ in 0..max_rounds {
-    stuck = layout.try_on(edit board) else return true
+    var placed = List<Report>()
+    stuck = layout.place_until_stuck(edit board, edit placed)
+      else return Change { before: nearby, after: placed }
+
+    for report in placed { board.lift(report) }
     if stuck == :mover(0) { break }  // It doesn't fit even by itself.
     if not (means is :moving_and_merging and layout.merge(edit board, stuck)) {
       layout.promote(stuck)
@@ -49,17 +53,10 @@ fn make_room_among(edit board: Board, group: Group, nearby: [Report], means: Mea
   }
 
   for report in nearby { board.place(report) }
-  false
+  none
 }
 
-// Places every report, or else leaves the board as it was and says which one found no slot.
-fn Layout.try_on(self, edit board: Board) -> Place? {
-  var placed = List<Report>()
-  stuck = try @place_until_stuck(edit board, edit placed)
-  for report in placed { board.lift(report) }
-  stuck
-}
-
+// Places every report, or else says which one found no slot.
 fn Layout.place_until_stuck(self, edit board: Board, edit placed: List<Report>) -> Place? {
   for at, group in @movers {
     slot = board.first_slot(group) else return :mover(at)

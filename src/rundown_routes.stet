@@ -51,7 +51,7 @@ fn reports(night: Night, from: Int) -> List<ReportView> {
         end: timestamp(cue.end),
         reporter: shot.ask.reporter,
         line: cue.line,
-        cut_short: cue.end - cue.start < shot.ask.seconds,
+        cut_short: shot.cuts.has(cue),
       })
 
       report.stations.push(station)

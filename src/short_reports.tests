@@ -147,3 +147,56 @@ test "a firm rebooking goes when the cut moves past the minimum" {
     expect wxyz.shown() == "on_air cut 20:00:00-20:01:00"
   })
 }
+
+test "a request shares at its whole length before it takes a shorter report of its own" {
+  with_one_line(() => {
+    wxyz = ask("wxyz", "60-90", "20:00:00", "shared")
+    kabc = ask("kabc", "60-90", "20:00:00-20:01:15", "shared")
+    expect [wxyz, kabc].all(each => each.shown() == "booked 20:00:00-20:01:30*")
+  })
+}
+
+test "a request takes a gap that's too short for all of it, and nobody else's cue changes" {
+  with_one_line(() => {
+    others = [ask("wxyz", "30-60", "20:00:00"), ask("kabc", "30-60", "20:02:20")]
+    ktop = ask("ktop", "45-90", "20:01:00-20:01:30")
+    expect ktop.shown() == "booked 20:01:15-20:02:05"
+    expect others.all(each => each.now().body == each.reply.body)
+    expect desk().get("/rundown").json_at("reports.1.cut_short") == "false"
+  })
+}
+
+test "a shorter cue is the longest that there is, in free time or in a report as it stands" {
+  (host, expected) = each(("50", "booked 20:01:05-20:02:05"), ("60", "booked 20:00:00-20:01:00*"))
+  with_one_line(() => {
+    _ = ask("wxyz", host, "20:00:00", "shared")
+    _ = ask("kabc", "60", "20:02:20")
+    expect ask("ktop", "1-90", "20:00:00-20:01:30", "shared").shown() == expected
+  })
+}
+
+test "others are moved for a shorter cue only if need be, and then as far as helps" {
+  (length, expected, kabc_expected) = each(
+    ("30-90", "booked 20:00:00-20:00:30", "booked 20:00:45-20:01:45"),
+    ("31-90", "booked 20:00:00-20:01:15", "booked 20:01:30-20:02:30"),
+  )
+  with_one_line(() => {
+    kabc = ask("kabc", "60", "20:00:45-20:01:30")
+    expect ask("wxyz", length, "20:00:00").shown() == expected and kabc.shown() == kabc_expected
+  })
+}
+
+test "calling off gives a report on air the length that it was booked for, and no more" {
+  with_one_line(() => {
+    kabc = ask("kabc", "60", "20:08:15")
+    wxyz = ask("wxyz", "300-600", "20:00:00")
+    wait_until("20:00:05")
+    _ = kabc.station.delete(path(kabc.reply))
+    speech = speech_at("20:02:00", 60)
+    expect wxyz.shown() == "on_air cut 20:00:00-20:02:00"
+
+    restart()
+    call_off(speech)
+    expect wxyz.shown() == "on_air 20:00:00-20:08:00"
+  })
+}

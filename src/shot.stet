@@ -40,12 +40,15 @@ pub type Shot {
   pub readonly was_displaced: Bool = false,
   // The reports that the desk cut short, each as far as it ran or is to run.
   pub readonly cuts: List<Cue> = [],
+  // How long each of those was booked for, by its start.
+  booked_lengths: Map<Second, Length> = Map(),
   // Whether its report was cut late enough to need no rebooking. The cuts alone can't tell, since a
   // station may lower its minimum after one.
   pub readonly is_served: Bool = false,
 }
   claim if @cue is some(cue) {
-    @ask.range.earliest <= cue.start <= @ask.range.latest and cue.end - cue.start == @ask.seconds
+    @ask.range.earliest <= cue.start <= @ask.range.latest
+      and @ask.seconds - @ask.spare_seconds <= cue.end - cue.start <= @ask.seconds
   }
   claim if @cue is some(cue) and cue.is_shared { @ask.format is :shared or @has_consented }
   claim if @is_canceled or @is_served { @cue is none }
@@ -62,7 +65,7 @@ pub fn Shot.may_share(self) -> Bool { @ask.format is :shared or @has_consented }
 
 pub fn Shot.would_take(self, cue: Cue) -> Bool {
   @ask.range.has(cue.start)
-    and cue.end - cue.start == @ask.seconds
+    and @ask.min_seconds() <= cue.seconds() <= @ask.seconds
     and (@may_share() or not cue.is_shared)
     and not @is_canceled
 }
@@ -112,6 +115,7 @@ pub fn Shot.give_way(edit self, start: Second, now: Int, is_in_the_way: fn(Cue) 
 
   if cue.start <= now and cue.until(start) is some(cut) {
     @cuts.push(cut)
+    @booked_lengths[cut.start] = cue.seconds()
     @is_served = cut.seconds() >= @ask.min_seconds()
   }
 
@@ -120,13 +124,19 @@ pub fn Shot.give_way(edit self, start: Second, now: Int, is_in_the_way: fn(Cue) 
   true
 }
 
-// Lets a cut report run for longer. At its whole length it's the cue again. Any rebooking goes if
+// Returns a cut report as it was before the cut. One that was saved without its length is from when
+// every report was whole.
+pub fn Shot.as_booked(self, cut: Cue) -> Cue {
+  Cue { ..cut, end: cut.start + (@booked_lengths.get(cut.start) else @ask.seconds) }
+}
+
+// Lets a cut report run for longer. At its booked length it's the cue again. Any rebooking goes if
 // it reaches the station's minimum.
 pub fn Shot.run_on(edit self, cut: Cue, take longer: Cue) {
   require longer.seconds() >= cut.seconds()
 
   at = @cuts.find(cut) else panic("that report wasn't cut")
-  if longer.end - longer.start < @ask.seconds {
+  if longer.end < @as_booked(cut).end {
     if longer.seconds() >= @ask.min_seconds() {
       @cue = none
       @is_served = true
@@ -135,6 +145,7 @@ pub fn Shot.run_on(edit self, cut: Cue, take longer: Cue) {
     @cuts[at] = longer
   } else {
     _ = @cuts.remove(at)
+    _ = @booked_lengths.swap_remove(cut.start)
     @is_served = false
     @book(longer)
   }

@@ -300,7 +300,7 @@ fn is_restored(
     and night.is_interrupted_by(
       called_off,
       Entry { station: key.0, id: key.1, shot },
-      Cue { ..cue, end: cue.start + shot.ask.seconds },
+      shot.as_booked(cue),
     )
 }
 

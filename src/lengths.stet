@@ -1,0 +1,40 @@
+// Finds the longest cue that a request can have. A shorter report fits wherever a longer one does,
+// so that takes only a few tries.
+import ./board { Board, Change, Report }
+import ./group { Group, Want }
+
+// Keeps the change for the highest number, from `low` through `high`, for which the attempt works.
+// It gives up at once if `low` doesn't.
+pub fn highest(
+  edit board: Board,
+  low: Int,
+  high: Int,
+  attempt: fn(edit Board, Int) -> Change?,
+) -> Change? {
+  if low > high { return none }
+
+  var best = try attempt(edit board, low), works = low, too_high = high + 1
+  while too_high - works > 1 {
+    middle = (works + too_high) / 2
+    board.replace(best.after, best.before)
+    if attempt(edit board, middle) is some(change) {
+      best = change
+      works = middle
+    } else {
+      board.replace(best.before, best.after)
+      too_high = middle
+    }
+  }
+
+  best
+}
+
+// Gives the request the longest cue of at least `least` that changes nobody else's time: free time,
+// or else a report as it stands.
+pub fn take_longest(edit board: Board, want: Want, least: Int) -> Change? {
+  highest(edit board, least, want.seconds, (same, seconds) => {
+    group = Group(want, seconds)
+    slot = same.first_slot(group) else return same.join(want, seconds)
+    same.seat(want, Report { group, slot })
+  })
+}
