@@ -20,6 +20,11 @@ pub fn Report.span(self) -> Span {
 // What a search has done: it lifted the reports `before`, and placed those `after`.
 pub data Change { before: List<Report>, after: List<Report> }
 
+// Returns the times of the slots that it left empty.
+pub fn Change.vacated(self) -> List<Span> {
+  @before.filter(was => not @after.any(new => new.slot == was.slot)).map(was => was.span())
+}
+
 // `taken` is when the desk has it, and the switch back. `movable` has the reports that aren't firm,
 // by their start. A cut report is never there, even if the clock has been put back to before it.
 type ReporterTime {
@@ -265,14 +270,18 @@ pub fn Board.vacated(self) -> Timeline {
   }))
 }
 
+// The time in which anything could keep the request from a start in its range.
+pub fn Board.around(self, want: Want) -> Span {
+  horizon = @reporters[want.reporter].needs.horizon()
+  Span { start: want.range.earliest - horizon, end: want.last_end() + horizon }
+}
+
 // Marks the entries that anything in the `freed` time could have kept from a start in their range,
 // and the others in their clusters.
 pub fn Board.mark_near(edit self, freed: Timeline, edit marks: [Bool]) {
   @steps += 64 * @wants.size
-  for Want { entry, reporter, range, seconds, .. } in @wants {
-    horizon = @reporters[reporter].needs.horizon()
-    around = Span { start: range.earliest - horizon, end: range.latest + seconds + horizon }
-    if not freed.during(around).is_empty() { marks[entry] = true }
+  for want in @wants {
+    if not freed.during(@around(want)).is_empty() { marks[want.entry] = true }
   }
 
   for each in @clusters { each.spread(edit marks) }

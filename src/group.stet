@@ -50,6 +50,12 @@ pub fn Group.new(want: Want, seconds: Length) -> Group {
   }
 }
 
+pub fn Group.with_length(self, seconds: Length) -> Group {
+  require @min_seconds <= seconds <= @max_seconds
+
+  Group { ..self, seconds }
+}
+
 pub fn Group.can_merge(self, other: Group) -> Bool {
   @reporter == other.reporter
     and max(@seconds, other.seconds) <= min(@max_seconds, other.max_seconds)

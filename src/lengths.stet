@@ -38,3 +38,28 @@ pub fn take_longest(edit board: Board, want: Want, least: Int) -> Change? {
     same.seat(want, Report { group, slot })
   })
 }
+
+pub fn is_short(board: Board, want: Want) -> Bool {
+  want.is_flexible() and board.length_of(want) is some(seconds) and seconds < want.seconds
+}
+
+// Makes the request's report as long as free time allows, for all of its stations. It keeps its
+// start if that gives it as much.
+pub fn extend(edit board: Board, want: Want) -> Change? {
+  report = copy try board.report_of(want)
+  highest(edit board, report.group.seconds + 1, report.group.max_seconds, (same, seconds) => {
+    group = report.group.with_length(seconds)
+    same.release(report)
+    slot = same.slot_like(group, report.slot) else same.first_slot(group)
+    same.hold(report)
+
+    change = Change { before: [report], after: [Report { group, slot: try slot }] }
+    same.replace(change.before, change.after)
+    change
+  })
+}
+
+// Takes the request out of its report, if it can have a longer one in free time or by joining.
+pub fn switch_to_longer(edit board: Board, want: Want) -> Change? {
+  take_longest(edit board, want, (try board.length_of(want)) + 1)
+}

@@ -27,8 +27,10 @@ pub fn ask(
   reporter: Str = "maya",
   seconds: Int = 60,
   now: Int = 0,
+  spare: Size = 0,
 ) {
-  shot = Shot(Ask { reporter, range: Range { earliest, latest }, seconds, format })
+  range = Range { earliest, latest }
+  shot = Shot(Ask { reporter, range, seconds, format, spare_seconds: spare })
   id = night.entries.size.zero_pad(6)
   night.entries.push(Entry { station, id, shot })
   planner.replan(edit night, now, entry => entry.id == id)
@@ -41,6 +43,16 @@ pub fn starts(night: Night) -> Text {
     .map(entry => match entry.shot.cue {
       none => "-"
       some(cue) => if cue.is_shared { "{cue.start}*" } else { "{cue.start}" }
+    })
+    .join(" ")
+}
+
+// The same, with each cue's length after its start.
+pub fn cues(night: Night) -> Text {
+  night.entries
+    .map(entry => match entry.shot.cue {
+      none => "-"
+      some(cue) => "{cue.start}+{cue.seconds()}{if cue.is_shared { "*" } else { "" }}"
     })
     .join(" ")
 }

@@ -47,10 +47,12 @@ pub fn replan(
   if freed is some(time) { board.mark_near(Timeline.of([time]), edit affected) }
 
   // Each of these may open time for another, and those who are waiting get it first. It ends
-  // because a step books someone, or else adds a report, or else moves one back to its time or its
-  // line, and none undoes an earlier kind.
+  // because a step books someone, or else lengthens a cue, or else adds a report, or else moves one
+  // back to its time or its line, and none undoes an earlier kind.
   var handfuls = handful.Searches(board, affected), wide_searches = limits.wide_searches
   while book_waiting(edit board, edit handfuls, affected, queue, wide_searches)
+      or extend_reports(edit board, affected, queue)
+      or lengthen_any(edit board, affected, queue, lengths.switch_to_longer)
       or for_any(
         edit board,
         affected,
@@ -174,6 +176,57 @@ fn for_any(
   }
 
   has_worked
+}
+
+// Takes the step for every short request that has a turn, and returns whether it worked for any.
+// Time that one moves out of is held for those who wait, so that the next can't take it first.
+fn lengthen_any(
+  edit board: Board,
+  affected: [Bool],
+  queue: [Want],
+  step: fn(edit Board, Want) -> Change?,
+) -> Bool {
+  short = queue.filter(want => lengths.is_short(board, want))
+  if short.is_empty() { return false }
+
+  var waiting = queue.filter(want => board.slot_of(want) is none), held = List<Report>()
+  has_worked = for_any(edit board, affected, short, (same, want) => {
+    change = step(edit same, want) else return false
+    for time in change.vacated() { held += hold_for_waiting(edit same, edit waiting, time) }
+    true
+  })
+
+  for report in held { board.release(report) }
+  has_worked
+}
+
+// Holds the least time for each who now has room near this time, and takes them off the list.
+fn hold_for_waiting(edit board: Board, edit waiting: List<Want>, time: Span) -> List<Report> {
+  var held = List<Report>()
+  board.steps += 8 * waiting.size
+  waiting.retain(want => {
+    if not board.around(want).overlaps(time) { return true }
+
+    group = Group(want, want.min_seconds)
+    report = Report { group, slot: board.first_slot(group) else return true }
+    board.hold(report)
+    held.push(report)
+    false
+  })
+
+  held
+}
+
+// A shared report is tried once, when the first of its stations has its turn.
+fn extend_reports(edit board: Board, affected: [Bool], queue: [Want]) -> Bool {
+  var tried = Set<Slot?>()
+  lengthen_any(edit board, affected, queue, (same, want) => {
+    if tried.has(same.slot_of(want)) { return none }
+
+    change = lengths.extend(edit same, want)
+    tried.add(same.slot_of(want))
+    change
+  })
 }
 
 // Gives a station that's sharing a report of its own, if there's free time for one, or if moving a

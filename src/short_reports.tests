@@ -39,6 +39,8 @@ fn ask(name: Str, length: Str, range: Str, format: Str = "exclusive") -> Asked {
 
 fn Asked.now(self) -> Reply { reread(@station, @reply) }
 
+fn Asked.cancel(self) { expect @station.delete(path(@reply)).status() == 200 }
+
 fn times_at(reply: Reply, field: Str) -> Text {
   "{reply.text_at("{field}.start")[11..19]}-{reply.text_at("{field}.end")[11..19]}"
 }
@@ -163,6 +165,9 @@ test "a request takes a gap that's too short for all of it, and nobody else's cu
     expect ktop.shown() == "booked 20:01:15-20:02:05"
     expect others.all(each => each.now().body == each.reply.body)
     expect desk().get("/rundown").json_at("reports.1.cut_short") == "false"
+
+    others[1].cancel()
+    expect ktop.shown() == "booked 20:01:15-20:02:45"
   })
 }
 
@@ -191,12 +196,23 @@ test "calling off gives a report on air the length that it was booked for, and n
     kabc = ask("kabc", "60", "20:08:15")
     wxyz = ask("wxyz", "300-600", "20:00:00")
     wait_until("20:00:05")
-    _ = kabc.station.delete(path(kabc.reply))
+    kabc.cancel()
     speech = speech_at("20:02:00", 60)
     expect wxyz.shown() == "on_air cut 20:00:00-20:02:00"
 
     restart()
     call_off(speech)
     expect wxyz.shown() == "on_air 20:00:00-20:08:00"
+  })
+}
+
+test "a displaced request is rebooked short, and grows when the interruption is called off" {
+  with_one_line(() => {
+    wxyz = ask("wxyz", "60-90", "20:00:00")
+    wait_until("19:30:00")
+    speech = speech_at("20:01:10", 300)
+    expect speech.int_at("displaced.size") == 1 and wxyz.shown() == "booked 20:00:00-20:01:10"
+    call_off(speech)
+    expect wxyz.shown() == "booked 20:00:00-20:01:30"
   })
 }

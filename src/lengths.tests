@@ -1,0 +1,68 @@
+import ./night { Night }
+import ./nights { ask, cancel, cues, night_with_lines }
+import ./planner
+import ./shot { Range }
+
+// Neither search runs, as happens in a crowd. They'd hide a wrong order of turns.
+fn replan_unsearched(edit night: Night) {
+  planner.replan(edit night, 0, _ => false)
+  expect night.is_safe()
+}
+
+fn widen(edit night: Night, at: Size, latest: Int) {
+  night.entries[at].shot.set_range(Range { ..night.entries[at].shot.ask.range, latest })
+}
+
+test "a report that grows keeps its start if that gives it as much, and otherwise moves" {
+  (next, expected) = each((270, "- - 270+60 170+90"), (269, "- - 269+60 100+90"))
+  var night = night_with_lines(1)
+  ask(edit night, "a", 100, 100)
+  ask(edit night, "b", 210, 210, seconds: 20)
+  ask(edit night, "c", next, next)
+  ask(edit night, "d", 100, 170, seconds: 90, spare: 60)
+  for at in 0..2 { night.entries[at].shot.cancel() }
+  replan_unsearched(edit night)
+  expect cues(night) == expected
+}
+
+test "a shared report grows to the most that all its stations allow, unless it's firm" {
+  (now, expected) = each((70, "- 100+75* 100+75*"), (71, "- 100+50* 100+50*"))
+  var night = night_with_lines(1)
+  ask(edit night, "a", 100, 100, :shared, seconds: 50)
+  ask(edit night, "b", 100, 100, :shared, seconds: 90, spare: 60)
+  ask(edit night, "c", 100, 100, :shared, seconds: 75, spare: 60)
+  cancel(edit night, 0, now)
+  expect cues(night) == expected
+}
+
+test "a short request joins a longer report as it stands" {
+  var night = night_with_lines(1)
+  ask(edit night, "a", 140, 140, :shared, seconds: 80)
+  ask(edit night, "b", 100, 100, :shared, seconds: 90, spare: 60)
+  widen(edit night, 1, 140)
+  replan_unsearched(edit night)
+  expect cues(night) == "140+80* 140+80*"
+}
+
+test "freed time goes to a short request before a split, which never costs a station seconds" {
+  (is_short, expected) = each((true, "- 200+60* 200+60* 40+90"), (false, "- 100+60 200+60"))
+  var night = night_with_lines(1)
+  ask(edit night, "a", 100, 100, seconds: 90)
+  for station in ["b", "c"] { ask(edit night, station, 100, 200, :shared, spare: 50) }
+  if is_short { ask(edit night, "d", 40, 40, seconds: 90, spare: 40) }
+  cancel(edit night, 0)
+  expect cues(night) == expected
+}
+
+test "time that a short request moves out of goes to one who waits, before another who is short" {
+  var night = night_with_lines(1)
+  ask(edit night, "blocker", 200, 200)
+  ask(edit night, "mover", 160, 160, seconds: 90, spare: 60)
+  ask(edit night, "neighbor", 100, 100, seconds: 90, spare: 40)
+  ask(edit night, "waiting", 165, 165, seconds: 25)
+  expect cues(night) == "200+60 160+30 100+50 -"
+
+  widen(edit night, 1, 270)
+  replan_unsearched(edit night)
+  expect cues(night) == "200+60 270+90 100+55 165+25"
+}
