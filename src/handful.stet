@@ -13,13 +13,16 @@ const max_rivals = clusters.max_size - 1
 // The booked requests that may be moved or merged to make room for one.
 pub type Rivals = List<Want> where it.size <= max_rivals
 
-// A subset of a request and its rivals, with one bit for each.
+// A subset of a request and its rivals, with one bit for each, or for each part that stays
+// together.
 type Subset = Int where 0 <= it < 2 << max_rivals
 
 // A report that a layout could have.
 data Choice { serves: Subset, group: Group }
 
 fn Choice.is_among(self, requests: Subset) -> Bool { @serves & requests == @serves }
+
+fn Choice.is_one_part(self) -> Bool { @serves.count_ones() == 1 }
 
 // The searches of one change.
 pub type Searches {
@@ -51,8 +54,16 @@ pub fn Searches.start_again(edit self, board: Board, take is_affected: List<Bool
 // A cue of at least `seconds` for this request.
 pub data Goal { want: Want, seconds: Length, means: Means }
 
+// Whether the two share a report now, and may go on doing so. A request that's searched for at the
+// length that it already has is to be split off.
+fn Goal.may_stay_together(self, board: Board, first: Group, later: Group) -> Bool {
+  want = first.members[0]
+  board.slot_of(want) == board.slot_of(later.members[0])
+    and not (want == @want and board.length_of(want) == @seconds)
+}
+
 // Books the request and keeps its rivals booked, or returns none and changes nothing. By moving,
-// it gets a report of its own, even if it has a shared one, and nobody gets new company.
+// nobody gets new company.
 pub fn Searches.make_room(edit self, edit board: Board, goal: Goal) -> Change? {
   want = goal.want
   handfuls = @rivals_of(edit board, want)
@@ -125,13 +136,17 @@ fn Searches.make_room_among(
     before.push_unique(board.report_of(rival) else panic("a rival has no cue"))
   }
 
-  choices = list_choices(board, goal, rivals)
+  if board.report_of(goal.want) is some(own) { before.push_unique(own) }
+
+  var parts: List<Group> = [Group(goal.want, goal.seconds)]
+  for rival in rivals {
+    parts.push(Group(rival, board.length_of(rival) else panic("a rival has no cue")))
+  }
+
   for report in before { board.release(report) }
-  everyone = (2 << rivals.size) - 1
-  var hopeless = Hopeless()
-  layout = match among {
-    :one_reporter => @lay_out(edit board, choices, everyone, from: 0)
-    :cluster => @lay_out_cluster(edit board, choices, everyone, from: 0, edit hopeless)
+  var layout = @arrange(edit board, goal, parts, among)
+  if layout is not none and parts.any(part => part.min_seconds < part.max_seconds) {
+    layout = @keep_together(edit board, goal, parts, among) else layout
   }
 
   for report in before { board.hold(report) }
@@ -141,18 +156,57 @@ fn Searches.make_room_among(
   Change { before, after }
 }
 
+// A layout splits every report that it can. That could cost a station seconds, or take time that a
+// short request needs, so this returns one that keeps as many together as it can, if it can any.
+fn Searches.keep_together(
+  edit self,
+  edit board: Board,
+  goal: Goal,
+  singles: [Group],
+  among: Among,
+) -> List<Report>? {
+  var parts = List<Group>(), layout: List<Report>? = none
+  for at, single in singles {
+    parts.push(single)
+    for n in 0..parts.size - 1 {
+      if not goal.may_stay_together(board, parts[n], single) { continue }
+
+      var fewer = copy parts[..parts.size - 1]
+      fewer[n] = (copy parts[n]).merged(single) else continue
+      layout = @arrange(edit board, goal, fewer + singles[at + 1..], among) else continue
+      parts = fewer
+      break
+    }
+  }
+
+  layout
+}
+
+// Returns a layout in which each of the `parts` is in one report. Their reports have been released.
+fn Searches.arrange(
+  edit self,
+  edit board: Board,
+  goal: Goal,
+  parts: [Group],
+  among: Among,
+) -> List<Report>? {
+  choices = list_choices(board, goal, parts)
+  everyone = (1 << parts.size) - 1
+  var hopeless = Hopeless()
+  match among {
+    :one_reporter => @lay_out(edit board, choices, everyone, from: 0)
+    :cluster => @lay_out_cluster(edit board, choices, everyone, from: 0, edit hopeless)
+  }
+}
+
 // Reports of fewer stations come first, and otherwise they're in the order that they have now.
-fn list_choices(board: Board, goal: Goal, rivals: Rivals) -> List<Choice> {
-  Goal { want, seconds, means } = goal
-  var choices: List<Choice> = [Choice { serves: 1, group: Group(want, seconds) }]
-  for at, rival in rivals {
-    length = board.length_of(rival) else panic("a rival has no cue")
-    alone = Choice { serves: 2 << at, group: Group(rival, length) }
+fn list_choices(board: Board, goal: Goal, parts: [Group]) -> List<Choice> {
+  var choices = List<Choice>()
+  for at, part in parts {
+    alone = Choice { serves: 1 << at, group: part }
     choices += choices.filter_map(Choice { serves, group } => {
-      first = group.members[0]
-      is_new_company = first == want or board.slot_of(first) != board.slot_of(rival)
-      if is_new_company and means is :moving { return none }
-      Choice { serves: serves | alone.serves, group: try (copy group).merged(alone.group) }
+      if goal.means is :moving and not goal.may_stay_together(board, group, part) { return none }
+      Choice { serves: serves | alone.serves, group: try (copy group).merged(part) }
     })
 
     choices.push(alone)
@@ -215,7 +269,7 @@ fn might_fit(edit board: Board, choices: [Choice], left: Subset, from: Int) -> B
       if not choice.is_among(waiting) { continue }
 
       slot = board.first_slot(choice.group, from: start) else {
-        if choice.group.members.size == 1 { break }  // It's too late for that request.
+        if choice.is_one_part() { break }  // It's too late for that request.
         continue
       }
 
@@ -239,7 +293,7 @@ type Hopeless = Map<Subset, List<Prospects>>
 fn find_prospects(edit board: Board, choices: [Choice], left: Subset, from: Int) -> Prospects? {
   var prospects = Prospects()
   for choice in choices {
-    if choice.group.members.size > 1 or not choice.is_among(left) { continue }
+    if not (choice.is_one_part() and choice.is_among(left)) { continue }
 
     starts = board.starts_by_line(choice.group, from)
     if starts.all(start => start is none) { return none }

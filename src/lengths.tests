@@ -66,3 +66,31 @@ test "time that a short request moves out of goes to one who waits, before anoth
   replan_unsearched(edit night)
   expect cues(night) == "200+60 270+90 100+55 165+25"
 }
+
+test "others are moved to make a short report whole, even a shared one, but not for less" {
+  (latest, expected) = each((200, "- 200+60 100+90* 100+90*"), (199, "- 170+60 100+60* 100+60*"))
+  var night = night_with_lines(1)
+  ask(edit night, "a", 240, 240)
+  ask(edit night, "b", 170, latest)
+  for station in ["c", "d"] {
+    ask(edit night, station, 100, 100, :shared, seconds: 90, spare: 30)
+  }
+
+  cancel(edit night, 0)
+  expect cues(night) == expected
+}
+
+// There's time for "c" and "d" to have a report each, or for "e" to be whole, but not for both.
+test "making one request whole doesn't split others into time that another short one needs" {
+  var night = night_with_lines(1)
+  ask(edit night, "a", 170, 170, seconds: 20)
+  ask(edit night, "b", 330, 330, seconds: 20)
+  for station in ["c", "d"] { ask(edit night, station, 230, 230, :shared, seconds: 20) }
+  ask(edit night, "first", 100, 100, seconds: 90, spare: 30)
+  ask(edit night, "e", 260, 260, seconds: 90, spare: 30)
+  expect cues(night) == "170+20 330+20 230+20* 230+20* 100+60 260+60"
+
+  for (at, latest) in [(0, 201), (1, 360), (2, 330), (3, 330)] { widen(edit night, at, latest) }
+  planner.replan(edit night, 0, _ => true)
+  expect cues(night) == "200+20 360+20 230+20* 230+20* 100+90 260+90"
+}

@@ -53,6 +53,12 @@ pub fn replan(
   while book_waiting(edit board, edit handfuls, affected, queue, wide_searches)
       or extend_reports(edit board, affected, queue)
       or lengthen_any(edit board, affected, queue, lengths.switch_to_longer)
+      or lengthen_any(
+        edit board,
+        affected,
+        queue,
+        (same, want) => make_whole(edit same, edit handfuls, want),
+      )
       or for_any(
         edit board,
         affected,
@@ -227,6 +233,12 @@ fn extend_reports(edit board: Board, affected: [Bool], queue: [Want]) -> Bool {
     tried.add(same.slot_of(want))
     change
   })
+}
+
+// Gives a short request its whole length, if moving a handful of others makes room for that.
+fn make_whole(edit board: Board, edit handfuls: handful.Searches, want: Want) -> Change? {
+  if not lengths.is_short(board, want) { return none }
+  handfuls.make_room(edit board, Goal { want, seconds: want.seconds, means: :moving })
 }
 
 // Gives a station that's sharing a report of its own, if there's free time for one, or if moving a
