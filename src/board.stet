@@ -50,6 +50,8 @@ pub type Board {
   slots: List<Slot?>,
   // The same, before the planner moved anything.
   original_slots: List<Slot?> = [],
+  // How long the cues in those slots were.
+  original_lengths: List<Int>,
   // How many times the planner has placed a station, which is what most of its time goes on.
   pub readonly placements: Int = 0,
   // How many times a search has had to pass over a start for the reporter's rest.
@@ -84,6 +86,7 @@ pub fn Board.new(night: Night, now: Int, limits: Limits) -> Board {
     longest_line_switch: night.lines.map((_, needs) => needs.switch_seconds).max() else 0,
     stations: List.filled(stations.size, Timeline()),
     slots: List.filled(night.entries.size, none),
+    original_lengths: night.entries.map(entry => entry.shot.cue?.seconds() else 0),
     limits,
   }
 
@@ -261,11 +264,12 @@ fn Board.reach(self, want: Want) -> Span {
   }
 }
 
-// Returns the times that the planner has moved requests out of.
+// Returns the times that the planner has moved requests out of, or shortened them in.
 pub fn Board.vacated(self) -> Timeline {
   Timeline.of(@wants.filter_map(want => {
     before = try @original_slot_of(want)
-    if @slot_of(want) == before { return none }
+    is_shortened = want.is_flexible() and (try @length_of(want)) < @original_lengths[want.entry]
+    if @slot_of(want) == before and not is_shortened { return none }
     Span { start: before.start, end: before.start + want.seconds }
   }))
 }
@@ -362,29 +366,31 @@ pub fn Board.cue_of(self, want: Want) -> Cue? {
   }
 }
 
-// Adds the request to the earliest report of at least `seconds` that can take it as it stands.
-pub fn Board.join(edit self, want: Want, seconds: Length) -> Change? {
+// Adds the request to the earliest report that can give it at least `seconds` without moving. That
+// report ends up to `trim` seconds sooner.
+pub fn Board.join(edit self, want: Want, seconds: Length, trim: Size = 0) -> Change? {
   if not want.may_share { return none }
 
   group = Group(want, seconds)
-  host = copy @report_at(want.reporter, try @first_to_join(group, want.station))
-  merged = (copy host.group).merged(group) else panic("it was just found to be compatible")
+  host = copy @report_at(want.reporter, try @first_to_join(group, want.station, trim))
+  merged = host.group.shortened(trim).merged(group) else panic("it was just found to be compatible")
   @seat(want, Report { group: merged, slot: host.slot }, host)
 }
 
-fn Board.first_to_join(edit self, group: Group, station: Size) -> Int? {
+fn Board.first_to_join(edit self, group: Group, station: Size, trim: Size) -> Int? {
   busy = @reporters[group.reporter].busy
   from = max(group.range.earliest, @opens)
   for Span { start, end } in busy.spans[busy.position(from)..] {
     if start > group.range.latest { break }
     @steps += 1
-    if start < from or not (group.seconds <= end - start <= group.max_seconds) { continue }
+    if start < from or not (group.seconds <= end - start <= group.max_seconds + trim) { continue }
 
     host = (@reporters[group.reporter].movable.get(start) else continue).group
-    (can_merge, stations) = (host.can_merge(group), host.members.size)
+    seconds = max(host.length_less(trim), group.seconds)
+    can_merge = seconds <= group.max_seconds and host.is_compatible(group)
+    stations = host.members.size
     @steps += 16 + stations
-    if can_merge
-        and @stations[station].first_free(edit @steps, start, start, end - start) == start {
+    if can_merge and @stations[station].first_free(edit @steps, start, start, seconds) == start {
       return start
     }
   }

@@ -56,9 +56,18 @@ pub fn Group.with_length(self, seconds: Length) -> Group {
   Group { ..self, seconds }
 }
 
+// The report's length if it gives up as many of these seconds as its stations allow.
+pub fn Group.length_less(self, seconds: Size) -> Length { max(@seconds - seconds, @min_seconds) }
+
+pub fn Group.shortened(self, seconds: Size) -> Group { @with_length(@length_less(seconds)) }
+
 pub fn Group.can_merge(self, other: Group) -> Bool {
+  max(@seconds, other.seconds) <= min(@max_seconds, other.max_seconds) and @is_compatible(other)
+}
+
+// Whether the two could merge, apart from their lengths.
+pub fn Group.is_compatible(self, other: Group) -> Bool {
   @reporter == other.reporter
-    and max(@seconds, other.seconds) <= min(@max_seconds, other.max_seconds)
     and max(@range.earliest, other.range.earliest) <= min(@range.latest, other.range.latest)
     and @members.all(want => want.may_share)
     and other.members.all(

@@ -5,8 +5,7 @@
 import ./board { Board, Change, Report }
 import ./clusters
 import ./group { Group, Want }
-import ./rearrange { Means }
-import ./shot { Length }
+import ./rearrange { Goal }
 
 const max_rivals = clusters.max_size - 1
 
@@ -51,15 +50,12 @@ pub fn Searches.start_again(edit self, board: Board, take is_affected: List<Bool
   }
 }
 
-// A cue of at least `seconds` for this request.
-pub data Goal { want: Want, seconds: Length, means: Means }
-
 // Whether the two share a report now, and may go on doing so. A request that's searched for at the
 // length that it already has is to be split off.
-fn Goal.may_stay_together(self, board: Board, first: Group, later: Group) -> Bool {
+fn may_stay_together(board: Board, goal: Goal, first: Group, later: Group) -> Bool {
   want = first.members[0]
   board.slot_of(want) == board.slot_of(later.members[0])
-    and not (want == @want and board.length_of(want) == @seconds)
+    and not (want == goal.want and board.length_of(want) == goal.seconds)
 }
 
 // Books the request and keeps its rivals booked, or returns none and changes nothing. By moving,
@@ -143,6 +139,11 @@ fn Searches.make_room_among(
     parts.push(Group(rival, board.length_of(rival) else panic("a rival has no cue")))
   }
 
+  if goal.trim > 0 {
+    if parts.all(part => part.seconds == part.min_seconds) { return none }
+    parts = parts.map(part => part.shortened(goal.trim))
+  }
+
   for report in before { board.release(report) }
   var layout = @arrange(edit board, goal, parts, among)
   if layout is not none and parts.any(part => part.min_seconds < part.max_seconds) {
@@ -169,7 +170,7 @@ fn Searches.keep_together(
   for at, single in singles {
     parts.push(single)
     for n in 0..parts.size - 1 {
-      if not goal.may_stay_together(board, parts[n], single) { continue }
+      if not may_stay_together(board, goal, parts[n], single) { continue }
 
       var fewer = copy parts[..parts.size - 1]
       fewer[n] = (copy parts[n]).merged(single) else continue
@@ -205,7 +206,7 @@ fn list_choices(board: Board, goal: Goal, parts: [Group]) -> List<Choice> {
   for at, part in parts {
     alone = Choice { serves: 1 << at, group: part }
     choices += choices.filter_map(Choice { serves, group } => {
-      if goal.means is :moving and not goal.may_stay_together(board, group, part) { return none }
+      if goal.means is :moving and not may_stay_together(board, goal, group, part) { return none }
       Choice { serves: serves | alone.serves, group: try (copy group).merged(part) }
     })
 

@@ -2,6 +2,7 @@
 // so that takes only a few tries.
 import ./board { Board, Change, Report }
 import ./group { Group, Want }
+import ./shot { Length }
 
 // Keeps the change for the highest number, from `low` through `high`, for which the attempt works.
 // It gives up at once if `low` doesn't.
@@ -43,20 +44,25 @@ pub fn is_short(board: Board, want: Want) -> Bool {
   want.is_flexible() and board.length_of(want) is some(seconds) and seconds < want.seconds
 }
 
-// Makes the request's report as long as free time allows, for all of its stations. It keeps its
-// start if that gives it as much.
-pub fn extend(edit board: Board, want: Want) -> Change? {
+// Makes the request's report as long as free time allows, up to `most`, for all of its stations. It
+// keeps its start if that gives it as much.
+pub fn extend(edit board: Board, want: Want, most: Length) -> Change? {
   report = copy try board.report_of(want)
-  highest(edit board, report.group.seconds + 1, report.group.max_seconds, (same, seconds) => {
-    group = report.group.with_length(seconds)
-    same.release(report)
-    slot = same.slot_like(group, report.slot) else same.first_slot(group)
-    same.hold(report)
+  highest(
+    edit board,
+    report.group.seconds + 1,
+    min(most, report.group.max_seconds),
+    (same, seconds) => {
+      group = report.group.with_length(seconds)
+      same.release(report)
+      slot = same.slot_like(group, report.slot) else same.first_slot(group)
+      same.hold(report)
 
-    change = Change { before: [report], after: [Report { group, slot: try slot }] }
-    same.replace(change.before, change.after)
-    change
-  })
+      change = Change { before: [report], after: [Report { group, slot: try slot }] }
+      same.replace(change.before, change.after)
+      change
+    },
+  )
 }
 
 // Takes the request out of its report, if it can have a longer one in free time or by joining.

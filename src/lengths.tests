@@ -94,3 +94,33 @@ test "making one request whole doesn't split others into time that another short
   planner.replan(edit night, 0, _ => true)
   expect cues(night) == "200+20 360+20 230+20* 230+20* 100+90 260+90"
 }
+
+test "those who are shortened give up the same, as far as their minimums allow" {
+  (spare, expected) = each((40, "100+45 155+45 210+20"), (10, "100+50 160+40 210+20"))
+  var night = night_with_lines(1)
+  ask(edit night, "a", 100, 100, spare: spare)
+  ask(edit night, "b", 100, 170, spare: 40)
+  ask(edit night, "c", 210, 210, seconds: 20)
+  expect cues(night) == expected
+}
+
+test "a report in a crowd is shortened too, and the rest stay as they are" {
+  var night = night_with_lines(1)
+  for n in 0..12 {
+    ask(edit night, "s{n}", 100 + 70 * n, 100 + 70 * n, spare: 15 + 20 * (n / 11))
+  }
+
+  before = cues(night)
+  ask(edit night, "new", 100, 915, seconds: 10)
+  expect cues(night) == "{before.replace("870+60", "870+35")} 915+10"
+}
+
+test "in a crowd, a request gets a place in a report that ends before its station is needed" {
+  var night = night_with_lines(2)
+  ask(edit night, "a", 100, 100, :shared, spare: 30)
+  ask(edit night, "b", 140, 140, reporter: "omar")
+  ask(edit night, "b", 500, 500, :shared, spare: 40)
+  night.entries[2].shot.set_range(Range { earliest: 100, latest: 100 })
+  replan_unsearched(edit night)
+  expect cues(night) == "100+40* 140+60 100+40*"
+}

@@ -2,13 +2,16 @@
 import ./board { Board, Change, Report, Slot }
 import ./effort { Limits }
 import ./group { Group, Want }
-import ./handful { Goal }
+import ./handful
 import ./lengths
 import ./night { Entry, Night }
-import ./rearrange { Means }
+import ./rearrange { Goal, Means }
 import ./shot { Cue, Length }
 import ./timeline { Span, Timeline }
 import ./times
+
+// No report has more seconds than this to give up.
+const most_to_trim = 3_600
 
 // Displaced stations go first, starting with the one whose range ends soonest. The rest go in the
 // order that they asked.
@@ -57,7 +60,7 @@ pub fn replan(
         edit board,
         affected,
         queue,
-        (same, want) => make_whole(edit same, edit handfuls, want),
+        (same, want) => lengthen_by_moving(edit same, edit handfuls, want, want.seconds),
       )
       or for_any(
         edit board,
@@ -102,6 +105,7 @@ fn book_waiting(
   wide_searches: Int,
 ) -> Bool {
   var searches = 0
+  is_anyone_flexible = queue.any(want => want.is_flexible())
   for_any(edit board, affected, queue, (same, want) => {
     if same.slot_of(want) is not none { return false }
     if book_alone(edit same, want) { return true }
@@ -110,8 +114,10 @@ fn book_waiting(
       searches < wide_searches and same.placements < same.limits.placements and same.may_search()
     may_search_widely = has_time and affected[want.entry]
     if may_search_widely { searches += 1 }
+
     search(edit same, edit handfuls, want, want.seconds, may_search_widely) is not none
       or book_shorter(edit same, edit handfuls, want, may_search_widely)
+      or (is_anyone_flexible and shorten_others(edit same, edit handfuls, want, may_search_widely))
   })
 }
 
@@ -122,16 +128,13 @@ fn search(
   want: Want,
   seconds: Length,
   may_search_widely: Bool,
+  trim: Size = 0,
 ) -> Change? {
-  goal = Goal { want, seconds, means: :moving }
-  make_room(edit board, edit handfuls, goal, may_search_widely)
-    else board.join(want, seconds)
-    else make_room(
-      edit board,
-      edit handfuls,
-      Goal { ..goal, means: :moving_and_merging },
-      may_search_widely,
-    )
+  moving = Goal { want, seconds, means: :moving, trim }
+  merging = Goal { ..moving, means: :moving_and_merging }
+  make_room(edit board, edit handfuls, moving, may_search_widely)
+    else board.join(want, seconds, trim)
+    else make_room(edit board, edit handfuls, merging, may_search_widely)
 }
 
 // The wide search moves fewer reports, and the search among a handful merges fewer.
@@ -143,12 +146,10 @@ fn make_room(
 ) -> Change? {
   if not may_search_widely { return handfuls.make_room(edit board, goal) }
 
-  group = Group(goal.want, goal.seconds)
   match goal.means {
-    :moving =>
-      rearrange.make_room(edit board, group, goal.means) else handfuls.make_room(edit board, goal)
+    :moving => rearrange.make_room(edit board, goal) else handfuls.make_room(edit board, goal)
     :moving_and_merging =>
-      handfuls.make_room(edit board, goal) else rearrange.make_room(edit board, group, goal.means)
+      handfuls.make_room(edit board, goal) else rearrange.make_room(edit board, goal)
   }
 }
 
@@ -167,6 +168,32 @@ fn book_shorter(
       make_room(edit same, edit handfuls, Goal { want, seconds, means }, may_search_widely)
     }) is not none
   })
+}
+
+// Books the request at its minimum, so that whoever gives up most gives up as little as can be.
+fn shorten_others(
+  edit board: Board,
+  edit handfuls: handful.Searches,
+  want: Want,
+  may_search_widely: Bool,
+) -> Bool {
+  change = lengths.highest(edit board, -most_to_trim, -1, (same, gain) => {
+    search(edit same, edit handfuls, want, want.min_seconds, may_search_widely, trim: -gain)
+  }) else return false
+
+  // The search shortened all that it looked at. Those who needn't have been get their seconds back
+  // before anyone else can take them.
+  for was in change.before {
+    _ = lengths.extend(edit board, was.group.members[0], was.group.seconds)
+  }
+
+  for was in change.before {
+    for other in was.group.members {
+      _ = lengthen_by_moving(edit board, edit handfuls, other, was.group.seconds)
+    }
+  }
+
+  true
 }
 
 // Takes the step for every request that has a turn, and returns whether it worked for any.
@@ -229,16 +256,21 @@ fn extend_reports(edit board: Board, affected: [Bool], queue: [Want]) -> Bool {
   lengthen_any(edit board, affected, queue, (same, want) => {
     if tried.has(same.slot_of(want)) { return none }
 
-    change = lengths.extend(edit same, want)
+    change = lengths.extend(edit same, want, want.seconds)
     tried.add(same.slot_of(want))
     change
   })
 }
 
-// Gives a short request its whole length, if moving a handful of others makes room for that.
-fn make_whole(edit board: Board, edit handfuls: handful.Searches, want: Want) -> Change? {
-  if not lengths.is_short(board, want) { return none }
-  handfuls.make_room(edit board, Goal { want, seconds: want.seconds, means: :moving })
+// Gives a booked request all of these seconds, if moving a handful of others makes room for that.
+fn lengthen_by_moving(
+  edit board: Board,
+  edit handfuls: handful.Searches,
+  want: Want,
+  seconds: Length,
+) -> Change? {
+  if (try board.length_of(want)) >= seconds { return none }
+  handfuls.make_room(edit board, Goal { want, seconds, means: :moving })
 }
 
 // Gives a station that's sharing a report of its own, if there's free time for one, or if moving a

@@ -2,7 +2,8 @@
 // the best layout is NP-hard, so this is a search of bounded size, which starts from the layout as
 // it is and disturbs only the reports that get in the way.
 import ./board { Board, Change, Report }
-import ./group { Group }
+import ./group { Group, Want }
+import ./shot { Length }
 
 const max_nearby = 24
 const max_rounds = 20
@@ -16,16 +17,20 @@ type Place = mover(Size) | stayer(Size)
 
 pub type Means = moving | moving_and_merging
 
-// Books the group and keeps every other report booked, or returns none and changes nothing.
-pub fn make_room(edit board: Board, group: Group, means: Means) -> Change? {
+// A cue of at least `seconds` for this request, for which each other report may give up `trim`.
+pub data Goal { want: Want, seconds: Length, means: Means, trim: Size = 0 }
+
+// Books the request and keeps every other report booked, or returns none and changes nothing.
+pub fn make_room(edit board: Board, goal: Goal) -> Change? {
+  group = Group(goal.want, goal.seconds)
   own = board.reports_near(group, max_nearby, reporter => reporter == group.reporter)
-  if make_room_among(edit board, group, own, means) is some(change) { return change }
+  if make_room_among(edit board, goal, own) is some(change) { return change }
 
   // In a wide range, the reports that could be merged may be far apart.
-  if means is :moving_and_merging {
+  if goal.means is :moving_and_merging {
     shareable = board.shareable_reports(group, max_nearby)
     if not shareable.all(report => own.has(report))
-        and make_room_among(edit board, group, shareable, means) is some(change) {
+        and make_room_among(edit board, goal, shareable) is some(change) {
       return change
     }
   }
@@ -33,13 +38,18 @@ pub fn make_room(edit board: Board, group: Group, means: Means) -> Change? {
   // Other reporters' reports only matter if a line or a station is what's short.
   anyones = board.reports_near(group, max_nearby, _ => true)
   if anyones.all(report => report.group.reporter == group.reporter) { return none }
-  make_room_among(edit board, group, anyones, means)
+  make_room_among(edit board, goal, anyones)
 }
 
-fn make_room_among(edit board: Board, group: Group, nearby: [Report], means: Means) -> Change? {
+fn make_room_among(edit board: Board, goal: Goal, nearby: [Report]) -> Change? {
+  if goal.trim > 0 and nearby.all(report => report.group.seconds == report.group.min_seconds) {
+    return none
+  }
+
   for report in nearby { board.lift(report) }
 
-  var layout = Layout { movers: [group], stayers: nearby }
+  stayers = nearby.map(Report { group, slot } => Report { group: group.shortened(goal.trim), slot })
+  var layout = Layout { movers: [Group(goal.want, goal.seconds)], stayers }
   for _ in 0..max_rounds {
     var placed = List<Report>()
     stuck = layout.place_until_stuck(edit board, edit placed)
@@ -47,7 +57,7 @@ fn make_room_among(edit board: Board, group: Group, nearby: [Report], means: Mea
 
     for report in placed { board.lift(report) }
     if stuck == :mover(0) { break }  // It doesn't fit even by itself.
-    if not (means is :moving_and_merging and layout.merge(edit board, stuck)) {
+    if not (goal.means is :moving_and_merging and layout.merge(edit board, stuck)) {
       layout.promote(stuck)
     }
   }

@@ -193,8 +193,9 @@ test "others are moved for a shorter cue only if need be, and then as far as hel
 
 test "calling off gives a report on air the length that it was booked for, and no more" {
   with_one_line(() => {
-    kabc = ask("kabc", "60", "20:08:15")
     wxyz = ask("wxyz", "300-600", "20:00:00")
+    kabc = ask("kabc", "60", "20:08:15")
+    expect wxyz.shown() == "booked 20:00:00-20:08:00"
     wait_until("20:00:05")
     kabc.cancel()
     speech = speech_at("20:02:00", 60)
@@ -214,5 +215,85 @@ test "a displaced request is rebooked short, and grows when the interruption is 
     expect speech.int_at("displaced.size") == 1 and wxyz.shown() == "booked 20:00:00-20:01:10"
     call_off(speech)
     expect wxyz.shown() == "booked 20:00:00-20:01:30"
+  })
+}
+
+test "a shared report ends sooner to let stations in, and later again when they leave" {
+  with_one_line(() => {
+    wxyz = ask("wxyz", "60-90", "20:00:00", "shared")
+    expect wxyz.shown() == "booked 20:00:00-20:01:30"
+    kabc = ask("kabc", "45-75", "20:00:00", "shared")
+    expect [wxyz, kabc].all(each => each.shown() == "booked 20:00:00-20:01:15*")
+    expect wxyz.station.get("/requests?after=1").text_at("requests.0.cue.end") == at("20:01:15")
+
+    ktop = ask("ktop", "60", "20:00:00", "shared")
+    expect [wxyz, kabc, ktop].all(each => each.shown() == "booked 20:00:00-20:01:00*")
+    rundown = desk().get("/rundown")
+    expect rundown.int_at("reports.size") == 1 and rundown.json_at("reports.0.cut_short") == "false"
+
+    kxan = ask("kxan", "30-50", "20:00:00", "shared")
+    expect kxan.shown() == "waiting"
+    expect desk().get("/rundown").json_at("reports") == rundown.json_at("reports")
+
+    ktop.cancel()
+    expect [wxyz, kabc].all(each => each.shown() == "booked 20:00:00-20:01:15*")
+    wxyz.cancel()
+    for _ in 0..2 {
+      expect [kabc, kxan].all(each => each.shown() == "booked 20:00:00-20:00:50*")
+      restart()
+    }
+  })
+}
+
+test "a report is shortened for an exclusive request, which then has all the time that's free" {
+  with_one_line(() => {
+    wxyz = ask("wxyz", "60-90", "20:00:00", "shared")
+    kabc = ask("kabc", "60-90", "20:00:00-20:01:15")
+    expect (wxyz.shown(), kabc.shown()) == ("booked 20:00:00-20:01:00", "booked 20:01:15-20:02:45")
+  })
+}
+
+test "only those who are in the way are shortened, and no more than they have to be" {
+  with_one_line(() => {
+    (wxyz, kabc) = (ask("wxyz", "30-60", "20:00:00"), ask("kabc", "30-60", "20:02:20"))
+    expect ask("ktop", "55-90", "20:01:00-20:01:30").shown() == "booked 20:01:10-20:02:05"
+    expect wxyz.shown() == "booked 20:00:00-20:00:55" and kabc.now().body == kabc.reply.body
+  })
+}
+
+test "freed time goes to one who waits before one who is short" {
+  with_one_line(() => {
+    wxyz = ask("wxyz", "60-120", "20:00:00")
+    kabc = ask("kabc", "60", "20:01:15")
+    ktop = ask("ktop", "30", "20:01:45")
+    expect (wxyz.shown(), ktop.shown()) == ("booked 20:00:00-20:01:00", "waiting")
+    kabc.cancel()
+    expect (wxyz.shown(), ktop.shown()) == ("booked 20:00:00-20:01:30", "booked 20:01:45-20:02:15")
+    ktop.cancel()
+    expect wxyz.shown() == "booked 20:00:00-20:02:00"
+  })
+}
+
+test "a report is moved to give another its whole length back" {
+  with_one_line(() => {
+    wxyz = ask("wxyz", "60-90", "20:00:00")
+    kabc = ask("kabc", "60", "20:01:15-20:02:00")
+    ktop = ask("ktop", "60", "20:02:30")
+    expect [wxyz, kabc, ktop].map(each => each.shown())
+      == ["booked 20:00:00-20:01:00", "booked 20:01:15-20:02:15", "booked 20:02:30-20:03:30"]
+    ktop.cancel()
+    expect (wxyz.shown(), kabc.shown()) == ("booked 20:00:00-20:01:30", "booked 20:01:45-20:02:45")
+  })
+}
+
+test "a firm cue isn't shortened for anyone" {
+  (now, expected, kabc_expected) = each(
+    ("19:59:30", "booked 20:00:00-20:01:00", "booked 20:01:15-20:02:15"),
+    ("19:59:40", "booked 20:00:00-20:01:30", "waiting"),
+  )
+  with_one_line(() => {
+    wxyz = ask("wxyz", "60-90", "20:00:00", "shared")
+    wait_until(now)
+    expect ask("kabc", "60", "20:01:15").shown() == kabc_expected and wxyz.shown() == expected
   })
 }
