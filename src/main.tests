@@ -50,6 +50,27 @@ test "a request, a withdrawn consent and an interruption may come in any order" 
   })
 }
 
+test "two new lengths and a request that needs their seconds may come in any order" {
+  with_server(() => {
+    set_up_maya()
+    (wxyz, kabc, ktop) = (new_station("wxyz"), new_station("kabc"), new_station("ktop"))
+    sharing = [wxyz, kabc].map(station => ask(station, "10:00:00", "10:00:00", "shared"))
+    (first, second, third) = simulate(
+      only: [],
+      () => tasks.all(
+        () => wxyz.put("{path(sharing[0])}/length", `{"min_seconds":30,"seconds":90}`),
+        () => kabc.put("{path(sharing[1])}/length", `{"min_seconds":40,"seconds":75}`),
+        () => ask(ktop, "10:00:55", "10:00:55", "exclusive"),
+      ),
+    )
+    expect (first.status(), second.status(), third.status()) == (200, 200, 201)
+
+    rundown = desk().get("/rundown")
+    expect rundown.int_at("reports.size") == 2 and rundown.int_at("unbooked.size") == 0
+    expect rundown.text_at("reports.0.end") == at("10:00:45")
+  })
+}
+
 test "a report gets its ending back unless a request for that time is booked first" {
   with_server(() => {
     set_up_maya()
@@ -128,6 +149,7 @@ fn set_up_station(name: Str) -> Customer {
   _ = ask_with_minimum(station, "09:02:00", "09:03:10", "shared")
   later = ask_with_minimum(station, "09:30:00", "09:35:00", "exclusive")
   _ = move_range(station, later, "09:30:00", "09:40:00")
+  _ = station.put("{path(later)}/length", `{"min_seconds":45,"seconds":60}`)
 
   speech = json.object().put("reason", "a").put("start", at("09:30:00")).put("seconds", 60)
   id = desk().post("/interruptions", speech.finish()).text_at("id")
@@ -149,6 +171,7 @@ fn set_up_lone_station(name: Str) -> Customer {
   asked = ask_with_minimum(station, "{hour}:02:00", "{hour}:03:00", "exclusive")
   _ = station.put("{path(asked)}/consent", "")
   _ = move_range(station, asked, "{hour}:02:00", "{hour}:10:00")
+  _ = station.put("{path(asked)}/length", `{"min_seconds":45,"seconds":60}`)
   Customer { people: [station], staff: [desk()], staff_only: desk_routes }
 }
 

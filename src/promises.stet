@@ -1,6 +1,6 @@
 // What one change may do to one request. `State.rules` asks these of every request that it saves.
 // They share no code with the planner, so that one slip can't be in both.
-import ./shot { Ask, Cue, Shot }
+import ./shot { Cue, Shot }
 import ./times
 
 // A report stops being shared when the other stations drop out.
@@ -56,11 +56,13 @@ pub fn has_same_wishes(was: Shot?, new: Shot?) -> Bool {
     and a.is_canceled == b.is_canceled
 }
 
-// A station can cancel a request, give it a new range, or consent. It can't make it another one.
+// A station can cancel a request, give it a new range or length, or consent. It can't make it
+// another one.
 pub fn is_same_request(was: Shot?, new: Shot?) -> Bool {
   before = was else return true
   new is some(after)
-    and after.ask == Ask { ..before.ask, range: after.ask.range }
+    and after.ask.reporter == before.ask.reporter
+    and after.ask.format == before.ask.format
     and (after.is_canceled or not before.is_canceled)
 }
 
@@ -72,8 +74,12 @@ pub fn is_left_alone_on_air(was: Shot?, new: Shot?, now: Int) -> Bool {
 
 // Whether what the station now asks for rules out the cue that it had, and it's in time to say so.
 fn gives_up(promised: Cue, new: Shot, now: Int) -> Bool {
+  seconds = promised.end - promised.start
+  is_wrong_length = seconds < new.ask.seconds - new.ask.spare_seconds
+    or (promised.is_shared and seconds > new.ask.seconds)
   now < promised.start
     and (new.is_canceled
+      or (is_wrong_length and promised.start >= now + times.notice)
       or not (new.ask.range.earliest <= promised.start <= new.ask.range.latest)
       or (promised.is_shared and new.ask.format is :exclusive and not new.has_consented))
 }
@@ -84,6 +90,17 @@ pub fn keeps_booking(was: Shot, new: Shot?, now: Int) -> Bool {
   // it's the same one.
   claim if result and was.cue is some(told) and (has_same_wishes(was, new) or told.start <= now) {
     new?.cue is some(cue) and (told.start >= now + 30 or is_unchanged(told, cue))
+  }
+
+  // Whatever length its station asks for now, a firm cue that it still wants stays as it is.
+  claim if result
+      and was.cue is some(told)
+      and told.start < now + 30
+      and new is some(shot)
+      and not shot.is_canceled
+      and shot.ask.range.earliest <= told.start <= shot.ask.range.latest
+      and (shot.ask.format is :shared or shot.has_consented or not told.is_shared) {
+    shot.cue is some(cue) and is_unchanged(told, cue)
   }
 
   // Until its report starts, a station can always cancel.

@@ -7,6 +7,7 @@ import server/http { Request, Response }
 import server/verbs { Verbs }
 import ./access { Producer }
 import ./names { Name }
+import ./resources { Reporter }
 import ./shot { Ask, Format, Length, Range, Shot }
 import ./state { database, State }
 import ./timeline { Span }
@@ -18,6 +19,7 @@ pub fn add_routes(edit router: http.Router<Text>) {
   router.read("GET /requests/:id", show)
   router.write("DELETE /requests/:id", cancel)
   router.write("PUT /requests/:id/range", set_range)
+  router.write("PUT /requests/:id/length", set_length)
   router.read("GET /requests/:id/offer", show_offer)
   router.write("PUT /requests/:id/consent", give_consent)
   router.write("DELETE /requests/:id/consent", withdraw_consent)
@@ -52,6 +54,12 @@ fn read_spare_seconds(seconds: Length, min_seconds: Length?) -> Size {
   error.check_field("min_seconds", spare, "must be from 1 to seconds")
 }
 
+fn check_stretch(seconds: Length, reporter: Reporter) {
+  if seconds > reporter.stretch_seconds {
+    fail error.conflict("The reporter can't go that long without rest.", code: "too_long")
+  }
+}
+
 // `format` has no default, since it says whether the request may be merged.
 data NewRequest is Json {
   reporter: Name,
@@ -68,9 +76,7 @@ fn create(producer: Producer, request: Request, new: NewRequest) -> Response {
     now = second_of(tx.now)
     range = read_range(new.earliest_start, new.latest_start, now)
     reporter = error.check_field("reporter", state.reporters.get(new.reporter), "isn't a reporter")
-    if new.seconds > reporter.stretch_seconds {
-      fail error.conflict("The reporter can't go that long without rest.", code: "too_long")
-    }
+    check_stretch(new.seconds, reporter)
 
     id = tx.new_id()
     shot = Shot(Ask {
@@ -140,6 +146,27 @@ data NewRange is Json { earliest_start: Timestamp, latest_start: Timestamp }
 fn set_range(producer: Producer, request: Request, id: Str, new: NewRange) -> Response {
   save_change(producer, request, id, (shot, now) => {
     shot.set_range(read_range(new.earliest_start, new.latest_start, now))
+  })
+}
+
+data NewLength is Json { seconds: Length, min_seconds: Length? = none }
+
+fn set_length(producer: Producer, request: Request, id: Str, new: NewLength) -> Response {
+  spare_seconds = read_spare_seconds(new.seconds, new.min_seconds)
+  database.write(request, producer.caller, (state, tx) => {
+    now = second_of(tx.now)
+    name = error.found(state.shots.get((producer.station, id))).ask.reporter
+    reporter = state.reporters.get(name) else panic("a request names an unknown reporter")
+    change(edit state, producer, id, now, shot => {
+      if shot.cue is some(cue) and cue.start < now + times.notice {
+        fail error.conflict("The cue is too close to change its length.", code: "too_late")
+      }
+
+      check_stretch(new.seconds, reporter)
+      shot.set_length(new.seconds, spare_seconds)
+    })
+
+    http.json_of(200, view(state, producer, id, now))
   })
 }
 

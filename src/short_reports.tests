@@ -39,6 +39,10 @@ fn ask(name: Str, length: Str, range: Str, format: Str = "exclusive") -> Asked {
 
 fn Asked.now(self) -> Reply { reread(@station, @reply) }
 
+fn Asked.set_length(self, length: Str) -> Reply {
+  @station.put("{path(@reply)}/length", "\{{length_fields(length)}}")
+}
+
 fn Asked.cancel(self) { expect @station.delete(path(@reply)).status() == 200 }
 
 fn times_at(reply: Reply, field: Str) -> Text {
@@ -82,13 +86,18 @@ test "every view of a request shows its minimum, which is its whole length unles
 
 test "a minimum is a whole number from 1 to the length, and doesn't excuse one that's too long" {
   with_one_line(() => {
+    wxyz = ask("wxyz", "90", "20:00:00")
     for n, length in ["0-100", "101-100", "1.5-100", "3601-100"] {
-      refused = ask("s{n}", length, "20:00:00").reply
-      expect refused.status() == 400 and refused.text_at("field") == "min_seconds"
+      for refused in [ask("s{n}", length, "20:00:00").reply, wxyz.set_length(length)] {
+        expect refused.status() == 400 and refused.text_at("field") == "min_seconds"
+      }
     }
 
-    refused = ask("wxyz", "60-1201", "20:00:00").reply
-    expect refused.status() == 409 and refused.text_at("error") == "too_long"
+    for refused in [ask("kabc", "60-1201", "20:00:00").reply, wxyz.set_length("60-1201")] {
+      expect refused.status() == 409 and refused.text_at("error") == "too_long"
+    }
+
+    expect wxyz.now().body == wxyz.reply.body
   })
 }
 
@@ -295,5 +304,77 @@ test "a firm cue isn't shortened for anyone" {
     wxyz = ask("wxyz", "60-90", "20:00:00", "shared")
     wait_until(now)
     expect ask("kabc", "60", "20:01:15").shown() == kabc_expected and wxyz.shown() == expected
+  })
+}
+
+test "a new length keeps a cue that it allows, shortens one that's too long, and else waits" {
+  with_one_line(() => {
+    (wxyz, kabc) = (ask("wxyz", "90", "20:00:00"), ask("kabc", "60", "20:01:45"))
+    for (length, least, expected) in [
+      ("60-120", 60, "booked 20:00:00-20:01:30"),
+      ("45", 45, "booked 20:00:00-20:00:45"),
+      ("100", 100, "waiting"),
+    ] {
+      reply = wxyz.set_length(length)
+      expect reply.body == wxyz.now().body and reply.int_at("min_seconds") == least
+      expect wxyz.shown() == expected and kabc.now().body == kabc.reply.body
+    }
+
+    expect Asked { ..wxyz, station: kabc.station }.set_length("60").status() == 404
+    wxyz.cancel()
+    expect wxyz.set_length("60").text_at("error") == "canceled"
+  })
+}
+
+test "a request that's now too short for its shared report leaves it, and is booked afresh" {
+  (length, expected) = each(("60-90", "booked 20:00:00-20:01:00*"), ("90", "waiting"))
+  with_one_line(() => {
+    wxyz = ask("wxyz", length, "20:00:00", "shared")
+    kabc = ask("kabc", "90", "20:00:00", "shared")
+    _ = kabc.set_length("60")
+    expect kabc.shown() == expected and wxyz.now().text_at("status") == "booked"
+  })
+}
+
+test "a request with a new length keeps its place in the queue" {
+  with_one_line(() => {
+    asked = ["wxyz", "kabc", "ktop"].map(name => ask(name, "60", "20:00:00"))
+    _ = asked[1].set_length("90")
+    asked[0].cancel()
+    expect (asked[1].shown(), asked[2].shown()) == ("booked 20:00:00-20:01:30", "waiting")
+  })
+}
+
+test "a firm cue doesn't grow, and its station can't set a new length" {
+  with_one_line(() => {
+    wxyz = ask("wxyz", "60-90", "20:00:00", "shared")
+    kabc = ask("kabc", "60", "20:00:00", "shared")
+    wait_until("19:59:30")
+    expect wxyz.set_length("60-90").status() == 200
+
+    wait_until("19:59:40")
+    kabc.cancel()
+    expect wxyz.shown() == "booked 20:00:00-20:01:00"
+    for (now, error) in [("19:59:41", "too_late"), ("20:00:00", "already_started")] {
+      wait_until(now)
+      refused = wxyz.set_length("45")
+      expect refused.status() == 409 and refused.text_at("error") == error
+    }
+  })
+}
+
+test "a minimum that's lowered after a cut doesn't make that report enough" {
+  with_one_line(() => {
+    wxyz = ask("wxyz", "600", "20:00:00-20:30:00")
+    wait_until("20:00:05")
+    _ = speech_at("20:05:00", 60)
+    wait_until("20:05:00")
+    _ = wxyz.set_length("100-200")
+    expect wxyz.shown() == "booked 20:06:15-20:09:35 cut 20:00:00-20:05:00"
+
+    wait_until("20:06:15")
+    _ = speech_at("20:08:00", 60)
+    _ = speech_at("20:07:00", 60)
+    expect wxyz.shown() == "on_air 20:09:15-20:12:35 cut 20:00:00-20:05:00 cut 20:06:15-20:07:00"
   })
 }

@@ -83,6 +83,22 @@ pub fn Shot.set_range(edit self, range: Range) {
   @ask.range = range
 }
 
+// Keeps the cue if its length is still allowed. One that's too long ends sooner, unless it's
+// shared.
+pub fn Shot.set_length(edit self, seconds: Length, spare_seconds: Size) {
+  require spare_seconds < seconds, not @is_served
+
+  if @cue is some(cue) {
+    if cue.seconds() < seconds - spare_seconds or (cue.seconds() > seconds and cue.is_shared) {
+      @cue = none
+    } else if cue.seconds() > seconds {
+      @cue = Cue { ..cue, end: cue.start + seconds }
+    }
+  }
+
+  @ask = Ask { ..@ask, seconds, spare_seconds }
+}
+
 // Taking consent back takes the station out of a shared report.
 pub fn Shot.set_consent(edit self, has_consented: Bool) {
   if @cue?.is_shared == true and @ask.format is :exclusive and not has_consented { @cue = none }

@@ -244,7 +244,7 @@ fn guard_wishes(before: State, after: State, edit tx: Tx) {
 
   are_same =
     after.shots.all_changes(before.shots, (_, was, new) => promises.is_same_request(was, new))
-  tx.guard_rule("a request stays on record, with its reporter, length and format", are_same)
+  tx.guard_rule("a request stays on record, with its reporter and format", are_same)
 
   now = second_of(tx.now)
   are_left_alone = after.shots.all_changes(

@@ -95,6 +95,31 @@ test "a station gives up a cue by canceling, or by its range or consent, until t
     == (now < 100)
 }
 
+test "a new length gives up a cue that's too short, or too long and shared, unless it's firm" {
+  (booked, seconds, spare, gives_up) = each(
+    (shot_at(100), 61, 0, true),
+    (shot_at(100), 61, 1, false),
+    (shot_at(100), 59, 0, false),
+    (sharing_at(100), 59, 0, true),
+    (sharing_at(100), 60, 30, false),
+  )
+  var before = usual_state(), shot = Shot(Ask { ..booked.ask, seconds, spare_seconds: spare })
+  before.shots.put(("wxyz", "1"), booked)
+  shot.set_consent(booked.has_consented)
+  now = each(70, 71)
+  expect allows(before, "station:wxyz", now, state => state.shots.put(("wxyz", "1"), shot))
+    == (gives_up and now == 70)
+}
+
+test "nobody's call makes a firm cue longer or shorter" {
+  var before = usual_state(), shot = shot_at(100)
+  shot.set_length(90, 60)
+  before.shots.put(("wxyz", "1"), shot)
+  shot.book(Cue { line: "sat-1", start: 100, end: each(159, 161), is_shared: false })
+  (user, now) = (each("station:wxyz", "station:kabc", "desk:dana"), each(70, 71, 100))
+  expect allows(before, user, now, state => state.shots.put(("wxyz", "1"), shot)) == (now == 70)
+}
+
 test "a change that the cue still suits doesn't give it up" {
   var shot = Shot(shot_at(100).ask)
   if each(true, false) {
@@ -113,11 +138,10 @@ test "a request isn't removed, brought back or turned into another" {
   canceled.cancel()
   before.shots.put(("wxyz", "2"), Shot(ask))
   before.shots.put(("wxyz", "3"), canceled)
-  expect not allows(before, "station:wxyz", 0, state => match each(0..5) {
+  expect not allows(before, "station:wxyz", 0, state => match each(0..4) {
     0 => state.shots.remove(("wxyz", "2"))
     1 => state.shots.put(("wxyz", "3"), Shot(ask))
     2 => state.shots.put(("wxyz", "2"), Shot(Ask { ..ask, reporter: "omar" }))
-    3 => state.shots.put(("wxyz", "2"), Shot(Ask { ..ask, seconds: 30 }))
     else => state.shots.put(("wxyz", "2"), Shot(Ask { ..ask, format: :shared }))
   })
 }
@@ -261,5 +285,34 @@ test "a cue that has begun is given only to a report on air, as its interruption
   expect not allows(before, "desk:dana", now, state => {
     state.interruptions.remove("1")
     state.shots.put(("wxyz", "1"), whole)
+  })
+}
+
+test "a report on air gets back no more than it was booked for" {
+  var before = state_with_a_cut(), shot = shot_at(100)
+  shot.set_length(90, 35)
+  var restored = copy shot
+  _ = shot.give_way(150, 100, _ => true)
+  before.shots.put(("wxyz", "1"), shot)
+  end = each(160, 161)
+  restored.book(Cue { line: "sat-1", start: 100, end, is_shared: false })
+  expect (end == 160) == allows(before, "desk:dana", 120, state => {
+    state.interruptions.remove("1")
+    state.shots.put(("wxyz", "1"), restored)
+  })
+}
+
+test "a rebooking goes for a longer cut only if that reaches the station's minimum" {
+  var before = state_with_a_cut(), shot = shot_at(100)
+  shot.set_length(60, 5)
+  _ = shot.give_way(150, 100, _ => true)
+  var longer = copy shot
+  shot.book(Cue { line: "sat-1", start: 500, end: 560, is_shared: false })
+  before.shots.put(("wxyz", "1"), shot)
+  end = each(154, 155)
+  longer.run_on(shot.cuts[0], Cue { ..shot.cuts[0], end })
+  expect (end == 155) == allows(before, "desk:dana", 120, state => {
+    state.interruptions.remove("1")
+    state.shots.put(("wxyz", "1"), longer)
   })
 }
