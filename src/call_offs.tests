@@ -1,7 +1,9 @@
 // A slow model of what calling off an interruption does to the reports that are on air. It tries
 // every set of them.
 import ./interruption { Interruption }
-import ./model { Appearance, is_interrupted_in_model, is_willing, keeps_the_rules, shot_with }
+import ./model {
+  Appearance, is_interrupted_in_model, is_willing, keeps_the_rules, minimum, shot_with,
+}
 import ./night { Night }
 import ./shot { Cue, Shot }
 
@@ -16,13 +18,16 @@ fn run_on(night: Night, shot: Shot, cut: Cue) -> Shot? {
   if shot.is_canceled or not shot.ask.range.has(cut.start) { return none }
   if cut.is_shared and not is_willing(shot) { return none }
 
-  whole = Cue { ..cut, end: cut.start + shot.ask.seconds }
+  whole = shot.as_booked(cut)
+  if not (minimum(shot) <= whole.end - whole.start <= shot.ask.seconds) { return none }
+
   taking = night.interruptions.filter(each => is_taken_by(night, each, shot, whole))
   match taking.map(each => each.start).min() {
     none => shot_with(shot, whole, shot.cuts.filter(each => each != cut))
-    some(end) => shot_with(shot, shot.cue, shot.cuts.map(each => {
-      if each == cut { Cue { ..cut, end } } else { each }
-    }))
+    some(end) => {
+      cuts = shot.cuts.map(each => if each == cut { Cue { ..cut, end } } else { each })
+      shot_with(shot, if end - cut.start >= minimum(shot) { none } else { shot.cue }, cuts)
+    }
   }
 }
 
@@ -42,7 +47,7 @@ pub fn after_calling_off(night: Night, interruption: Interruption, now: Int) -> 
   var on_air = List<Cue>()
   for entry in night.entries {
     for cut in entry.shot.cuts {
-      whole = Cue { ..cut, end: cut.start + entry.shot.ask.seconds }
+      whole = entry.shot.as_booked(cut)
       if cut.start <= now < cut.end and is_taken_by(night, interruption, entry.shot, whole) {
         on_air.push_unique(cut)
       }

@@ -60,6 +60,7 @@ pub fn LiveNight.ask(edit self, station: Str, ask: Ask) {
     .put("earliest_start", @stamp(ask.range.earliest))
     .put("latest_start", @stamp(ask.range.latest))
     .put("seconds", ask.seconds * @unit)
+    .put("min_seconds", ask.min_seconds() * @unit)
     .put("format", ask.format.name)
   reply = @client(station).post("/requests", body.finish())
   if ask.seconds > @night.reporter(ask.reporter).stretch_seconds {
@@ -80,7 +81,9 @@ fn LiveNight.is_accepted(self, at: Size, reply: Reply, refusal: Str? = none) -> 
   shot = @night.entries[at].shot
   error: Str? = if shot.is_canceled {
     "canceled"
-  } else if is_on_air(shot, @now()) or (shot.cue is some(cue) and cue.start <= @now()) {
+  } else if is_on_air(shot, @now())
+      or shot.is_served
+      or (shot.cue is some(cue) and cue.start <= @now()) {
     "already_started"
   } else {
     refusal
@@ -103,6 +106,21 @@ pub fn LiveNight.set_range(edit self, at: Size, range: Range) {
 
   reply = @call_about(at, "PUT", "/range", body)
   if @is_accepted(at, reply) { @night.entries[at].shot.set_range(range) }
+}
+
+pub fn LiveNight.set_length(edit self, at: Size, seconds: Int, spare: Size) {
+  body = json.object().put("seconds", seconds * @unit).put("min_seconds", (seconds - spare) * @unit)
+  reply = @call_about(at, "PUT", "/length", body.finish())
+  shot = copy @night.entries[at].shot
+  refusal: Str? = if shot.cue is some(cue) and (cue.start - @now()) * @unit < 30 {
+    "too_late"
+  } else if seconds > @night.reporter(shot.ask.reporter).stretch_seconds {
+    "too_long"
+  } else {
+    none
+  }
+
+  if @is_accepted(at, reply, refusal) { @night.entries[at].shot.set_length(seconds, spare) }
 }
 
 // Consenting gives the cue that was just offered.
@@ -217,6 +235,9 @@ pub fn LiveNight.catch_up(edit self) {
     view = json.decode<ShotView>(@call_about(at, "GET", "").body)
     expect @told(@night.entries[at].shot, view) == @night.entries[at].shot
     expect (view.status == :on_air) == is_on_air(@night.entries[at].shot, @now())
+    if view.cue is none and view.status != :on_air {
+      expect (view.status == :aired) == @night.entries[at].shot.is_served
+    }
   }
 }
 
@@ -232,7 +253,8 @@ fn LiveNight.cue_of(self, view: CueView) -> Cue {
 // Checks that the view has what was asked for, and returns that with the view's cue and cuts.
 fn LiveNight.told(self, asked: Shot, view: ShotView) -> Shot {
   range = Range { earliest: @time_of(view.earliest_start), latest: @time_of(view.latest_start) }
-  expect Ask { reporter: view.reporter, range, seconds: view.seconds / @unit, format: view.format }
+  (seconds, spare_seconds) = (view.seconds / @unit, (view.seconds - view.min_seconds) / @unit)
+  expect Ask { reporter: view.reporter, range, seconds, format: view.format, spare_seconds }
     == asked.ask
   expect (view.consented, view.status == :canceled) == (asked.has_consented, asked.is_canceled)
 

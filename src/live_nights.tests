@@ -68,6 +68,23 @@ fn take_step(edit live: LiveNight, edit rng: random.Rng, now: Int) {
   }
 }
 
+// Asks for a range of lengths, or sets a new one.
+fn take_flexible_step(edit live: LiveNight, edit rng: random.Rng, now: Int, longest: Int) {
+  seconds = 5 + rng.below(longest)
+  (spare_seconds, requests) = (rng.below(seconds), live.night.entries.size)
+  if requests > 0 and rng.below(3) == 0 {
+    return live.set_length(draw_recent(edit rng, requests, 6), seconds, spare_seconds)
+  }
+
+  live.ask("s{rng.below(5)}", Ask {
+    reporter: if rng.below(3) == 0 { "omar" } else { "maya" },
+    range: draw_range(edit rng, now),
+    seconds,
+    format: if rng.below(3) == 0 { :exclusive } else { :shared },
+    spare_seconds,
+  })
+}
+
 // Whatever is on air runs until an interruption starts, and stays on record.
 fn expected_cuts(night: Night, entry: Entry, now: Int) -> List<Cue> {
   Entry { station, shot, .. } = entry
@@ -171,9 +188,49 @@ test "they hold too when the desk keeps scheduling interruptions over what's on 
   })
 }
 
+test "they hold when stations would take less, and set new lengths" {
+  set_time_limit(120s)
+  is_on_air = each(false, true)
+  var rng = random.new(each(0..15))
+  with_server(() => {
+    var live = LiveNight(unit: 1)
+    for name in ["maya", "omar", "tess"] {
+      live.put_reporter(name, Reporter {
+        ..draw_reporter(edit rng),
+        stretch_seconds: 60 + rng.below(70),
+      })
+    }
+
+    for n in 0..=rng.below(2) { live.put_line("line-{n}", rng.below(8)) }
+    for _ in 0..60 {
+      live.wait(rng.below(2) * rng.below(15))
+      (now, requests) = (live.now(), live.night.entries.size)
+      if rng.below(3) == 0 {
+        take_flexible_step(edit live, edit rng, now, longest: if is_on_air { 80 } else { 40 })
+      } else if is_on_air {
+        take_step_on_air(edit live, edit rng, now)
+      } else {
+        take_step(edit live, edit rng, now)
+      }
+
+      expect live.now() == now
+      check_step(edit live, requests)
+    }
+  })
+}
+
 // The store's time stands still through a step back of up to a minute, and follows a larger one.
 test "every valid call still works when the clock is put back" (seed: u32) {
   set_time_limit(120s)
+  play_with_the_clock_put_back(seed, is_flexible: false)
+}
+
+test "that's so when stations would take less, too" (seed: u32) {
+  set_time_limit(120s)
+  play_with_the_clock_put_back(seed, is_flexible: true)
+}
+
+fn play_with_the_clock_put_back(seed: u32, is_flexible: Bool) {
   var rng = random.new(seed)
   with_server(() => {
     var live = LiveNight(unit: 1)
@@ -187,7 +244,12 @@ test "every valid call still works when the clock is put back" (seed: u32) {
       }
 
       now = live.now()
-      take_step(edit live, edit rng, now)
+      if is_flexible and rng.below(3) == 0 {
+        take_flexible_step(edit live, edit rng, now, longest: 60)
+      } else {
+        take_step(edit live, edit rng, now)
+      }
+
       live.catch_up()
     }
   })

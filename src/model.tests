@@ -82,17 +82,34 @@ pub fn keeps_the_rules(night: Night) -> Bool {
   every at in 0..all.size { can_add(night, all[..at] + all[at + 1..], all[at]) }
 }
 
-// Returns a shot that asks for the same, and has this cue and these cuts.
+pub fn minimum(shot: Shot) -> Int { shot.ask.seconds - shot.ask.spare_seconds }
+
+// Returns a shot that asks for the same, and has this cue and these cuts. A cut that's new, or has
+// moved, serves it if that's at least its minimum.
 pub fn shot_with(asked: Shot, cue: Cue?, cuts: [Cue]) -> Shot {
-  // Only giving way adds a cut, which may have had another range or consent.
-  var shot = Shot(Ask { ..asked.ask, range: Range { earliest: 0, latest: 1 << 30 } })
-  shot.set_consent(true)
-  for cut in cuts {
-    whole = Cue { ..cut, end: cut.start + asked.ask.seconds }
-    shot.book(whole)
-    _ = shot.give_way(cut.end, cut.start, each => each == whole)
+  is_served = if cuts == asked.cuts[..] {
+    asked.is_served
+  } else {
+    cuts.any(cut => not asked.cuts.has(cut) and cut.end - cut.start >= minimum(asked))
   }
 
+  // Only giving way adds a cut, which may have had another range, length or consent.
+  var shot = Shot(Ask { ..asked.ask, range: Range { earliest: 0, latest: 1 << 30 } })
+  shot.set_consent(true)
+  for at, cut in cuts {
+    whole = if asked.cue is some(own) and own.start == cut.start {
+      own
+    } else {
+      asked.as_booked(cut)
+    }
+
+    if not (is_served and at == cuts.size - 1) { shot.set_length(whole.end - whole.start, 0) }
+    shot.book(whole)
+    _ = shot.give_way(cut.end, cut.start, each => each == whole)
+    if not shot.is_served { shot.set_length(asked.ask.seconds, asked.ask.spare_seconds) }
+  }
+
+  expect shot.is_served == is_served and not (is_served and cue is not none)
   shot.set_range(asked.ask.range)
   shot.set_consent(asked.has_consented)
   if asked.is_canceled { shot.cancel() }
@@ -109,13 +126,33 @@ pub fn is_on_air(shot: Shot, now: Int) -> Bool {
 
 pub fn is_willing(shot: Shot) -> Bool { shot.ask.format is :shared or shot.has_consented }
 
-fn has_time_alone(night: Night, at: Size, now: Int) -> Bool {
-  Entry { station, shot, .. } = night.entries[at]
-  others = appearances(night, except: at)
-  for start in max(shot.ask.range.earliest, now + 30)..=shot.ask.range.latest {
+// Whether these entries could have one report of this length at some start that `is_wanted`, with
+// every other cue where it is.
+fn has_free_time(
+  night: Night,
+  members: [Size],
+  seconds: Int,
+  now: Int,
+  is_wanted: fn(Int) -> Bool,
+) -> Bool {
+  asks = members.map(at => night.entries[at].shot.ask)
+  if asks.any(ask => ask.seconds < seconds) { return false }
+
+  var rest = copy night
+  for at in members { rest.entries[at].shot.cancel() }
+  others = appearances(rest)
+  for start in max(asks[0].range.earliest, now + 30)..=asks[0].range.latest {
+    if not (is_wanted(start) and asks.all(ask => ask.range.has(start))) { continue }
+
     for line, _ in night.lines {
-      cue = Cue { line, start, end: start + shot.ask.seconds, is_shared: false }
-      if can_add(night, others, Appearance { station, reporter: shot.ask.reporter, cue }) {
+      cue = Cue { line, start, end: start + seconds, is_shared: false }
+      if members.all(at => {
+        can_add(night, others, Appearance {
+          station: night.entries[at].station,
+          reporter: asks[0].reporter,
+          cue,
+        })
+      }) {
         return true
       }
     }
@@ -124,37 +161,89 @@ fn has_time_alone(night: Night, at: Size, now: Int) -> Bool {
   false
 }
 
-fn could_join(night: Night, at: Size, now: Int) -> Bool {
+fn has_time_alone(night: Night, at: Size, seconds: Int, now: Int) -> Bool {
+  has_free_time(night, [at], seconds, now, _ => true)
+}
+
+// Returns the entries that are in the same report as this one.
+fn report_of(night: Night, at: Size) -> List<Size> {
+  List
+    .filled_by(night.entries.size, n => Size(n))
+    .filter(n => night.entries[n].shot.cue == night.entries[at].shot.cue)
+}
+
+// Whether it could have at least `least` in another's report, as that stands or if it
+// `may_end_sooner`.
+fn could_join(night: Night, at: Size, least: Int, now: Int, may_end_sooner: Bool) -> Bool {
   Entry { station, shot, .. } = night.entries[at]
-  is_willing(shot) and night.entries.any(host => {
-    cue = host.shot.cue else return false
-    is_willing(host.shot)
-      and host.shot.ask.reporter == shot.ask.reporter
-      and host.shot.ask.seconds == shot.ask.seconds
+  is_willing(shot) and any n in 0..night.entries.size {
+    host = night.entries[n].shot
+    host.cue is some(cue)
+      and is_willing(host)
+      and host.ask.reporter == shot.ask.reporter
       and max(shot.ask.range.earliest, now + 30) <= cue.start <= shot.ask.range.latest
-      and not appearances(night).any(own => own.station == station and is_within(own.cue, cue, 0))
-  })
+      and any seconds in least..=min(shot.ask.seconds, cue.end - cue.start) {
+        shorter = Cue { ..cue, end: cue.start + seconds }
+        (may_end_sooner or shorter == cue)
+          and report_of(night, n).all(member => minimum(night.entries[member].shot) <= seconds)
+          and not appearances(night)
+            .any(own => own.station == station and is_within(own.cue, shorter, 0))
+      }
+  }
+}
+
+// For a cue that isn't firm. One that has grown, and was `told` alone, has moved only if it had to.
+fn check_is_not_short_for_nothing(night: Night, at: Size, told: Cue?, cue: Cue, now: Int) {
+  seconds = cue.end - cue.start
+  if told is some(was)
+      and not (was.is_shared or cue.is_shared)
+      and was.start != cue.start
+      and was.end - was.start < seconds {
+    expect not has_free_time(night, [at], seconds, now, start => start == was.start)
+  }
+
+  if seconds == night.entries[at].shot.ask.seconds { return }
+
+  expect not has_time_alone(night, at, seconds + 1, now)
+  expect not has_free_time(night, report_of(night, at), seconds + 1, now, _ => true)
+  expect not could_join(night, at, seconds + 1, now, may_end_sooner: false)
+}
+
+// Returns the cue that the entry had, unless it has just been displaced.
+fn promised_cue(before: Night, night: Night, at: Size) -> Cue? {
+  Entry { station, shot, .. } = try before.entries.get(at)
+  appearance = Appearance { station, reporter: shot.ask.reporter, cue: try shot.cue }
+  if is_interrupted_in_model(night, appearance) { none } else { appearance.cue }
 }
 
 // `changed` is the entry that its own station has just changed, or -1.
 pub fn check_rules(before: Night, night: Night, changed: Int, now: Int) {
+  is_anyone_newly_booked = any at in 0..night.entries.size {
+    night.entries[at].shot.cue is not none
+      and (at == changed or promised_cue(before, night, at) is none)
+  }
+
   for at, Entry { station, shot, .. } in night.entries {
     reporter = shot.ask.reporter
-    if at != changed
-        and before.entries[at].shot.cue is some(promised)
-        and not is_interrupted_in_model(night, Appearance { station, reporter, cue: promised }) {
+    told = if at == changed { none } else { promised_cue(before, night, at) }
+    if told is some(promised) {
       expect shot.cue is some(cue)
-        and (promised.start >= now + 30 or (cue.start, cue.line) == (promised.start, promised.line))
+        and (promised.start >= now + 30
+          or (cue.start, cue.end, cue.line) == (promised.start, promised.end, promised.line))
+        and (is_anyone_newly_booked or cue.end - cue.start >= promised.end - promised.start)
     }
 
     cue = shot.cue else {
-      expect shot.is_canceled or not (has_time_alone(night, at, now) or could_join(night, at, now))
+      expect shot.is_canceled
+        or shot.is_served
+        or not (has_time_alone(night, at, minimum(shot), now)
+          or could_join(night, at, minimum(shot), now, may_end_sooner: true))
       continue
     }
 
     others = appearances(night, except: at)
     expect shot.ask.range.earliest <= cue.start <= shot.ask.range.latest
-    expect cue.end == cue.start + shot.ask.seconds
+    expect minimum(shot) <= cue.end - cue.start <= shot.ask.seconds
     expect can_add(night, others, Appearance { station, reporter, cue })
     expect cue.start >= now + 30 or before.entries.get(at)?.shot.cue?.start == cue.start
 
@@ -162,7 +251,9 @@ pub fn check_rules(before: Night, night: Night, changed: Int, now: Int) {
     expect has_company == cue.is_shared
     if has_company {
       expect is_willing(shot)
-      expect cue.start < now + 30 or not has_time_alone(night, at, now)
+      expect cue.start < now + 30 or not has_time_alone(night, at, cue.end - cue.start, now)
     }
+
+    if cue.start >= now + 30 { check_is_not_short_for_nothing(night, at, told, cue, now) }
   }
 }

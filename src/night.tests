@@ -11,8 +11,13 @@ fn draw_range(edit rng: random.Rng, now: Int) -> Range {
   Range { earliest, latest: earliest + 10 + rng.below(50) }
 }
 
+fn set_any_length(edit shot: Shot, edit rng: random.Rng) {
+  seconds = 10 + rng.below(30)
+  shot.set_length(seconds, rng.below(seconds))
+}
+
 // Takes a random step as the routes would, and returns the entry that it changed, or -1.
-fn take_step(edit night: Night, edit rng: random.Rng, now: Int) -> Int {
+fn take_step(edit night: Night, edit rng: random.Rng, now: Int, is_flexible: Bool) -> Int {
   reporter = if rng.below(3) == 0 { "omar" } else { "maya" }
   kind = rng.below(12)
   if kind == 0 {
@@ -30,13 +35,14 @@ fn take_step(edit night: Night, edit rng: random.Rng, now: Int) -> Int {
   }
 
   if kind > 4 or night.entries.is_empty() {
-    shot = Shot(Ask {
+    var shot = Shot(Ask {
       reporter,
       range: draw_range(edit rng, now),
       seconds: if rng.below(4) == 0 { 25 } else { 15 },
       format: if rng.below(3) == 0 { :exclusive } else { :shared },
     })
 
+    if is_flexible { set_any_length(edit shot, edit rng) }
     night.entries.push(Entry {
       station: "s{rng.below(6)}",
       id: night.entries.size.zero_pad(3),
@@ -52,16 +58,16 @@ fn take_step(edit night: Night, edit rng: random.Rng, now: Int) -> Int {
   match kind {
     1 => shot.cancel()
     2 => shot.set_range(draw_range(edit rng, now))
+    3 if is_flexible => if (shot.cue?.start else now + 30) >= now + 30 {
+      set_any_length(edit shot, edit rng)
+    }
     else => shot.set_consent(not shot.has_consented)
   }
 
   at
 }
 
-test "on any night the rules hold, and nobody waits or shares while there's free time for them" (
-  seed: u32,
-) {
-  set_time_limit(120s)
+fn play(seed: u32, is_flexible: Bool) {
   var rng = random.new(seed), night = Night { reporters: Map(), lines: Map() }, now = 0
   for name in ["maya", "omar"] {
     night.reporters[name] = Reporter {
@@ -78,10 +84,24 @@ test "on any night the rules hold, and nobody waits or shares while there's free
   for _ in 0..40 {
     now += rng.below(2) * rng.below(25)
     before = copy night
-    changed = take_step(edit night, edit rng, now)
+    changed = take_step(edit night, edit rng, now, is_flexible)
     is_searched = rng.below(4) > 0
     planner.replan(edit night, now, _ => is_searched)
     expect night.is_safe()
     check_rules(before, night, changed, now)
   }
+}
+
+test "on any night the rules hold, and nobody waits or shares while there's free time for them" (
+  seed: u32,
+) {
+  set_time_limit(120s)
+  play(seed, is_flexible: false)
+}
+
+test "nor is anyone short while there's free time for more, or a longer report to join" (
+  seed: u32,
+) {
+  set_time_limit(120s)
+  play(seed, is_flexible: true)
 }
