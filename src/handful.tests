@@ -3,13 +3,16 @@
 import random
 import ./effort { Limits }
 import ./interruption { Interruption, Scope }
-import ./layouts { check_handfuls_are_served, check_is_served, check_is_served_among_all }
+import ./layouts {
+  check_all_are_whole_if_they_can_be, check_gets_first_step_that_works, check_handfuls_are_served,
+  check_is_served, check_is_served_among_all,
+}
 import ./model { Appearance, appearances, can_add }
 import ./night { Entry, Night }
 import ./nights { ask, cancel, interrupt, night_with_lines, starts }
 import ./planner
 import ./resources { Line, Reporter }
-import ./shot { Ask, Range, Shot }
+import ./shot { Ask, Cue, Range, Shot }
 import ./timeline { Span }
 
 fn draw_night(edit rng: random.Rng, maya: Reporter, longest_line_switch: Int) -> Night {
@@ -58,8 +61,14 @@ fn add_shot(
         and not cue.is_shared
         and night.entries[n].shot.cue is some(new)
         and not new.is_shared
-        and new != cue {
-      appearance = Appearance { station: was.station, reporter: was.shot.ask.reporter, cue }
+        and (new.start, new.line) != (cue.start, cue.line) {
+      at_old_time = Cue { ..cue, end: cue.start + new.seconds() }
+      appearance = Appearance {
+        station: was.station,
+        reporter: was.shot.ask.reporter,
+        cue: at_old_time,
+      }
+
       expect not can_add(night, appearances(night, except: n), appearance)
     }
   }
@@ -222,6 +231,54 @@ test "or, where rest is due, while there's room that holds no report back" {
     for _ in 0..6 {
       new = add_for_anyone(edit night, edit rng, spread, 0)
       check_is_served_among_all(night, new, 0, may_hold_back: false)
+    }
+  }
+}
+
+fn draw_flexible_shot(edit rng: random.Rng, spread: Int) -> Shot {
+  (earliest, seconds) = (40 + rng.below(spread), 2 + rng.below(8))
+  Shot(Ask {
+    reporter: ["maya", "maya", "maya", "omar"][rng.below(4)],
+    range: Range { earliest, latest: earliest + rng.below(8) },
+    seconds,
+    format: if rng.below(3) == 0 { :exclusive } else { :shared },
+    spare_seconds: rng.below(seconds),
+  })
+}
+
+// Cancels a request or sets its length, as the routes would.
+fn free_some_time(edit night: Night, edit rng: random.Rng) {
+  edit shot = night.entries[rng.below(night.entries.size)].shot
+  if shot.is_canceled { return }
+
+  seconds = 2 + rng.below(8)
+  if rng.below(2) == 0 { shot.cancel() } else { shot.set_length(seconds, rng.below(seconds)) }
+  before = copy night
+  planner.replan(edit night, 0, _ => true)
+  expect night.is_safe()
+  check_all_are_whole_if_they_can_be(before, night, 0)
+}
+
+test "among six, a request gets the first step that works, and nobody waits or is short needlessly" {
+  set_time_limit(120s)
+  var rng = random.new(each(0..20))
+  for _ in 0..50 {
+    var night = draw_night(edit rng, Reporter { switch_seconds: rng.below(3) }, 2)
+    for _ in 0..8 {
+      if night.entries.count(entry => not entry.shot.is_canceled) < 6 {
+        (station, shot) = ("s{rng.below(6)}", draw_flexible_shot(edit rng, 18 / night.lines.size))
+        before = Night { ..night, entries: night.entries + [Entry { station, id: "new", shot }] }
+        new = add_shot(edit night, station, shot, 0, Limits { wide_searches: rng.below(2) })
+        check_gets_first_step_that_works(before, night, new, 0)
+      }
+
+      match rng.below(6) {
+        0 => disturb(edit night, edit rng, 0)
+        1 | 2 => free_some_time(edit night, edit rng)
+        else => {}
+      }
+
+      for at in 0..night.entries.size { check_is_served_among_all(night, at, 0) }
     }
   }
 }

@@ -1,11 +1,11 @@
 // A slow model of the promise among a handful. It tries every second and every line for each
 // of its requests.
-import ./model { Appearance, appearances, can_add, is_willing }
+import ./model { Appearance, appearances, can_add, is_willing, minimum }
 import ./night { Entry, Night }
 import ./shot { Ask, Cue, Range, Shot }
 
 // A request that the model has to place. It may share only with others of its `circle`.
-data Open { station: Text, reporter: Text, range: Range, seconds: Int, circle: Int? }
+data Open { station: Text, reporter: Text, range: Range, lengths: List<Int>, circle: Int? }
 
 // `placed` has the appearances that can't move, and then one for each of the first `done` requests.
 fn has_layout(
@@ -15,7 +15,7 @@ fn has_layout(
   edit placed: List<Appearance>,
   is_accepted: fn([Appearance]) -> Bool,
 ) -> Bool {
-  Open { station, reporter, range, seconds, circle } =
+  Open { station, reporter, range, lengths, circle } =
     open.get(done) else return is_accepted(placed)
   fixed = placed[..placed.size - done].filter(other => other.reporter == reporter)
   for start in range.earliest..=range.latest {
@@ -28,14 +28,16 @@ fn has_layout(
     }
 
     for line, _ in night.lines {
-      cue = Cue { line, start, end: start + seconds, is_shared: circle is not none }
-      new = Appearance { station, reporter, cue }
-      if not can_add(night, placed, new) { continue }
+      for seconds in lengths {
+        cue = Cue { line, start, end: start + seconds, is_shared: circle is not none }
+        new = Appearance { station, reporter, cue }
+        if not can_add(night, placed, new) { continue }
 
-      placed.push(new)
-      is_found = has_layout(night, open, done + 1, edit placed, is_accepted)
-      _ = placed.pop()
-      if is_found { return true }
+        placed.push(new)
+        is_found = has_layout(night, open, done + 1, edit placed, is_accepted)
+        _ = placed.pop()
+        if is_found { return true }
+      }
     }
   }
 
@@ -68,35 +70,41 @@ fn holds_one_back(night: Night, open: [Open], placed: [Appearance]) -> Bool {
   false
 }
 
-// Whether the entry at `at` waits or shares although it has a place beside all who are booked, if
-// the `movable` ones may move. One that shares has to be alone there, with no new company for
-// anyone.
-fn is_denied_room(night: Night, at: Size, movable: [Size], now: Int, may_hold_back: Bool) -> Bool {
-  own = night.entries[at].shot
-  if not movable.has(at) or own.cue?.is_shared == false { return false }
+// What a layout has to give one request: at least `least` seconds, shared only within its `circle`.
+data Terms { least: Int, circle: Int? }
 
-  may_merge = own.cue is none
+// Whether the entry at `at` has a place beside all who are booked, if the `movable` ones may move.
+fn has_room(
+  night: Night,
+  at: Size,
+  movable: [Size],
+  now: Int,
+  may_hold_back: Bool,
+  terms_of: fn(Size) -> Terms,
+) -> Bool {
+  placing = movable.filter(n => n == at or night.entries[n].shot.cue is not none)
+
+  // A report has no need to be longer than the most that one of its stations has to have.
+  var lengths = placing.map(n => terms_of(n).least).sorted()
+  lengths.dedup()
+
   var open = List<Open>(), fixed = copy night
-  for n, Entry { station, shot, .. } in night.entries {
+  for n in placing {
+    Entry { station, shot, .. } = night.entries[n]
     Ask { reporter, range, seconds, .. } = shot.ask
-    start = shot.cue?.start else 0
-    if n != at and (shot.cue is none or not movable.has(n)) { continue }
-
+    terms = terms_of(n)
+    circle = if is_willing(shot) { terms.circle } else { none }
     fixed.entries[n].shot.cancel()
     open.push(Open {
       station,
       reporter,
       range: Range { ..range, earliest: max(range.earliest, now + 30) },
-      seconds,
-      circle: if not is_willing(shot) {
-        none
-      } else if may_merge {
-        0
-      } else if n == at {
-        none
+      lengths: if circle is none {
+        [terms.least]
       } else {
-        start
+        lengths.filter(length => terms.least <= length <= seconds)
       },
+      circle,
     })
   }
 
@@ -109,6 +117,70 @@ fn is_denied_room(night: Night, at: Size, movable: [Size], now: Int, may_hold_ba
     edit placed,
     layout => may_hold_back or not holds_one_back(night, open, layout),
   )
+}
+
+fn length_of(night: Night, at: Size) -> Int? { night.entries[at].shot.cue?.seconds() }
+
+// Whether the entry at `at` waits, shares or is short although there's room for better. One that
+// waits may have anyone shortened or merged. One that shares has to be alone there, and one that's
+// short has to be whole, with no new company and no fewer seconds for anyone.
+fn is_denied_room(night: Night, at: Size, movable: [Size], now: Int, may_hold_back: Bool) -> Bool {
+  if not movable.has(at) { return false }
+
+  own = night.entries[at].shot
+  cue = own.cue else return has_room(night, at, movable, now, may_hold_back, n => {
+    Terms { least: minimum(night.entries[n].shot), circle: 0 }
+  })
+
+  each_goal: List<Terms> = (if cue.is_shared {
+    [Terms { least: cue.seconds(), circle: none }]
+  } else {
+    []
+  })
+    + (if cue.seconds() < own.ask.seconds {
+      [Terms { least: own.ask.seconds, circle: cue.start }]
+    } else {
+      []
+    })
+
+  each_goal.any(goal => has_room(night, at, movable, now, may_hold_back, n => {
+    if n == at { goal } else { terms_as_booked(night, n) }
+  }))
+}
+
+fn terms_as_booked(night: Night, at: Size) -> Terms {
+  cue = night.entries[at].shot.cue else panic("it has no cue")
+  Terms { least: cue.seconds(), circle: cue.start }
+}
+
+// For a night of at most six requests, on which nobody needs rest. `before` has the new request, at
+// `at`, with no cue yet.
+pub fn check_gets_first_step_that_works(before: Night, night: Night, at: Size, now: Int) {
+  (open, own) = (open_requests(before, now), before.entries[at].shot)
+  if not open.has(at) { return }
+
+  for least in [own.ask.seconds, minimum(own)] {
+    if has_room(before, at, open, now, true, n => Terms {
+      least: length_of(before, n) else least,
+      circle: 0,
+    }) {
+      expect length_of(night, at) is some(seconds) and seconds >= least
+      expect open.all(n => (length_of(night, n) else 0) >= (length_of(before, n) else 0))
+    }
+  }
+}
+
+// For the same nights. If nobody who waits can use the time that `before` has free, it makes all
+// whole if it can, before any of it goes to a split.
+pub fn check_all_are_whole_if_they_can_be(before: Night, night: Night, now: Int) {
+  booked = open_requests(night, now).filter(n => length_of(night, n) is not none)
+  if booked.any(n => length_of(before, n) is none) { return }
+
+  short =
+    booked.first_where(n => length_of(night, n) != night.entries[n].shot.ask.seconds) else return
+  expect not has_room(before, short, booked, now, true, n => {
+    Terms { ..terms_as_booked(before, n), least: before.entries[n].shot.ask.seconds }
+  })
 }
 
 // Returns those who are waiting, or whose cues aren't firm.

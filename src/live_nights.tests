@@ -344,6 +344,30 @@ test "that holds whichever reporters they want, and when a seventh leaves them" 
   })
 }
 
+test "and when they'd take less, so that a far-off change can make one of them whole" {
+  set_time_limit(120s)
+  var rng = random.new(each(0..20))
+  with_server(() => {
+    var live = LiveNight(unit: five_minutes)
+    names = ["maya", "maya", "omar"]
+    for name in names[1..] { live.put_reporter(name, draw_tireless_reporter(edit rng)) }
+    live.put_line("line-0", rng.below(3))
+    for _ in 0..60 {
+      (requests, seconds) = (live.night.entries.size, 2 + rng.below(11))
+      if requests > 0 and rng.below(3) == 0 {
+        live.set_length(draw_recent(edit rng, requests, 6), seconds, rng.below(seconds))
+      } else {
+        take_far_step(edit live, edit rng, names[rng.below(3)], most: 7)
+      }
+
+      asked = copy live.night
+      live.catch_up()
+      check_rules(asked, live.night, -1, 0)
+      check_clusters_are_served(live.night, 0)
+    }
+  })
+}
+
 fn take_step_among_many(edit live: LiveNight, edit rng: random.Rng) {
   open = live.night.entries.count(entry => not entry.shot.is_canceled)
   (requests, interruptions) = (live.night.entries.size, live.night.interruptions.size)
