@@ -230,6 +230,10 @@ test "that's so when stations would take less, too" (seed: u32) {
   play_with_the_clock_put_back(seed, is_flexible: true)
 }
 
+test "a cut that didn't serve doesn't when it moves, after a lower minimum and the clock going back" {
+  play_with_the_clock_put_back(432, is_flexible: true)
+}
+
 fn play_with_the_clock_put_back(seed: u32, is_flexible: Bool) {
   var rng = random.new(seed)
   with_server(() => {
@@ -344,7 +348,8 @@ test "that holds whichever reporters they want, and when a seventh leaves them" 
   })
 }
 
-test "and when they'd take less, so that a far-off change can make one of them whole" {
+// Only one request is flexible at a time, since two could give up half a unit each.
+test "and when one would take less, so that a far-off change can make it whole" {
   set_time_limit(120s)
   var rng = random.new(each(0..20))
   with_server(() => {
@@ -355,7 +360,10 @@ test "and when they'd take less, so that a far-off change can make one of them w
     for _ in 0..60 {
       (requests, seconds) = (live.night.entries.size, 2 + rng.below(11))
       if requests > 0 and rng.below(3) == 0 {
-        live.set_length(draw_recent(edit rng, requests, 6), seconds, rng.below(seconds))
+        at = live.night.entries.find_where(
+          Entry { shot, .. } => shot.ask.spare_seconds > 0 and not shot.is_canceled
+        ) else draw_recent(edit rng, requests, 6)
+        live.set_length(at, seconds, rng.below(seconds))
       } else {
         take_far_step(edit live, edit rng, names[rng.below(3)], most: 7)
       }

@@ -85,28 +85,37 @@ pub fn keeps_the_rules(night: Night) -> Bool {
 pub fn minimum(shot: Shot) -> Int { shot.ask.seconds - shot.ask.spare_seconds }
 
 // Returns a shot that asks for the same, and has this cue and these cuts. A cut that's new, or has
-// moved, serves it if that's at least its minimum.
+// moved, serves it if that's at least its minimum, unless a longer run of it didn't.
 pub fn shot_with(asked: Shot, cue: Cue?, cuts: [Cue]) -> Shot {
   is_served = if cuts == asked.cuts[..] {
     asked.is_served
   } else {
-    cuts.any(cut => not asked.cuts.has(cut) and cut.end - cut.start >= minimum(asked))
+    cuts.any(cut => {
+      was_longer = asked.cuts.any(was => was.start == cut.start and was.end > cut.end)
+      not asked.cuts.has(cut)
+        and cut.end - cut.start >= minimum(asked)
+        and (asked.is_served or not was_longer)
+    })
   }
 
   // Only giving way adds a cut, which may have had another range, length or consent.
   var shot = Shot(Ask { ..asked.ask, range: Range { earliest: 0, latest: 1 << 30 } })
   shot.set_consent(true)
-  for at, cut in cuts {
+  for cut in cuts {
     whole = if asked.cue is some(own) and own.start == cut.start {
       own
     } else {
       asked.as_booked(cut)
     }
 
-    if not (is_served and at == cuts.size - 1) { shot.set_length(whole.end - whole.start, 0) }
+    shot.set_length(whole.end - whole.start, 0)
     shot.book(whole)
     _ = shot.give_way(cut.end, cut.start, each => each == whole)
-    if not shot.is_served { shot.set_length(asked.ask.seconds, asked.ask.spare_seconds) }
+  }
+
+  shot.set_length(asked.ask.seconds, asked.ask.spare_seconds)
+  if is_served {
+    for cut in cuts { shot.run_on(cut, cut) }
   }
 
   expect shot.is_served == is_served and not (is_served and cue is not none)
