@@ -8,5 +8,5 @@ trap 'rm -r "$work"' EXIT
 for shape in usual wide brief few-lines handfuls; do
   echo "$shape:"
   mkdir "$work/$shape"
-  (cd "$work/$shape" && "$night" "$shape" 100 100)
+  (cd "$work/$shape" && "$night" "$shape" 100 100 "$@")
 done

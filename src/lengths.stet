@@ -16,6 +16,11 @@ pub fn highest(
 
   var best = try attempt(edit board, low), works = low, too_high = high + 1
   while too_high - works > 1 {
+    // Taking a station out of a shared report compares the rest with each other.
+    board.steps += best.before.sum(
+      Report { group, .. } => 2 * group.members.size * (group.members.size + 64)
+    )
+
     middle = (works + too_high) / 2
     board.replace(best.after, best.before)
     if attempt(edit board, middle) is some(change) {

@@ -4,6 +4,7 @@
 // They all wait behind a speech. The desk calls that off, so that they're planned at once, and then
 // takes the night's first hours again. With the argument `busy`, it plays one night, on which that
 // has to wait for other changes. With `clusters`, it plays two that would take it past a minute.
+// With `flexible`, it plays them all with requests that can spare one second, and then all but one.
 import error
 import exec
 import io
@@ -52,10 +53,18 @@ fn Plan.set_up(edit self, reporters: Int, needs: Reporter, lines: Int, line_swit
   for n in 0..lines { @night.lines[name(n)] = Line { switch_seconds: line_switch } }
 }
 
-fn Plan.ask(edit self, reporter: Int, from: Int, width: Int, seconds: Int, format: Format) {
+fn Plan.ask(
+  edit self,
+  reporter: Int,
+  from: Int,
+  width: Int,
+  seconds: Int,
+  format: Format,
+  spare_seconds: Size = 0,
+) {
   n = @night.entries.size
   range = Range { earliest: @opens + from, latest: @opens + from + width }
-  shot = Shot(Ask { reporter: name(reporter), range, seconds, format })
+  shot = Shot(Ask { reporter: name(reporter), range, seconds, format, spare_seconds })
   @night.entries.push(Entry { station: name(n % 100), id: n.zero_pad(32), shot })
 }
 
@@ -83,6 +92,8 @@ table Shape                 | unbooked: Int {
   short_of_lines            | 1_111
   short_of_slow_lines       | 1_666
   many_lines_short_of_rest  | 1_666
+  ever_shorter              | 0
+  leaving_for_longer        | 0
 }
 
 fn plan_of(shape: Shape, opens: Int) -> Plan {
@@ -200,6 +211,26 @@ fn plan_of(shape: Shape, opens: Int) -> Plan {
         plan.ask(if n % 6 == 0 { 1 } else { 0 }, n / 6 * 2_000, 400, 60, :exclusive)
       }
     }
+    // Each of a report's hundred stations needs it to end sooner than the one before.
+    :ever_shorter => {
+      plan.set_up(1, Reporter { stretch_seconds: 3_600 }, 1, 0)
+      for n in 0..10_000 {
+        seconds = 3_600 - n % 100 * 36
+        plan.ask(0, n / 100 * 4_000, 0, seconds, :shared, spare_seconds: seconds - 1)
+      }
+    }
+    // The last station cuts a report to a second, and 98 others then leave it for the next.
+    :leaving_for_longer => {
+      plan.set_up(1, Reporter { stretch_seconds: 3_600 }, 1, 0)
+      for from in 0..800_000 by 8_000 {
+        plan.ask(0, from + 4_000, 0, 3_600, :shared)
+        for _ in 0..98 {
+          plan.ask(0, from, 4_000, 3_600, :shared, spare_seconds: 3_599)
+        }
+
+        plan.ask(0, from, 0, 1, :shared)
+      }
+    }
     // Every station is in every report, and all are within one switch of each other.
     :all_share => {
       plan.set_up(50, Reporter { switch_seconds: 600 }, 50, 600)
@@ -244,10 +275,22 @@ fn call(server: web.Client, method: Str, path: Url, body: Str = "") -> web.Respo
   response
 }
 
-fn play(shape: Shape, program: exec.Command, server: web.Client, changes_ahead: Size = 0) {
+fn play(
+  shape: Shape,
+  program: exec.Command,
+  server: web.Client,
+  changes_ahead: Size = 0,
+  spare: Size = 0,
+) {
   Console.print(shape.name)
   opens = times.second_of(Clock.now()) + 7_200
-  save(plan_of(shape, opens).night, Interruption {
+  var night = plan_of(shape, opens).night
+  for edit entry in night.entries {
+    Ask { seconds, spare_seconds, .. } = copy entry.shot.ask
+    entry.shot.set_length(seconds, max(spare_seconds, min(spare, seconds - 1)))
+  }
+
+  save(night, Interruption {
     reason: "a speech",
     start: opens,
     end: opens + 100 * times.day,
@@ -297,6 +340,14 @@ fn main() {
   server = web.Client { site: web.site(url), timeout: 120s }
   if Env.args().any(word => word == "busy") {
     return play(:out_of_step, program, server, changes_ahead: 12)
+  }
+
+  if Env.args().any(word => word == "flexible") {
+    for spare in [1, 3_599] {
+      for shape in Shape.all { play(shape, program, server, spare: spare) }
+    }
+
+    return
   }
 
   wants_clusters = Env.args().any(word => word == "clusters")

@@ -1,10 +1,11 @@
 #!/usr/bin/env python3
 """Plays a crowded night against the built server, in PROGRAM, which listens on PORT.
 
-    night.py [SHAPE [STATIONS [REQUESTS_EACH]]]
+    night.py [SHAPE [STATIONS [REQUESTS_EACH [flexible]]]]
 
 Stations ask at the same time, the desk interrupts, and the server is killed and restarted. The
-cues that the stations are told are checked here against SPEC.md, second by second.
+cues that the stations are told are checked here against SPEC.md, second by second. With `flexible`, most
+requests would take less than they ask for.
 """
 import http.client
 import json
@@ -74,7 +75,7 @@ def check(feeds, interrupted=range(0)):
                 continue
             start, end = second_of(cue["start"]), second_of(cue["end"])
             assert second_of(request["earliest_start"]) <= start <= second_of(request["latest_start"])
-            assert end - start == request["seconds"]
+            assert request["min_seconds"] <= end - start <= request["seconds"]
             may_share = request["format"] == "shared" or request["consented"]
             report = (request["reporter"], cue["line"], start, end, None if may_share else request["id"])
             for second in range(start, end):
@@ -88,7 +89,7 @@ def check(feeds, interrupted=range(0)):
     assert booked or interrupted
 
 
-def play(shape, station_count, requests_each):
+def play(shape, station_count, requests_each, is_flexible):
     reporters, lines, length, widths, lengths = SHAPES[shape]
     opens = int(time.time()) + 2 * HOUR
     for n in range(reporters):
@@ -102,13 +103,17 @@ def play(shape, station_count, requests_each):
     def ask(number):
         rng = random.Random(number)
         earliest = opens + rng.randrange(length)
-        call(keys[names[number % station_count]], "POST", "/requests", {
+        body = {
             "reporter": f"reporter-{rng.randrange(reporters)}",
             "earliest_start": stamp(earliest),
             "latest_start": stamp(earliest + rng.choice(widths)),
             "seconds": rng.choice(lengths),
             "format": "exclusive" if rng.random() < 0.2 else "shared",
-        })
+        }
+        if is_flexible and rng.random() < 0.8:
+            body["min_seconds"] = rng.randint(1, body["seconds"])
+        asked = call(keys[names[number % station_count]], "POST", "/requests", body)
+        assert asked["min_seconds"] == body.get("min_seconds", body["seconds"])
 
     with ThreadPoolExecutor(4) as producers:
         list(producers.map(ask, range(station_count * requests_each)))
@@ -119,6 +124,9 @@ def play(shape, station_count, requests_each):
         for request in [each for each in feeds[station] if each["format"] == "exclusive"][:1]:
             call(keys[station], "GET", f"/requests/{request['id']}/offer")
             call(keys[station], "PUT", f"/requests/{request['id']}/consent")
+        if is_flexible:
+            length = {"min_seconds": max(lengths), "seconds": 2 * max(lengths)}
+            call(keys[station], "PUT", f"/requests/{feeds[station][0]['id']}/length", length)
         call(keys[station], "DELETE", f"/requests/{feeds[station][-1]['id']}")
     call(DESK, "PUT", "/lines/line-0", {"switch_seconds": 5})
 
@@ -132,10 +140,10 @@ def play(shape, station_count, requests_each):
     return keys
 
 
-def main(shape="usual", station_count="60", requests_each="40"):
+def main(shape="usual", station_count="60", requests_each="40", kind="exact"):
     server = start_server()
     try:
-        keys = play(shape, int(station_count), int(requests_each))
+        keys = play(shape, int(station_count), int(requests_each), kind == "flexible")
         saved = (read_feeds(keys), call(DESK, "GET", "/rundown"))
         server.kill()
         server.wait()
