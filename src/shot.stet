@@ -115,7 +115,12 @@ pub fn Shot.cancel(edit self) {
 // lost its cue.
 pub fn Shot.give_way(edit self, start: Second, now: Int, is_in_the_way: fn(Cue) -> Bool) -> Bool {
   var cuts = List<Cue>()
-  for cut in @cuts {
+  for at, cut in @cuts {
+    invariant if @is_served {
+      cuts.any(kept => kept.seconds() >= @ask.min_seconds())
+        or any i in at..@cuts.size { @cuts[i].seconds() >= @ask.min_seconds() }
+    }
+
     if not is_in_the_way(cut) {
       cuts.push(cut)
       continue
