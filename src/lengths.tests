@@ -124,3 +124,13 @@ test "in a crowd, a request gets a place in a report that ends before its statio
   replan_unsearched(edit night)
   expect cues(night) == "100+40* 140+60 100+40*"
 }
+
+test "one who has less to give up than another gives up only that" {
+  var night = night_with_lines(1)
+  ask(edit night, "a", 100, 100, spare: 40)
+  ask(edit night, "b", 130, 170, seconds: 20)
+  ask(edit night, "c", 200, 260, spare: 40)
+  ask(edit night, "d", 280, 280)
+  ask(edit night, "new", 195, 195, seconds: 35)
+  expect cues(night) == "100+55 165+20 240+30 280+60 195+35"
+}

@@ -60,7 +60,7 @@ pub fn replan(
         edit board,
         affected,
         queue,
-        (same, want) => lengthen_by_moving(edit same, edit handfuls, want, want.seconds),
+        (same, want) => make_whole(edit same, edit handfuls, want),
       )
       or for_any(
         edit board,
@@ -181,15 +181,18 @@ fn shorten_others(
     search(edit same, edit handfuls, want, want.min_seconds, may_search_widely, trim: -gain)
   }) else return false
 
-  // The search shortened all that it looked at. Those who needn't have been get their seconds back
-  // before anyone else can take them.
+  // The search shortened all that it looked at. They get back what it didn't need, before anyone
+  // else can take that.
   for was in change.before {
     _ = lengths.extend(edit board, was.group.members[0], was.group.seconds)
   }
 
   for was in change.before {
     for other in was.group.members {
-      _ = lengthen_by_moving(edit board, edit handfuls, other, was.group.seconds)
+      left = board.length_of(other) else panic("the search dropped a booking")
+      _ = lengths.highest(edit board, left + 1, was.group.seconds, (same, seconds) => {
+        handfuls.make_room(edit same, Goal { want: other, seconds, means: :moving })
+      })
     }
   }
 
@@ -262,15 +265,10 @@ fn extend_reports(edit board: Board, affected: [Bool], queue: [Want]) -> Bool {
   })
 }
 
-// Gives a booked request all of these seconds, if moving a handful of others makes room for that.
-fn lengthen_by_moving(
-  edit board: Board,
-  edit handfuls: handful.Searches,
-  want: Want,
-  seconds: Length,
-) -> Change? {
-  if (try board.length_of(want)) >= seconds { return none }
-  handfuls.make_room(edit board, Goal { want, seconds, means: :moving })
+// Gives a short request its whole length, if moving a handful of others makes room for that.
+fn make_whole(edit board: Board, edit handfuls: handful.Searches, want: Want) -> Change? {
+  if not lengths.is_short(board, want) { return none }
+  handfuls.make_room(edit board, Goal { want, seconds: want.seconds, means: :moving })
 }
 
 // Gives a station that's sharing a report of its own, if there's free time for one, or if moving a
