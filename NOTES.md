@@ -13,8 +13,8 @@
 4. Reporters and lines get their time to switch, and reporters get their rest.
 5. Nobody is on air with a reporter or a line that the desk has taken.
 6. Once I'm booked, only I or the desk's interruption can take that away, or move it at the last
-   moment. A rebooking also goes if the report that it was to replace gets its ending back, or enough
-   of it to reach my minimum.
+   moment. A rebooking also goes if the report that it was to replace gets its ending back, or
+   enough of it to reach my minimum.
 7. Whenever my cue changes, my station can see that it has. No other station sees my requests.
 8. Among a handful of requests that could be in each other's way, whichever reporters they want,
    mine isn't left waiting when any allowed lengths fit it in, or merged when there's time for each

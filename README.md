@@ -43,10 +43,11 @@ repeats an `Idempotency-Key` header isn't done twice.
 
 | A station's producers | |
 |-|-|
-| `POST /requests` | Asks for a `reporter`, for `seconds`, starting from `earliest_start` to `latest_start`. `format` is `exclusive` or `shared` |
-| `GET /requests/ID` | Its `status`, which is `waiting`, `booked`, `on_air`, `aired`, `missed` or `canceled`, and its `cue`, with `start`, `end`, `line` and `shared`. A report that the desk cuts is in `cut_short`, and `on_air` until then |
+| `POST /requests` | Asks for a `reporter`, for `seconds`, starting from `earliest_start` to `latest_start`. `format` is `exclusive` or `shared`. `min_seconds` is the least that will do, and is `seconds` unless it's given |
+| `GET /requests/ID` | Its `status`, which is `waiting`, `booked`, `on_air`, `aired`, `missed` or `canceled`, and its `cue`, with `start`, `end`, `line` and `shared`. A report that the desk cuts is in `cut_short`, and `on_air` until then. If it ran for `min_seconds`, it's then `aired`, and isn't rebooked |
 | `GET /requests?after=N&wait=25` | The requests that changed since revision N, waiting up to that many seconds for one. Pass the reply's `revision` next time, at once if it `has_more`. With no `after`, it lists them all |
 | `PUT /requests/ID/range` | Sets a new `earliest_start` and `latest_start` |
+| `PUT /requests/ID/length` | Sets a new `seconds` and `min_seconds`, until the cue is firm |
 | `GET /requests/ID/offer` | The `cue` that an exclusive request would have if it consented now. It holds nothing |
 | `PUT`, `DELETE /requests/ID/consent` | Gives or withdraws an exclusive request's consent to be merged |
 | `DELETE /requests/ID` | Cancels it |
@@ -65,23 +66,39 @@ repeats an `Idempotency-Key` header isn't done twice.
 
 ## How it books
 
-A request gets the first of these that works, and otherwise waits until time is freed:
+A request gets the first of these that works, at its whole `seconds` and shortening nobody:
 
 1. The earliest free time in its range.
 2. A time that's freed by moving other reports within their ranges.
 3. A place in a compatible report.
 4. A time that's freed by merging reports, whether its own or others'.
 
+If none does, it gets the first of these, and otherwise waits until time is freed:
+
+5. A shorter cue, down to its `min_seconds`. That's the longest that it can have in free time or in
+   a report as it stands. If there's none, it's the longest that moving others makes, or else
+   merging them. Nobody else is shortened.
+6. A cue for which others that aren't firm are shortened too, down to their own minimums.
+
+**Who gives up how much.** In step 6 the new request takes only its minimum from others. Of the ways
+to fit that in, it gets one in which the station that gives up most gives up least, so neighbors
+share the loss evenly as far as their minimums allow. Each then gets back what wasn't needed.
+
+After each change, a short report that isn't firm grows into any free time, and a short request
+leaves its report if it can be longer elsewhere, alone or in another as it stands. Others are moved
+for one that's booked only if that makes it whole, and only among a handful.
+
 NOTES.md has the smaller rules and the quotas.
 
 ### Among a handful
 Two requests *compete* if they want the same reporter and could clash somewhere in their ranges,
-allowing for the longest that the reporter or any line takes to switch. One whose cue is firm
-doesn't count, and anyone who shares a report with a competitor does.
+at their whole lengths, allowing for the longest that the reporter or any line takes to switch. One
+whose cue is firm doesn't count, and anyone who shares a report with a competitor does.
 
-If a request competes with at most five others, steps 2 and 4 try every order and grouping of them.
-So it gets a cue if moving or merging them makes room, and a report of its own if moving is enough,
-however busy the night is at other times. If there's no room, no cue changes.
+If a request competes with at most five others, steps 2 and 4 to 6 try every order and grouping of
+them. So it gets a cue if moving, merging or shortening them makes room, however busy the night is
+at other times. It gets its whole length, and a report of its own, if moving is enough for that and
+costs nobody seconds. If there's no room, no cue changes.
 
 The same is tried with the requests whose cues are in its way, if there are at most five and it
 isn't in a crowd that's waiting. Those are made up to five with the nearest that are in their way in
@@ -90,33 +107,39 @@ turn.
 Between reporters, what counts is a *cluster*: all the requests that could be in each other's way,
 directly or through one another. Any line can carry any reporter, so that's any two that could clash
 somewhere in their ranges, allowing for the slowest line's switch, and the reporter's if they want
-the same one. Those that wait count, and firm ones don't. In a cluster of at most six, every order,
-line and grouping is tried, whichever reporters they want. Requests that could be within their
-reporter's rest of each other make a wider cluster, which is tried next if it too has at most six.
+the same one. They count however many lines are free. Those that wait count, and firm ones don't. In
+a cluster of at most six, every order, line and grouping is tried, whichever reporters they want.
+Requests that could be within their reporter's rest of each other make a wider cluster, which is
+tried next if it too has at most six.
 
-A request that waits or shares is tried again whenever a call or a move frees time near its range,
-or near that of any of these others. Near means within the reporter's stretch and rest together, if
-they need rest, and always within ten minutes. Time passing isn't enough, even if it leaves a crowd
-with only six cues that aren't firm.
+A request that waits, shares or is short is tried again whenever a call, a move or a shortening
+frees time near its range, or near that of any of these others. Near means within the reporter's
+stretch and rest together, if they need rest, and always within ten minutes. Time passing isn't
+enough, even if it leaves a crowd with only six cues that aren't firm.
 
 The promise stops in three places, and on a night that's too heavy (below):
 - **Other reports stay put.** In a cluster of over six, it doesn't cover a layout that needs another
-  reporter's report to change its time or line, whether to free a line or a station. Nor does it
-  cover one that gets the reporter's rest by moving a report outside the handful.
+  reporter's report to change its time, length or line, whether to free a line or a station. Nor
+  does it cover one that gets the reporter's rest by changing a report outside the handful.
 - **No report is held back for rest.** Each starts at the first second that the rules allow after
   the one before it, including any rest that's due by then. It doesn't cover a layout in which one
   has to start later than that, only so that its stretch begins later and a following report fits.
-  So no rest is taken before it's due.
+  So no rest is taken before it's due. That goes by the least lengths that a step allows, so no
+  report is kept longer just to hold back the next.
 - **One call backs out of at most 50,000 dead ends,** and after that each search stops at its first.
   A dead end is a partial layout that can't be finished only because of rest, or because there are
   several lines and some switch more slowly than the reporter. Where neither gets in the way, there
   are no dead ends. Searches in clusters have 50,000 of their own. There a dead end is a partial
   layout that can't be finished and in which rest has put off some start, so lines alone make none.
+  Each length that's tried is a search of its own.
 
 ### In a crowd
-Beyond that promise, steps 2 and 4 are a bounded search, which also moves other reporters' reports.
-On a very tight night, or when thousands are displaced at once, it can merge a request or leave it
-waiting although some other layout had room.
+Beyond that promise, moving, merging and shortening others is a bounded search, which also changes
+other reporters' reports. On a very tight night, or when thousands are displaced at once, it can
+merge or shorten a request, or leave it waiting, although some other layout had room. Even so,
+nobody waits who could have free time at their minimum, or a place in a report if it ended sooner.
+The search looks at two dozen reports at a time, so in a wide range it can miss a far one that could
+be shortened.
 
 A crowd isn't planned afresh, since steady cues matter more. Requests are fitted in as they come,
 which books about 6,600 of the 10,000 on slow/full_quota.sh's `wide` night, where about 8,100 fit.
@@ -124,9 +147,10 @@ which books about 6,600 of the 10,000 on slow/full_quota.sh's `wide` night, wher
 ### On a night that's too heavy
 So that the desk is never refused, one call stops searching after about five seconds' work, which
 it counts in steps. For about one second more, it gives those whom the change affects any time
-that's free, or a place in a report as it stands. The rest stay as they are, even if there's room,
-until a later change has the steps to reach them. No booking is lost. Only nights that were built
-for it have reached this limit, and on those any change can take that long while the crowd waits.
+that's free, or a place in a report, which may end sooner for them. The rest stay as they are, even
+if there's room, until a later change has the steps to reach them. No booking is lost. Only nights
+that were built for it have reached this limit, and on those any change can take that long while the
+crowd waits.
 
 A new cue's 30 seconds of notice count from when the call's work began, so there its station hears
 of it that much later. An interruption for now begins only when its turn comes, which took about 30
@@ -137,12 +161,15 @@ seconds behind a dozen such calls.
 The proofs take the store's word for what its tables and indexes return, and use the machine's clock.
 
 **Proved**
-- No request has a cue outside its range or of another length, or a shared cue that it hasn't agreed
-  to. The planner's cues are checked for that on every call.
+- No request has a cue outside its range, longer than its `seconds` or shorter than its minimum, or
+  a shared cue that it hasn't agreed to. The planner's cues are checked for that on every call.
+- A request that counts as served has no cue, and has a cut report of at least its minimum. That
+  each one whose cut reaches its minimum does count as served is only tested.
 - When the planner merges requests, every start that's left to choose from is in every station's
-  range, they all want the same reporter and length, and all are marked as willing to share.
+  range, they all want the same reporter and allow its length, and all are marked as willing to
+  share.
 - The planner never leaves a booked request without a cue, or changes what a station asked for or
-  agreed to. Its choice of times and lines isn't proved.
+  agreed to. Its choice of times, lengths and lines isn't proved.
 - A request's status is `on_air` just while its cue or one of its cut reports is running, unless
   it's been canceled. That the routes work it out for the right moment is only tested.
 - Each request in a station's feed is one of that station's own saved requests. That the caller is
@@ -158,27 +185,32 @@ that end from then on. src/guarantees.stet has the exact words.
 **Checked on every change,** in the same way. The first two checks are proved for one request.
 Applying them to each request that changed, their exceptions, and the rest of this list, are only
 tested.
-- With under 30 seconds to go, nobody is given a cue, a new time or a new line, and a report that
-  wasn't shared doesn't become so. So nobody joins a firm report.
+- With under 30 seconds to go, nobody is given a cue, or a new time, length or line, and a report
+  that wasn't shared doesn't become so. So nobody joins a firm report.
 - Whoever calls, a booked request that's left as it was keeps a cue, and the same one if that's firm.
-  The exception is a cue that runs into an interruption that the change adds or resizes.
+  A firm one stays the same under a new length too. The exception is a cue that runs into an
+  interruption that the change adds or resizes.
 - Both of those have one more exception. A change that calls off an interruption can give a request
-  back the report that it's airing, in place of any rebooking, if that interruption ran into it.
+  back the report that it's airing, in place of any rebooking, if that interruption ran into it. The
+  report then runs for at least the request's minimum, and no longer than it was booked for.
 - A request isn't changed or canceled while it's on air, even if its report is going to be cut.
-- A station gives up a cue only by canceling, by a range that leaves it out, or by withdrawing
-  consent while sharing.
+- A station gives up a cue only by canceling, by a range that leaves it out, by withdrawing consent
+  while sharing, or by a new length for which it's too short, or too long and shared.
 - Only a request's own station changes it or consents for it, one request at a time. A request is
-  never removed, and keeps its reporter, length and format.
+  never removed, and keeps its reporter and format.
 
 **Only tested**
-- A valid call is accepted, nobody waits or shares while there's free time for them, and no cue
-  changes if there's no room. A slow model judges random nights that are played through the routes.
+- A valid call is accepted, nobody waits, shares or is short while there's free time for them, and
+  no cue changes if there's no room. Nobody is shortened unless someone is booked. A slow model
+  judges random nights that are played through the routes.
 - The promise among a handful, for one reporter and in a cluster, against a model that tries every
   second and line, both on the planner and through the routes. That includes who is tried again when
-  time is freed. Its limits on dead ends have tests of their own.
+  time is freed, and that a request gets its whole length, and shortens nobody, whenever it can. Its
+  limits on dead ends have tests of their own.
 - A report gets its ending back just when there's room with every other cue where it is. A slow
   model tries every set of the reports that are on air.
-- The order of those who wait, how well the search does, and everything else that the routes show.
+- The order of those who wait, who gives up how much, how well the search does, and everything else
+  that the routes show.
 - Stations hear of each change. One can't tell that another has made a request, except from its own
   cues and offers when they compete.
 - Changes survive crashes, and callers who act at once. Calls work after the clock is put back.
@@ -194,6 +226,6 @@ wait behind such calls.
 
 src/planner.stet books, with src/board.stet as its working copy. src/handful.stet searches among a
 handful, and src/rearrange.stet in a crowd, within the limits in src/effort.stet. src/clusters.stet
-finds the clusters, and src/endings.stet gives reports their endings back. src/safety.stet has the
-checks on the schedule, and src/promises.stet those on one request. src/state.stet has the data and
-the rules for each change.
+finds the clusters, src/lengths.stet the longest cue that fits, and src/endings.stet gives reports
+their endings back. src/safety.stet has the checks on the schedule, and src/promises.stet those on
+one request. src/state.stet has the data and the rules for each change.
