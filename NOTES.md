@@ -1,10 +1,5 @@
 # Notes
 
-## Open questions
-- Should others be moved to make a short report longer, if it still wouldn't be whole? For now they
-  aren't, since steady cues matter more. So a request for 30 to 600 seconds keeps a free gap of 30,
-  even if moving its neighbor would give it 590.
-
 ## What must always hold
 1. My report starts at a second within my range. Shared or not, it's never longer than I asked, or
    shorter than my minimum unless the desk cuts it on air.
@@ -30,6 +25,8 @@
 13. Once my cue is firm, only the desk's interruption changes its length.
 14. I'm not left short when there's free time for more, or waiting when a shorter report would fit,
     within README.md's limits.
+15. After I switch to another reporter, any cue that I have is with the one that I named.
+16. Switching to another reporter doesn't cost me my place in the queue.
 
 ## Other rules
 - A range is the earliest and the latest start, both included. A report may end after it.
@@ -52,6 +49,13 @@
 - A new length is refused while the cue is firm, and keeps the request's place in the queue. The cue
   stays if its length is still allowed, and just ends sooner if it's too long and isn't shared.
   Otherwise the request gives it up, and is booked afresh.
+- A switch to another reporter is refused when a new length would be, by the new reporter's stretch.
+  That's so even for the reporter that the request already has, which otherwise changes nothing. An
+  unknown reporter gets 400 ahead of any of those refusals.
+- A switch gives up the cue, and the request is booked afresh. The rest of it stays as it was,
+  including its consent, and a missed one stays missed until it gets a new range.
+- A report that was cut before a switch stays with the reporter who gave it, in the rundown and for
+  their time to switch and rest. The station's `cut_short` doesn't say who that was.
 - `too_long` goes by `seconds`, whatever the minimum. A `min_seconds` that's left out or null is
   `seconds`, also in a new length.
 - Two requests of one station are never merged. A station needs no time to switch.
