@@ -119,7 +119,8 @@ pub fn Board.new(night: Night, now: Int, limits: Limits) -> Board {
     }
 
     for cut in shot.cuts {
-      board.occupy(want, position(lines, cut.line), Span { start: cut.start, end: cut.end })
+      as_it_aired = Want { ..want, reporter: position(reporters, shot.reporter_of(cut)) }
+      board.occupy(as_it_aired, position(lines, cut.line), Span { start: cut.start, end: cut.end })
     }
 
     if shot.is_waiting(now) { board.wants.push(want) }

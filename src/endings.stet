@@ -44,7 +44,12 @@ fn find_endings(night: Night, called_off: Interruption, now: Int) -> List<Ending
     if not safety.runs_into(airing, called_off) { return none }
 
     // A request can have changed since it was cut, if the clock has been put back.
-    if not entries.all(at => night.entries[at].shot.would_take(whole)) { return none }
+    is_still_wanted = entries.all(at => {
+      shot = night.entries[at].shot
+      shot.would_take(whole) and shot.ask.reporter == airing.reporter
+    })
+
+    if not is_still_wanted { return none }
 
     var end = whole.end
     for other in night.interruptions {

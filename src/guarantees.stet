@@ -9,7 +9,7 @@ import ./state { ShotKey, State }
 pub spec fn is_saved(airing: Airing, state: State, now: Int) -> Bool {
   state.shots.row((airing.station, airing.id)) is some(shot)
     and shot.airs(airing.cue)
-    and shot.ask.reporter == airing.reporter
+    and shot.reporter_of(airing.cue) == airing.reporter
     and airing.cue.start >= now - 86_400
     and state.reporters.row(airing.reporter)?.switch_seconds == some(airing.reporter_switch)
     and state.lines.row(airing.cue.line)?.switch_seconds == some(airing.line_switch)
@@ -20,7 +20,8 @@ pub spec fn knows_every_reporter_and_line(state: State, now: Int) -> Bool {
   every key: ShotKey {
     every cue: Cue {
       if state.shots.row(key) is some(shot) and shot.airs(cue) and cue.start >= now - 86_400 {
-        state.reporters.row(shot.ask.reporter) is not none and state.lines.row(cue.line) is not none
+        state.reporters.row(shot.reporter_of(cue)) is not none
+          and state.lines.row(cue.line) is not none
       }
     }
   }

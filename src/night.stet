@@ -28,11 +28,12 @@ pub fn Night.count_requests(self, station: Str) -> Size {
 }
 
 pub fn Night.airing(self, entry: Entry, take cue: Cue) -> Airing {
+  reporter = entry.shot.reporter_of(cue)
   Airing {
     station: entry.station,
     id: entry.id,
-    reporter: entry.shot.ask.reporter,
-    reporter_switch: @reporter(entry.shot.ask.reporter).switch_seconds,
+    reporter,
+    reporter_switch: @reporter(reporter).switch_seconds,
     line_switch: @line(cue.line).switch_seconds,
     cue,
   }
@@ -41,7 +42,7 @@ pub fn Night.airing(self, entry: Entry, take cue: Cue) -> Airing {
 pub spec fn Night.is_airing_of(self, entry: Entry, airing: Airing) -> Bool {
   entry.station == airing.station
     and entry.id == airing.id
-    and entry.shot.ask.reporter == airing.reporter
+    and entry.shot.reporter_of(airing.cue) == airing.reporter
     and entry.shot.airs(airing.cue)
     and airing.cue.start >= @since
     and @reporters.get(airing.reporter)?.switch_seconds == some(airing.reporter_switch)
@@ -55,7 +56,7 @@ pub spec fn Night.has_airing(self, airing: Airing) -> Bool {
 pub spec fn Night.knows_the_names_in(self, entry: Entry) -> Bool {
   every cue: Cue {
     if entry.shot.airs(cue) and cue.start >= @since {
-      @reporters.has(entry.shot.ask.reporter) and @lines.has(cue.line)
+      @reporters.has(entry.shot.reporter_of(cue)) and @lines.has(cue.line)
     }
   }
 }
@@ -82,7 +83,7 @@ pub fn Night.airings(self) -> List<Airing> {
       // `airing` panics at a name that it doesn't know.
       invariant every i in 0..done {
         if cues[i].start >= @since {
-          @reporters.has(entry.shot.ask.reporter) and @lines.has(cues[i].line)
+          @reporters.has(entry.shot.reporter_of(cues[i])) and @lines.has(cues[i].line)
         }
       }
 

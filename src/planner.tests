@@ -1,4 +1,4 @@
-import ./nights { ask, cancel, night_with_lines, starts }
+import ./nights { ask, cancel, interrupt, night_with_lines, starts }
 import ./resources { Reporter }
 
 test "requests get the earliest starts that leave the reporter time to switch" {
@@ -106,4 +106,17 @@ test "a request that's longer than the reporter's stretch waits, however wide it
   night.reporters["maya"] = Reporter { stretch_seconds: 59 }
   ask(edit night, "a", 100, 30_000_000_000)
   expect starts(night) == "-"
+}
+
+test "after a switch, it's the reporter who gave the cut report who needs time to switch" {
+  var night = night_with_lines(2)
+  night.reporters["maya"] = Reporter { switch_seconds: 100 }
+  night.reporters["omar"] = Reporter { switch_seconds: 100 }
+  ask(edit night, "a", 100, 100)
+  interrupt(edit night, 130, 500, :only([], ["line-1"]), now: 100)
+  night.entries[0].shot.set_reporter("omar")
+
+  reporter = each("maya", "omar")
+  ask(edit night, "b", 160, 400, reporter: reporter, now: 130)
+  expect starts(night) == if reporter == "maya" { "- 230" } else { "- 160" }
 }

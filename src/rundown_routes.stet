@@ -30,26 +30,29 @@ fn show(_: Desk, request: Request, filter: Filter) -> Rundown {
   now = second_of(Clock.now())
   from = filter.from.map(at => times.round_down(at)) else now
   database.read(request, state => {
-    var night = state.night(from)
+    night = state.night(from)
     if filter.reporter is some(name) {
       _ = error.check_field("reporter", night.reporters.get(name), "isn't a reporter")
-      night.entries.retain(entry => entry.shot.ask.reporter == name)
     }
 
-    Rundown { reports: reports(night, from), unbooked: unbooked(night, from, now) }
+    Rundown {
+      reports: reports(night, from, filter.reporter),
+      unbooked: unbooked(night, from, now, filter.reporter),
+    }
   })
 }
 
-fn reports(night: Night, from: Int) -> List<ReportView> {
+fn reports(night: Night, from: Int, only: Str?) -> List<ReportView> {
   var found = Map<(Int, Text), ReportView>()  // by start and line
   for Entry { station, shot, .. } in night.entries {
     for cue in shot.times_on_air() {
-      if cue.end <= from { continue }
+      reporter = shot.reporter_of(cue)
+      if cue.end <= from or (only is some(name) and name != reporter) { continue }
 
       edit report = found.get_or_insert((cue.start, cue.line), ReportView {
         start: timestamp(cue.start),
         end: timestamp(cue.end),
-        reporter: shot.ask.reporter,
+        reporter,
         line: cue.line,
         cut_short: shot.cuts.has(cue),
       })
@@ -65,8 +68,10 @@ fn reports(night: Night, from: Int) -> List<ReportView> {
 }
 
 // These are in the order that their ranges end.
-fn unbooked(night: Night, from: Int, now: Int) -> List<StationShotView> {
+fn unbooked(night: Night, from: Int, now: Int, only: Str?) -> List<StationShotView> {
   night.entries.filter_map(Entry { station, id, shot } => {
+    if only is some(name) and name != shot.ask.reporter { return none }
+
     is_current =
       from <= shot.ask.range.latest or (shot.cut_on_air(now) is some(cut) and from < cut.end)
     if not (shot.is_unbooked() and is_current) { return none }

@@ -45,6 +45,8 @@ pub type Shot {
   // Whether its report was cut late enough to need no rebooking. The cuts alone can't tell, since a
   // station may lower its minimum after one.
   pub readonly is_served: Bool = false,
+  // Who each cut report was with, by its start, if the request has been switched since.
+  cut_reporters: Map<Second, Text> = Map(),
 }
   claim if @cue is some(cue) {
     @ask.range.earliest <= cue.start <= @ask.range.latest
@@ -62,6 +64,11 @@ pub Shot is store.Row, Equal
 pub fn Shot.new(take ask: Ask) -> Shot { Shot { ask } }
 
 pub fn Shot.may_share(self) -> Bool { @ask.format is :shared or @has_consented }
+
+// Who the station is on air with in its cue, or in one of its cut reports.
+pub fn Shot.reporter_of(self, cue: Cue) -> Str {
+  if @cue == cue { @ask.reporter } else { @cut_reporters.get(cue.start) else @ask.reporter }
+}
 
 pub fn Shot.would_take(self, cue: Cue) -> Bool {
   @ask.range.has(cue.start)
@@ -97,6 +104,13 @@ pub fn Shot.set_length(edit self, seconds: Length, spare_seconds: Size) {
   }
 
   @ask = Ask { ..@ask, seconds, spare_seconds }
+}
+
+// Gives up any cue. The cut reports stay with the reporters who gave them.
+pub fn Shot.set_reporter(edit self, name: Str) {
+  for cut in @cuts { _ = @cut_reporters.get_or_insert(cut.start, @ask.reporter) }
+  @cue = none
+  @ask.reporter = name
 }
 
 // Taking consent back takes the station out of a shared report.
@@ -137,6 +151,7 @@ pub fn Shot.give_way(edit self, start: Second, now: Int, is_in_the_way: fn(Cue) 
   if cue.start <= now and cue.until(start) is some(cut) {
     @cuts.push(cut)
     @booked_lengths[cut.start] = cue.seconds()
+    _ = @cut_reporters.swap_remove(cut.start)  // A start can recur, if the clock is put back.
     @is_served = cut.seconds() >= @ask.min_seconds()
   }
 
