@@ -30,11 +30,12 @@ pub fn has_notice(promised: Cue?, given: Cue?, now: Int) -> Bool {
   cue.start >= now + times.notice or (promised is some(before) and is_as_promised(before, cue))
 }
 
-// Whether the station is on air already with this cue's start, line and company, and was booked for
-// at least as long. Then the cue needs no notice, and may take the place of a firm one.
+// Whether the station is on air already with this cue's reporter, start, line and company, and was
+// booked for at least as long. Then the cue needs no notice, and may take the place of a firm one.
 fn is_report_on_air(was: Shot, given: Cue, now: Int) -> Bool {
   was.cuts.any(
     cut => cut.start <= now < cut.end
+      and was.reporter_of(cut) == was.ask.reporter
       and given.start == cut.start
       and given == Cue { ..cut, end: given.end }
       and given.end <= was.as_booked(cut).end
@@ -56,14 +57,23 @@ pub fn has_same_wishes(was: Shot?, new: Shot?) -> Bool {
     and a.is_canceled == b.is_canceled
 }
 
-// A station can cancel a request, give it a new range or length, or consent. It can't make it
-// another one.
+// A station can cancel a request, give it a new range, length or reporter, or consent. It can't
+// make it another one.
 pub fn is_same_request(was: Shot?, new: Shot?) -> Bool {
   before = was else return true
   new is some(after)
-    and after.ask.reporter == before.ask.reporter
     and after.ask.format == before.ask.format
     and (after.is_canceled or not before.is_canceled)
+}
+
+// Whoever the request is for now, each cut report is with the reporter that it had.
+pub fn keeps_cut_reporters(was: Shot?, new: Shot?) -> Bool {
+  before = was else return true
+  after = new else return true
+  after.cuts.all(
+    cut => before.times_on_air()
+      .all(had => had.start != cut.start or before.reporter_of(had) == after.reporter_of(cut))
+  )
 }
 
 // A report that's going to be cut short holds its request as any other on air does.
@@ -108,7 +118,9 @@ pub fn keeps_booking(was: Shot, new: Shot?, now: Int) -> Bool {
 
   promised = was.cue else return true
   shot = new else return false
-  gives_up(promised, shot, now)
-    or (shot.cue is some(cue)
-      and (is_as_promised(promised, cue) or promised.start >= now + times.notice))
+  if gives_up(promised, shot, now) { return true }
+
+  is_firm = promised.start < now + times.notice
+  if shot.ask.reporter != was.ask.reporter { return not is_firm }
+  shot.cue is some(cue) and (is_as_promised(promised, cue) or not is_firm)
 }

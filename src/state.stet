@@ -244,7 +244,11 @@ fn guard_wishes(before: State, after: State, edit tx: Tx) {
 
   are_same =
     after.shots.all_changes(before.shots, (_, was, new) => promises.is_same_request(was, new))
-  tx.guard_rule("a request stays on record, with its reporter and format", are_same)
+  tx.guard_rule("a request stays on record, with its format", are_same)
+
+  keeps_reporters =
+    after.shots.all_changes(before.shots, (_, was, new) => promises.keeps_cut_reporters(was, new))
+  tx.guard_rule("a cut report stays with the reporter who gave it", keeps_reporters)
 
   now = second_of(tx.now)
   are_left_alone = after.shots.all_changes(

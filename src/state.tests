@@ -20,6 +20,7 @@ fn sharing_at(start: u16) -> Shot {
 fn usual_state() -> State {
   var state = State {}
   state.reporters.put("maya", Reporter { switch_seconds: 10, stretch_seconds: 150 })
+  state.reporters.put("omar", Reporter {})
   for name in ["sat-1", "spare"] { state.lines.put(name, Line {}) }
   state.shots.put(("wxyz", "1"), shot_at(100))
   state
@@ -39,7 +40,7 @@ fn is_allowed(user_id: Str, now: u16 = 0, make_edit: fn(edit State)) -> Bool {
 }
 
 test "a station can't change the setup" {
-  expect not is_allowed("station:wxyz", state => state.reporters.put("omar", Reporter {}))
+  expect not is_allowed("station:wxyz", state => state.reporters.put("tess", Reporter {}))
   expect not is_allowed("station:wxyz", state => state.lines.put("sat-2", Line {}))
   expect not is_allowed("station:wxyz", state => state.stations.put("a", Station { key_hash: "" }))
 }
@@ -111,6 +112,18 @@ test "a new length gives up a cue that's too short, or too long and shared, unle
     == (gives_up and now == 70)
 }
 
+test "only its own station switches a request's reporter, and not once its cue is firm" {
+  var shot = shot_at(100)
+  shot.set_reporter("omar")
+  if each(false, true) {
+    shot.book(Cue { line: "sat-1", start: 100, end: 160, is_shared: false })
+  }
+
+  (user, now) = (each("station:wxyz", "station:kabc", "desk:dana"), each(u16(70), 71, 100, 160))
+  expect is_allowed(user, now, state => state.shots.put(("wxyz", "1"), shot))
+    == (user == "station:wxyz" and now == 70)
+}
+
 test "nobody's call makes a firm cue longer or shorter" {
   var before = usual_state(), shot = shot_at(100)
   shot.set_length(90, 60)
@@ -133,15 +146,13 @@ test "a change that the cue still suits doesn't give it up" {
 
 test "a request isn't removed, brought back or turned into another" {
   var before = usual_state(), canceled = shot_at(500)
-  before.reporters.put("omar", Reporter {})
   ask = copy canceled.ask
   canceled.cancel()
   before.shots.put(("wxyz", "2"), Shot(ask))
   before.shots.put(("wxyz", "3"), canceled)
-  expect not allows(before, "station:wxyz", 0, state => match each(0..4) {
+  expect not allows(before, "station:wxyz", 0, state => match each(0..3) {
     0 => state.shots.remove(("wxyz", "2"))
     1 => state.shots.put(("wxyz", "3"), Shot(ask))
-    2 => state.shots.put(("wxyz", "2"), Shot(Ask { ..ask, reporter: "omar" }))
     else => state.shots.put(("wxyz", "2"), Shot(Ask { ..ask, format: :shared }))
   })
 }
@@ -243,12 +254,36 @@ fn state_with_a_cut() -> State {
 }
 
 test "a request isn't changed or canceled until its report has been cut" {
-  (kind, now) = (each(0..3), each(100, 149, 150))
+  (kind, now) = (each(0..4), each(100, 149, 150))
   expect (now == 150) == allows(state_with_a_cut(), "station:wxyz", now, state => {
     _ = state.shots.update(("wxyz", "1"), shot => match kind {
       0 => shot.cancel()
       1 => shot.set_range(Range { earliest: 500, latest: 900 })
+      2 => shot.set_reporter("omar")
       else => shot.set_consent(true)
+    })
+  })
+}
+
+test "a cut report isn't put down to another reporter" {
+  var shot = shot_at(100)
+  shot.set_reporter("omar")
+  shot.book(Cue { line: "sat-1", start: 100, end: 160, is_shared: false })
+  _ = shot.give_way(150, 100, _ => true)
+  expect not allows(state_with_a_cut(), "station:wxyz", 150, state => {
+    state.shots.put(("wxyz", "1"), shot)
+  })
+}
+
+test "nor does it get its ending back with another" {
+  var before = state_with_a_cut()
+  reporter = each("maya", "omar")
+  _ = before.shots.update(("wxyz", "1"), shot => shot.set_reporter(reporter))
+  expect (reporter == "maya") == allows(before, "desk:dana", 149, state => {
+    state.interruptions.remove("1")
+    _ = state.shots.update(("wxyz", "1"), shot => {
+      cut = copy shot.cuts[0]
+      shot.run_on(cut, shot.as_booked(cut))
     })
   })
 }
