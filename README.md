@@ -48,6 +48,7 @@ repeats an `Idempotency-Key` header isn't done twice.
 | `GET /requests?after=N&wait=25` | The requests that changed since revision N, waiting up to that many seconds for one. Pass the reply's `revision` next time, at once if it `has_more`. With no `after`, it lists them all |
 | `PUT /requests/ID/range` | Sets a new `earliest_start` and `latest_start` |
 | `PUT /requests/ID/length` | Sets a new `seconds` and `min_seconds`, until the cue is firm |
+| `PUT /requests/ID/reporter` | Switches to another `reporter`, until the cue is firm. The request gives up its cue and is booked afresh, but keeps its place in the queue |
 | `GET /requests/ID/offer` | The `cue` that an exclusive request would have if it consented now. It holds nothing |
 | `PUT`, `DELETE /requests/ID/consent` | Gives or withdraws an exclusive request's consent to be merged |
 | `DELETE /requests/ID` | Cancels it |

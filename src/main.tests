@@ -118,9 +118,10 @@ test "whatever fails, an interruption is saved with its new cues or not at all, 
   })
 }
 
-fn with_maya(scene: fn()) {
+fn with_reporters(scene: fn()) {
   with_server(() => {
     set_up_maya()
+    expect desk().put("/reporters/omar", `{}`).status() == 201
     scene()
   })
 }
@@ -150,6 +151,7 @@ fn set_up_station(name: Str) -> Customer {
   later = ask_with_minimum(station, "09:30:00", "09:35:00", "exclusive")
   _ = move_range(station, later, "09:30:00", "09:40:00")
   _ = station.put("{path(later)}/length", `{"min_seconds":45,"seconds":60}`)
+  _ = station.put("{path(later)}/reporter", `{"reporter":"omar"}`)
 
   speech = json.object().put("reason", "a").put("start", at("09:30:00")).put("seconds", 60)
   id = desk().post("/interruptions", speech.finish()).text_at("id")
@@ -161,7 +163,7 @@ fn set_up_station(name: Str) -> Customer {
 // judge the feed. The test after it does.
 test "each route keeps stations apart" {
   set_time_limit(5m)
-  access_test.run(with_maya, set_up_station, [:shared_reply("GET /requests")])
+  access_test.run(with_reporters, set_up_station, [:shared_reply("GET /requests")])
 }
 
 // Each station has an hour to itself, so neither moves the other's cues.
@@ -172,12 +174,13 @@ fn set_up_lone_station(name: Str) -> Customer {
   _ = station.put("{path(asked)}/consent", "")
   _ = move_range(station, asked, "{hour}:02:00", "{hour}:10:00")
   _ = station.put("{path(asked)}/length", `{"min_seconds":45,"seconds":60}`)
+  _ = station.put("{path(asked)}/reporter", `{"reporter":"omar"}`)
   Customer { people: [station], staff: [desk()], staff_only: desk_routes }
 }
 
 test "so does the feed, when their requests don't compete" {
   set_time_limit(5m)
-  access_test.run(with_maya, set_up_lone_station)
+  access_test.run(with_reporters, set_up_lone_station)
 }
 
 // A station that asks for the same time is rightly given another. So its writes are tried only
@@ -190,7 +193,7 @@ test "a station can't tell that another has made a request, except by competing 
     ["POST /requests", "PUT /requests/:id/range"]
   }
 
-  two_worlds.run(with_maya, worlds => {
+  two_worlds.run(with_reporters, worlds => {
     (wxyz, kabc) = (new_station("wxyz"), new_station("kabc"))
     _ = ask(kabc, "10:00:00", "10:10:00", "exclusive")
     _ = ask(wxyz, "14:00:00", "14:10:00", "shared")
@@ -205,5 +208,5 @@ test "a station can't tell that another has made a request, except by competing 
 }
 
 test "no sequence of requests breaks a rule" (seed: request_search.Seed) {
-  request_search.run(with_maya, seed, set_up_station)
+  request_search.run(with_reporters, seed, set_up_station)
 }

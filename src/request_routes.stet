@@ -20,6 +20,7 @@ pub fn add_routes(edit router: http.Router<Text>) {
   router.write("DELETE /requests/:id", cancel)
   router.write("PUT /requests/:id/range", set_range)
   router.write("PUT /requests/:id/length", set_length)
+  router.write("PUT /requests/:id/reporter", set_reporter)
   router.read("GET /requests/:id/offer", show_offer)
   router.write("PUT /requests/:id/consent", give_consent)
   router.write("DELETE /requests/:id/consent", withdraw_consent)
@@ -60,6 +61,10 @@ fn check_stretch(seconds: Length, reporter: Reporter) {
   }
 }
 
+fn find_reporter(state: State, name: Str) -> Reporter {
+  error.check_field("reporter", state.reporters.get(name), "isn't a reporter")
+}
+
 // `format` has no default, since it says whether the request may be merged.
 data NewRequest is Json {
   reporter: Name,
@@ -75,8 +80,7 @@ fn create(producer: Producer, request: Request, new: NewRequest) -> Response {
   database.write(request, producer.caller, (state, tx) => {
     now = second_of(tx.now)
     range = read_range(new.earliest_start, new.latest_start, now)
-    reporter = error.check_field("reporter", state.reporters.get(new.reporter), "isn't a reporter")
-    check_stretch(new.seconds, reporter)
+    check_stretch(new.seconds, find_reporter(state, new.reporter))
 
     id = tx.new_id()
     shot = Shot(Ask {
@@ -102,6 +106,19 @@ fn view(state: State, producer: Producer, id: Str, now: Int) -> ShotView {
   views.of_shot(id, error.found(state.shots.get((producer.station, id))), now)
 }
 
+fn check_is_open(shot: Shot, now: Int) {
+  match shot.status(now) {
+    :on_air | :aired =>
+      fail error.conflict("The report has already started.", code: "already_started")
+    :canceled => fail error.conflict("The request was canceled.", code: "canceled")
+    :waiting | :missed | :booked => {}
+  }
+}
+
+fn is_firm(shot: Shot, now: Int) -> Bool {
+  shot.cue is some(cue) and cue.start < now + times.notice
+}
+
 // Changes a request that's still open, and rebooks those around it.
 fn change(
   edit state: State,
@@ -111,13 +128,7 @@ fn change(
   apply: fn(edit Shot) fails error.Error,
 ) {
   var shot = error.found(state.shots.get((producer.station, id)))
-  match shot.status(now) {
-    :on_air | :aired =>
-      fail error.conflict("The report has already started.", code: "already_started")
-    :canceled => fail error.conflict("The request was canceled.", code: "canceled")
-    :waiting | :missed | :booked => {}
-  }
-
+  check_is_open(shot, now)
   freed = Span { start: shot.ask.range.earliest, end: shot.ask.range.latest + shot.ask.seconds }
   apply(edit shot)
   state.shots.put((producer.station, id), shot)
@@ -158,13 +169,36 @@ fn set_length(producer: Producer, request: Request, id: Str, new: NewLength) -> 
     name = error.found(state.shots.get((producer.station, id))).ask.reporter
     reporter = state.reporters.get(name) else panic("a request names an unknown reporter")
     change(edit state, producer, id, now, shot => {
-      if shot.cue is some(cue) and cue.start < now + times.notice {
+      if is_firm(shot, now) {
         fail error.conflict("The cue is too close to change its length.", code: "too_late")
       }
 
       check_stretch(new.seconds, reporter)
       shot.set_length(new.seconds, spare_seconds)
     })
+
+    http.json_of(200, view(state, producer, id, now))
+  })
+}
+
+data NewReporter is Json { reporter: Name }
+
+fn set_reporter(producer: Producer, request: Request, id: Str, new: NewReporter) -> Response {
+  database.write(request, producer.caller, (state, tx) => {
+    now = second_of(tx.now)
+    asked = error.found(state.shots.get((producer.station, id)))
+    reporter = find_reporter(state, new.reporter)
+    check_is_open(asked, now)
+    if is_firm(asked, now) {
+      fail error.conflict("The cue is too close to change its reporter.", code: "too_late")
+    }
+
+    check_stretch(asked.ask.seconds, reporter)
+
+    // Even planning again could change its cue.
+    if new.reporter != asked.ask.reporter {
+      change(edit state, producer, id, now, shot => shot.set_reporter(new.reporter))
+    }
 
     http.json_of(200, view(state, producer, id, now))
   })
