@@ -1,7 +1,8 @@
 // Scenes in which producers switch their requests to another reporter. Each has Maya, Omar, two
 // lines and the default times, and begins at 19:00:00.
 import json
-import server/scenarios { Reply, TestClient, kill, start }
+import tasks
+import server/scenarios { Reply, TestClient, kill, move_clock, start }
 import ./scenes { at, desk, move_range, new_station, path, reread, wait_until, wanted, with_server }
 
 with scenarios
@@ -195,5 +196,125 @@ test "a firm cue can't be switched, and a missed request stays missed until it h
     expect kabc.shown() == "omar missed"
     _ = move_range(kabc.station, kabc.reply, "20:05:00", "20:05:00")
     expect kabc.shown() == "omar 20:05:00-20:06:00"
+  })
+}
+
+// WXYZ has Maya for ten minutes, until the desk takes its line for a minute from 20:05:00. Returns
+// that interruption too.
+fn cut_after_five_minutes() -> (Asked, Reply) {
+  wxyz = ask("wxyz", "maya", seconds: 600)
+  wait_until("20:00:05")
+  speech = take_for_speech("lines", wxyz.reply.text_at("cue.line"), "20:05:00", 60)
+  expect is_refused(wxyz.try_switch("omar"), "already_started")
+  wait_until("20:05:00")
+  (wxyz, speech)
+}
+
+fn listed(filter: Str = "") -> Text {
+  rundown = desk().get("/rundown?from={at("20:00:00")}{filter}")
+  var found = List<Text>()
+  for n in 0..rundown.int_at("reports.size") {
+    found.push("{rundown.text_at("reports.{n}.reporter")} {times_at(rundown, "reports.{n}")}")
+  }
+
+  for n in 0..rundown.int_at("unbooked.size") {
+    found.push(rundown.text_at("unbooked.{n}.station"))
+  }
+
+  found.join(", ")
+}
+
+test "the rundown lists a cut report under the reporter who gave it" {
+  with_two_reporters(() => {
+    (wxyz, _) = cut_after_five_minutes()
+    wxyz.switch_to("omar")
+    expect listed("&reporter=maya") == "maya 20:00:00-20:05:00"
+    expect listed("&reporter=omar") == "wxyz"
+
+    _ = move_range(wxyz.station, wxyz.reply, "20:06:00", "20:06:00")
+    kill()
+    start([])
+    expect listed() == "maya 20:00:00-20:05:00, omar 20:06:00-20:16:00"
+    expect listed("&reporter=omar") == "omar 20:06:00-20:16:00"
+  })
+}
+
+test "that report counts toward their stretch, and not the new reporter's" {
+  (reporter, expected) = each(("maya", "20:08:00"), ("omar", "20:06:00"))
+  with_two_reporters(() => {
+    (wxyz, _) = cut_after_five_minutes()
+    wxyz.switch_to("omar")
+    body = wanted(reporter, "20:06:00", "20:30:00", 1_200, "exclusive")
+    expect new_station("kabc").post("/requests", body).text_at("cue.start") == at(expected)
+  })
+}
+
+test "a request with a cut can switch to a reporter who was on air then, or taken" {
+  is_taken = each(false, true)
+  with_two_reporters(() => {
+    speech =
+      take_for_speech("reporters", "omar", if is_taken { "20:00:00" } else { "21:00:00" }, 600)
+    _ = ask("kabc", "omar", seconds: 600)
+    (wxyz, _) = cut_after_five_minutes()
+    wxyz.switch_to("omar")
+    overrun = desk().patch("/interruptions/{speech.text_at("id")}", `{"seconds":900}`)
+    expect overrun.status() == 200 and times_at(wxyz.now(), "cut_short.0") == "20:00:00-20:05:00"
+  })
+}
+
+test "a report gets its ending back only with its own reporter, if the clock is put back" {
+  is_switched_back = each(false, true)
+  with_two_reporters(() => {
+    (wxyz, speech) = cut_after_five_minutes()
+    wxyz.switch_to("omar")
+    if is_switched_back { wxyz.switch_to("maya") }
+    move_clock(-2m)
+    call_off(speech)
+    expect wxyz.shown() == if is_switched_back { "maya 20:00:00-20:10:00" } else { "omar on_air" }
+  })
+}
+
+test "a request whose cut report served it can't be switched" {
+  with_two_reporters(() => {
+    wxyz = ask("wxyz", "maya", latest: "20:30:00", seconds: 600, min_seconds: 300)
+    wait_until("20:05:00")
+    _ = take_for_speech("reporters", "maya", "20:05:00", 60)
+    expect is_refused(wxyz.try_switch("omar"), "already_started")
+  })
+}
+
+test "a switch can be made until the second that the cue is firm" {
+  (now, expected) = each(("19:59:30", "omar"), ("19:59:31", "maya"))
+  with_two_reporters(() => {
+    wxyz = ask("wxyz", "maya")
+    wait_until(now)
+    _ = wxyz.try_switch("omar")
+    expect wxyz.shown() == "{expected} 20:00:00-20:01:00"
+  })
+}
+
+test "naming the same reporter keeps a cue that isn't the earliest, unless it's now too long" {
+  with_two_reporters(() => {
+    kabc = ask("kabc", "maya")
+    wxyz = ask("wxyz", "maya", latest: "20:05:00")
+    kabc.cancel()
+    wxyz.switch_to("maya")
+    expect wxyz.shown() == "maya 20:01:15-20:02:15"
+
+    ktop = ask("ktop", "maya", seconds: 1_000)
+    expect desk().put("/reporters/maya", `{"stretch_seconds":900}`).status() == 200
+    expect is_refused(ktop.try_switch("maya"), "too_long")
+  })
+}
+
+test "two stations can trade reporters at once" {
+  with_two_reporters(() => {
+    (wxyz, kabc) = (ask("wxyz", "maya"), ask("kabc", "omar"))
+    (first, second) = simulate(
+      only: [],
+      () => tasks.all(() => wxyz.try_switch("omar"), () => kabc.try_switch("maya")),
+    )
+    expect (first.status(), second.status()) == (200, 200)
+    expect wxyz.shown() == "omar 20:00:00-20:01:00" and kabc.shown() == "maya 20:00:00-20:01:00"
   })
 }
