@@ -8,7 +8,7 @@ import ./night { Night }
 import ./shot { Cue, Shot }
 
 fn is_taken_by(night: Night, interruption: Interruption, shot: Shot, cue: Cue) -> Bool {
-  appearance = Appearance { station: "", reporter: shot.ask.reporter, cue }
+  appearance = Appearance { station: "", reporter: shot.reporter_of(cue), cue }
   is_interrupted_in_model(Night { ..night, interruptions: [interruption] }, appearance)
 }
 
@@ -16,6 +16,7 @@ fn is_taken_by(night: Night, interruption: Interruption, shot: Shot, cue: Cue) -
 // what the station wants.
 fn run_on(night: Night, shot: Shot, cut: Cue) -> Shot? {
   if shot.is_canceled or not shot.ask.range.has(cut.start) { return none }
+  if shot.reporter_of(cut) != shot.ask.reporter { return none }
   if cut.is_shared and not is_willing(shot) { return none }
 
   whole = shot.as_booked(cut)

@@ -14,6 +14,8 @@ import ./views { CueView, ShotView }
 
 data Follower { client: TestClient, revision: Int = 0 }
 data Feed is Json { revision: Int, requests: List<ShotView> }
+data Listed { start: Timestamp, end: Timestamp, reporter: Text, line: Text, cut_short: Bool }
+data Rundown is Json { reports: List<Listed> }
 data Times is Json { earliest_start: Timestamp, latest_start: Timestamp }
 
 // The Night's times count from `origin`, in units of `unit` seconds. After a call, it has what was
@@ -111,16 +113,37 @@ pub fn LiveNight.set_range(edit self, at: Size, range: Range) {
 pub fn LiveNight.set_length(edit self, at: Size, seconds: Int, spare: Size) {
   body = json.object().put("seconds", seconds * @unit).put("min_seconds", (seconds - spare) * @unit)
   reply = @call_about(at, "PUT", "/length", body.finish())
-  shot = copy @night.entries[at].shot
-  refusal: Str? = if shot.cue is some(cue) and (cue.start - @now()) * @unit < 30 {
+  if @is_accepted(at, reply, @refusal(at, @night.entries[at].shot.ask.reporter, seconds)) {
+    @night.entries[at].shot.set_length(seconds, spare)
+  }
+}
+
+// Why an open request can't have a new length or reporter.
+fn LiveNight.refusal(self, at: Size, reporter: Str, seconds: Int) -> Text? {
+  if @night.entries[at].shot.cue is some(cue) and (cue.start - @now()) * @unit < 30 {
     "too_late"
-  } else if seconds > @night.reporter(shot.ask.reporter).stretch_seconds {
+  } else if seconds > @night.reporter(reporter).stretch_seconds {
     "too_long"
   } else {
     none
   }
+}
 
-  if @is_accepted(at, reply, refusal) { @night.entries[at].shot.set_length(seconds, spare) }
+// The desk's record of what was cut stays as it was, and so does the rest unless there's a switch.
+pub fn LiveNight.set_reporter(edit self, at: Size, reporter: Str) {
+  (ask, before) = (copy @night.entries[at].shot.ask, rundown())
+  body = json.object().put("reporter", reporter).finish()
+  reply = @call_about(at, "PUT", "/reporter", body)
+  if @is_accepted(at, reply, @refusal(at, reporter, ask.seconds)) and reporter != ask.reporter {
+    @night.entries[at].shot.set_reporter(reporter)
+    expect rundown().filter(each => each.cut_short) == before.filter(each => each.cut_short)
+  } else {
+    expect rundown() == before
+  }
+}
+
+fn rundown() -> List<Listed> {
+  json.decode<Rundown>(desk().get("/rundown?from=2027-01-01T00:00:00Z").body).reports
 }
 
 // Consenting gives the cue that was just offered.

@@ -90,7 +90,7 @@ fn expected_cuts(night: Night, entry: Entry, now: Int) -> List<Cue> {
   Entry { station, shot, .. } = entry
   var cuts = List<Cue>()
   for cue in shot.times_on_air() {
-    appearance = Appearance { station, reporter: shot.ask.reporter, cue }
+    appearance = Appearance { station, reporter: shot.reporter_of(cue), cue }
     first = night.interruptions.first_where(
       each => is_interrupted_in_model(Night { ..night, interruptions: [each] }, appearance)
     )
@@ -219,6 +219,55 @@ test "they hold when stations would take less, and set new lengths" {
   })
 }
 
+// Half the time it picks a request with a cut report, if there is one, and may give it a new range.
+fn take_switch_step(edit live: LiveNight, edit rng: random.Rng, now: Int) {
+  if live.night.entries.is_empty() { return }
+
+  at = if rng.below(2) == 0
+      and live.night.entries.find_last_where(entry => not entry.shot.cuts.is_empty()) is some(cut) {
+    cut
+  } else {
+    draw_recent(edit rng, live.night.entries.size, 6)
+  }
+
+  names = live.night.reporters.keys()
+  if rng.below(4) == 0 {
+    live.set_range(at, draw_range(edit rng, now))
+  } else {
+    live.set_reporter(at, names[rng.below(names.size)])
+  }
+}
+
+test "they hold when stations switch reporters, before or after a cut" {
+  set_time_limit(120s)
+  is_on_air = each(false, true)
+  var rng = random.new(each(0..10))
+  with_server(() => {
+    var live = LiveNight(unit: 1)
+    for name in ["maya", "omar", "tess"] {
+      live.put_reporter(name, Reporter {
+        ..draw_reporter(edit rng),
+        stretch_seconds: 60 + rng.below(70),
+      })
+    }
+
+    for n in 0..=rng.below(3) { live.put_line("line-{n}", rng.below(8)) }
+    for _ in 0..70 {
+      live.wait(rng.below(2) * rng.below(15))
+      (now, requests) = (live.now(), live.night.entries.size)
+      match rng.below(6) {
+        0 | 1 => take_switch_step(edit live, edit rng, now)
+        2 => take_flexible_step(edit live, edit rng, now, longest: 80)
+        _ if is_on_air => take_step_on_air(edit live, edit rng, now)
+        else => take_step(edit live, edit rng, now)
+      }
+
+      expect live.now() == now
+      check_step(edit live, requests)
+    }
+  })
+}
+
 // The store's time stands still through a step back of up to a minute, and follows a larger one.
 test "every valid call still works when the clock is put back" (seed: u32) {
   set_time_limit(120s)
@@ -230,11 +279,16 @@ test "that's so when stations would take less, too" (seed: u32) {
   play_with_the_clock_put_back(seed, is_flexible: true)
 }
 
+test "and when they switch reporters" (seed: u32) {
+  set_time_limit(120s)
+  play_with_the_clock_put_back(seed, is_flexible: true, switches: true)
+}
+
 test "a cut that didn't serve doesn't when it moves, after a lower minimum and the clock going back" {
   play_with_the_clock_put_back(432, is_flexible: true)
 }
 
-fn play_with_the_clock_put_back(seed: u32, is_flexible: Bool) {
+fn play_with_the_clock_put_back(seed: u32, is_flexible: Bool, switches: Bool = false) {
   var rng = random.new(seed)
   with_server(() => {
     var live = LiveNight(unit: 1)
@@ -248,7 +302,9 @@ fn play_with_the_clock_put_back(seed: u32, is_flexible: Bool) {
       }
 
       now = live.now()
-      if is_flexible and rng.below(3) == 0 {
+      if switches and rng.below(4) == 0 {
+        take_switch_step(edit live, edit rng, now)
+      } else if is_flexible and rng.below(3) == 0 {
         take_flexible_step(edit live, edit rng, now, longest: 60)
       } else {
         take_step(edit live, edit rng, now)
@@ -340,6 +396,30 @@ test "that holds whichever reporters they want, and when a seventh leaves them" 
     live.put_line("line-0", rng.below(3))
     for _ in 0..60 {
       take_far_step(edit live, edit rng, names[rng.below(3)], most: 8)
+      asked = copy live.night
+      live.catch_up()
+      check_rules(asked, live.night, -1, 0)
+      check_clusters_are_served(live.night, 0)
+    }
+  })
+}
+
+test "and when a switch makes the room, or needs it" {
+  set_time_limit(120s)
+  var rng = random.new(each(0..15))
+  with_server(() => {
+    var live = LiveNight(unit: five_minutes)
+    names = ["maya", "omar", "tess"]
+    for name in names { live.put_reporter(name, draw_tireless_reporter(edit rng)) }
+    for n in 0..=rng.below(2) { live.put_line("line-{n}", rng.below(3)) }
+    for _ in 0..60 {
+      (requests, reporter) = (live.night.entries.size, names[rng.below(3)])
+      if requests > 0 and rng.below(3) == 0 {
+        live.set_reporter(draw_recent(edit rng, requests, 8), reporter)
+      } else {
+        take_far_step(edit live, edit rng, reporter, most: 8)
+      }
+
       asked = copy live.night
       live.catch_up()
       check_rules(asked, live.night, -1, 0)

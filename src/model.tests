@@ -10,7 +10,7 @@ pub fn appearances(night: Night, except: Int = -1) -> List<Appearance> {
   var found = List<Appearance>()
   for at, Entry { station, shot, .. } in night.entries {
     for cue in shot.cuts {
-      found.push(Appearance { station, reporter: shot.ask.reporter, cue })
+      found.push(Appearance { station, reporter: shot.reporter_of(cue), cue })
     }
 
     if at != except and shot.cue is some(cue) {
@@ -98,21 +98,23 @@ pub fn shot_with(asked: Shot, cue: Cue?, cuts: [Cue]) -> Shot {
     })
   }
 
-  // Only giving way adds a cut, which may have had another range, length or consent.
+  // Only giving way adds a cut, which may have had another range, length, reporter or consent.
   var shot = Shot(Ask { ..asked.ask, range: Range { earliest: 0, latest: 1 << 30 } })
   shot.set_consent(true)
   for cut in cuts {
-    whole = if asked.cue is some(own) and own.start == cut.start {
-      own
+    (whole, reporter) = if asked.cue is some(own) and own.start == cut.start {
+      (own, asked.ask.reporter[..])
     } else {
-      asked.as_booked(cut)
+      (asked.as_booked(cut), asked.reporter_of(cut))
     }
 
+    shot.set_reporter(reporter)
     shot.set_length(whole.end - whole.start, 0)
     shot.book(whole)
     _ = shot.give_way(cut.end, cut.start, each => each == whole)
   }
 
+  shot.set_reporter(asked.ask.reporter)
   shot.set_length(asked.ask.seconds, asked.ask.spare_seconds)
   if is_served {
     for cut in cuts { shot.run_on(cut, cut) }
