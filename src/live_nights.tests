@@ -7,7 +7,7 @@ import ./live { LiveNight }
 import ./model { Appearance, check_rules, is_interrupted_in_model }
 import ./night { Entry, Night }
 import ./resources { Reporter }
-import ./scenes { with_server }
+import ./scenes { new_station, with_server }
 import ./shot { Ask, Cue, Range }
 
 with scenarios
@@ -284,6 +284,10 @@ test "and when they switch reporters" (seed: u32) {
   play_with_the_clock_put_back(seed, is_flexible: true, switches: true)
 }
 
+test "the clock can be put back after a run of refused switches" {
+  play_with_the_clock_put_back(362, is_flexible: true, switches: true)
+}
+
 test "a cut that didn't serve doesn't when it moves, after a lower minimum and the clock going back" {
   play_with_the_clock_put_back(432, is_flexible: true)
 }
@@ -298,6 +302,7 @@ fn play_with_the_clock_put_back(seed: u32, is_flexible: Bool, switches: Bool = f
     for step in 0..50 {
       live.wait(rng.below(2) * rng.below(25))
       if step % 20 == 15 {
+        _ = new_station("at-{step}")  // The store measures the step from its last change.
         scenarios.move_clock(Duration.from_seconds(-90 - rng.below(200)))
       }
 
