@@ -19,6 +19,16 @@ fn place_in_queue(entry: Entry) -> (Int, Str) {
   (if entry.shot.was_displaced { entry.shot.ask.range.latest } else { Int.max_value() }, entry.id)
 }
 
+fn switched(take entry: Entry, reporter: Str) -> Entry {
+  entry.shot.set_reporter(reporter)
+  entry
+}
+
+// Switching to another reporter costs nobody their place.
+pub proof fn switching_keeps_the_place(entry: Entry, reporter: Str) {
+  claim place_in_queue(switched(entry, reporter)) == place_in_queue(entry)
+}
+
 // Nobody loses a booking, and what each station asked for and agreed to is as it was.
 spec fn only_gives_cues(before: [Entry], after: [Entry]) -> Bool {
   after.size == before.size and every at in 0..before.size {

@@ -102,7 +102,8 @@ pub fn keeps_booking(was: Shot, new: Shot?, now: Int) -> Bool {
     new?.cue is some(cue) and (told.start >= now + 30 or is_unchanged(told, cue))
   }
 
-  // Whatever length its station asks for now, a firm cue that it still wants stays as it is.
+  // Whatever length or reporter its station asks for now, a firm cue that it still wants stays as
+  // it is, with the reporter that it had.
   claim if result
       and was.cue is some(told)
       and told.start < now + 30
@@ -110,7 +111,7 @@ pub fn keeps_booking(was: Shot, new: Shot?, now: Int) -> Bool {
       and not shot.is_canceled
       and shot.ask.range.earliest <= told.start <= shot.ask.range.latest
       and (shot.ask.format is :shared or shot.has_consented or not told.is_shared) {
-    shot.cue is some(cue) and is_unchanged(told, cue)
+    shot.cue is some(cue) and is_unchanged(told, cue) and shot.ask.reporter == was.ask.reporter
   }
 
   // Until its report starts, a station can always cancel.

@@ -67,6 +67,9 @@ pub fn Shot.may_share(self) -> Bool { @ask.format is :shared or @has_consented }
 
 // Who the station is on air with in its cue, or in one of its cut reports.
 pub fn Shot.reporter_of(self, cue: Cue) -> Str {
+  // A cue is with the reporter that the request names.
+  claim if @cue == some(cue) { result == @ask.reporter }
+
   if @cue == cue { @ask.reporter } else { @cut_reporters.get(cue.start) else @ask.reporter }
 }
 
@@ -108,6 +111,10 @@ pub fn Shot.set_length(edit self, seconds: Length, spare_seconds: Size) {
 
 // Gives up any cue. The cut reports stay with the reporters who gave them.
 pub fn Shot.set_reporter(edit self, name: Str) {
+  claim @cue is none and @ask.reporter == name
+  claim @ask == Ask { ..old @ask, reporter: @ask.reporter }
+  claim (@has_consented, @was_displaced) == old (@has_consented, @was_displaced)
+
   for cut in @cuts { _ = @cut_reporters.get_or_insert(cut.start, @ask.reporter) }
   @cue = none
   @ask.reporter = name
