@@ -3,9 +3,9 @@
 
     night.py [SHAPE [STATIONS [REQUESTS_EACH [flexible]]]]
 
-Stations ask at the same time, the desk interrupts, and the server is killed and restarted. The
-cues that the stations are told are checked here against SPEC.md, second by second. With `flexible`, most
-requests would take less than they ask for.
+Stations ask at the same time, some switch reporters, the desk interrupts, and the server is killed and
+restarted. The cues that the stations are told are checked here against SPEC.md, second by second. With
+`flexible`, most requests would take less than they ask for.
 """
 import http.client
 import json
@@ -127,6 +127,10 @@ def play(shape, station_count, requests_each, is_flexible):
         if is_flexible:
             length = {"min_seconds": max(lengths), "seconds": 2 * max(lengths)}
             call(keys[station], "PUT", f"/requests/{feeds[station][0]['id']}/length", length)
+        switcher = feeds[station][1]
+        other = f"reporter-{(int(switcher['reporter'].split('-')[1]) + 1) % reporters}"
+        switched = call(keys[station], "PUT", f"/requests/{switcher['id']}/reporter", {"reporter": other})
+        assert switched["reporter"] == other
         call(keys[station], "DELETE", f"/requests/{feeds[station][-1]['id']}")
     call(DESK, "PUT", "/lines/line-0", {"switch_seconds": 5})
 
