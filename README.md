@@ -171,6 +171,9 @@ The proofs take the store's word for what its tables and indexes return, and use
   share.
 - The planner never leaves a booked request without a cue, or changes what a station asked for or
   agreed to. Its choice of times, lengths and lines isn't proved.
+- Switching a request's reporter drops its cue, and changes nothing else that it asked for or agreed
+  to, or its place in the queue. A cue counts as being with the reporter that its request names. That
+  the route makes that switch, and that the planner follows the queue, are only tested.
 - A request's status is `on_air` just while its cue or one of its cut reports is running, unless
   it's been canceled. That the routes work it out for the right moment is only tested.
 - Each request in a station's feed is one of that station's own saved requests. That the caller is
@@ -189,16 +192,19 @@ tested.
 - With under 30 seconds to go, nobody is given a cue, or a new time, length or line, and a report
   that wasn't shared doesn't become so. So nobody joins a firm report.
 - Whoever calls, a booked request that's left as it was keeps a cue, and the same one if that's firm.
-  A firm one stays the same under a new length too. The exception is a cue that runs into an
-  interruption that the change adds or resizes.
+  A firm one stays the same under a new length too, and keeps its reporter. The exception is a cue
+  that runs into an interruption that the change adds or resizes.
 - Both of those have one more exception. A change that calls off an interruption can give a request
   back the report that it's airing, in place of any rebooking, if that interruption ran into it. The
-  report then runs for at least the request's minimum, and no longer than it was booked for.
+  report then runs for at least the request's minimum, and no longer than it was booked for, and the
+  request has to be for the same reporter.
 - A request isn't changed or canceled while it's on air, even if its report is going to be cut.
 - A station gives up a cue only by canceling, by a range that leaves it out, by withdrawing consent
-  while sharing, or by a new length for which it's too short, or too long and shared.
+  while sharing, by switching reporters, or by a new length for which it's too short, or too long and
+  shared.
+- A cut report stays with the reporter who gave it, whoever its request is for now.
 - Only a request's own station changes it or consents for it, one request at a time. A request is
-  never removed, and keeps its reporter and format.
+  never removed, and keeps its format.
 
 **Only tested**
 - A valid call is accepted, nobody waits, shares or is short while there's free time for them, and
