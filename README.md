@@ -225,7 +225,7 @@ tested.
 
 test/night.py plays a night of 2,400 requests against the built server, and slow/full_quota.sh plays
 five of 10,000. test/flexible_night.sh and slow/flexible_quota.sh play the same with minimums. At
-that size the slowest call took 1.2 s on a busy machine. test/heavy_nights.stet replans 13 nights of
+that size the slowest call took 1.6 s on a busy machine. test/heavy_nights.stet replans 13 nights of
 10,000 that are built to be slow, and slow/slow_clusters.sh two more. Ten take up to 4 s. Five reach
 the limit on work, in 3 to 12 s, against a CPU limit of 60 s. slow/flexible_heavy_nights.sh replans
 all of them with minimums, which took up to 16 s. slow/busy_desk.sh has the desk wait behind such
