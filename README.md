@@ -159,45 +159,48 @@ seconds behind a dozen such calls.
 
 ## What's proved, and what isn't
 
-The proofs take the store's word for what its tables and indexes return, and use the machine's clock.
+The proofs and checks are about what's saved, and they trust the store and the machine's clock. That
+the routes save what the caller sent, and show what's saved, is only tested.
 
 **Proved**
-- No request has a cue outside its range, longer than its `seconds` or shorter than its minimum, or
-  a shared cue that it hasn't agreed to. The planner's cues are checked for that on every call.
-- A request that counts as served has no cue, and has a cut report of at least its minimum. That
-  each one whose cut reaches its minimum does count as served is only tested.
-- When the planner merges requests, every start that's left to choose from is in every station's
-  range, they all want the same reporter and allow its length, and all are marked as willing to
-  share.
-- The planner never leaves a booked request without a cue, or changes what a station asked for or
-  agreed to. Its choice of times, lengths and lines isn't proved.
-- Switching a request's reporter drops its cue, and changes nothing else that it asked for or agreed
-  to, or its place in the queue. A cue counts as being with the reporter that its request names. That
-  the route makes that switch, and that the planner follows the queue, are only tested.
-- A request's status is `on_air` just while its cue or one of its cut reports is running, unless
-  it's been canceled. That the routes work it out for the right moment is only tested.
-- Each request in a station's feed is one of that station's own saved requests. That the caller is
-  that station, that the fields are shown rightly and that the feed misses nothing are only tested.
+- No cue starts outside its request's range, is longer than its `seconds` or shorter than its
+  minimum, or is shared unless the request allows that. The planner's cues are checked for this on
+  every call.
+- The planner merges requests only if they want the same reporter, have a start and a length in
+  common, and may all share.
+- Making room never takes away a booking, or changes what a station asked for or agreed to. It may
+  move, merge or shorten one, and the planner's choice of times, lengths and lines isn't proved.
+- A request that's cut counts as served, and so isn't rebooked, only if one of its cut reports is as
+  long as its minimum. That every such cut does count is only tested.
+- Switching reporters drops the cue, and any later cue counts as the new reporter's time. The
+  request keeps its range, lengths, format, consent and place in the queue. That the planner follows
+  the queue is only tested.
+- A request reads `on_air` just while its report is running, even one that's going to be cut, unless
+  it's been canceled.
+- A station's feed shows only that station's requests. That the caller is that station, and that the
+  feed misses nothing, are only tested.
 
-**Checked on every change, by a check that's proved** from the saved rows on. If it fails, nothing is
-saved. It covers the reports and cut reports that start from a day ago onward, and the interruptions
-that end from then on. src/guarantees.stet has the exact words.
+**Checked on every change, by a check that's proved.** A change that fails a check isn't saved. This
+one covers the reports from a day ago onward, including cut ones. src/guarantees.stet has the exact
+words.
 - No reporter, line or station has two different reports at once.
-- Reporters and lines get their time to switch, and reporters get their rest.
+- Reporters and lines get their time to switch, and reporters get their rest. An interruption
+  counts as rest, even for a reporter whom the desk has on air.
 - Nobody is on air with a reporter or a line that the desk has taken, or that's switching back.
 
-**Checked on every change,** in the same way. The first two checks are proved for one request.
-Applying them to each request that changed, their exceptions, and the rest of this list, are only
-tested.
-- With under 30 seconds to go, nobody is given a cue, or a new time, length or line, and a report
-  that wasn't shared doesn't become so. So nobody joins a firm report.
-- Whoever calls, a booked request that's left as it was keeps a cue, and the same one if that's firm.
-  A firm one stays the same under a new length too, and keeps its reporter. The exception is a cue
-  that runs into an interruption that the change adds or resizes.
-- Both of those have one more exception. A change that calls off an interruption can give a request
-  back the report that it's airing, in place of any rebooking, if that interruption ran into it. The
-  report then runs for at least the request's minimum, and no longer than it was booked for, and the
-  request has to be for the same reporter.
+**Checked on every change, by checks that are partly proved.** The first two are proved for one
+request. That they're applied to every request that changed is only tested, as are their exceptions
+and the rest of this list.
+- With under 30 seconds to go, a cue is *firm*: nobody is given one, or a new time, length or line,
+  and nobody joins the report. Those seconds count from when the call's work began, so a slow call
+  gives less notice.
+- A booked request that its station leaves alone keeps a cue. A firm cue keeps its time, length,
+  line and reporter, unless its station cancels, sets a range that leaves it out, or withdraws
+  consent while sharing. The exception is a cue that runs into an interruption that the change adds
+  or resizes.
+- Both of those have one more exception. Calling off an interruption can give a station back the
+  report that it's airing, in place of any rebooking. That report is with the same reporter, and runs
+  for at least the request's minimum and no longer than it was booked for.
 - A request isn't changed or canceled while it's on air, even if its report is going to be cut.
 - A station gives up a cue only by canceling, by a range that leaves it out, by withdrawing consent
   while sharing, by switching reporters, or by a new length for which it's too short, or too long and
