@@ -71,3 +71,92 @@ README.md or NOTES.md allows each of these, but each can hurt a user. All were t
   times, bodies and queries. All were right.
 - Crowded nights of eight shapes, from 400 to 10,000 requests, with minimums. No call took a second.
 - Not tried: a damaged data folder, and the nights that reach the limit on work.
+
+## 2027-01-09, a second review, at d89c31a
+
+Two more bugs, both seen on the built server. The code hasn't changed, so the two above are still
+open. Here too there's one line and the default times, and each request is for maya, exclusive and
+from a different station, unless it says otherwise.
+
+### 3. After a restore, the feed hides a changed cue
+1. wxyz books 60 s, from 20:00:00 to 20:10:00. The server is stopped, its data folder is copied, and
+   it's started again.
+2. The desk schedules 120 s from 20:00:00. wxyz's feed gives it 20:02:15, and `revision` 2.
+3. The server is stopped, and started on the copy.
+4. Before wxyz polls again, the desk enters the interruption again, now for 300 s.
+5. wxyz calls `GET /requests?after=2&wait=25`, as README.md tells it to.
+
+**Right:** its new cue of 20:05:15, or 409 `unknown_revision`, which the same call gets before
+step 4. Rule 7 says that a station can see every change to its cue.
+
+**Seen:** after 25 seconds, 200 with `revision` 2 and no requests. Only `GET /requests/ID`, or
+reading the feed from an earlier revision, shows 20:05:15. So wxyz still expects 20:02:15, which is
+inside the interruption, and nothing warns it.
+
+### 4. A later request is booked ahead of an identical one that's waiting
+These are made in order:
+
+| | Seconds | From | To | Format |
+|-|-|-|-|-|
+| 1 | 60 | 20:02:00 | 20:03:00 | shared |
+| 2 | 90 | 20:02:30 | 20:12:30 | exclusive |
+| 3 | 60 | 20:03:30 | 20:08:30 | shared |
+| 4 | 60 | 20:03:00 | 20:05:00 | shared |
+| 5 | 120 | 20:04:00 | 20:05:00 | exclusive |
+| 6 | 90 | 20:02:30 | 20:12:30 | exclusive |
+| 7 | 180 | 20:00:30 | 20:10:30 | exclusive |
+| 8 | 60 | 20:00:00 | 20:02:00 | shared |
+| 9 | 180 | 20:00:30 | 20:10:30 | exclusive |
+
+**Right:** 7 is booked before 9 is, since they ask for just the same. README.md lets the search in a
+crowd miss a layout, so both might wait. But NOTES.md serves stations in the order that they asked,
+and here the layout was found.
+
+**Seen:** 9 gets 20:07:00 to 20:10:00 at once, with 3 and 4 merged for it, and 7 still reads
+`waiting`. It's rare: asking again for what each waiting request wanted showed it in 20 of 47,000
+random nights of 6 to 22 requests. Some of those had no shared request.
+
+### For the owner to decide
+None of these is in the first list. Each can hurt a user, and all were tried.
+
+- **Asking for more time can cost the whole booking.** wxyz has 60 s at exactly 20:00:00, kabc has
+  20:01:15, and ktop waits for 20:00:00. wxyz sets its length to 90 s, which can't fit. It gets 200
+  and loses its cue to ktop, and going back to 60 s doesn't help.
+- **Withdrawing consent gives the time to whoever joined.** wxyz books exactly 20:00:00 and
+  consents, and kabc, which is `shared`, joins. wxyz withdraws, and waits, while kabc has the report
+  to itself.
+- **One station can cut everyone's shared report, and then leave.** Ten stations share 60–600 s. An
+  eleventh joins for 60 s, and cancels once the cue is firm. All ten keep 60 s, with the rest free.
+- **A reporter may get no break.** The desk's interruption counts as rest, even if it has maya on
+  air. With one of 185 s after every 20 minutes, she was booked for nearly three and a half hours on
+  end.
+- **Slips in the setup take effect at once.** `PUT /reporters/maya` with just `rest_seconds` puts
+  her switch and stretch back to the defaults. A mistyped name in `PUT /lines/NAME` makes a line
+  that doesn't exist, which is given cues and can't be removed.
+- **On a night that's too heavy, a new range can lose a cue although the time is free.** With 8,000
+  waiting, a station moved its booking with an idle reporter from near them to two hours later. It
+  read `waiting`, and still did after later calls, while a new request was booked in free time.
+- **A full disk refuses the desk's interruption** with 507, as it does a request. Rule 10 doesn't
+  say so. This was tried with a limit on the size of files.
+
+### What was tried
+- The data folder: each file removed, cut short or with a bit flipped, after a kill and after a
+  clean stop. Also a link to it, a second server on it, and replacing it while in use. Damage was
+  refused or harmless, but for a journal that's cut short after a kill. The store's library takes
+  that for a torn write, and logs it, so the server started with 3 of 20 bookings.
+- Data from three older builds (27734c1, 1091b7d and 2ae69ee), upgraded with a cut report on air,
+  and then a call-off and a switch. All were right.
+- A night that reaches the limit on work, built through the routes. Changes took about 6 s. The
+  desk's interruption went through in 10 s behind 40 writes, and in 18 s beside 60 offers.
+- 136 ordinary nights with minimums, most with unequal lines, of up to 10,000 requests, each with a
+  speech that overran and was called off. The slowest call took about half a second.
+- The quotas on reporters, lines, requests and interruptions, and paging a feed of 10,000. Also
+  9,000 waiting feeds, and 3,000 with `STET_MEMORY=512M`, where some got 503. Neither delayed the
+  desk.
+- On a scratch copy whose clock could be set, 12,000 nights of up to 80 calls, in which stations had
+  several requests, the desk changed the times, days passed and the clock was put back. No call got
+  a 5xx, nothing clashed, and no replan left anyone waiting or short with time free.
+- On the same copy, 20,000 nights of up to five open requests, with stations that had several,
+  against a model that tries every layout and leaves out rest. It found only bug 2, which never
+  showed with one reporter.
+- Not tried: a rundown from far back over many full nights, or the server behind a real proxy.
