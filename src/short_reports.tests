@@ -1,5 +1,5 @@
-// Scenes in which producers would take less than they ask for. Each has Maya, one line and the
-// default times.
+// Scenes in which producers would take less than they ask for. Each has Maya, Omar, one line and
+// the default times.
 import json
 import server/scenarios { Reply, TestClient, kill, start }
 import ./scenes { at, desk, new_station, path, reread, speech_at, wait_until, with_server }
@@ -10,7 +10,7 @@ data Asked { station: TestClient, reply: Reply }
 
 fn with_one_line(scene: fn()) {
   with_server(() => {
-    expect desk().put("/reporters/maya", `{}`).status() == 201
+    for name in ["maya", "omar"] { expect desk().put("/reporters/{name}", `{}`).status() == 201 }
     expect desk().put("/lines/sat-1", `{}`).status() == 201
     scene()
   })
@@ -376,5 +376,80 @@ test "a minimum that's lowered after a cut doesn't make that report enough" {
     _ = speech_at("20:08:00", 60)
     _ = speech_at("20:07:00", 60)
     expect wxyz.shown() == "on_air 20:09:15-20:12:35 cut 20:00:00-20:05:00 cut 20:06:15-20:07:00"
+  })
+}
+
+test "an interruption over the end of a firm cue takes just that end, and for good" {
+  (range, scope) = each(
+    ("20:00:00", ""),
+    ("20:00:00", `,"reporters":["maya"]`),
+    ("20:00:00", `,"lines":["sat-1"]`),
+    ("20:00:00-20:20:00", ""),
+  )
+  with_one_line(() => {
+    wxyz = ask("wxyz", "60-600", range)
+    seen = wxyz.station.get("/requests").int_at("revision")
+    wait_until("19:59:50")
+    body = `{"reason":"a result","start":"2027-03-01T20:09:00Z","seconds":60` + scope + "}"
+    result = desk().post("/interruptions", body)
+    shortened = wxyz.now()
+    expect wxyz.shown() == "booked 20:00:00-20:09:00" and shortened.text_at("cue.line") == "sat-1"
+    expect result.int_at("displaced.size") == 1 and shortened.json_at("displaced") == "true"
+    expect result.json_at("displaced.0.request") == shortened.body
+    expect wxyz.station.get("/requests?after={seen}").json_at("requests.0") == shortened.body
+
+    wait_until("19:59:55")
+    call_off(result)
+    expect wxyz.now().body == shortened.body
+  })
+}
+
+test "a firm cue stays only if it has its start and its minimum" {
+  (start, expected) =
+    each(("20:01:00", "booked 20:00:00-20:01:00"), ("20:00:59", "missed"), ("20:00:00", "missed"))
+  with_one_line(() => {
+    wxyz = ask("wxyz", "60-600", "20:00:00")
+    wait_until("19:59:50")
+    expect speech_at(start, 60).int_at("displaced.size") == 1 and wxyz.shown() == expected
+  })
+}
+
+test "that's judged for each station of a shared report" {
+  (length, expected) = each(
+    ("570-600", ("booked 20:00:00-20:09:00", "missed")),
+    ("540-600", ("booked 20:00:00-20:09:00*", "booked 20:00:00-20:09:00*")),
+  )
+  with_one_line(() => {
+    (wxyz, kabc) =
+      (ask("wxyz", "60-600", "20:00:00", "shared"), ask("kabc", length, "20:00:00", "shared"))
+    wait_until("19:59:50")
+    expect speech_at("20:09:00", 60).int_at("displaced.size") == 2
+    expect (wxyz.shown(), kabc.shown()) == expected
+  })
+}
+
+test "a cue that isn't firm yet is rebooked whole, and one that has begun is cut" {
+  (now, expected) = each(
+    ("19:59:30", "booked 20:10:15-20:20:15"),
+    ("19:59:31", "booked 20:00:00-20:09:00"),
+    ("19:59:59", "booked 20:00:00-20:09:00"),
+    ("20:00:00", "on_air cut 20:00:00-20:09:00"),
+  )
+  with_one_line(() => {
+    wxyz = ask("wxyz", "60-600", "20:00:00-20:20:00")
+    wait_until(now)
+    _ = speech_at("20:09:00", 60)
+    expect wxyz.shown() == expected
+  })
+}
+
+test "a firm cue that has lost its end doesn't get it back on air, after a later cut is called off" {
+  with_one_line(() => {
+    wxyz = ask("wxyz", "60-600", "20:00:00")
+    wait_until("19:59:50")
+    call_off(speech_at("20:09:00", 60))
+    wait_until("20:00:05")
+    call_off(speech_at("20:05:00", 60))
+    expect wxyz.shown() == "on_air 20:00:00-20:09:00"
   })
 }
