@@ -220,23 +220,30 @@ fn check_is_not_short_for_nothing(night: Night, at: Size, told: Cue?, cue: Cue, 
   expect not could_join(night, at, seconds + 1, now, may_end_sooner: false)
 }
 
-// Returns the cue that the entry had, unless it has just been displaced.
-fn promised_cue(before: Night, night: Night, at: Size) -> Cue? {
+// Returns the cue that the entry had, unless it has just been displaced. A firm one that's still to
+// start keeps as many of its first seconds as are free, if they're its minimum.
+fn promised_cue(before: Night, night: Night, at: Size, now: Int) -> Cue? {
   Entry { station, shot, .. } = try before.entries.get(at)
-  appearance = Appearance { station, reporter: shot.ask.reporter, cue: try shot.cue }
-  if is_interrupted_in_model(night, appearance) { none } else { appearance.cue }
+  had = try shot.cue
+  least = if now < had.start < now + 30 { minimum(shot) } else { had.end - had.start }
+  for end in reverse had.start + least..=had.end {
+    appearance = Appearance { station, reporter: shot.ask.reporter, cue: Cue { ..had, end } }
+    if not is_interrupted_in_model(night, appearance) { return appearance.cue }
+  }
+
+  none
 }
 
 // `changed` is the entry that its own station has just changed, or -1.
 pub fn check_rules(before: Night, night: Night, changed: Int, now: Int) {
   is_anyone_newly_booked = any at in 0..night.entries.size {
     night.entries[at].shot.cue is not none
-      and (at == changed or promised_cue(before, night, at) is none)
+      and (at == changed or promised_cue(before, night, at, now) is none)
   }
 
   for at, Entry { station, shot, .. } in night.entries {
     reporter = shot.ask.reporter
-    told = if at == changed { none } else { promised_cue(before, night, at) }
+    told = if at == changed { none } else { promised_cue(before, night, at, now) }
     if told is some(promised) {
       expect shot.cue is some(cue)
         and (promised.start >= now + 30

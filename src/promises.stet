@@ -30,6 +30,29 @@ pub fn has_notice(promised: Cue?, given: Cue?, now: Int) -> Bool {
   cue.start >= now + times.notice or (promised is some(before) and is_as_promised(before, cue))
 }
 
+// Returns the part of a firm cue that its station is still owed, when an interruption takes the
+// rest from `start`. It's none if the whole cue may go.
+pub fn part_that_stays(was: Shot, start: Int, now: Int) -> Cue? {
+  // A firm cue that has its start and its minimum before the interruption keeps all of that time.
+  claim if was.cue is some(told)
+      and now < told.start < now + 30
+      and told.start + was.ask.seconds - was.ask.spare_seconds <= start < told.end {
+    result is some(part) and (part.start, part.end, part.line) == (told.start, start, told.line)
+  }
+
+  cue = try was.cue
+  is_enough = was.ask.seconds - was.ask.spare_seconds <= start - cue.start
+  if now < cue.start < now + times.notice and is_enough and start < cue.end {
+    Cue { ..cue, end: start }
+  } else {
+    none
+  }
+}
+
+pub fn has_cue(new: Shot?, promised: Cue) -> Bool {
+  new?.cue is some(cue) and is_as_promised(promised, cue)
+}
+
 // Whether the station is on air already with this cue's reporter, start, line and company, and was
 // booked for at least as long. Then the cue needs no notice, and may take the place of a firm one.
 fn is_report_on_air(was: Shot, given: Cue, now: Int) -> Bool {

@@ -270,7 +270,8 @@ fn guard_cues(before: State, after: State, night: Night, edit tx: Tx) {
   })
 
   gives_notice = after.shots.all_changes(before.shots, (key, was, new) => {
-    promises.has_notice(was?.cue, new?.cue, now)
+    promised = part_that_stays(night, new_interruptions, key, was, now) else was?.cue
+    promises.has_notice(promised, new?.cue, now)
       or is_restored(night, called_off, key, was, new, now)
   })
 
@@ -286,6 +287,31 @@ fn guard_cues(before: State, after: State, night: Night, edit tx: Tx) {
   })
 
   tx.guard_rule("a booking isn't taken away, or moved at the last moment", keeps_bookings)
+
+  keeps_firm_starts = after.shots.all_changes(before.shots, (key, was, new) => {
+    part = part_that_stays(night, new_interruptions, key, was, now) else return true
+    promises.has_cue(new, part)
+  })
+
+  tx.guard_rule(
+    "an interruption takes only a firm cue's end, if the rest will do",
+    keeps_firm_starts,
+  )
+}
+
+// Returns what these interruptions have to leave of a firm cue that they run into.
+fn part_that_stays(
+  night: Night,
+  interruptions: [Interruption],
+  key: ShotKey,
+  was: Shot?,
+  now: Int,
+) -> Cue? {
+  shot = try was
+  cue = try shot.cue
+  airing = night.airing(Entry { station: key.0, id: key.1, shot }, cue)
+  first = interruptions.filter(each => safety.runs_into(airing, each)).map(each => each.start).min()
+  promises.part_that_stays(shot, try first, now)
 }
 
 // Whether the shot has got back an ending that one of these interruptions was to take, or enough of

@@ -222,6 +222,31 @@ test "nobody joins a firm report, whether or not it's already shared" {
   })
 }
 
+test "an interruption leaves a firm cue all that's before it, if that's the station's minimum" {
+  var before = usual_state(), shot = shot_at(100)
+  shot.set_length(60, 30)
+  before.shots.put(("wxyz", "1"), shot)
+  (start, line, cue, expected) = each<(Int, Text, (Text, Int, Int)?, Bool)>(
+    (140, "sat-1", ("sat-1", 100, 140), true),
+    (140, "sat-1", ("sat-1", 100, 139), false),
+    (140, "sat-1", ("spare", 100, 140), false),
+    (140, "sat-1", ("sat-1", 500, 560), false),
+    (140, "spare", ("sat-1", 100, 140), false),
+    (130, "sat-1", none, false),
+    (129, "sat-1", none, true),
+  )
+  var left = Shot(shot.ask)
+  if cue is some((own_line, from, until)) {
+    left.book(Cue { line: own_line, start: from, end: until, is_shared: false })
+  }
+
+  result = Interruption { reason: "a result", start, end: 200, scope: :only([], [line]) }
+  expect expected == allows(before, "desk:dana", each(71, 99), state => {
+    state.interruptions.put("1", result)
+    state.shots.put(("wxyz", "1"), left)
+  })
+}
+
 test "a longer time to switch back from an interruption displaces nobody" {
   var before = usual_state()
   result = Interruption { reason: "a result", start: 80, end: 90, scope: :everyone }
