@@ -1,5 +1,10 @@
 # Notes
 
+## Open question
+- Should a request read `displaced` when its firm cue has lost only its end? For now it does, as it
+  would have if the interruption had come a little sooner or later. So it goes ahead in the queue if
+  it then takes a new range.
+
 ## What must always hold
 1. My report starts at a second within my range. Shared or not, it's never longer than I asked, or
    shorter than my minimum unless the desk cuts it on air.
@@ -27,6 +32,7 @@
     within README.md's limits.
 15. After I switch to another reporter, any cue that I have is with the one that I named.
 16. Switching to another reporter doesn't cost me my place in the queue.
+17. An interruption that leaves my firm cue its start and my minimum doesn't take that cue away.
 
 ## Other rules
 - A range is the earliest and the latest start, both included. A report may end after it.
@@ -62,6 +68,9 @@
 - A range is rounded inward to whole seconds.
 - An interruption starts at once, with no time to switch, and never in the past. What it took needs
   its usual time to switch back. For a reporter, it counts as rest.
+- A firm cue that hasn't begun keeps its start and line, and ends when the interruption starts, for
+  each station whose minimum that reaches. It's then booked short and still firm, so calling the
+  interruption off doesn't lengthen it. Any other station in it is displaced.
 - A report that's on air runs until the interruption starts, is listed in `cut_short`, and is
   rebooked as any displaced request is. Until it's cut, the request reads `on_air` and can't be
   changed or canceled. Its `cue` is the rebooking, and with none it's among the rundown's
@@ -69,8 +78,8 @@
 - A station whose report is cut after at least its minimum has been served. It has no `cue`, isn't
   rebooked or `unbooked`, and reads `aired` from the cut. That's judged for each station, and again
   whenever the cut moves, but not when a minimum is lowered afterward.
-- An interruption's `displaced` are those whose `cue` it took. That leaves out a station whose cut
-  it only moves, even one that's then no longer served.
+- An interruption's `displaced` are those whose `cue` it took or shortened. That leaves out a
+  station whose cut it only moves, even one that's then no longer served.
 - Calling an interruption off before it starts gives a report that's on air its ending back, for all
   of its stations, ahead of anyone who waits. Each has its cue again, at the length that it was
   booked for and no more, and the entry leaves `cut_short`. Their rebookings go, even firm ones, and

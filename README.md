@@ -60,7 +60,7 @@ repeats an `Idempotency-Key` header isn't done twice.
 | `PUT /lines/NAME`, `GET /lines` | `switch_seconds` pass between two reports. Any line can carry any reporter |
 | `POST /stations`, `GET /stations` | Adds a station by `name`, and shows its `key` once |
 | `POST /stations/NAME/key` | Replaces its key |
-| `POST /interruptions`, `GET /interruptions` | Takes everyone, or just some `reporters` or `lines`, for a `reason`, for `seconds`, from `start` or now. The reply lists who was `displaced`, with their new cues |
+| `POST /interruptions`, `GET /interruptions` | Takes everyone, or just some `reporters` or `lines`, for a `reason`, for `seconds`, from `start` or now. A firm cue that still has its start and its minimum just ends sooner. The reply lists who was `displaced`, with their new cues |
 | `PATCH /interruptions/ID` | Sets its whole length in `seconds`, as when a speech overruns |
 | `DELETE /interruptions/ID` | Ends it now, or calls it off. That gives a report on air its ending back, if there's still room |
 | `GET /rundown?from=TIME&reporter=NAME` | The `reports` in order, with their stations, and the `unbooked` requests. Both filters are optional |
@@ -198,7 +198,9 @@ and the rest of this list.
   line and reporter, unless its station cancels, sets a range that leaves it out, or withdraws
   consent while sharing. The exception is a cue that runs into an interruption that the change adds
   or resizes.
-- Both of those have one more exception. Calling off an interruption can give a station back the
+- If a firm cue that hasn't begun has its start and its minimum before such an interruption, it
+  keeps its start and line, and ends just as the interruption starts. That end needs no notice.
+- The first two have one more exception. Calling off an interruption can give a station back the
   report that it's airing, in place of any rebooking. That report is with the same reporter, and runs
   for at least the request's minimum and no longer than it was booked for.
 - A request isn't changed or canceled while it's on air, even if its report is going to be cut.

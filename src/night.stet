@@ -118,8 +118,8 @@ pub fn Night.is_interrupted_by(
   interruptions.any(interruption => safety.runs_into(airing, interruption))
 }
 
-// Takes away the cues that are in the way of this interruption, and returns where their entries
-// are.
+// Takes away the cues that are in the way of this interruption, or their ends, and returns where
+// their entries are.
 pub fn Night.displace(edit self, interruption: Interruption, now: Int) -> List<Size> {
   var displaced = List<Size>()
   for at in 0..@entries.size {

@@ -132,8 +132,8 @@ pub fn Shot.cancel(edit self) {
 }
 
 // Gives way to an interruption from `start`, if `is_in_the_way` of any time on air. A report that
-// has begun runs until then, and serves the station if that's its minimum. Returns whether the shot
-// lost its cue.
+// has begun runs until then, and serves the station if that's its minimum. A firm cue ends then,
+// if that leaves its minimum. Returns whether the shot lost its cue, or the end of it.
 pub fn Shot.give_way(edit self, start: Second, now: Int, is_in_the_way: fn(Cue) -> Bool) -> Bool {
   var cuts = List<Cue>()
   for at, cut in @cuts {
@@ -155,15 +155,19 @@ pub fn Shot.give_way(edit self, start: Second, now: Int, is_in_the_way: fn(Cue) 
   cue = copy @cue else return false
   if not is_in_the_way(cue) { return false }
 
-  if cue.start <= now and cue.until(start) is some(cut) {
-    @cuts.push(cut)
-    @booked_lengths[cut.start] = cue.seconds()
-    _ = @cut_reporters.swap_remove(cut.start)  // A start can recur, if the clock is put back.
-    @is_served = cut.seconds() >= @ask.min_seconds()
-  }
-
   @cue = none
   @was_displaced = true
+  part = cue.until(start) else return true
+  is_enough = part.seconds() >= @ask.min_seconds()
+  if cue.start <= now {
+    @cuts.push(part)
+    @booked_lengths[part.start] = cue.seconds()
+    _ = @cut_reporters.swap_remove(part.start)  // A start can recur, if the clock is put back.
+    @is_served = is_enough
+  } else if cue.start < now + times.notice and is_enough {
+    @cue = part
+  }
+
   true
 }
 
