@@ -2,12 +2,21 @@
 import json
 import time { Timestamp }
 import server/scenarios { Reply, TestClient }
-import ./scenes { at, desk, move_range, new_station, path, reread, speech_at, wanted, with_server }
+import ./scenes {
+  at, desk, last_revision, move_range, new_station, path, poll, reread, speech_at, wanted,
+  with_server,
+}
 import ./times
 
 with scenarios
 
-data Asked { station: TestClient, reply: Reply }
+// `revision` is the station's, just after it asked.
+data Asked { station: TestClient, reply: Reply, revision: Int }
+
+fn send(station: TestClient, body: Str) -> Asked {
+  reply = station.post("/requests", body)
+  Asked { station, reply, revision: last_revision(station) }
+}
 
 fn with_one_reporter(scene: fn()) {
   with_server(() => {
@@ -20,11 +29,7 @@ fn with_one_reporter(scene: fn()) {
 // Each request comes from a station of its own.
 fn send_in_turn(bodies: [Text]) -> List<Asked> {
   var asked = List<Asked>()
-  for n, body in bodies {
-    station = new_station("station-{n}")
-    asked.push(Asked { station, reply: station.post("/requests", body) })
-  }
-
+  for n, body in bodies { asked.push(send(new_station("station-{n}"), body)) }
   asked
 }
 
@@ -45,7 +50,7 @@ fn ask_a_b_and_c(format: Str, c_from: Str = "20:00:00", c_seconds: Int = 60) -> 
 // Returns each request's start as it is now, with * if it's shared, or else its status.
 fn cues(asked: [Asked]) -> Text {
   asked
-    .map(Asked { station, reply } => {
+    .map(Asked { station, reply, .. } => {
       now = reread(station, reply)
       if now.text_at("status") != "booked" { return now.text_at("status") }
 
@@ -55,8 +60,9 @@ fn cues(asked: [Asked]) -> Text {
     .join(" ")
 }
 
+// Counts each request's revisions, including its first. They don't skip while the server is up.
 fn revisions(asked: [Asked]) -> List<Int> {
-  asked.map(each => each.station.get("/requests").int_at("revision"))
+  asked.map(each => 1 + last_revision(each.station) - each.revision)
 }
 
 test "three requests that fit in only one order each get a report" {
@@ -112,7 +118,7 @@ test "a displaced station is rebooked by moving two others, whose feeds show it"
     expect speech.int_at("displaced.size") == 1
     expect speech.text_at("displaced.0.request.cue.start") == at("20:00:00")
     for n, start in ["20:02:15", "20:01:15"] {
-      expect asked[n].station.get("/requests?after=1").text_at("requests.0.cue.start") == at(start)
+      expect poll(asked[n].station, asked[n].revision).text_at("requests.0.cue.start") == at(start)
     }
   })
 }
@@ -239,9 +245,7 @@ test "a request is booked by moving its one competitor, although others nearby c
     _ = move_range(asked[0].station, asked[0].reply, "20:00:00", "20:05:00")
     expect cues(asked) == "20:05:00 20:15:15 20:26:20"
 
-    station = new_station("wxyz")
-    reply = station.post("/requests", wanted("maya", "20:24:10", "20:26:20", 120, "exclusive"))
-    asked.push(Asked { station, reply })
+    asked.push(send(new_station("wxyz"), wanted("maya", "20:24:10", "20:26:20", 120, "exclusive")))
     expect cues(asked) == "20:05:00 20:15:15 20:28:35 20:26:20"
   })
 }

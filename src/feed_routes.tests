@@ -1,6 +1,6 @@
 import tasks
 import server/scenarios { checkpoint, kill, start, wait }
-import ./scenes { ask, at, desk, new_station, path, set_up_maya, with_server }
+import ./scenes { ask, at, desk, last_revision, new_station, path, poll, set_up_maya, with_server }
 
 with scenarios
 
@@ -9,18 +9,19 @@ test "a station that's waiting hears at once when the desk moves its cue" {
     set_up_maya()
     wxyz = new_station("wxyz")
     _ = ask(wxyz, "09:01:00", "09:10:00", "exclusive")
-    expect wxyz.get("/requests").int_at("revision") == 1
+    seen = last_revision(wxyz)
 
     since = checkpoint().at
     (news, _) = tasks.all(
-      () => wxyz.get("/requests?after=1&wait=25"),
+      () => wxyz.get("/requests?after={seen}&wait=25"),
       () => {
         wait(5s)
         desk().post("/interruptions", `{"reason":"a result","seconds":115}`)
       },
     )
     expect checkpoint().at - since < 6_000
-    expect news.int_at("revision") == 2 and news.text_at("requests.0.cue.start") == at("09:02:10")
+    expect news.int_at("revision") == seen + 1
+      and news.text_at("requests.0.cue.start") == at("09:02:10")
   })
 }
 
@@ -30,22 +31,24 @@ test "the feed has just the station's own changes, including those that others c
     (wxyz, kabc) = (new_station("wxyz"), new_station("kabc"))
     moved = ask(wxyz, "10:00:00", "10:10:00", "exclusive")
     kept = ask(wxyz, "11:00:00", "11:10:00", "exclusive")
+    seen = last_revision(wxyz)
     _ = ask(kabc, "12:00:00", "12:00:00", "exclusive")
-    expect wxyz.get("/requests?after=2&wait=3").body
-      == `{"revision":2,"has_more":false,"requests":[]}`
+    expect wxyz.get("/requests?after={seen}&wait=3").body
+      == "\{\"revision\":{seen},\"has_more\":false,\"requests\":[]}"
 
     _ = ask(kabc, "10:00:00", "10:00:00", "exclusive")
     kill()
     start([])
-    news = wxyz.get("/requests?after=2")
+    news = poll(wxyz, seen)
     expect news.int_at("requests.size") == 1
       and news.text_at("requests.0.id") == moved.text_at("id")
     expect news.text_at("requests.0.cue.start") == at("10:01:10")
 
     _ = wxyz.delete(path(kept))
-    expect wxyz.get("/requests?after=3").text_at("requests.0.status") == "canceled"
+    expect poll(wxyz, news.int_at("revision")).text_at("requests.0.status") == "canceled"
     expect wxyz.get("/requests").int_at("requests.size") == 2
-    expect wxyz.get("/requests?after=5&wait=25").text_at("error") == "unknown_revision"
+    next = last_revision(wxyz) + 1
+    expect wxyz.get("/requests?after={next}&wait=25").text_at("error") == "unknown_revision"
   })
 }
 

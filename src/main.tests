@@ -6,8 +6,8 @@ import server/request_search
 import server/scenarios { Reply, TestClient, power_loss, start }
 import server/two_worlds
 import ./scenes {
-  ask, at, desk, holder_of_key, move_range, new_station, path, reread, set_up_maya, speech_at,
-  wait_until, wanted, with_server,
+  ask, at, desk, holder_of_key, last_revision, move_range, new_station, path, poll, reread,
+  set_up_maya, speech_at, wait_until, wanted, with_server,
 }
 
 with scenarios
@@ -102,19 +102,20 @@ test "whatever fails, an interruption is saved with its new cues or not at all, 
     set_up_maya()
     wxyz = new_station("wxyz")
     asked = ask(wxyz, "20:00:00", "20:10:00", "exclusive")
+    seen = last_revision(wxyz)
     reply = simulate(() => call_ohio())
 
     is_saved = desk().get("/interruptions").body != "[]"
     expect is_saved or reply.end is not :status(201)
     expect reread(wxyz, asked).text_at("cue.start")
       == at(if is_saved { "20:01:10" } else { "20:00:00" })
-    expect wxyz.get("/requests").int_at("revision") == if is_saved { 2 } else { 1 }
+    expect if is_saved { last_revision(wxyz) > seen } else { last_revision(wxyz) == seen }
 
     expect call_ohio().status() == 201
     power_loss()
     start([])
     expect desk().get("/interruptions").int_at("size") == 1
-    expect wxyz.get("/requests?after=1").text_at("requests.0.cue.start") == at("20:01:10")
+    expect poll(wxyz, seen).text_at("requests.0.cue.start") == at("20:01:10")
   })
 }
 
@@ -203,7 +204,12 @@ test "a station can't tell that another has made a request, except by competing 
     })
 
     _ = ask(kabc, "11:00:00", "11:10:00", "shared")
-    worlds.also_get(["/requests?after=1", "/requests?after=2&wait=1", "/requests?after=3"])
+    last = last_revision(kabc)
+    worlds.also_get([
+      "/requests?after={last - 1}",
+      "/requests?after={last}&wait=1",
+      "/requests?after={last + 1}",
+    ])
   }, except: competing)
 }
 

@@ -57,6 +57,10 @@ pub fn path(reply: Reply) -> Text { "/requests/{reply.text_at("id")}" }
 
 pub fn reread(station: TestClient, reply: Reply) -> Reply { station.get(path(reply)) }
 
+pub fn last_revision(station: TestClient) -> Int { station.get("/requests").int_at("revision") }
+
+pub fn poll(station: TestClient, after: Int) -> Reply { station.get("/requests?after={after}") }
+
 pub fn move_range(station: TestClient, reply: Reply, earliest: Str, latest: Str) -> Reply {
   range = json.object().put("earliest_start", at(earliest)).put("latest_start", at(latest))
   station.put("{path(reply)}/range", range.finish())

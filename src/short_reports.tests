@@ -2,7 +2,9 @@
 // the default times.
 import json
 import server/scenarios { Reply, TestClient, kill, start }
-import ./scenes { at, desk, new_station, path, reread, speech_at, wait_until, with_server }
+import ./scenes {
+  at, desk, last_revision, new_station, path, poll, reread, speech_at, wait_until, with_server,
+}
 
 with scenarios
 
@@ -231,9 +233,10 @@ test "a shared report ends sooner to let stations in, and later again when they 
   with_one_line(() => {
     wxyz = ask("wxyz", "60-90", "20:00:00", "shared")
     expect wxyz.shown() == "booked 20:00:00-20:01:30"
+    seen = last_revision(wxyz.station)
     kabc = ask("kabc", "45-75", "20:00:00", "shared")
     expect [wxyz, kabc].all(each => each.shown() == "booked 20:00:00-20:01:15*")
-    expect wxyz.station.get("/requests?after=1").text_at("requests.0.cue.end") == at("20:01:15")
+    expect poll(wxyz.station, seen).text_at("requests.0.cue.end") == at("20:01:15")
 
     ktop = ask("ktop", "60", "20:00:00", "shared")
     expect [wxyz, kabc, ktop].all(each => each.shown() == "booked 20:00:00-20:01:00*")
@@ -388,7 +391,7 @@ test "an interruption over the end of a firm cue takes just that end, and for go
   )
   with_one_line(() => {
     wxyz = ask("wxyz", "60-600", range)
-    seen = wxyz.station.get("/requests").int_at("revision")
+    seen = last_revision(wxyz.station)
     wait_until("19:59:50")
     body = `{"reason":"a result","start":"2027-03-01T20:09:00Z","seconds":60` + scope + "}"
     result = desk().post("/interruptions", body)
@@ -396,7 +399,7 @@ test "an interruption over the end of a firm cue takes just that end, and for go
     expect wxyz.shown() == "booked 20:00:00-20:09:00" and shortened.text_at("cue.line") == "sat-1"
     expect result.int_at("displaced.size") == 1 and shortened.json_at("displaced") == "true"
     expect result.json_at("displaced.0.request") == shortened.body
-    expect wxyz.station.get("/requests?after={seen}").json_at("requests.0") == shortened.body
+    expect poll(wxyz.station, seen).json_at("requests.0") == shortened.body
 
     wait_until("19:59:55")
     call_off(result)

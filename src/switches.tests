@@ -3,7 +3,10 @@
 import json
 import tasks
 import server/scenarios { Reply, TestClient, kill, move_clock, start }
-import ./scenes { at, desk, move_range, new_station, path, reread, wait_until, wanted, with_server }
+import ./scenes {
+  at, desk, last_revision, move_range, new_station, path, poll, reread, wait_until, wanted,
+  with_server,
+}
 
 with scenarios
 
@@ -88,11 +91,12 @@ test "a request that waits is booked when it switches to a free reporter" {
   with_two_reporters(() => {
     (wxyz, kabc) = (ask("wxyz", "maya"), ask("kabc", "maya"))
     expect kabc.shown() == "maya waiting"
+    seen = last_revision(kabc.station)
     kabc.switch_to("omar")
 
     for _ in 0..2 {
       expect kabc.shown() == "omar 20:00:00-20:01:00" and wxyz.now().body == wxyz.reply.body
-      expect kabc.station.get("/requests?after=1").json_at("requests") == "[{kabc.now().body}]"
+      expect poll(kabc.station, seen).json_at("requests") == "[{kabc.now().body}]"
 
       rundown = desk().get("/rundown")
       expect rundown.int_at("reports.size") == 2 and rundown.int_at("unbooked.size") == 0
@@ -168,6 +172,7 @@ test "a switch that's refused, or that names the same reporter, changes nothing"
   with_two_reporters(() => {
     expect desk().put("/reporters/omar", `{"stretch_seconds":100}`).status() == 200
     wxyz = ask("wxyz", "maya", seconds: 120, min_seconds: 60)
+    seen = last_revision(wxyz.station)
     expect is_refused(wxyz.try_switch("omar"), "too_long")
     for body in [`{"reporter":"nobody"}`, `{}`] {
       refused = wxyz.station.put("{path(wxyz.reply)}/reporter", body)
@@ -177,7 +182,7 @@ test "a switch that's refused, or that names the same reporter, changes nothing"
     expect Asked { ..wxyz, station: new_station("kabc") }.try_switch("omar").status() == 404
     wxyz.switch_to("maya")
     expect wxyz.now().body == wxyz.reply.body
-    expect wxyz.station.get("/requests?after=1").int_at("requests.size") == 0
+    expect poll(wxyz.station, seen).int_at("requests.size") == 0
 
     wxyz.cancel()
     expect is_refused(wxyz.try_switch("maya"), "canceled")
