@@ -1,6 +1,10 @@
 // Scenes in which the server's data is put back to a copy, while stations follow their feeds.
-import server/scenarios { TestClient, checkpoint, kill, main_host, send_sigterm, start }
-import ./scenes { ask, at, desk, last_revision, new_station, poll, speech_at, with_server }
+import json { Json }
+import random
+import server/scenarios { TestClient, checkpoint, kill, main_host, move_clock, send_sigterm, start }
+import ./scenes {
+  ask, at, desk, last_revision, new_station, poll, set_up_maya, speech_at, with_server,
+}
 
 with scenarios
 
@@ -78,5 +82,74 @@ test "after a kill, it still works" {
     start([])
     asked = ["21:00:00", "22:00:00"].map(time => ask(wxyz, time, time, "exclusive").body)
     expect poll(wxyz, after).json_at("requests") == "[{asked.join(",")}]"
+  })
+}
+
+data Listed { id: Text, cue: json.Tree }
+data Feed is Json { revision: Int, requests: List<Listed> }
+
+// Each request's cue, by its id.
+type Cues = Map<Text, json.Tree>
+
+// Returns the revision that the cues are then at.
+fn catch_up(station: TestClient, after: Int, edit cues: Cues) -> Int {
+  feed = json.decode<Feed>(poll(station, after).body)
+  for Listed { id, cue } in feed.requests { cues[id] = cue }
+  feed.revision
+}
+
+// What a station knew at a revision that it was given. `step` is the one that made the revision.
+data Seen { station: Size, revision: Int, cues: Cues, step: Int }
+
+// `steps` are those whose changes the files have.
+data History { backup: Backup, steps: Set<Int> }
+
+test "through any copies and restores, each revision brings its station up to date or is refused" {
+  set_time_limit(120s)
+  var rng = random.new(each(0..10))
+  with_server(() => {
+    set_up_maya()
+    stations = ["wxyz", "kabc"].map(name => new_station(name))
+    var steps = Set<Int>(), seen = List<Seen>()
+    var copies: List<History> = [History { backup: copy_files(), steps }]
+    for step in 0..30 {
+      before = stations.map(station => last_revision(station))
+      kind = rng.below(10)
+      match kind {
+        0 => copies.push(History { backup: stop_and_copy(), steps })
+        1 => copies.push(History { backup: copy_files(), steps })
+        2 => {
+          kill()
+          start([])
+        }
+        3 | 4 => {
+          history = copies[rng.below(copies.size)]
+          move_clock(Duration.from_seconds(-100 * rng.below(2)))
+          restore(history.backup)
+          steps = history.steps
+        }
+        5 | 6 => _ = speech_at("20:00:00", 1 + rng.below(300))
+        else => _ = ask(stations[rng.below(2)], "20:00:00", "20:10:00", "exclusive")
+      }
+
+      steps.add(step)
+      for n, station in stations {
+        var cues = Cues()
+        revision = catch_up(station, 0, edit cues)
+        if kind > 4 and revision != before[n] {
+          expect before[n] < revision < 1 << 53
+          seen.push(Seen { station: n, revision, cues, step })
+        }
+
+        for was in seen.filter(each => each.station == n) {
+          var known = copy was.cues
+          expect if steps.has(was.step) {
+            catch_up(station, was.revision, edit known) == revision and known == cues
+          } else {
+            is_refused_at_once(station, was.revision)
+          }
+        }
+      }
+    }
   })
 }
