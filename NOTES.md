@@ -15,7 +15,8 @@
 6. Once I'm booked, only I or the desk's interruption can take that away, or move it at the last
    moment. A rebooking also goes if the report that it was to replace gets its ending back, or
    enough of it to reach my minimum.
-7. Whenever my cue changes, my station can see that it has. No other station sees my requests.
+7. If I keep following my feed, I learn of every change to my cue, or am told to start again, even
+   after a restore. No other station sees my requests, or learns of them from its revisions.
 8. Among a handful of requests that could be in each other's way, whichever reporters they want,
    mine isn't left waiting when any allowed lengths fit it in, or merged when there's time for each
    alone at no cost in seconds. Nor is it left short when moving others would give all who are
@@ -91,7 +92,7 @@
   restore a report that was cut. That's so from its first second.
 - Stations aren't told an interruption's reason, or who shares their report.
 - The feed reports what was saved. A status that changes only because time passes, such as `on_air`
-  or `missed`, makes no new revision.
+  or `missed`, makes no new revision. A number that the revisions skipped gets `unknown_revision`.
 - New times for a reporter or a line are refused if the reports from a day ago onward don't allow
   them. Reporters, lines and stations can't be removed: interrupt the first two, and replace a
   station's key. The desk can't cancel for a station.

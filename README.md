@@ -26,10 +26,11 @@ curl, Python and GNU date:
       call $key POST /requests "{\"reporter\": \"maya\", \"earliest_start\": \"$from\",
         \"latest_start\": \"$to\", \"seconds\": 60, \"format\": \"shared\"}"
     done
+    seen=$(call $key GET /requests | python3 -c 'import json; print(json.loads(input())["revision"])')
 
     # Each got a report of its own. After a five-minute speech, there's only time for a shared one.
     call $desk POST /interruptions '{"reason": "Concession speech", "seconds": 300}'
-    call $key GET '/requests?after=1&wait=25'
+    call $key GET "/requests?after=$seen&wait=25"
     call $desk GET /rundown
 
 Behind a proxy, set `STET_BEHIND_PROXY` and have the proxy send `X-Forwarded-For`. If all callers
@@ -45,7 +46,7 @@ repeats an `Idempotency-Key` header isn't done twice.
 |-|-|
 | `POST /requests` | Asks for a `reporter`, for `seconds`, starting from `earliest_start` to `latest_start`. `format` is `exclusive` or `shared`. `min_seconds` is the least that will do, and is `seconds` unless it's given |
 | `GET /requests/ID` | Its `status`, which is `waiting`, `booked`, `on_air`, `aired`, `missed` or `canceled`, and its `cue`, with `start`, `end`, `line` and `shared`. A report that the desk cuts is in `cut_short`, and `on_air` until then. If it ran for `min_seconds`, it's then `aired`, and isn't rebooked |
-| `GET /requests?after=N&wait=25` | The requests that changed since revision N, waiting up to that many seconds for one. Pass the reply's `revision` next time, at once if it `has_more`. With no `after`, it lists them all |
+| `GET /requests?after=N&wait=25` | The requests that changed since revision N, waiting up to that many seconds for one. Pass the reply's `revision` next time, at once if it `has_more`. With no `after`, it lists them all. On 409 `unknown_revision`, start again with none |
 | `PUT /requests/ID/range` | Sets a new `earliest_start` and `latest_start` |
 | `PUT /requests/ID/length` | Sets a new `seconds` and `min_seconds`, until the cue is firm |
 | `PUT /requests/ID/reporter` | Switches to another `reporter`, until the cue is firm. The request gives up its cue and is booked afresh, but keeps its place in the queue |
@@ -64,6 +65,20 @@ repeats an `Idempotency-Key` header isn't done twice.
 | `PATCH /interruptions/ID` | Sets its whole length in `seconds`, as when a speech overruns |
 | `DELETE /interruptions/ID` | Ends it now, or calls it off. That gives a report on air its ending back, if there's still room |
 | `GET /rundown?from=TIME&reporter=NAME` | The `reports` in order, with their stations, and the `unbooked` requests. Both filters are optional |
+
+### After a restore
+To restore the data, stop the server and start it on a copy of its folder. A revision that was given
+out after the copy was made then gets 409 `unknown_revision` at once. The station should drop what it
+knew and list its requests again, since those that it made after the copy are gone. Earlier revisions
+go on working, and so do all of them after a restart or an upgrade.
+
+Revisions are whole numbers that rise, below 2^53. Each station has its own, and they skip by a
+random amount at its first change after each start of the server, whatever the clock says. That has
+two limits:
+- A lost revision can be given out again by chance, and is then accepted. The odds are under one in
+  100 billion for each revision that the station has had since the restore. They get worse only after
+  tens of thousands of restarts.
+- It takes a start. Putting back a snapshot of a running machine, with its memory, isn't noticed.
 
 ## How it books
 
@@ -223,8 +238,8 @@ and the rest of this list.
   model tries every set of the reports that are on air.
 - The order of those who wait, who gives up how much, how well the search does, and everything else
   that the routes show.
-- Stations hear of each change. One can't tell that another has made a request, except from its own
-  cues and offers when they compete.
+- Stations hear of each change, or after a restore are told to start again. One can't tell that
+  another has made a request, except from its own cues and offers when they compete.
 - Changes survive crashes, and callers who act at once. Calls work after the clock is put back.
 - The desk's interruption goes through on the heaviest nights that we could build.
 

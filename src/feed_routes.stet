@@ -41,8 +41,7 @@ fn changes_after(state: State, station: Str, after: Int, now: Int) -> Changes {
     }
   }
 
-  last = state.last_revision(station)
-  if after > last {
+  if not state.knows_revision(station, after) {
     // The data may have been restored from a backup, and waiting on would hide new cues.
     fail error.conflict("There's no such revision. Start again from 0.", code: "unknown_revision")
   }
@@ -58,5 +57,5 @@ fn changes_after(state: State, station: Str, after: Int, now: Int) -> Changes {
     views.of_shot(key.1, state.shots.get(key) else panic("a revision has no shot"), now)
   })
 
-  Changes { revision, has_more: revision < last, requests }
+  Changes { revision, has_more: revision < state.last_revision(station), requests }
 }

@@ -39,6 +39,9 @@ pub InterruptionIndexes is store.Indexes<Text, Interruption> {
   fn add_keys(edit self, _id: Text, interruption: Interruption) { @end.add(interruption.end) }
 }
 
+// JavaScript can't read a larger number exactly.
+const revision_limit = 1 << 53
+
 pub data RevisionIndexes { in_order: store.Index<(Text, Int)> }
 
 pub RevisionIndexes is store.Indexes<ShotKey, Int> {
@@ -53,6 +56,10 @@ pub type State {
   // When each shot last changed, in a count that's kept for each station.
   pub readonly revisions: store.Table<ShotKey, Int, store.InMemory, RevisionIndexes> =
     store.Table(),
+  // The revision that a station's count skipped from, by the one that it skipped to.
+  skips: store.Table<(Text, Int), Int> = store.Table(),
+  // The stations whose counts have skipped since the server started.
+  has_skipped: store.Table<Text, Bool, store.Unsaved> = store.Table(),
   pub interruptions: store.Table<Text, Interruption, store.InMemory, InterruptionIndexes> =
     store.Table(),
 }
@@ -63,6 +70,28 @@ pub const database = saved_state.Database<State>.new()
 
 pub fn State.last_revision(self, station: Str) -> Int {
   @revisions.all_by(it => it.in_order).under(station).reversed().limit(1).values().first() else 0
+}
+
+// Whether the station's count has been at this revision, in the data as it now is.
+pub fn State.knows_revision(self, station: Str, revision: Int) -> Bool {
+  next_skip = @skips.all().under(station).after((station, revision)).limit(1).values().first()
+  revision <= (next_skip else @last_revision(station))
+}
+
+// Any start may be on a copy, whose next revisions have already been given out for other changes.
+// So each station's count then skips, by a random amount since the clock may have gone back too.
+fn State.add_revision(edit self, key: ShotKey) {
+  station = key.0
+  last = @last_revision(station)
+  var next = last + 1
+  if not @has_skipped.has(station) {
+    // This is a small share of the numbers that are left, so restarts don't use them up.
+    next += Random.below((revision_limit - last) / 65_536)
+    @skips.insert((station, next), last)
+    @has_skipped.insert(station, true)
+  }
+
+  @revisions.put(key, next)
 }
 
 // Leaves out the shots of over a day ago. No report, stretch or rest is long enough for those to
@@ -178,7 +207,7 @@ pub State is saved_state.Stored {
       true
     })
 
-    for key in changed { after.revisions.put(key, after.last_revision(key.0) + 1) }
+    for key in changed { after.add_revision(key) }
   }
 
   // This runs after every change, whichever route made it. If a rule is broken, nothing is saved.
@@ -196,7 +225,16 @@ pub State is saved_state.Stored {
     claim if tx.broken_rule is none { guarantees.stays_off_what_is_taken(after, second_of(tx.now)) }
 
     // A new table won't compile until it's listed here.
-    State { reporters, lines, stations, shots: _, revisions: _, interruptions } = after
+    State {
+      reporters,
+      lines,
+      stations,
+      shots: _,
+      revisions: _,
+      skips: _,
+      has_skipped: _,
+      interruptions,
+    } = after
 
     has_same_setup = reporters.all_changes(before.reporters, (_, _, _) => false)
       and lines.all_changes(before.lines, (_, _, _) => false)

@@ -376,3 +376,24 @@ test "a rebooking goes for a longer cut only if that reaches the station's minim
     state.shots.put(("wxyz", "1"), longer)
   })
 }
+
+test "revisions that were saved before counts skipped are still known, and no later one is" {
+  var state = usual_state()
+  state.revisions.put(("wxyz", "1"), 3)
+  state.add_revision(("wxyz", "1"))
+  last = state.last_revision("wxyz")
+  expect [0, 1, 2, 3, last].all(revision => state.knows_revision("wxyz", revision))
+  expect not [4, last - 1, last + 1].any(revision => state.knows_revision("wxyz", revision))
+  expect state.knows_revision("kabc", 0) and not state.knows_revision("kabc", last)
+}
+
+test "a count stays below 2^53, however often the server starts" {
+  set_time_limit(120s)
+  var state = State {}
+  for _ in 0..200_000 {
+    state.has_skipped = store.Table()
+    state.add_revision(("wxyz", "1"))
+  }
+
+  expect state.last_revision("wxyz") < 1 << 53
+}
