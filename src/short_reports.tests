@@ -27,10 +27,16 @@ fn length_fields(length: Str) -> Text {
 }
 
 // `range` is "20:00:00-20:01:15", or one exact start.
-fn ask(name: Str, length: Str, range: Str, format: Str = "exclusive") -> Asked {
+fn ask(
+  name: Str,
+  length: Str,
+  range: Str,
+  format: Str = "exclusive",
+  reporter: Str = "maya",
+) -> Asked {
   (earliest, latest) = range.cut('-')
   others = json.object()
-    .put("reporter", "maya")
+    .put("reporter", reporter)
     .put("earliest_start", at(earliest))
     .put("latest_start", at(latest else earliest))
     .put("format", format)
@@ -270,6 +276,26 @@ test "only those who are in the way are shortened, and no more than they have to
     (wxyz, kabc) = (ask("wxyz", "30-60", "20:00:00"), ask("kabc", "30-60", "20:02:20"))
     expect ask("ktop", "55-90", "20:01:00-20:01:30").shown() == "booked 20:01:10-20:02:05"
     expect wxyz.shown() == "booked 20:00:00-20:00:55" and kabc.now().body == kabc.reply.body
+  })
+}
+
+test "a station gets back what wasn't needed, when that takes moving another reporter's report" {
+  with_one_line(() => {
+    wxyz = ask("wxyz", "60-120", "20:01:00-20:02:00")
+    kabc = ask("kabc", "60-300", "20:00:00-20:05:00", reporter: "omar")
+    ktop = ask("ktop", "240", "20:03:00-20:04:00", reporter: "omar")
+    expect [kabc, wxyz, ktop].map(each => each.shown())
+      == ["booked 20:00:00-20:01:50", "booked 20:02:00-20:03:50", "booked 20:04:00-20:08:00"]
+  })
+}
+
+test "two who have to give up an odd number of seconds give up no more" {
+  with_one_line(() => {
+    wxyz = ask("wxyz", "30-180", "20:00:00-20:02:30", reporter: "omar")
+    kabc = ask("kabc", "180-210", "20:00:30-20:03:30", reporter: "omar")
+    expect ask("ktop", "60", "20:03:00-20:06:00").shown() == "booked 20:06:00-20:07:00"
+    expect (wxyz.shown(), kabc.shown()) is ("booked 20:00:00-20:02:33", "booked 20:02:48-20:05:50")
+      | ("booked 20:00:00-20:02:32", "booked 20:02:47-20:05:50")
   })
 }
 
