@@ -5,7 +5,7 @@ import ./effort { Limits }
 import ./interruption { Interruption, Scope }
 import ./layouts {
   check_all_are_whole_if_they_can_be, check_gets_first_step_that_works, check_handfuls_are_served,
-  check_is_served, check_is_served_among_all,
+  check_is_served, check_is_served_among_all, check_nobody_gave_up_too_much,
 }
 import ./model { Appearance, appearances, can_add }
 import ./night { Entry, Night }
@@ -280,6 +280,29 @@ test "among six, a request gets the first step that works, and nobody waits or i
 
       for at in 0..night.entries.size { check_is_served_among_all(night, at, 0) }
     }
+  }
+}
+
+// An interruption holds some requests back, so that calling it off books several in one call.
+test "among six, nobody who is shortened gives up a second that wasn't needed" {
+  set_time_limit(120s)
+  var rng = random.new(each(0..20))
+  for _ in 0..500 {
+    var night = draw_night(edit rng, Reporter { switch_seconds: rng.below(3) }, 2)
+    if rng.below(2) == 0 { interrupt(edit night, 40, 80, :only(["omar"], [])) }
+    for _ in 0..6 {
+      asked = draw_flexible_shot(edit rng, 18 / night.lines.size).ask
+      shot = Shot(Ask { ..asked, reporter: ["maya", "omar"][rng.below(2)] })
+      station = "s{rng.below(6)}"
+      before = Night { ..night, entries: night.entries + [Entry { station, id: "new", shot }] }
+      _ = add_shot(edit night, station, shot, 0, Limits { wide_searches: rng.below(2) })
+      check_nobody_gave_up_too_much(before, night, 0)
+    }
+
+    night.interruptions.clear()
+    before = copy night
+    planner.replan(edit night, 0, _ => true)
+    check_nobody_gave_up_too_much(before, night, 0)
   }
 }
 

@@ -183,6 +183,29 @@ pub fn check_all_are_whole_if_they_can_be(before: Night, night: Night, now: Int)
   })
 }
 
+// For the same nights. Nobody who was shortened could have had one second more, in any layout with
+// the rest at their new lengths. If just one request was booked, it needs only its minimum there.
+pub fn check_nobody_gave_up_too_much(before: Night, night: Night, now: Int) {
+  booked = open_requests(night, now).filter(n => length_of(night, n) is not none)
+  newly_booked = booked.filter(n => length_of(before, n) is none)
+  for at in booked {
+    seconds = terms_as_booked(night, at).least
+    if seconds >= (length_of(before, at) else 0) { continue }
+
+    expect not has_room(night, at, booked, now, true, n => {
+      least = if n == at {
+        seconds + 1
+      } else if newly_booked == [n] {
+        minimum(night.entries[n].shot)
+      } else {
+        terms_as_booked(night, n).least
+      }
+
+      Terms { least, circle: 0 }
+    })
+  }
+}
+
 // Returns those who are waiting, or whose cues aren't firm.
 fn open_requests(night: Night, now: Int) -> List<Size> {
   List.filled_by(night.entries.size, n => Size(n)).filter(n => {
