@@ -34,6 +34,8 @@
 15. After I switch to another reporter, any cue that I have is with the one that I named.
 16. Switching to another reporter doesn't cost me my place in the queue.
 17. An interruption that leaves my firm cue its start and my minimum doesn't take that cue away.
+18. In a cluster of at most six, I'm not shortened for another request by a second more than it
+    needs, within README.md's limits on a handful.
 
 ## Other rules
 - A range is the earliest and the latest start, both included. A report may end after it.

@@ -98,11 +98,13 @@ If none does, it gets the first of these, and otherwise waits until time is free
 
 **Who gives up how much.** In step 6 the new request takes only its minimum from others. Of the ways
 to fit that in, it gets one in which the station that gives up most gives up least, so neighbors
-share the loss evenly as far as their minimums allow. Each then gets back what wasn't needed.
+share the loss evenly as far as their minimums allow. Each then gets back what wasn't needed. In a
+cluster (below), none of them could then have one second more, however the rest were moved or merged,
+with the new request at its minimum and the rest at their new lengths.
 
 After each change, a short report that isn't firm grows into any free time, and a short request
-leaves its report if it can be longer elsewhere, alone or in another as it stands. Others are moved
-for one that's booked only if that makes it whole, and only among a handful.
+leaves its report if it can be longer elsewhere, alone or in another as it stands. Apart from step
+6, others are moved for one that's booked only if that makes it whole, and only among a handful.
 
 NOTES.md has the smaller rules and the quotas.
 
@@ -232,8 +234,9 @@ and the rest of this list.
   judges random nights that are played through the routes.
 - The promise among a handful, for one reporter and in a cluster, against a model that tries every
   second and line, both on the planner and through the routes. That includes who is tried again when
-  time is freed, and that a request gets its whole length, and shortens nobody, whenever it can. Its
-  limits on dead ends have tests of their own.
+  time is freed, and that a request gets its whole length, and shortens nobody, whenever it can. On
+  the planner, it also includes that nobody gives up a second that wasn't needed. Its limits on dead
+  ends have tests of their own.
 - A report gets its ending back just when there's room with every other cue where it is. A slow
   model tries every set of the reports that are on air.
 - The order of those who wait, who gives up how much, how well the search does, and everything else

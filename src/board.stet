@@ -157,6 +157,11 @@ fn Board.find_clusters(self) -> List<Clusters> {
   [to_switch, to_rest].map(gaps => Clusters(wants, @slots.size, @longest_line_switch, gaps))
 }
 
+// Returns the request's widest cluster, including itself, or nobody if it isn't in one.
+pub fn Board.widest_cluster(self, want: Want) -> List<Want> {
+  @clusters.map(each => copy each.of(want)).max_by(cluster => cluster.size) else []
+}
+
 pub fn Board.may_search(self) -> Bool { @steps < @limits.steps }
 
 fn Board.occupy(edit self, want: Want, line: Size, span: Span) {
@@ -350,6 +355,9 @@ fn Board.report_at(self, reporter: Size, start: Int) -> read Report {
 pub fn Board.slot_of(self, want: Want) -> Slot? { @slots[want.entry] }
 
 pub fn Board.original_slot_of(self, want: Want) -> Slot? { @original_slots[want.entry] }
+
+// It's 0 for a request that had no cue.
+pub fn Board.original_length_of(self, want: Want) -> Int { @original_lengths[want.entry] }
 
 pub fn Board.report_of(self, want: Want) -> read Report? {
   @report_at(want.reporter, (try @slot_of(want)).start)

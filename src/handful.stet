@@ -67,13 +67,28 @@ pub fn Searches.make_room(edit self, edit board: Board, goal: Goal) -> Change? {
     if @make_room_among(edit board, goal, rivals, :one_reporter) is some(change) { return change }
   }
 
-  for rivals in @clusters_of(board, want, handfuls) {
-    if @make_room_among(edit board, goal, rivals, :cluster) is some(change) { return change }
+  if @is_affected[want.entry]
+      and @make_room_in_cluster(edit board, goal, handfuls) is some(change) {
+    return change
   }
 
   // A request may be tried at several lengths in a row.
   if goal.means is :moving_and_merging and not handfuls.is_empty() and @unserved.last() != want {
     @unserved.push(want)
+  }
+
+  none
+}
+
+// The same among the request's clusters alone, whether or not the change affected it.
+pub fn Searches.make_room_in_cluster(
+  edit self,
+  edit board: Board,
+  goal: Goal,
+  tried: [Rivals] = [],
+) -> Change? {
+  for rivals in clusters_of(board, goal.want, tried) {
+    if @make_room_among(edit board, goal, rivals, :cluster) is some(change) { return change }
   }
 
   none
@@ -105,9 +120,9 @@ fn Searches.rivals_of(self, edit board: Board, want: Want) -> List<Rivals> {
 }
 
 // Returns those who are booked in each of the request's clusters, unless they've been `tried`.
-fn Searches.clusters_of(self, board: Board, want: Want, tried: [Rivals]) -> List<Rivals> {
+fn clusters_of(board: Board, want: Want, tried: [Rivals]) -> List<Rivals> {
   var found = List<Rivals>()
-  if not (board.may_search() and @is_affected[want.entry]) { return found }
+  if not board.may_search() { return found }
 
   for each in board.clusters {
     rivals = each.of(want).filter(other => other != want and board.slot_of(other) is not none)
@@ -136,7 +151,8 @@ fn Searches.make_room_among(
 
   var parts: List<Group> = [Group(goal.want, goal.seconds)]
   for rival in rivals {
-    parts.push(Group(rival, board.length_of(rival) else panic("a rival has no cue")))
+    seconds = board.length_of(rival) else panic("a rival has no cue")
+    parts.push(Group(rival, if rival == goal.newcomer { rival.min_seconds } else { seconds }))
   }
 
   if goal.trim > 0 {

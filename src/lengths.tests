@@ -134,3 +134,13 @@ test "one who has less to give up than another gives up only that" {
   ask(edit night, "new", 195, 195, seconds: 35)
   expect cues(night) == "100+55 165+20 240+30 280+60 195+35"
 }
+
+// At first "new" shares with "b", which can then have no more than 60 seconds.
+test "a station gets its seconds back if the new request can share with another, at its minimum" {
+  var night = night_with_lines(1)
+  ask(edit night, "a", 100, 140, :shared, seconds: 50, spare: 30)
+  ask(edit night, "b", 130, 160, :shared, seconds: 70, spare: 20)
+  expect cues(night) == "100+50 160+70"
+  ask(edit night, "new", 110, 150, :shared, spare: 20)
+  expect cues(night) == "110+40* 160+70 110+40*"
+}

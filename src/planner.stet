@@ -206,7 +206,29 @@ fn shorten_others(
     }
   }
 
+  give_back_in_cluster(edit board, edit handfuls, want, change)
   true
+}
+
+// Gives each in the `newcomer`'s cluster as much as any layout can of what this call has taken from
+// it. One that gave way to an earlier request may now fit in what another has given up.
+fn give_back_in_cluster(
+  edit board: Board,
+  edit handfuls: handful.Searches,
+  newcomer: Want,
+  change: Change,
+) {
+  cluster = board.widest_cluster(newcomer)
+  for means in Means.all {
+    for want in cluster {
+      left = board.length_of(want) else continue
+      was = change.before.first_where(report => report.group.members.has(want))
+      had = max(was?.group.seconds else 0, board.original_length_of(want))
+      _ = lengths.highest(edit board, left + 1, had, (same, seconds) => {
+        handfuls.make_room_in_cluster(edit same, Goal { want, seconds, means, newcomer })
+      })
+    }
+  }
 }
 
 // Takes the step for every request that has a turn, and returns whether it worked for any.

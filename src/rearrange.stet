@@ -18,7 +18,8 @@ type Place = mover(Size) | stayer(Size)
 pub type Means = moving | moving_and_merging
 
 // A cue of at least `seconds` for this request, for which each other report may give up `trim`.
-pub data Goal { want: Want, seconds: Length, means: Means, trim: Size = 0 }
+// Among a handful, a `newcomer` that others were shortened for keeps only its minimum.
+pub data Goal { want: Want, seconds: Length, means: Means, trim: Size = 0, newcomer: Want? = none }
 
 // Books the request and keeps every other report booked, or returns none and changes nothing.
 pub fn make_room(edit board: Board, goal: Goal) -> Change? {
