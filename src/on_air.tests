@@ -280,6 +280,23 @@ test "a handful gets the time of a rebooking that goes, however far off it was" 
   })
 }
 
+test "a handful gets the time that's freed when a second interruption moves a cut" {
+  (reporter, needs) =
+    each(("omar", `{"stretch_seconds":600,"rest_seconds":120}`), ("maya", `{"rest_seconds":0}`))
+  with_one_line(() => {
+    _ = desk().put("/reporters/{reporter}", needs)
+    _ = ask_as("wxyz", wanted("maya", "20:00:00", "20:00:00", 1_200, "exclusive"))
+    wait_until("20:00:01")
+    _ = speech_at("20:19:00", 30)
+    kabc = ask_as("kabc", wanted(reporter, "20:15:00", "20:20:00", 60, "exclusive"))
+    ktop = ask_as("ktop", wanted(reporter, "20:20:00", "20:20:00", 60, "exclusive"))
+    expect (kabc.shown(), ktop.shown()) == ("booked 20:19:45-20:20:45", "waiting")
+
+    _ = speech_at("20:01:00", 30)
+    expect (kabc.shown(), ktop.shown()) == ("booked 20:15:00-20:16:00", "booked 20:20:00-20:21:00")
+  })
+}
+
 test "a report stays cut if its request was changed before the clock was put back" {
   (is_canceled, expected) = each(
     (true, "canceled cut 20:00:00-20:05:00"),
