@@ -461,6 +461,52 @@ test "and when one would take less, so that a far-off change can make it whole" 
   })
 }
 
+// The first request is on air for most of the time that the others want, until the desk cuts it.
+test "and when the desk cuts a report on air, moves the cut or calls it off" {
+  set_time_limit(120s)
+  var rng = random.new(each(0..60))
+  with_server(() => {
+    var live = LiveNight(unit: five_minutes)
+    names = ["maya", "omar"]
+    for name in names {
+      live.put_reporter(name, Reporter { switch_seconds: 0, stretch_seconds: 12, rest_seconds: 0 })
+    }
+
+    live.put_line("line-0", rng.below(2))
+    range = Range { earliest: 1, latest: 1 + rng.below(2) * rng.below(20) }
+    live.ask("long", Ask { reporter: "maya", range, seconds: 12, format: :exclusive })
+    live.catch_up()
+    live.wait(five_minutes)
+    for _ in 0..20 {
+      (requests, interruptions) = (live.night.entries.size, live.night.interruptions.size)
+      match rng.below(8) {
+        0 | 1 => {
+          start = if rng.below(2) == 0 { 2 + rng.below(3) } else { 10 + rng.below(3) }
+          scope = draw_scope(edit rng, "maya")
+          live.interrupt(Interruption { reason: "a result", start, end: start + 1, scope })
+        }
+        2 if interruptions > 0 => live.end_interruption(rng.below(interruptions))
+        _ if live.night.entries.count(entry => not entry.shot.is_canceled) == 6 =>
+          live.cancel(draw_recent(edit rng, requests, 5))
+        else => {
+          latest = 11 + rng.below(5)
+          live.ask("s{rng.below(8)}", Ask {
+            reporter: names[rng.below(2)],
+            range: Range { earliest: latest - rng.below(2) * rng.below(8), latest },
+            seconds: 1 + rng.below(2),
+            format: if rng.below(2) == 0 { :exclusive } else { :shared },
+          })
+        }
+      }
+
+      live.catch_up()
+
+      // The model gives 30 units of notice, and here the next unit is soon enough.
+      check_clusters_are_served(live.night, live.now() + 1 - 30)
+    }
+  })
+}
+
 fn take_step_among_many(edit live: LiveNight, edit rng: random.Rng) {
   open = live.night.entries.count(entry => not entry.shot.is_canceled)
   (requests, interruptions) = (live.night.entries.size, live.night.interruptions.size)
