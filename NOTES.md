@@ -49,8 +49,9 @@
 - Until its cue is firm, a request that may share can be merged after it was booked alone. A shared
   report is split again if free time appears, or if moving a handful of others makes that time.
   Exclusive requests get it first. A split never costs a station seconds.
-- Freed time goes first to those who wait, then to those who are short, then to splitting. A report
-  that grows keeps its start if that gives it as much.
+- Freed time goes first to those who wait, then to those who are short, then to splitting, in the
+  call that frees it. That includes time that's freed by moving a cut. A report that grows keeps its
+  start if that gives it as much.
 - Of those who wait, displaced stations go first, by the end of their range, and then the rest in
   the order that they asked. A request stays `displaced` for good, even with a new range.
 - A request can be changed or canceled until its report starts, and a missed one can get a new

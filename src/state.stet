@@ -149,17 +149,16 @@ pub fn State.interrupt(edit self, id: Str, interruption: Interruption, now: Int)
   var end: Int = max(interruption.end, @interruptions.get(id)?.end else interruption.end)
   @interruptions.put(id, interruption)
 
+  // So may those near any report that's in its way, even a cut one. That can reach well past it.
   var night = @night(now)
-  displaced =
-    night.displace(interruption, now).map(at => (night.entries[at].station, night.entries[at].id))
-
-  // So may those near the time that a displaced report had, which can reach well past it.
-  for key in displaced {
-    lost = @shots.get(key)?.cue else panic("a displaced shot had no cue")
-    start = min(start, lost.start)
-    end = max(end, lost.end)
+  for airing in night.airings() {
+    if not safety.runs_into(airing, interruption) { continue }
+    start = min(start, airing.cue.start)
+    end = max(end, airing.cue.end)
   }
 
+  displaced =
+    night.displace(interruption, now).map(at => (night.entries[at].station, night.entries[at].id))
   planner.replan(edit night, now, _ => false, freed: Span { start, end })
   @save_shots(night)
   displaced
