@@ -108,6 +108,24 @@ test "six requests are all booked, with the one merge that it takes" {
   })
 }
 
+test "room that's found for a request goes to an identical one that was waiting first" {
+  with_one_reporter(() => {
+    asked = ask_in_turn([
+      ("20:02:00", "20:03:00", 60, "shared"),
+      ("20:02:30", "20:12:30", 90, "exclusive"),
+      ("20:03:30", "20:08:30", 60, "shared"),
+      ("20:03:00", "20:05:00", 60, "shared"),
+      ("20:04:00", "20:05:00", 120, "exclusive"),
+      ("20:02:30", "20:12:30", 90, "exclusive"),
+      ("20:00:30", "20:10:30", 180, "exclusive"),
+      ("20:00:00", "20:02:00", 60, "shared"),
+      ("20:00:30", "20:10:30", 180, "exclusive"),
+    ])
+    expect not cues(asked[..8]).contains("waiting") and cues(asked[8..]) == "waiting"
+    expect poll(asked[6].station, asked[6].revision).text_at("requests.0.status") == "booked"
+  })
+}
+
 test "a displaced station is rebooked by moving two others, whose feeds show it" {
   with_one_reporter(() => {
     asked = ask_a_b_and_c("exclusive", c_from: "19:55:00")
