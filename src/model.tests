@@ -234,6 +234,32 @@ fn promised_cue(before: Night, night: Night, at: Size, now: Int) -> Cue? {
   none
 }
 
+pub fn asks_for_the_same(a: Shot, b: Shot) -> Bool {
+  Ask { ..a.ask, format: b.ask.format } == b.ask and is_willing(a) == is_willing(b)
+}
+
+// For two with the same range.
+fn is_ahead(a: Entry, b: Entry) -> Bool {
+  if a.shot.was_displaced == b.shot.was_displaced { a.id < b.id } else { a.shot.was_displaced }
+}
+
+// Nobody who had no cue when the night was `asked` for has one that a station ahead of it is waiting
+// for, and could take.
+pub fn check_nobody_jumps_the_queue(asked: Night, night: Night) {
+  for at, booked in night.entries {
+    cue = booked.shot.cue else continue
+    if asked.entries[at].shot.cue is not none { continue }
+
+    others = appearances(night, except: at)
+    for waiting in night.entries {
+      if not (waiting.shot.is_unbooked() and asks_for_the_same(waiting.shot, booked.shot)) { continue }
+
+      expect not is_ahead(waiting, booked)
+        or others.any(own => own.station == waiting.station and is_within(own.cue, cue, 0))
+    }
+  }
+}
+
 // `changed` is the entry that its own station has just changed, or -1.
 pub fn check_rules(before: Night, night: Night, changed: Int, now: Int) {
   is_anyone_newly_booked = any at in 0..night.entries.size {

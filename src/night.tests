@@ -2,7 +2,8 @@
 // tries each second in turn, and calls none of the planner's code or the safety check's.
 import random
 import ./interruption { Scope }
-import ./model { check_rules }
+import ./model { check_nobody_jumps_the_queue, check_rules }
+import ./nights { night_with_lines }
 import ./planner
 import ./shot { Ask, Range }
 
@@ -104,4 +105,36 @@ test "nor is anyone short while there's free time for more, or a longer report t
 ) {
   set_time_limit(120s)
   play(seed, is_flexible: true)
+}
+
+// Half of the requests are the same as an earlier one, and most calls search only for their own.
+test "in a crowd, nobody is booked for just what a station ahead of it waits for, and could take" {
+  set_time_limit(120s)
+  var rng = random.new(each(0..20))
+  for _ in 0..20 {
+    var night = night_with_lines(1 + rng.below(2))
+    for _ in 0..50 {
+      before = copy night
+      changed = if night.entries.is_empty() or rng.below(2) == 0 {
+        take_step(edit night, edit rng, 0, is_flexible: rng.below(2) == 0)
+      } else {
+        shot = Shot(night.entries[rng.below(night.entries.size)].shot.ask)
+        id = night.entries.size.zero_pad(3)
+        night.entries.push(Entry { station: "s{rng.below(6)}", id, shot })
+        night.entries.size - 1
+      }
+
+      asked = copy night
+      is_searched = rng.below(8)
+      planner.replan(edit night, 0, entry => match is_searched {
+        0 => true
+        1 | 2 => false
+        else => entry.id == changed.zero_pad(3)
+      })
+
+      expect night.is_safe()
+      check_rules(before, night, changed, 0)
+      check_nobody_jumps_the_queue(asked, night)
+    }
+  }
 }
