@@ -24,7 +24,7 @@
 9. Making room never takes away a booking, or moves a firm cue. If there's no room, nobody's cue
    changes.
 10. The desk's interruption goes through on any night within the quotas. On the heaviest, this wins
-    over rules 8 and 14, but an ordinary night never reaches the limit on work.
+    over rules 8, 14, 18 and 19, but an ordinary night never reaches the limit on work.
 11. While my station is on air, my request says so.
 12. Giving a report its ending back never takes away another request's booking, moves its firm cue,
     or costs a reporter or a line their switch or rest.
@@ -36,6 +36,8 @@
 17. An interruption that leaves my firm cue its start and my minimum doesn't take that cue away.
 18. In a cluster of at most six, I'm not shortened for another request by a second more than it
     needs, within README.md's limits on a handful.
+19. No call books someone behind me in the queue for just what I'm waiting for, while my station could
+    take that cue. Nobody who is already booked loses their booking for this.
 
 ## Other rules
 - A range is the earliest and the latest start, both included. A report may end after it.
@@ -54,6 +56,9 @@
   start if that gives it as much.
 - Of those who wait, displaced stations go first, by the end of their range, and then the rest in
   the order that they asked. A request stays `displaced` for good, even with a new range.
+- Two requests are for just the same if they have the same reporter, range and lengths, and both or
+  neither may share. Room that's made for one goes to the other if that's ahead of it, even at the
+  same station. So a call can move others and book one who waited, while its own request waits.
 - A request can be changed or canceled until its report starts, and a missed one can get a new
   range. A range that leaves out the cue gives it up, and so does withdrawing consent while sharing.
 - A new length is refused while the cue is firm, and keeps the request's place in the queue. The cue

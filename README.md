@@ -159,6 +159,9 @@ nobody waits who could have free time at their minimum, or a place in a report i
 The search looks at two dozen reports at a time, so in a wide range it can miss a far one that could
 be shortened.
 
+If it finds room for a request, and one that's ahead in the queue is waiting for just the same, that
+one gets the cue, so long as its station is free then.
+
 A crowd isn't planned afresh, since steady cues matter more. Requests are fitted in as they come,
 which books about 6,600 of the 10,000 on slow/full_quota.sh's `wide` night, where about 8,100 fit.
 
@@ -239,6 +242,8 @@ and the rest of this list.
   ends have tests of their own.
 - A report gets its ending back just when there's room with every other cue where it is. A slow
   model tries every set of the reports that are on air.
+- No call books a request ahead of an identical one that waits and could take its cue. A slow model
+  judges the planner on crowded random nights.
 - The order of those who wait, who gives up how much, how well the search does, and everything else
   that the routes show.
 - Stations hear of each change, or after a restore are told to start again. One can't tell that

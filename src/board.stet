@@ -222,6 +222,25 @@ pub fn Board.seat(edit self, want: Want, take report: Report, take host: Report?
   change
 }
 
+// Gives the `holder`'s cue to the first of these whose station is free for it, and returns where
+// that one is among them. They all have the holder's terms.
+pub fn Board.hand_over(edit self, holder: Want, waiting: [Want]) -> Size? {
+  report = copy try @report_of(holder)
+  @steps += 16 * waiting.size
+  at = try waiting.find_where(want => {
+    want.station == holder.station or @stations[want.station].during(report.span()).is_empty()
+  })
+
+  var group = Group(waiting[at], report.group.seconds)
+  @steps += report.group.members.size * (report.group.members.size + 64)
+  if report.group.without(holder) is some(rest) {
+    group = group.merged(rest) else panic("it can share with whoever the holder could")
+  }
+
+  @replace([report], [Report { group, slot: report.slot }])
+  at
+}
+
 // Returns up to `count` movable reports of the chosen reporters, those nearest to the group's range
 // first.
 pub fn Board.reports_near(

@@ -16,6 +16,9 @@ pub fn Want.is_flexible(self) -> Bool { @min_seconds < @seconds }
 
 pub fn Want.last_end(self) -> Int { @range.latest + @seconds }
 
+// This is equal for two requests that ask for just the same, whoever made them.
+pub fn Want.terms(self) -> Want { Want { ..self, entry: 0, station: 0 } }
+
 // `seconds` is the length that's planned for the report, among those that all its stations allow.
 pub type Group {
   pub readonly reporter: Size,

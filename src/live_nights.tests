@@ -4,7 +4,7 @@ import server/scenarios
 import ./interruption { Interruption, Scope }
 import ./layouts { check_clusters_are_served, check_handfuls_are_served, check_is_served }
 import ./live { LiveNight }
-import ./model { Appearance, check_rules, is_interrupted_in_model }
+import ./model { Appearance, asks_for_the_same, check_rules, is_interrupted_in_model }
 import ./night { Entry, Night }
 import ./resources { Reporter }
 import ./scenes { new_station, with_server }
@@ -114,9 +114,15 @@ fn check_step(edit live: LiveNight, requests: Size) {
     expect live.night.entries[at].shot.cuts == expected_cuts(asked, entry, now)
   }
 
-  // If there was no room for a new request, nobody's cue has changed.
+  // If there was no room for a new request, nobody's cue has changed. There was room if it went to
+  // one that was waiting for the same.
   if live.night.entries.get(requests) is some(new) and new.shot.cue is none {
-    expect live.night.entries == asked.entries
+    expect live.night.entries == asked.entries or any at in 0..requests {
+      earlier = live.night.entries[at].shot
+      asks_for_the_same(earlier, new.shot)
+        and asked.entries[at].shot.cue is none
+        and earlier.cue is not none
+    }
   }
 }
 

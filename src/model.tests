@@ -243,8 +243,8 @@ fn is_ahead(a: Entry, b: Entry) -> Bool {
   if a.shot.was_displaced == b.shot.was_displaced { a.id < b.id } else { a.shot.was_displaced }
 }
 
-// Nobody who had no cue when the night was `asked` for has one that a station ahead of it is waiting
-// for, and could take.
+// Nobody who had no cue when the night was `asked` for has one that a station ahead of it is
+// waiting for, and could take.
 pub fn check_nobody_jumps_the_queue(asked: Night, night: Night) {
   for at, booked in night.entries {
     cue = booked.shot.cue else continue
@@ -252,7 +252,9 @@ pub fn check_nobody_jumps_the_queue(asked: Night, night: Night) {
 
     others = appearances(night, except: at)
     for waiting in night.entries {
-      if not (waiting.shot.is_unbooked() and asks_for_the_same(waiting.shot, booked.shot)) { continue }
+      if not (waiting.shot.is_unbooked() and asks_for_the_same(waiting.shot, booked.shot)) {
+        continue
+      }
 
       expect not is_ahead(waiting, booked)
         or others.any(own => own.station == waiting.station and is_within(own.cue, cue, 0))

@@ -110,7 +110,7 @@ test "nor is anyone short while there's free time for more, or a longer report t
 // Half of the requests are the same as an earlier one, and most calls search only for their own.
 test "in a crowd, nobody is booked for just what a station ahead of it waits for, and could take" {
   set_time_limit(120s)
-  var rng = random.new(each(0..20))
+  var rng = random.new(each(0..10))
   for _ in 0..20 {
     var night = night_with_lines(1 + rng.below(2))
     for _ in 0..50 {

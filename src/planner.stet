@@ -60,10 +60,12 @@ pub fn replan(
   if freed is some(time) { board.mark_near(Timeline.of([time]), edit affected) }
 
   // Each of these may open time for another, and those who are waiting get it first. It ends
-  // because a step books someone, or else lengthens a cue, or else adds a report, or else moves one
-  // back to its time or its line, and none undoes an earlier kind.
+  // because a step books someone, or else passes a new cue up the queue, or else lengthens a cue,
+  // or else adds a report, or else moves one back to its time or its line, and none undoes an
+  // earlier kind.
   var handfuls = handful.Searches(board, affected), wide_searches = limits.wide_searches
   while book_waiting(edit board, edit handfuls, affected, queue, wide_searches)
+      or pass_up_the_queue(edit board, edit affected, queue)
       or extend_reports(edit board, affected, queue)
       or lengthen_any(edit board, affected, queue, lengths.switch_to_longer)
       or lengthen_any(
@@ -129,6 +131,30 @@ fn book_waiting(
       or book_shorter(edit same, edit handfuls, want, may_search_widely)
       or (is_anyone_flexible and shorten_others(edit same, edit handfuls, want, may_search_widely))
   })
+}
+
+// A search may find room for one request that it missed, or never looked for, for another that's
+// the same. So each cue that this call has given goes to the first who waits for it and can take
+// it.
+fn pass_up_the_queue(edit board: Board, edit affected: [Bool], queue: [Want]) -> Bool {
+  var waiting = Map<Want, List<Want>>(), has_worked = false  // those so far, by their terms
+  for want in queue {
+    if board.original_slot_of(want) is not none { continue }
+
+    edit ahead = waiting.get_or_insert(want.terms(), [])
+    board.steps += 64
+    if board.slot_of(want) is not none {
+      if ahead.is_empty() or not has_turn(edit board, affected, want) { continue }
+
+      taker = ahead.remove(board.hand_over(want, ahead) else continue)
+      if affected[want.entry] { affected[taker.entry] = true }
+      has_worked = true
+    }
+
+    ahead.push(want)
+  }
+
+  has_worked
 }
 
 // Nobody is merged until the searches for a report of their own have failed.
