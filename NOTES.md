@@ -36,8 +36,8 @@
 17. An interruption that leaves my firm cue its start and my minimum doesn't take that cue away.
 18. In a cluster of at most six, I'm not shortened for another request by a second more than it
     needs, within README.md's limits on a handful.
-19. No call books someone behind me in the queue for just what I'm waiting for, while my station could
-    take that cue. Nobody who is already booked loses their booking for this.
+19. No call books someone behind me in the queue for just what I'm waiting for, while my station
+    could take that cue. Nobody who is already booked loses their booking for this.
 
 ## Other rules
 - A range is the earliest and the latest start, both included. A report may end after it.

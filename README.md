@@ -68,9 +68,9 @@ repeats an `Idempotency-Key` header isn't done twice.
 
 ### After a restore
 To restore the data, stop the server and start it on a copy of its folder. A revision that was given
-out after the copy was made then gets 409 `unknown_revision` at once. The station should drop what it
-knew and list its requests again, since those that it made after the copy are gone. Earlier revisions
-go on working, and so do all of them after a restart or an upgrade.
+out after the copy was made then gets 409 `unknown_revision` at once. The station should drop what
+it knew and list its requests again, since those that it made after the copy are gone. Earlier
+revisions go on working, and so do all of them after a restart or an upgrade.
 
 Revisions are whole numbers that rise, below 2^53. Each station has its own, and they skip by a
 random amount at its first change after each start of the server, whatever the clock says. That has
@@ -99,8 +99,9 @@ If none does, it gets the first of these, and otherwise waits until time is free
 **Who gives up how much.** In step 6 the new request takes only its minimum from others. Of the ways
 to fit that in, it gets one in which the station that gives up most gives up least, so neighbors
 share the loss evenly as far as their minimums allow. Each then gets back what wasn't needed. In a
-cluster (below), none of them could then have one second more, however the rest were moved or merged,
-with the new request at its minimum and the rest at their new lengths.
+cluster, none of them could then have one second more, however the rest were moved or merged, with
+the new request at its minimum and the rest at their new lengths. The limits on a handful (below)
+apply to that too.
 
 After each change, a short report that isn't firm grows into any free time, and a short request
 leaves its report if it can be longer elsewhere, alone or in another as it stands. Apart from step
@@ -238,8 +239,8 @@ and the rest of this list.
 - The promise among a handful, for one reporter and in a cluster, against a model that tries every
   second and line, both on the planner and through the routes. That includes who is tried again when
   time is freed, and that a request gets its whole length, and shortens nobody, whenever it can. On
-  the planner, it also includes that nobody gives up a second that wasn't needed. Its limits on dead
-  ends have tests of their own.
+  the planner, and where nobody needs rest, it also includes that nobody gives up a second that
+  wasn't needed. Its limits on dead ends have tests of their own.
 - A report gets its ending back just when there's room with every other cue where it is. A slow
   model tries every set of the reports that are on air.
 - No call books a request ahead of an identical one that waits and could take its cue. A slow model

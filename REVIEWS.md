@@ -1,5 +1,8 @@
 # Reviews
 
+Bugs 1 to 4 below have been fixed, and a firm cue is no longer lost whole if an interruption touches
+only its end and leaves its minimum. The owner has decided that the other gaps stay as they are.
+
 ## 2027-01-09, at 243be33
 
 Two bugs, both seen on the built server. In both, every request is exclusive and from a different
