@@ -164,7 +164,7 @@ If it finds room for a request, and one that's ahead in the queue is waiting for
 one gets the cue, so long as its station is free then.
 
 A crowd isn't planned afresh, since steady cues matter more. Requests are fitted in as they come,
-which books about 6,600 of the 10,000 on slow/full_quota.sh's `wide` night, where about 8,100 fit.
+which books about 6,900 of the 10,000 on slow/full_quota.sh's `wide` night, where about 8,100 fit.
 
 ### On a night that's too heavy
 So that the desk is never refused, one call stops searching after about five seconds' work, which
